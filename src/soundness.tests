@@ -1,0 +1,23 @@
+import ./sketches { Sketch, theory_of }
+
+test "a result is sound when all that it cites is, in whatever order they're stated" {
+  diamond = [Sketch { cites: [1, 2] }, Sketch { cites: [3] }, Sketch { cites: [3, 3] }, Sketch {}]
+  expect find_sound(theory_of(diamond)) == [true, true, true, true]
+  expect find_sound(theory_of([])).is_empty()
+}
+
+test "a gap spoils what depends on it, and nothing else" {
+  sketches = [
+    Sketch { cites: [1] },
+    Sketch { cites: [2, 3] },
+    Sketch { has_gap: true, cites: [3] },
+    Sketch {},
+  ]
+  expect find_sound(theory_of(sketches)) == [false, false, false, true]
+}
+
+test "a circle spoils its members and what depends on them" {
+  sketches = [Sketch { cites: [1] }, Sketch { cites: [2] }, Sketch { cites: [1, 3] }, Sketch {}]
+  expect find_sound(theory_of(sketches)) == [false, false, false, true]
+  expect find_sound(theory_of([Sketch { cites: [0] }])) == [false]
+}

@@ -1,0 +1,103 @@
+// What the notes say, once every name has been looked up. Results and assumptions are known by
+// their positions in a Theory's lists.
+import graph
+import ./place { Place }
+
+pub type Kind = theorem | lemma
+
+pub data Result {
+  name: Text,
+  kind: Kind,
+  statement: Text,
+  place: Place,
+  premises: List<Premise> = [],
+  satisfies: List<Size> = [],  // The assumptions that its proof claims to satisfy.
+  gaps: List<Gap> = [],
+}
+
+pub data Assumption { name: Text, wording: Text }
+
+// An assumption that a result makes itself, with the place of the mark that brought it in.
+pub data Premise { assumption: Size, source: PremiseSource, place: Place }
+pub type PremiseSource = section | citation
+
+pub data Gap { reason: GapReason, place: Place }
+pub type GapReason = marked(Text) | no_proof | empty_proof | unknown_citation(Text)
+
+// The proof of the result `from` cites the result `to`.
+pub data Citation { from: Size, to: Size, place: Place }
+
+pub type Theory {
+  pub readonly results: List<Result>,
+  pub readonly assumptions: List<Assumption>,
+  pub readonly citations: List<Citation>,
+  // For each result, the citations in its proof, and those that name it.
+  pub readonly outgoing: List<List<Citation>>,
+  pub readonly incoming: List<List<Citation>>,
+}
+  claim @outgoing.size == @results.size and @incoming.size == @results.size
+  claim every each in @citations { each.from < @results.size and each.to < @results.size }
+  claim every each in @citations {
+    @outgoing[each.from].has(each) and @incoming[each.to].has(each)
+  }
+  claim every to, list in @incoming {
+    every each in list { each.to == to and @citations.has(each) }
+  }
+
+pub fn Theory.new(
+  take results: List<Result>,
+  take assumptions: List<Assumption>,
+  take citations: List<Citation>,
+) -> Theory {
+  require citations.all(each => each.from < results.size and each.to < results.size)
+  claim result.results == old results and result.citations == old citations
+  claim result.assumptions == old assumptions
+
+  var outgoing = List.filled(results.size, List<Citation>())
+  var incoming = List.filled(results.size, List<Citation>())
+  for at, citation in citations {
+    invariant outgoing.size == results.size and incoming.size == results.size
+    invariant every each in citations[..at] { outgoing[each.from].has(each) }
+    invariant every each in citations[..at] { incoming[each.to].has(each) }
+    invariant every to, list in incoming {
+      every each in list { each.to == to and citations.has(each) }
+    }
+
+    outgoing[citation.from].push(citation)
+    incoming[citation.to].push(citation)
+  }
+
+  Theory { results, assumptions, citations, outgoing, incoming }
+}
+
+// A graph with an edge from each result to each one that it cites.
+pub fn Theory.citation_graph(self) -> graph.Graph {
+  graph.Graph.of(@outgoing, (edges, list) => for citation in list { edges.add(citation.to) })
+}
+
+// Each link is a citation in the notes, made by the result that the link before it names.
+pub spec fn Theory.is_chain(self, start: Int, chain: [Citation]) -> Bool {
+  (every link in chain { @citations.has(link) })
+    and (chain.size == 0 or chain[0].from == start)
+    and every i in 1..chain.size { chain[i].from == chain[i - 1].to }
+}
+
+pub spec fn end_of(start: Int, chain: [Citation]) -> Int {
+  if chain.size == 0 { start } else { chain[chain.size - 1].to }
+}
+
+// The chain comes back to a result that it has already left.
+pub spec fn has_circle(chain: [Citation]) -> Bool {
+  any last in 0..chain.size {
+    any first in 0..=last { chain[first].from == chain[last].to }
+  }
+}
+
+// No chain of citations from this result, not even the empty one, meets a gap or a circle.
+pub spec fn Theory.is_sound(self, start: Int) -> Bool {
+  0 <= start < @results.size and every chain: List<Citation> {
+    if @is_chain(start, chain) {
+      @results[end_of(start, chain)].gaps.is_empty() and not has_circle(chain)
+    }
+  }
+}
