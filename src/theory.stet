@@ -35,6 +35,9 @@ pub type Theory {
   pub readonly outgoing: List<List<Citation>>,
   pub readonly incoming: List<List<Citation>>,
 }
+  claim every stated in @results {
+    every premise in stated.premises { premise.assumption < @assumptions.size }
+  }
   claim @outgoing.size == @results.size and @incoming.size == @results.size
   claim every each in @citations { each.from < @results.size and each.to < @results.size }
   claim every each in @citations {
@@ -49,6 +52,7 @@ pub fn Theory.new(
   take assumptions: List<Assumption>,
   take citations: List<Citation>,
 ) -> Theory {
+  require results.all(each => each.premises.all(premise => premise.assumption < assumptions.size))
   require citations.all(each => each.from < results.size and each.to < results.size)
   claim result.results == old results and result.citations == old citations
   claim result.assumptions == old assumptions
@@ -68,6 +72,11 @@ pub fn Theory.new(
   }
 
   Theory { results, assumptions, citations, outgoing, incoming }
+}
+
+// Whether a citation passes on an assumption, if the cited result rests on it.
+pub fn Theory.carries(self, citation: Citation, assumption: Size) -> Bool {
+  not @results[citation.from].satisfies.has(assumption)
 }
 
 // A graph with an edge from each result to each one that it cites.
