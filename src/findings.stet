@@ -1,0 +1,74 @@
+// Labels each result, and gathers all that the report says.
+import ./circles { Circle, find_circles }
+import ./inheritance { Inherited, explains, find_inherited }
+import ./soundness { find_sound }
+import ./theory { Citation, Premise, Theory }
+import ./unfinished { Obstacle, Ranked, survey }
+
+pub type Label = complete | conditional | incomplete
+
+pub data Finding { id: Size, label: Label, assumptions: List<Inherited>, obstacles: List<Obstacle> }
+
+pub data Findings { results: List<Finding>, circles: List<Circle>, ranking: List<Ranked> }
+
+// There's a finding for every theorem, and with `includes_lemmas` for every lemma too.
+pub fn trace_theory(theory: Theory, includes_lemmas: Bool) -> Findings {
+  claim every id, stated in theory.results {
+    if includes_lemmas or stated.kind == :theorem {
+      any each in result.results { each.id == id }
+    }
+  }
+
+  claim every each in result.results { is_honest(theory, each) }
+
+  is_wanted = theory.results.map(stated => includes_lemmas or stated.kind == :theorem)
+  is_sound = find_sound(theory)
+  circles = find_circles(theory)
+  var inherited = find_inherited(theory, is_wanted), flaws = survey(theory, circles, is_wanted)
+  spec all_inherited = inherited
+  var results = List<Finding>()
+  for id in 0..theory.results.size {
+    invariant inherited.size == all_inherited.size
+    invariant every later in id..inherited.size { inherited[later] == all_inherited[later] }
+    invariant every each in results { is_honest(theory, each) }
+    invariant every earlier in 0..id {
+      if is_wanted[earlier] {
+        any each in results { each.id == earlier }
+      }
+    }
+
+    if not is_wanted[id] { continue }
+    assumptions = replace(edit inherited[id], [])
+    label = label_for(is_sound[id], has_assumptions: not assumptions.is_empty())
+    results.push(Finding {
+      id,
+      label,
+      assumptions,
+      obstacles: replace(edit flaws.obstacles[id], []),
+    })
+  }
+
+  Findings { results, circles, ranking: flaws.ranking }
+}
+
+table label_for(is_sound: Bool, has_assumptions: Bool) -> Label {
+  false | _     => :incomplete
+  true  | true  => :conditional
+  true  | false => :complete
+}
+
+pub spec fn is_honest(theory: Theory, finding: Finding) -> Bool {
+  // Only an incomplete result depends on a gap or a circular argument.
+  (finding.label == :incomplete or theory.is_sound(finding.id))
+    // Each assumption that's listed has a real chain.
+    and (every each in finding.assumptions {
+      explains(theory, finding.id, each.premise, each.chain)
+    })
+    // Each assumption that has a chain is listed, and then the result isn't complete.
+    and every premise: Premise, chain: List<Citation> {
+      if explains(theory, finding.id, premise, chain) {
+        finding.label != :complete
+          and any each in finding.assumptions { each.premise.assumption == premise.assumption }
+      }
+    }
+}
