@@ -1,0 +1,15 @@
+// Mistakes in the notes.
+import ./place { Place }
+
+// An error could change what a theorem rests on, so there's no report until it's mended.
+pub type Severity = error | warning
+
+pub data Problem { severity: Severity, place: Place, message: Text }
+
+pub type Problems { pub readonly list: List<Problem> = [] }
+
+pub fn Problems.new() -> Problems { Problems {} }
+
+pub fn Problems.error(edit self, place: Place, message: Str) {
+  @list.push(Problem { severity: :error, place, message })
+}
