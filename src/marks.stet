@@ -1,0 +1,163 @@
+// Finds the marks in a file's prose. Marks count everywhere, even in code and in comments, so that
+// a stray quote can't hide a citation or a gap.
+import unicode
+import ./paragraphs { Paragraph, split_paragraphs }
+import ./place { Place }
+import ./problems { Problems }
+import ./theory { Kind }
+
+pub type Mark =
+  | heading(level: Int)
+  | statement(kind: Kind, name: Text, wording: Text)
+  | assume(name: Text, wording: Text)
+  | begin_proof(name: Text?)
+  | end_proof
+  | cite(names: List<Text>)
+  | see(names: List<Text>)
+  | satisfies(names: List<Text>)
+  | gap(description: Text)
+
+pub data Placed { mark: Mark, place: Place }
+
+// The words that may follow an @. One that starts a part also ends the wording of a statement.
+table Keyword | word: Str   | starts_part: Bool {
+  theorem     | "theorem"   | true
+  lemma       | "lemma"     | true
+  assume      | "assume"    | true
+  begin_proof | "proof"     | true
+  end_proof   | "qed"       | true
+  cite        | "cite"      | false
+  see         | "see"       | false
+  satisfies   | "satisfies" | false
+  gap         | "gap"       | false
+}
+
+// An @ and the word after it, by their offsets in a paragraph.
+data Token { start: Size, end: Size, place: Place, keyword: Keyword? }
+
+data Malformed { message: Text }
+
+const letters = ascii_set_where(c => c is 'a'..='z' | 'A'..='Z')
+
+pub fn find_marks(file: Size, text: Str, edit problems: Problems) -> List<Placed> {
+  var marks = List<Placed>()
+  for paragraph in split_paragraphs(file, text, edit problems) {
+    if paragraph.heading_level is some(level) {
+      marks.push(Placed { mark: :heading(level), place: paragraph.place })
+    }
+
+    tokens = find_tokens(paragraph)
+    for at, token in tokens {
+      mark = read_mark(paragraph.text, token, tokens[at + 1..]) catch e {
+        problems.error(token.place, e.message)
+        continue
+      }
+
+      marks.push(Placed { mark, place: token.place })
+    }
+  }
+
+  marks
+}
+
+fn find_tokens(paragraph: Paragraph) -> List<Token> {
+  text = paragraph.text
+  var tokens = List<Token>(), place = paragraph.place, at = 0
+  while at < text.size {
+    start = at
+    at += 1
+    if text[start] == '\n' { place.line += 1 }
+    if text[start] != '@' { continue }
+    if text.get(at) == '@' {  // "@@" is an @ that starts no mark.
+      at += 1
+      continue
+    }
+
+    at = text.skip(at, letters)
+    word = text[start + 1..at]
+    keyword = Keyword.all.first_where(each => each.word == word)
+    follows_word = start > 0 and (text[start - 1].is_letter() or text[start - 1].is_digit())
+    is_mail_address = follows_word and keyword is none and text.get(at) != '{'
+    if not word.is_empty() and not is_mail_address {
+      tokens.push(Token { start, end: at, place, keyword })
+    }
+  }
+
+  tokens
+}
+
+fn read_mark(text: Str, token: Token, later_tokens: [Token]) -> Mark {
+  written = text[token.start..token.end]
+  keyword = token.keyword
+    else fail Malformed { message: "{written} isn't a mark; write @{written} if it's prose" }
+  rest = text[token.end..]
+  match keyword {
+    :theorem | :lemma => {
+      next_part = later_tokens.first_where(each => each.keyword?.starts_part == true)
+      (name, wording) = read_braces(written, text[token.end..next_part?.start else text.size])
+      kind: Kind = if keyword == :theorem { :theorem } else { :lemma }
+      :statement(kind, read_name(name), on_one_line(wording))
+    }
+    :assume => read_assumption(read_braces(written, rest).0)
+    :begin_proof => {
+      // "@proof(name)" mustn't pass for a proof of whatever was stated last.
+      is_named = opening_brace(rest) is not none or rest.first_bytes(1) is "(" | "["
+      :begin_proof(if is_named { read_name(read_braces(written, rest).0) } else { none })
+    }
+    :end_proof => :end_proof
+    :cite => :cite(read_names(read_braces(written, rest).0))
+    :see => :see(read_names(read_braces(written, rest).0))
+    :satisfies => :satisfies(read_names(read_braces(written, rest).0))
+    :gap =>
+      :gap(if opening_brace(rest) is none { "" } else { on_one_line(read_braces(written, rest).0) })
+  }
+}
+
+fn opening_brace(rest: Str) -> Size? {
+  at = rest.skip(0, " ")
+  if rest.get(at) == '{' { at } else { none }
+}
+
+// Returns what's inside the braces that `rest` begins with, and what comes after them. Braces nest,
+// and one after a backslash doesn't count, as in TeX.
+fn read_braces(written: Str, rest: Str) -> (Str, Str) {
+  open = opening_brace(rest) else fail Malformed { message: "{written} needs \{…} after it" }
+  var depth = 0, at = open
+  while at < rest.size {
+    match rest[at] {
+      '\\' => at += 1
+      '{' => depth += 1
+      '}' => depth -= 1
+      else => {}
+    }
+
+    if depth == 0 { return (rest[open + 1..at], rest[at + 1..]) }
+    at += 1
+  }
+
+  fail Malformed { message: "the \{ after {written} is never closed" }
+}
+
+// Reads "name" or "name: wording". A colon with no space after it is a part of the name.
+fn read_assumption(inside: Str) -> Mark {
+  text = on_one_line(inside)
+  (name, wording) = text.cut_text(": ")
+  :assume(read_name(name), wording else "")
+}
+
+fn read_names(inside: Str) -> List<Text> { inside.split(',').list().map(name => read_name(name)) }
+
+fn read_name(written: Str) -> Text {
+  name = on_one_line(written)
+  if name.is_empty() { fail Malformed { message: "a name is missing" } }
+  if name.ends_with(":") or name.chars.any(c => c is ' ' | ',' | '{' | '}' | '@') {
+    fail Malformed {
+      message: "\"{name}\" isn't a name: it can't end in a colon, or have a space, a comma, a brace or an @",
+    }
+  }
+
+  // An accented letter is the same name however an editor stores it.
+  unicode.nfc(name)
+}
+
+fn on_one_line(text: Str) -> Text { unicode.words(text).join(" ") }

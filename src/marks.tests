@@ -1,0 +1,59 @@
+fn marks_of(text: Str) -> List<Mark> {
+  var problems = Problems()
+  marks = find_marks(0, text, edit problems)
+  expect problems.list.is_empty()
+  marks.map(placed => placed.mark)
+}
+
+fn error_in(text: Str) -> Text {
+  var problems = Problems()
+  _ = find_marks(0, text, edit problems)
+  problems.list.map(each => each.message).join("\n")
+}
+
+test "a statement's wording runs to the end of its paragraph, or to the next part" {
+  expect marks_of(
+    "@lemma\{a} Like\n  @see\{b}, but @proof Easy. @qed\n\n@theorem\{t:1} Yes.\n\nNo."
+  )
+    == [
+      :statement(:lemma, "a", "Like @see\{b}, but"),
+      :see(["b"]),
+      :begin_proof(none),
+      :end_proof,
+      :statement(:theorem, "t:1", "Yes."),
+    ]
+}
+
+test marks_of {
+  `@cite{a, b}@satisfies {c}`       => [:cite(["a", "b"]), :satisfies(["c"])]
+  `@assume{x:y: n is {1: 2}}`       => [:assume("x:y", `n is {1: 2}`)]
+  `@assume{x} @proof{ x }`          => [:assume("x", ""), :begin_proof("x")]
+  `@gap. @gap{a \{ b}`              => [:gap(""), :gap(`a \{ b`)]
+  `@gap{adapt @cite{a}}`            => [:gap(`adapt @cite{a}`), :cite(["a"])]
+  `## @theorem{t} Safety`           => [:heading(2), :statement(:theorem, "t", "Safety")]
+  `@@cite{a} ann@example.org x @ y` => []
+  `by@cite{a}, @@@qed`              => [:cite(["a"]), :end_proof]
+  "@cite\{e\u{301}}"                => [:cite(["\u{e9}"])]
+  "`so' by @cite\{a} and `so'"      => [:cite(["a"])]
+}
+
+test error_in {
+  `@cte{a}`       => "@cte isn't a mark; write @@cte if it's prose"
+  `by@cte{a}`     => "@cte isn't a mark; write @@cte if it's prose"
+  `@Gap`          => "@Gap isn't a mark; write @@Gap if it's prose"
+  `@cite a`       => `@cite needs {…} after it`
+  `@proof(a)`     => `@proof needs {…} after it`
+  "@gap\{a\n\nb}" => `the { after @gap is never closed`
+  `@cite{a,}`     => "a name is missing"
+  `@lemma{}`      => "a name is missing"
+}
+
+test "a name is one word" {
+  expect error_in(each(`@cite{a b}`, `@lemma{a,b}`, `@assume{a:}`)).contains("isn't a name")
+}
+
+test "a mark has the line of its @, even after a mark that spans lines" {
+  var problems = Problems()
+  marks = find_marks(3, "\n@cite\{a,\nb} and\n@gap", edit problems)
+  expect marks.map(each => each.place) == [Place { file: 3, line: 2 }, Place { file: 3, line: 4 }]
+}
