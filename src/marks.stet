@@ -10,7 +10,7 @@ pub type Mark =
   | heading(level: Int)
   | statement(kind: Kind, name: Text, wording: Text)
   | assume(name: Text, wording: Text)
-  | begin_proof(name: Text?)
+  | begin_proof(name: Text?, is_empty: Bool)
   | end_proof
   | cite(names: List<Text>)
   | see(names: List<Text>)
@@ -41,14 +41,16 @@ const letters = ascii_set_where(c => c is 'a'..='z' | 'A'..='Z')
 
 pub fn find_marks(file: Size, text: Str, edit problems: Problems) -> List<Placed> {
   var marks = List<Placed>()
-  for paragraph in split_paragraphs(file, text, edit problems) {
+  paragraphs = split_paragraphs(file, text, edit problems)
+  for index, paragraph in paragraphs {
     if paragraph.heading_level is some(level) {
       marks.push(Placed { mark: :heading(level), place: paragraph.place })
     }
 
     tokens = find_tokens(paragraph)
+    next_paragraph = if paragraphs.get(index + 1) is some(next) { next.text[..] } else { "" }
     for at, token in tokens {
-      mark = read_mark(paragraph.text, token, tokens[at + 1..]) catch e {
+      mark = read_mark(paragraph.text, token, tokens[at + 1..], next_paragraph) catch e {
         problems.error(token.place, e.message)
         continue
       }
@@ -86,7 +88,7 @@ fn find_tokens(paragraph: Paragraph) -> List<Token> {
   tokens
 }
 
-fn read_mark(text: Str, token: Token, later_tokens: [Token]) -> Mark {
+fn read_mark(text: Str, token: Token, later_tokens: [Token], next_paragraph: Str) -> Mark {
   written = text[token.start..token.end]
   keyword = token.keyword
     else fail Malformed { message: "{written} isn't a mark; write @{written} if it's prose" }
@@ -99,11 +101,7 @@ fn read_mark(text: Str, token: Token, later_tokens: [Token]) -> Mark {
       :statement(kind, read_name(name), on_one_line(wording))
     }
     :assume => read_assumption(read_braces(written, rest).0)
-    :begin_proof => {
-      // "@proof(name)" mustn't pass for a proof of whatever was stated last.
-      is_named = opening_brace(rest) is not none or rest.first_bytes(1) is "(" | "["
-      :begin_proof(if is_named { read_name(read_braces(written, rest).0) } else { none })
-    }
+    :begin_proof => read_proof(written, rest, next_paragraph)
     :end_proof => :end_proof
     :cite => :cite(read_names(read_braces(written, rest).0))
     :see => :see(read_names(read_braces(written, rest).0))
@@ -111,6 +109,21 @@ fn read_mark(text: Str, token: Token, later_tokens: [Token]) -> Mark {
     :gap =>
       :gap(if opening_brace(rest) is none { "" } else { on_one_line(read_braces(written, rest).0) })
   }
+}
+
+fn read_proof(written: Str, rest: Str, next_paragraph: Str) -> Mark {
+  // "@proof(name)" mustn't pass for a proof of whatever was stated last.
+  if opening_brace(rest) is none and rest.first_bytes(1) is not "(" | "[" {
+    return :begin_proof(none, is_empty_proof(rest, next_paragraph))
+  }
+
+  (name, body) = read_braces(written, rest)
+  :begin_proof(read_name(name), is_empty_proof(body, next_paragraph))
+}
+
+fn is_empty_proof(rest: Str, next_paragraph: Str) -> Bool {
+  body = unicode.trim(rest.trim_prefix(".").trim_prefix(":"))
+  unicode.trim(if body.is_empty() { next_paragraph } else { body }).starts_with("@qed")
 }
 
 fn opening_brace(rest: Str) -> Size? {

@@ -18,7 +18,7 @@ test "a statement's wording runs to the end of its paragraph, or to the next par
     == [
       :statement(:lemma, "a", "Like @see\{b}, but"),
       :see(["b"]),
-      :begin_proof(none),
+      :begin_proof(none, false),
       :end_proof,
       :statement(:theorem, "t:1", "Yes."),
     ]
@@ -27,7 +27,7 @@ test "a statement's wording runs to the end of its paragraph, or to the next par
 test marks_of {
   `@cite{a, b}@satisfies {c}`       => [:cite(["a", "b"]), :satisfies(["c"])]
   `@assume{x:y: n is {1: 2}}`       => [:assume("x:y", `n is {1: 2}`)]
-  `@assume{x} @proof{ x }`          => [:assume("x", ""), :begin_proof("x")]
+  `@assume{x} @proof{ x }`          => [:assume("x", ""), :begin_proof("x", false)]
   `@gap. @gap{a \{ b}`              => [:gap(""), :gap(`a \{ b`)]
   `@gap{adapt @cite{a}}`            => [:gap(`adapt @cite{a}`), :cite(["a"])]
   `## @theorem{t} Safety`           => [:heading(2), :statement(:theorem, "t", "Safety")]
@@ -35,6 +35,12 @@ test marks_of {
   `by@cite{a}, @@@qed`              => [:cite(["a"]), :end_proof]
   "@cite\{e\u{301}}"                => [:cite(["\u{e9}"])]
   "`so' by @cite\{a} and `so'"      => [:cite(["a"])]
+}
+
+test "a proof with nothing in it is empty" {
+  text = each("@proof @qed", "@proof.\n@qed", "@proof\{a}\n\n\n  @qed")
+  expect marks_of(text)[0] is :begin_proof(_, true)
+  expect marks_of("@proof\n\nClear.\n\n@qed")[0] is :begin_proof(_, false)
 }
 
 test error_in {
