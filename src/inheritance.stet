@@ -118,7 +118,7 @@ pub fn find_heirs(theory: Theory, assumption: Size) -> Routes {
       if assumes(theory, each, assumption) { sources.has(each) }
     }
 
-    if stated.premises.any(premise => premise.assumption == assumption) { sources.push(id) }
+    if stated.has_premise(assumption) { sources.push(id) }
   }
 
   routes = find_routes(theory, sources, assumption)

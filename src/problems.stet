@@ -13,3 +13,9 @@ pub fn Problems.new() -> Problems { Problems {} }
 pub fn Problems.error(edit self, place: Place, message: Str) {
   @list.push(Problem { severity: :error, place, message })
 }
+
+pub fn Problems.warn(edit self, place: Place, message: Str) {
+  @list.push(Problem { severity: :warning, place, message })
+}
+
+pub fn Problems.has_errors(self) -> Bool { @list.any(problem => problem.severity == :error) }

@@ -15,6 +15,10 @@ pub data Result {
   gaps: List<Gap> = [],
 }
 
+pub fn Result.has_premise(self, assumption: Size) -> Bool {
+  @premises.any(premise => premise.assumption == assumption)
+}
+
 pub data Assumption { name: Text, wording: Text }
 
 // An assumption that a result makes itself, with the place of the mark that brought it in.

@@ -1,0 +1,76 @@
+// The files are named 0.md, 1.md and so on.
+fn read(texts: [Str]) -> (Theory?, List<Text>) {
+  var problems = Problems()
+  sources = List.filled_by(texts.size, at => Source { name: "{at}.md", text: texts[at] })
+  theory = read_notes(sources, edit problems)
+  (theory, problems.list.map(each => "{each.severity.name}: {each.message}"))
+}
+
+fn theory_of(texts: [Str]) -> Theory { read(texts).0 else panic("the notes have an error") }
+
+fn problems_in(text: Str) -> Text { read([text]).1.join("\n") }
+
+// As in "lemma: first second", for each result.
+fn premises_of(texts: [Str]) -> List<Text> {
+  theory = theory_of(texts)
+  theory.results.map(stated => {
+    names = stated.premises.map(premise => " {theory.assumptions[premise.assumption].name}")
+    "{stated.name}:{names.join("")}"
+  })
+}
+
+test "an assumption covers its whole section with its subsections, and no more" {
+  lines = [
+    `@assume{file}`,
+    `# One`,
+    `@lemma{above} @assume{one}`,
+    `## Inside`,
+    `@assume{inner} @lemma{below}`,
+    `## Beside`,
+    `@lemma{beside}`,
+    `# Two`,
+    `@lemma{after}`,
+  ]
+  expect premises_of([lines.join("\n"), `@lemma{elsewhere}`])
+    == ["above: one file", "below: inner one file", "beside: one file", "after: file", "elsewhere:"]
+}
+
+test "a result has the assumptions of its statement's section and of its proof's" {
+  expect premises_of([`@assume{a} @lemma{l}`, `@assume{b} @assume{a} @proof{l} x @qed`])
+    == ["l: a b"]
+}
+
+test "a proof that cites an assumption takes it on" {
+  expect premises_of([`@assume{a}`, `@lemma{l} @proof @cite{a} @qed`]) == ["l: a"]
+}
+
+test "a proof can cite a result that's stated later, in another file" {
+  theory = theory_of([`@theorem{t} @proof @cite{l} @qed`, `@lemma{l}`])
+  expect theory.citations == [Citation { from: 0, to: 1, place: Place { file: 0, line: 1 } }]
+}
+
+test "a missing proof and a citation of nothing are gaps" {
+  theory = theory_of(["@lemma\{a} @lemma\{b} @proof @cite\{c}\n@gap\{later} @qed"])
+  expect theory.results.map(stated => stated.gaps.map(gap => gap.reason))
+    == [[:no_proof], [:unknown_citation("c"), :marked("later")]]
+}
+
+test "an assumption that's made again keeps its one wording" {
+  theory = theory_of([`@assume{a}`, `@assume{a: n > 0}`, `@assume{a} @assume{a: n  > 0}`])
+  expect theory.assumptions == [Assumption { name: "a", wording: "n > 0" }]
+}
+
+test problems_in {
+  `@lemma{a} @theorem{a}`                       => "error: the name a is also used at 0.md:1"
+  `@lemma{a} @assume{a}`                        => "error: the name a is also used at 0.md:1"
+  "@assume\{a}\n@assume\{a: x}\n@assume\{a: y}" => "error: a is worded differently at 0.md:2"
+  `@assume{a} @proof{a} x @qed`                 => "error: no theorem or lemma is named a"
+  `@lemma{a} @proof x @qed @proof y @qed`       => "error: a already has a proof, at 0.md:1"
+  `@lemma{a} @proof @satisfies{a} @qed`         => "error: no assumption is named a"
+  `@lemma{a} @cite{b} @see{a}`                  => "warning: nothing is named b"
+}
+
+test "a proof is warned that it can't satisfy its own section's assumption" {
+  expect problems_in(`@assume{a} @lemma{l} @proof @satisfies{a} @qed`)
+    == "warning: l itself assumes a, so it still rests on it"
+}
