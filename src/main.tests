@@ -1,0 +1,90 @@
+// These tests run the real main on a simulated machine.
+import server/scenarios { CommandResult, run_command, write_file }
+
+const consensus: [u8] = embed "../examples/consensus.md"
+const consensus_report: [u8] = embed "../examples/consensus.out"
+
+fn with_tool(scene: fn()) { scenarios.run(main, autostart: false, scene) }
+
+fn joined(lines: [Str]) -> Text { lines.map(line => "{line}\n").join("") }
+
+test "the example's report" with scenarios {
+  with_tool(() => {
+    write_file("consensus.md", consensus)
+    expect run_command("consensus.md") == CommandResult { stdout: consensus_report.utf8_lossy() }
+  })
+}
+
+test "each kind of gap and premise, across two files" with scenarios {
+  with_tool(() => {
+    write_file("a.md", joined([`@theorem{t} @proof @cite{self, choice}`, `@cite{lost} @gap @qed`]))
+    write_file("b.md", joined([
+      `@lemma{self} @proof @cite{self, bare, empty} @gap{x} @gap{y} @qed`,
+      `@lemma{bare} @lemma{empty} @proof @qed`,
+      `# Axioms @assume{choice}`,
+    ]))
+    expect run_command("a.md b.md") == CommandResult {
+      stdout: joined([
+        "theorem t (a.md:1): incomplete",
+        "  assumes choice",
+        "    a.md:1: t cites the assumption choice",
+        "  gap in t (a.md:2)",
+        "  gap in t (a.md:2): it cites lost, which is stated nowhere",
+        "  gap in self (b.md:1): x",
+        "  gap in self (b.md:1): y",
+        "  gap in bare (b.md:2), through self: it has no proof",
+        "  gap in empty (b.md:2), through self: its proof is empty",
+        "  circular argument around self",
+        "",
+        "Circular arguments",
+        "  around self",
+        "    b.md:1: self cites self",
+        "",
+        "Unfinished lemmas, by how many results depend on them",
+        "  theorems  lemmas  unfinished lemma  stated at  why",
+        "         1       1  bare              b.md:2     no proof",
+        "         1       1  empty             b.md:2     no proof",
+        "         1       0  self              b.md:1     2 gaps, circular",
+        "",
+        "1 theorem: 0 complete, 0 conditional, 1 incomplete",
+      ]),
+    }
+  })
+}
+
+test "errors are listed in order, and there's no report" with scenarios {
+  with_tool(() => {
+    expect run_command("", input: "@theorem\{t} @proof\n@cte\{l}") == CommandResult {
+      exit_code: 2,
+      stderr: joined([
+        "stdin:1: error: this proof has no @qed",
+        "stdin:2: error: @cte isn't a mark; write @@cte if it's prose",
+      ]),
+    }
+  })
+}
+
+test "a warning doesn't stop the report" with scenarios {
+  with_tool(() => {
+    expect run_command("", input: `@see{l}`) == CommandResult {
+      stdout: "0 theorems: 0 complete, 0 conditional, 0 incomplete\n",
+      stderr: "stdin:1: warning: nothing is named l\n",
+    }
+  })
+}
+
+test "notes that can't be read" with scenarios {
+  with_tool(() => {
+    expect run_command("x")
+      == CommandResult { exit_code: 2, stderr: "assumes: \"x\": no such file or folder\n" }
+    expect run_command("", input: [0xff])
+      == CommandResult { exit_code: 2, stderr: "assumes: \"stdin\": it isn't UTF-8 text\n" }
+  })
+}
+
+test "the notes can't send control characters to the terminal" with scenarios {
+  with_tool(() => {
+    result = run_command("", input: "@theorem\{t} \u{1b}[1A @see\{\u{1b}[2K}")
+    expect result.stdout.contains("> \u{fffd}[1A") and result.stderr.contains("\u{fffd}[2K")
+  })
+}

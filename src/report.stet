@@ -1,0 +1,146 @@
+// Writes the findings as text.
+import unicode
+import ./circles { Circle }
+import ./findings { Finding, Findings, Label }
+import ./inheritance { Inherited }
+import ./place { Place }
+import ./theory { Citation, GapReason, Theory }
+import ./unfinished { Obstacle, Ranked }
+
+pub data Report { theory: Theory, findings: Findings, file_names: List<Text> }
+
+// Passes on a line at a time, since a report can be far longer than its notes.
+pub fn Report.write<E>(self, print: fn(Str) fails E) {
+  for finding in @findings.results { print_section(@finding_lines(finding), print) }
+  print_section(@circle_lines(), print)
+  print_section(@ranking_lines(), print)
+  print(@summary())
+}
+
+fn print_section<E>(lines: [Text], print: fn(Str) fails E) {
+  for line in lines { print(line) }
+  if not lines.is_empty() { print("") }
+}
+
+fn Report.finding_lines(self, finding: Finding) -> List<Text> {
+  stated = @theory.results[finding.id]
+  var lines: List<Text> = [
+    "{stated.kind.name} {stated.name} ({@locate(stated.place)}): {finding.label.name}",
+  ]
+  if not stated.statement.is_empty() { lines.push("  > {stated.statement}") }
+  for inherited in finding.assumptions { lines.append(@assumption_lines(finding.id, inherited)) }
+  for obstacle in finding.obstacles { lines.append(@obstacle_lines(obstacle)) }
+  lines
+}
+
+fn Report.assumption_lines(self, id: Size, inherited: Inherited) -> List<Text> {
+  Inherited { premise, chain } = inherited
+  assumption = @theory.assumptions[premise.assumption]
+  owner = @name_of(chain.last()?.to else id)
+  origin = match premise.source {
+    :section => "{owner} is in a section that assumes {assumption.name}"
+    :citation => "{owner} cites the assumption {assumption.name}"
+  }
+
+  var lines: List<Text> = ["  assumes {assumption.name}{after_colon(assumption.wording)}"]
+  lines.append(@chain_lines(chain))
+  lines.push("    {@locate(premise.place)}: {origin}")
+  lines
+}
+
+fn Report.chain_lines(self, chain: [Citation]) -> List<Text> {
+  chain.map(link => "    {@locate(link.place)}: {@name_of(link.from)} cites {@name_of(link.to)}")
+}
+
+fn Report.obstacle_lines(self, obstacle: Obstacle) -> List<Text> {
+  match obstacle.flaw {
+    :gaps_in(id) => @theory.results[id].gaps.map(gap => {
+      route = @route(obstacle.through, id)
+      "  gap in {@name_of(id)} ({@locate(gap.place)}){route}{after_colon(describe(gap.reason))}"
+    })
+    :circle(at) => {
+      first = @findings.circles[at].members[0]
+      ["  circular argument around {@name_of(first)}{@route(obstacle.through, first)}"]
+    }
+  }
+}
+
+// Says which of its citations leads a result to a flaw, unless it's the flawed result itself.
+fn Report.route(self, through: Size?, flawed: Size) -> Text {
+  if through is some(id) and id != flawed { ", through {@name_of(id)}" } else { "" }
+}
+
+fn describe(reason: GapReason) -> Text {
+  match reason {
+    :marked(description) => description
+    :no_proof => "it has no proof"
+    :empty_proof => "its proof is empty"
+    :unknown_citation(name) => "it cites {name}, which is stated nowhere"
+  }
+}
+
+fn Report.circle_lines(self) -> List<Text> {
+  if @findings.circles.is_empty() { return [] }
+  var lines: List<Text> = ["Circular arguments"]
+  for circle in @findings.circles {
+    lines.push("  {@circle_title(circle)}")
+    lines.append(@chain_lines(circle.chain))
+  }
+
+  lines
+}
+
+fn Report.circle_title(self, circle: Circle) -> Text {
+  others = circle.members[1..].map(id => copy @name_of(id)).join(", ")
+  "around {@name_of(circle.members[0])}{if others.is_empty() { "" } else { ", with {others}" }}"
+}
+
+fn Report.ranking_lines(self) -> List<Text> {
+  if @findings.ranking.is_empty() { return [] }
+  var rows: List<List<Text>> = [["theorems", "lemmas", "unfinished lemma", "stated at", "why"]]
+  for ranked in @findings.ranking {
+    lemma = @theory.results[ranked.id]
+    rows.push([
+      "{ranked.theorem_count}",
+      "{ranked.lemma_count}",
+      lemma.name,
+      @locate(lemma.place),
+      @why_unfinished(ranked),
+    ])
+  }
+
+  var lines: List<Text> = ["Unfinished lemmas, by how many results depend on them"]
+  for line in unicode.format_table(rows, [:right, :right]).lines() { lines.push("  {line}") }
+  lines
+}
+
+fn Report.why_unfinished(self, ranked: Ranked) -> Text {
+  gaps = @theory.results[ranked.id].gaps
+  var reasons = List<Text>()
+  if gaps.any(gap => gap.reason is :no_proof | :empty_proof) {
+    reasons.push("no proof")
+  } else if not gaps.is_empty() {
+    reasons.push(gaps.size.with_noun("gap", "gaps"))
+  }
+
+  if ranked.is_circular { reasons.push("circular") }
+  reasons.join(", ")
+}
+
+fn Report.summary(self) -> Text {
+  theorems = @findings.results.filter_map(finding => {
+    if @theory.results[finding.id].kind == :theorem { some(finding.label) } else { none }
+  })
+
+  counts =
+    Label.all.map(label => "{theorems.count(each => each == label).with_commas()} {label.name}")
+  "{theorems.size.with_noun("theorem", "theorems")}: {counts.join(", ")}"
+}
+
+fn Report.name_of(self, id: Size) -> Str { @theory.results[id].name }
+
+fn Report.locate(self, place: Place) -> Text { place.text(@file_names) }
+
+fn after_colon(text: Str) -> Text {
+  if text.is_empty() { "" } else { ": {text}" }
+}
