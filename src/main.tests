@@ -52,6 +52,29 @@ test "each kind of gap and premise, across two files" with scenarios {
   })
 }
 
+test "evidence can't rest on the assumption that it's meant to satisfy" with scenarios {
+  notes = joined([
+    `# Inside @assume{a}`,
+    `@lemma{inside} @proof Clear. @qed`,
+    `# Outside`,
+    `@lemma{outside} @proof Clear. @qed`,
+    `@theorem{fair} @proof @cite{inside} @satisfies{a by outside} @qed`,
+    `@theorem{begs} @proof @cite{inside} @satisfies{a by inside} @qed`,
+  ])
+  with_tool(() => {
+    expect run_command("", input: notes).stdout == joined([
+      "theorem fair (stdin:5): complete",
+      "",
+      "theorem begs (stdin:6): conditional",
+      "  assumes a",
+      "    stdin:6: begs cites inside as evidence",
+      "    stdin:1: inside is in a section that assumes a",
+      "",
+      "2 theorems: 1 complete, 1 conditional, 0 incomplete",
+    ])
+  })
+}
+
 test "errors are listed in order, and there's no report" with scenarios {
   with_tool(() => {
     expect run_command("", input: "@theorem\{t} @proof\n@cte\{l}") == CommandResult {

@@ -14,7 +14,7 @@ pub type Mark =
   | end_proof
   | cite(names: List<Text>)
   | see(names: List<Text>)
-  | satisfies(names: List<Text>)
+  | satisfies(names: List<Text>, evidence: List<Text>)
   | gap(description: Text)
 
 pub data Placed { mark: Mark, place: Place }
@@ -105,7 +105,7 @@ fn read_mark(text: Str, token: Token, later_tokens: [Token], next_paragraph: Str
     :end_proof => :end_proof
     :cite => :cite(read_names(read_braces(written, rest).0))
     :see => :see(read_names(read_braces(written, rest).0))
-    :satisfies => :satisfies(read_names(read_braces(written, rest).0))
+    :satisfies => read_satisfies(read_braces(written, rest).0)
     :gap =>
       :gap(if opening_brace(rest) is none { "" } else { on_one_line(read_braces(written, rest).0) })
   }
@@ -156,6 +156,13 @@ fn read_assumption(inside: Str) -> Mark {
   text = on_one_line(inside)
   (name, wording) = text.cut_text(": ")
   :assume(read_name(name), wording else "")
+}
+
+// Reads "names" or "names by names".
+fn read_satisfies(inside: Str) -> Mark {
+  text = on_one_line(inside)
+  (names, evidence) = text.cut_text(" by ")
+  :satisfies(read_names(names), if evidence is some(cited) { read_names(cited) } else { [] })
 }
 
 fn read_names(inside: Str) -> List<Text> { inside.split(',').list().map(name => read_name(name)) }

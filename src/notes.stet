@@ -1,6 +1,6 @@
 // Reads a set of notes, and looks up their names to make a Theory.
 import ./marks { find_marks }
-import ./outline { Assumed, Outline, Proof, Statement }
+import ./outline { Assumed, Outline, Proof, Reference, Statement }
 import ./place { Place }
 import ./problems { Problems }
 import ./theory { Assumption, Citation, Gap, Premise, Result, Theory }
@@ -105,11 +105,10 @@ fn Linker.add_proof(edit self, outline: Outline, proof: Proof, edit problems: Pr
   // A proof that's put off until another section may use that section's assumptions too.
   @add_section_premises(outline, id, proof.section)
   @results[id].gaps = proof.gaps
-  for cited in proof.cited { @add_citation(id, cited.name, cited.place) }
+  for cited in proof.cited { @add_citation(id, cited, is_evidence: false) }
+  for cited in proof.evidence { @add_citation(id, cited, is_evidence: true) }
   @results[id].gaps.sort_by(gap => gap.place.line)
-  for satisfied in proof.satisfied {
-    @add_satisfied(id, satisfied.name, satisfied.place, edit problems)
-  }
+  for satisfied in proof.satisfied { @add_satisfied(id, satisfied, edit problems) }
 }
 
 fn Linker.add_section_premises(edit self, outline: Outline, id: Size, section: Size) {
@@ -125,9 +124,10 @@ fn Linker.add_premise(edit self, id: Size, premise: Premise) {
   if not @results[id].has_premise(premise.assumption) { @results[id].premises.push(premise) }
 }
 
-fn Linker.add_citation(edit self, id: Size, name: Str, place: Place) {
+fn Linker.add_citation(edit self, id: Size, cited: Reference, is_evidence: Bool) {
+  Reference { name, place } = cited
   match @meaning_of(name) {
-    some(:result(to)) => @citations.push(Citation { from: id, to, place })
+    some(:result(to)) => @citations.push(Citation { from: id, to, place, is_evidence })
     some(:assumption(assumption)) =>
       @add_premise(id, Premise { assumption, source: :citation, place })
     // Drafts cite lemmas that nobody has written yet.
@@ -135,7 +135,8 @@ fn Linker.add_citation(edit self, id: Size, name: Str, place: Place) {
   }
 }
 
-fn Linker.add_satisfied(edit self, id: Size, name: Str, place: Place, edit problems: Problems) {
+fn Linker.add_satisfied(edit self, id: Size, satisfied: Reference, edit problems: Problems) {
+  Reference { name, place } = satisfied
   assumption =
     @assumption_named(name) else return problems.error(place, "no assumption is named {name}")
   if @results[id].has_premise(assumption) {

@@ -18,6 +18,7 @@ pub data Proof {
   section: Size,
   cited: List<Reference> = [],
   satisfied: List<Reference> = [],
+  evidence: List<Reference> = [],
   gaps: List<Gap> = [],
 }
 
@@ -91,10 +92,11 @@ fn Outline.add_mark(
     } else {
       @mentions.append(references(names, place))
     }
-    :satisfies(names) => {
+    :satisfies(names, evidence) => {
       edit proof =
         cursor.open_proof else return problems.error(place, "@satisfies belongs in a proof")
       proof.satisfied.append(references(names, place))
+      proof.evidence.append(references(evidence, place))
     }
     :gap(description) => {
       edit proof = cursor.open_proof else return problems.error(place, "@gap belongs in a proof")
@@ -106,7 +108,7 @@ fn Outline.add_mark(
 fn is_refused_in_proof(mark: Mark) -> Bool {
   match mark {
     :heading(_) | :statement(_, _, _) | :assume(_, _) | :begin_proof(_, _) => true
-    :end_proof | :cite(_) | :see(_) | :satisfies(_) | :gap(_) => false
+    :end_proof | :cite(_) | :see(_) | :satisfies(_, _) | :gap(_) => false
   }
 }
 

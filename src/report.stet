@@ -49,7 +49,10 @@ fn Report.assumption_lines(self, id: Size, inherited: Inherited) -> List<Text> {
 }
 
 fn Report.chain_lines(self, chain: [Citation]) -> List<Text> {
-  chain.map(link => "    {@locate(link.place)}: {@name_of(link.from)} cites {@name_of(link.to)}")
+  chain.map(link => {
+    purpose = if link.is_evidence { " as evidence" } else { "" }
+    "    {@locate(link.place)}: {@name_of(link.from)} cites {@name_of(link.to)}{purpose}"
+  })
 }
 
 fn Report.obstacle_lines(self, obstacle: Obstacle) -> List<Text> {

@@ -28,8 +28,9 @@ pub type PremiseSource = section | citation
 pub data Gap { reason: GapReason, place: Place }
 pub type GapReason = marked(Text) | no_proof | empty_proof | unknown_citation(Text)
 
-// The proof of the result `from` cites the result `to`.
-pub data Citation { from: Size, to: Size, place: Place }
+// The proof of the result `from` cites the result `to`. Evidence is cited to show that an
+// assumption is satisfied, so it mustn't lean on that claim, or on another that leans on it.
+pub data Citation { from: Size, to: Size, place: Place, is_evidence: Bool = false }
 
 pub type Theory {
   pub readonly results: List<Result>,
@@ -80,7 +81,7 @@ pub fn Theory.new(
 
 // Whether a citation passes on an assumption, if the cited result rests on it.
 pub fn Theory.carries(self, citation: Citation, assumption: Size) -> Bool {
-  not @results[citation.from].satisfies.has(assumption)
+  citation.is_evidence or not @results[citation.from].satisfies.has(assumption)
 }
 
 // A graph with an edge from each result to each one that it cites.
