@@ -1,4 +1,4 @@
-// assumes [FILE...]
+// assumes [--lemmas] [--check] [FILE...]
 //
 // Reads mathematical notes, and prints what each theorem rests on.
 import cli
@@ -11,10 +11,15 @@ import ./report { Report }
 
 // Shows the assumptions and gaps that each theorem in the notes rests on. With no FILE, it reads
 // standard input.
-data Options { files: List<cli.File> }
+data Options {
+  files: List<cli.File>,
+  lemmas: Bool,  // show what each lemma rests on too
+  check: Bool,   // exit with 1 if a theorem is incomplete
+}
 
 Options is cli.Cli { files as "FILE" }
 
+const exit_incomplete: u8 = 1
 const exit_bad_input: u8 = 2
 const exit_output_lost: u8 = 3
 
@@ -28,12 +33,17 @@ fn main() -> u8 {
   print_problems(problems, file_names)
   theory = parsed else return exit_bad_input
 
-  report = Report { findings: trace_theory(theory, includes_lemmas: false), theory, file_names }
+  report = Report {
+    findings: trace_theory(theory, includes_lemmas: options.lemmas),
+    theory,
+    file_names,
+  }
+
   print_report(report) catch e {
     return io.report(exit_output_lost, "assumes: output was lost: {e}")
   }
 
-  0
+  if options.check and report.theorem_labels().has(:incomplete) { exit_incomplete } else { 0 }
 }
 
 fn read_sources(files: [cli.File]) -> List<Source> {

@@ -75,6 +75,21 @@ test "evidence can't rest on the assumption that it's meant to satisfy" with sce
   })
 }
 
+test "--lemmas shows lemmas, and the summary still counts theorems" with scenarios {
+  with_tool(() => {
+    expect run_command("--lemmas", input: `@lemma{l} @proof Clear. @qed`).stdout
+      == "lemma l (stdin:1): complete\n\n0 theorems: 0 complete, 0 conditional, 0 incomplete\n"
+  })
+}
+
+test "--check fails only for an incomplete theorem" with scenarios {
+  with_tool(() => {
+    expect run_command("--check", input: `@theorem{t}`).exit_code == 1
+    conditional = `@assume{a} @lemma{unused} @theorem{t} @proof Clear. @qed`
+    expect run_command("--check --lemmas", input: conditional).exit_code == 0
+  })
+}
+
 test "errors are listed in order, and there's no report" with scenarios {
   with_tool(() => {
     expect run_command("", input: "@theorem\{t} @proof\n@cte\{l}") == CommandResult {

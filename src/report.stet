@@ -130,11 +130,14 @@ fn Report.why_unfinished(self, ranked: Ranked) -> Text {
   reasons.join(", ")
 }
 
-fn Report.summary(self) -> Text {
-  theorems = @findings.results.filter_map(finding => {
+pub fn Report.theorem_labels(self) -> List<Label> {
+  @findings.results.filter_map(finding => {
     if @theory.results[finding.id].kind == :theorem { some(finding.label) } else { none }
   })
+}
 
+fn Report.summary(self) -> Text {
+  theorems = @theorem_labels()
   counts =
     Label.all.map(label => "{theorems.count(each => each == label).with_commas()} {label.name}")
   "{theorems.size.with_noun("theorem", "theorems")}: {counts.join(", ")}"
