@@ -21,4 +21,4 @@
 4. A reference in commentary creates no dependency.
 5. Every gap and circular argument that a theorem rests on is listed under it, and the ranking
    counts each result that depends on a lemma exactly once.
-6. A mistake in the marks never makes a result look more finished than it is.
+6. A mark that's misspelled, malformed or out of place is reported, and never quietly skipped.

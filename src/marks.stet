@@ -32,7 +32,7 @@ table Keyword | word: Str   | starts_part: Bool {
   gap         | "gap"       | false
 }
 
-// An @ and the word after it, by their offsets in a paragraph.
+// A word and the @ before it, by their offsets in a paragraph.
 data Token { start: Size, end: Size, place: Place, keyword: Keyword? }
 
 data Malformed { message: Text }
@@ -67,29 +67,46 @@ fn find_tokens(paragraph: Paragraph) -> List<Token> {
   var tokens = List<Token>(), place = paragraph.place, at = 0
   while at < text.size {
     start = at
-    at += 1
     if text[start] == '\n' { place.line += 1 }
-    if text[start] != '@' { continue }
-    if text.get(at) == '@' {  // "@@" is an @ that starts no mark.
-      at += 1
+    if text.bytes[start..].starts_with("@@") {  // This is an @ that starts no mark.
+      at += 2
       continue
     }
 
-    at = text.skip(at, letters)
-    word = text[start + 1..at]
-    keyword = Keyword.all.first_where(each => each.word == word)
-    follows_word = start > 0 and (text[start - 1].is_letter() or text[start - 1].is_digit())
-    is_mail_address = follows_word and keyword is none and text.get(at) != '{'
-    if not word.is_empty() and not is_mail_address {
-      tokens.push(Token { start, end: at, place, keyword })
+    word_start = if text[start] == '@' { start + 1 } else { start }
+    at = text.skip(word_start, letters)
+    if at == word_start {
+      at = start + 1
+      continue
     }
+
+    keyword = Keyword.all.first_where(each => each.word == text[word_start..at])
+    token = Token { start, end: at, place, keyword }
+    if is_meant_as_mark(text, token) { tokens.push(token) }
   }
 
   tokens
 }
 
+// This errs toward yes, since a mark that's taken for prose could hide a citation or a gap.
+fn is_meant_as_mark(text: Str, token: Token) -> Bool {
+  before = if token.start == 0 { ' ' } else { text[token.start - 1] }
+  has_brace = text.get(token.end) == '{'
+  if text[token.start] != '@' {
+    // The @ was forgotten, unless this is an escaped mark or a command of TeX's.
+    return token.keyword is not none and has_brace and before is not '@' | '\\'
+  }
+
+  is_mail_address = (before.is_letter() or before.is_digit()) and not has_brace
+  token.keyword is not none or not is_mail_address
+}
+
 fn read_mark(text: Str, token: Token, later_tokens: [Token], next_paragraph: Str) -> Mark {
   written = text[token.start..token.end]
+  if not written.starts_with("@") {
+    fail Malformed { message: "{written}\{ needs an @ before it, or @@ if it's prose" }
+  }
+
   keyword = token.keyword
     else fail Malformed { message: "{written} isn't a mark; write @{written} if it's prose" }
   rest = text[token.end..]

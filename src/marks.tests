@@ -25,6 +25,7 @@ test "a statement's wording runs to the end of its paragraph, or to the next par
 }
 
 test marks_of {
+  `\cite{knuth} excite{s} a gap`    => []
   `@cite{a, b}@satisfies {c}`       => [:cite(["a", "b"]), :satisfies(["c"], [])]
   "@satisfies\{a, b by\nc, d}"      => [:satisfies(["a", "b"], ["c", "d"])]
   `@assume{x:y: n is {1: 2}}`       => [:assume("x:y", `n is {1: 2}`)]
@@ -45,6 +46,7 @@ test "a proof with nothing in it is empty" {
 }
 
 test error_in {
+  `by cite{a}`    => `cite{ needs an @ before it, or @@ if it's prose`
   `@cte{a}`       => "@cte isn't a mark; write @@cte if it's prose"
   `by@cte{a}`     => "@cte isn't a mark; write @@cte if it's prose"
   `@Gap`          => "@Gap isn't a mark; write @@Gap if it's prose"

@@ -74,3 +74,14 @@ test "a proof is warned that it can't satisfy its own section's assumption" {
   expect problems_in(`@assume{a} @lemma{l} @proof @satisfies{a} @qed`)
     == "warning: l itself assumes a, so it still rests on it"
 }
+
+// Dropping any one byte from a mark must give an error, a gap, or the same dependency.
+test "a typo in the marks doesn't hide a citation" {
+  notes = `@lemma{l} @theorem{t} @proof By @cite{l}. @qed`
+  at = each(0..notes.size)
+  if read(["{notes[..at]}{notes[at + 1..]}"]).0 is some(theory) {
+    expect theory.results.all(stated => {
+      stated.name != "t" or not stated.gaps.is_empty() or theory.citations.size == 1
+    })
+  }
+}
