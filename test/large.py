@@ -1,0 +1,63 @@
+#!/usr/bin/env python3
+"""Runs the built program on notes that are far larger than anyone would write by hand."""
+import os
+import random
+import subprocess
+import time
+
+
+def report_on(title, parts):
+    with open("notes.md", "w") as notes:
+        notes.write("\n\n".join(parts))
+    began = time.monotonic()
+    run = subprocess.run([os.environ["PROGRAM"], "notes.md"], capture_output=True, check=True)
+    print(f"{title}: {time.monotonic() - began:.2f} s, {len(run.stdout):,} bytes of report")
+    assert run.stderr == b"", run.stderr[:500]
+    return run.stdout.decode().splitlines()
+
+
+def lemma(number, proof):
+    return f"@lemma{{l{number}}} Something holds.\n@proof {proof} @qed"
+
+
+def theorem(number, proof):
+    return f"@theorem{{t{number}}} Something holds.\n@proof {proof} @qed"
+
+
+def cite(*numbers):
+    return "@cite{" + ", ".join(f"l{number}" for number in numbers) + "}"
+
+
+size = 100_000
+top = theorem(0, cite(size - 1))
+steps = [lemma(number, cite(number - 1)) for number in range(1, size)]
+
+lines = report_on("a chain", ["# Base @assume{a}", lemma(0, "@gap"), "# Rest", *steps, top])
+assert sum(" cites " in line for line in lines) == size
+assert lines[-3].split()[:3] == ["1", str(size - 1), "l0"], lines[-3]
+
+lines = report_on("a circle", [lemma(0, cite(size - 1)), *steps, top])
+assert sum(line.endswith(" circular") for line in lines) == size
+assert lines[-1] == "1 theorem: 0 complete, 0 conditional, 1 incomplete"
+
+# The number of ways down doubles at about every other lemma.
+ladder = [lemma(number, cite(number - 1, number - 2)) for number in range(2, size)]
+lines = report_on("a ladder", [lemma(0, "Clear."), lemma(1, "Clear."), *ladder, top])
+assert lines[-1] == "1 theorem: 1 complete, 0 conditional, 0 incomplete"
+
+# 20,000 lemmas in 200 sections, each of which has an assumption, five gaps and a theorem.
+choose = random.Random(1)
+book = [lemma(0, "Clear.")]
+for number in range(1, 20_001):
+    if number % 100 == 1:
+        book.append(f"# Section @assume{{a{number}}}")
+    cited = cite(*(choose.randrange(number) for _ in range(4)))
+    book.append(lemma(number, cited + (" @gap{later}" if number % 20 == 0 else "")))
+    if number % 100 == 0:
+        book.append(theorem(number, cite(number)))
+lines = report_on("a book", book)
+assert sum(line.endswith(" 1 gap") for line in lines) == 1000
+assert lines[-1] == "200 theorems: 0 complete, 0 conditional, 200 incomplete"
+
+lines = report_on("one paragraph", [" ".join([lemma(0, "Clear."), *steps, top]).replace("\n", " ")])
+assert lines[-1] == "1 theorem: 1 complete, 0 conditional, 0 incomplete"
