@@ -22,3 +22,27 @@
 5. Every gap and circular argument that a theorem rests on is listed under it, and the ranking
    counts each result that depends on a lemma exactly once.
 6. A mark that's misspelled, malformed or out of place is reported, and never quietly skipped.
+
+## Other rules
+- An error stops the report, since it could change what a theorem rests on. A warning doesn't.
+  Errors in names are reported only once the marks themselves are in order.
+- Results and assumptions share one set of names across all the files. A name is case-sensitive,
+  can't end in a colon, and has no space, comma, brace or @.
+- It's an error to use a name twice, to word one assumption in two ways, to prove a result twice,
+  or to satisfy something that isn't an assumption.
+- An unknown name in commentary gets a warning.
+- A proof ends in its own file, and holds no heading, statement, `@assume` or other proof.
+- A proof has to name its result if a heading comes between them.
+- A mark's braces close within its paragraph. Marks inside a gap's description still count.
+- A mark's word and brace with no @, as in `cite{a}`, is an error.
+- A proof that cites an assumption takes it on, even from outside its section.
+- An `@assume` above the first heading covers its whole file, and never another file.
+- A heading is a line that begins with one to six #, or a one-line title with no @ in it that's
+  underlined with three or more = or -. There are none inside a fenced block or an HTML comment,
+  and one of those that's never closed is an error.
+- Results are printed in the order of the notes, which also breaks ties in the ranking.
+- Each assumption is explained by one shortest chain. A gap or a circle that isn't cited directly
+  is shown with just the first citation that leads to it.
+- Results that all depend on each other are reported as one circular argument, named after the
+  first of them, with a shortest circle through it.
+- Files must be UTF-8. Control characters are printed as U+FFFD.
