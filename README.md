@@ -74,7 +74,9 @@ These are proved, for any results and citations that have been read from the not
   makes it, and along which no proof stops it with `@satisfies`.
 - Every theorem gets a finding, and every assumption that has such a chain is in it. A complete
   result has none.
-- A `@see`, or a `@cite` while no proof is open, adds nothing to any proof, statement or section.
+
+It's also proved that, as marks are sorted into proofs, a `@see` or a `@cite` outside a proof adds
+nothing to any proof. That later steps make no dependency of one is only tested.
 
 These are only tested, by examples and against a slow model on random notes:
 - Finding the marks in prose, the reach of a section, and looking up names.

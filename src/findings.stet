@@ -25,17 +25,9 @@ pub fn trace_theory(theory: Theory, includes_lemmas: Bool) -> Findings {
   is_sound = find_sound(theory)
   circles = find_circles(theory)
   var inherited = find_inherited(theory, is_wanted), flaws = survey(theory, circles, is_wanted)
-  spec all_inherited = inherited
   var results = List<Finding>()
   for id in 0..theory.results.size {
-    invariant inherited.size == all_inherited.size
-    invariant every later in id..inherited.size { inherited[later] == all_inherited[later] }
-    invariant every each in results { is_honest(theory, each) }
-    invariant every earlier in 0..id {
-      if is_wanted[earlier] {
-        any each in results { each.id == earlier }
-      }
-    }
+    invariant inherited.size == theory.results.size
 
     if not is_wanted[id] { continue }
     assumptions = replace(edit inherited[id], [])

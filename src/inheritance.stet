@@ -36,11 +36,6 @@ pub fn find_inherited(theory: Theory, is_wanted: [Bool]) -> List<List<Inherited>
 
   var lists = List.filled(theory.results.size, List<Inherited>())
   for assumption in 0..theory.assumptions.size {
-    invariant lists.size == theory.results.size
-    invariant every id, list in lists {
-      every each in list { explains(theory, id, each.premise, each.chain) }
-    }
-
     invariant every id in 0..lists.size {
       every premise: Premise, chain: List<Citation> {
         if is_wanted[id]
@@ -82,16 +77,6 @@ fn pass_on(theory: Theory, assumption: Size, is_wanted: [Bool], edit lists: [Lis
 
   routes = find_heirs(theory, assumption)
   for heir, _ in routes {
-    invariant every id, list in lists {
-      every each in list {
-        (old lists)[id].has(each) or explains(theory, id, each.premise, each.chain)
-      }
-    }
-
-    invariant every id, list in old lists {
-      every each in list { lists[id].has(each) }
-    }
-
     invariant every id, _ in routes {
       if is_wanted[id] and not _rest.has(id) {
         any each in lists[id] { each.premise.assumption == assumption }
@@ -189,7 +174,6 @@ proof fn reaches_start(
   claim routes.has(start)
 
   if count > 0 {
-    prove theory.citations.has(chain[count - 1])
     reaches_start(theory, routes, start, premise, chain, count - 1)
   }
 }

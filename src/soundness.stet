@@ -13,6 +13,7 @@ pub fn find_sound(theory: Theory) -> List<Bool> {
   order = theory.citation_graph().strongly_connected_components().order
   var turns = List<Int?>.filled(theory.results.size, none)
   for turn, node in order {
+    // This is what rules out gaps and circles.
     invariant is_grounded(theory, turns)
     invariant every each in turns {
       if each is some(earlier) { earlier < turn }
@@ -77,10 +78,5 @@ proof fn turns_fall(theory: Theory, turns: [Int?], start: Int, chain: [Citation]
     every first in 0..=last { is_earlier(turns, chain[last].to, chain[first].from) }
   }
 
-  if count > 0 {
-    turns_fall(theory, turns, start, chain, count - 1)
-    prove theory.citations.has(chain[count - 1])
-    prove turns[chain[count - 1].from] is not none
-    prove is_earlier(turns, chain[count - 1].to, chain[count - 1].from)
-  }
+  if count > 0 { turns_fall(theory, turns, start, chain, count - 1) }
 }

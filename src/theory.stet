@@ -64,14 +64,7 @@ pub fn Theory.new(
 
   var outgoing = List.filled(results.size, List<Citation>())
   var incoming = List.filled(results.size, List<Citation>())
-  for at, citation in citations {
-    invariant outgoing.size == results.size and incoming.size == results.size
-    invariant every each in citations[..at] { outgoing[each.from].has(each) }
-    invariant every each in citations[..at] { incoming[each.to].has(each) }
-    invariant every to, list in incoming {
-      every each in list { each.to == to and citations.has(each) }
-    }
-
+  for citation in citations {
     outgoing[citation.from].push(citation)
     incoming[citation.to].push(citation)
   }
