@@ -1,16 +1,7 @@
 # Notes
 
 ## Open questions about the spec
-- **Does an assumption cover results that stand above it in its section?** It does here, and it
-  covers subsections too. Reporting one assumption too many is safer than hiding one.
-- **Can a proof satisfy an assumption of its own section?** Not here. The proof was free to use
-  the assumption, so the result keeps it, and the claim gets a warning.
-- **Is a result with assumptions but no gaps complete?** It's labeled `conditional`. `complete`
-  is kept for a result that rests on nothing at all.
-- **Which lemmas are unfinished?** Those with work of their own to do: a gap, no proof, or a part
-  in a circular argument. A lemma that only cites one of those isn't ranked.
-- **How much depends on a lemma?** The number of theorems that rest on it, however indirectly,
-  and then the number of other lemmas.
+None.
 
 ## Rules that must always hold
 1. A result is never labeled complete, or conditional, while it depends on a gap or a circular
@@ -24,6 +15,18 @@
 6. A mark that's misspelled, malformed or out of place is reported, and never quietly skipped.
 
 ## Other rules
+These five readings of the spec are settled, since the owner has confirmed them:
+- An assumption covers the results that stand above it in its section, and subsections too.
+- A proof can't satisfy an assumption of its own section. It was free to use the assumption, so
+  the result keeps it, and the claim gets a warning.
+- A result with assumptions but no gaps is `conditional`. `complete` is kept for a result that
+  rests on nothing at all.
+- A lemma is unfinished if it has work of its own to do: a gap, no proof, or a part in a circular
+  argument. A lemma that only cites one of those isn't ranked.
+- How much depends on a lemma is the number of theorems that rest on it, however indirectly, and
+  then the number of other lemmas.
+
+The rest are finer points:
 - An error stops the report, since it could change what a theorem rests on. A warning doesn't.
   Errors in names are reported only once the marks themselves are in order.
 - Results and assumptions share one set of names across all the files. A name is case-sensitive,
