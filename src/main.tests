@@ -126,3 +126,134 @@ test "the notes can't send control characters to the terminal" with scenarios {
     expect result.stdout.contains("> \u{fffd}[1A") and result.stderr.contains("\u{fffd}[2K")
   })
 }
+
+// Runs `assumes --check` on a file that has these lines.
+fn check_notes(lines: [Str]) -> CommandResult {
+  write_file("notes.md", joined(lines))
+  run_command("--check notes.md")
+}
+
+fn hidden_mark_warning(line: Int) -> Text {
+  "notes.md:{line}: warning: the marks in this comment don't count\n"
+}
+
+// The report on notes that begin with "@theorem{t} T.", and have only these gaps.
+fn report_of_gaps(gaps: [(Int, Str)]) -> Text {
+  listed = gaps.map(((line, why)) => "  gap in t (notes.md:{line}): {why}\n").join("")
+  summary = "1 theorem: 0 complete, 0 conditional, 1 incomplete"
+  "theorem t (notes.md:1): incomplete\n  > T.\n{listed}\n{summary}\n"
+}
+
+test "a proof that's commented out is no proof" with scenarios {
+  with_tool(() => {
+    expect check_notes([`@theorem{t} T.`, "", "<!--", "@proof A wrong argument. @qed", "-->"])
+      == CommandResult {
+        exit_code: 1,
+        stdout: report_of_gaps([(1, "it has no proof")]),
+        stderr: hidden_mark_warning(3),
+      }
+  })
+}
+
+test "a proof that holds nothing but comments is empty" with scenarios {
+  notes = [`@theorem{t} T.`, "@proof <!-- TODO -->", "", "<!-- try induction -->", "", "@qed"]
+  with_tool(() => {
+    expect check_notes(notes)
+      == CommandResult { exit_code: 1, stdout: report_of_gaps([(2, "its proof is empty")]) }
+  })
+}
+
+test "a @satisfies that's commented out removes no assumption" with scenarios {
+  notes = [
+    `# Finite`,
+    `@assume{finite: Few states.}`,
+    `@lemma{l} L.`,
+    `@proof By counting. @qed`,
+    `# Results`,
+    `@theorem{t} T.`,
+    `@proof By @cite{l}. <!-- @satisfies{finite} was wrong --> @qed`,
+  ]
+  with_tool(() => {
+    expect check_notes(notes) == CommandResult {
+      stdout: joined([
+        "theorem t (notes.md:6): conditional",
+        "  > T.",
+        "  assumes finite: Few states.",
+        "    notes.md:7: t cites l",
+        "    notes.md:2: l is in a section that assumes finite",
+        "",
+        "1 theorem: 0 complete, 1 conditional, 0 incomplete",
+      ]),
+      stderr: hidden_mark_warning(7),
+    }
+  })
+}
+
+test "a comment makes no dependency, and is no part of a statement's wording" with scenarios {
+  notes = [
+    `@lemma{l} L.`,
+    `@proof @gap @qed`,
+    "",
+    `@theorem{t} Every <!-- nearly every? --> run ends.`,
+    `@proof Directly. <!-- was by @cite{l} --> @qed`,
+  ]
+  with_tool(() => {
+    expect check_notes(notes) == CommandResult {
+      stdout: joined([
+        "theorem t (notes.md:4): complete",
+        "  > Every run ends.",
+        "",
+        "Unfinished lemmas, by how many results depend on them",
+        "  theorems  lemmas  unfinished lemma  stated at   why",
+        "         0       0  l                 notes.md:1  1 gap",
+        "",
+        "1 theorem: 1 complete, 0 conditional, 0 incomplete",
+      ]),
+      stderr: hidden_mark_warning(5),
+    }
+  })
+}
+
+test "a comment that spans paragraphs gets one warning, and moves no line" with scenarios {
+  notes = [
+    `@theorem{t} T.`,
+    `@proof By induction. <!-- the old draft: @qed`,
+    "",
+    `# Old`,
+    `@assume{a: A.}`,
+    `@theorem{t} Old wording. @cite{`,
+    `--> @gap{the step} @qed`,
+  ]
+  with_tool(() => {
+    expect check_notes(notes) == CommandResult {
+      exit_code: 1,
+      stdout: report_of_gaps([(7, "the step")]),
+      stderr: hidden_mark_warning(2),
+    }
+  })
+}
+
+test "no comment opens in a fenced block, or straight after a backtick" with scenarios {
+  notes = [
+    `@theorem{t} T.`,
+    "@proof The lexer reads `<!--` @gap\{nesting} and then `-->`.",
+    "```",
+    `<!-- @gap{long input} -->`,
+    "```",
+    "@qed",
+  ]
+  with_tool(() => {
+    expect check_notes(notes)
+      == CommandResult { exit_code: 1, stdout: report_of_gaps([(2, "nesting"), (4, "long input")]) }
+  })
+}
+
+test "a comment that's never closed is an error" with scenarios {
+  notes = [`@theorem{t} T.`, "@proof Directly. @qed <!-- check this", "", `@theorem{u} U.`]
+  with_tool(() => {
+    expect check_notes(notes) == CommandResult {
+      exit_code: 2,
+      stderr: "notes.md:2: error: this comment is never closed by -->\n",
+    }
+  })
+}
