@@ -18,6 +18,7 @@ data Draft {
   satisfies: List<Int>,
   evidence: List<Int>,
   mentions: List<Int>,
+  comment: Text = "",  // To put in and around its statement and proof. The model never reads it.
 }
 
 fn pick(edit rng: random.Rng, most: Int, below: Int) -> List<Int> {
@@ -60,12 +61,15 @@ fn prose_of(drafts: [Draft]) -> Text {
     if draft.heading_level is some(level) { text.add("{"#".repeat(level)} Title\n") }
     remark = marks("cite", "r", draft.mentions)
     text.add("@{if draft.is_theorem { "theorem" } else { "lemma" }}\{r{id}} Like{remark}.\n")
+    text.add(draft.comment)
     if draft.has_proof {
       text.add("@proof Compare{marks("see", "r", draft.mentions)}.\n")
-      text.add("By{marks("cite", "r", draft.cites)}.\n\n")
+      text.add("By{draft.comment}{marks("cite", "r", draft.cites)}.\n\n")
       evidence = draft.evidence.map(cited => " by r{cited}").join("")
       for each in draft.satisfies { text.add("@satisfies\{a{each}{evidence}}\n") }
       text.add(if draft.has_gap { "@gap\{later} @qed\n" } else { "@qed\n" })
+    } else if id % 2 == 1 {  // An empty proof is as good as none.
+      text.add("@proof{draft.comment}\n\n{draft.comment}\n\n@qed\n")
     }
 
     text.add("Recall{remark}.{marks("assume", "a", draft.assumes)}\n\n")
@@ -208,6 +212,18 @@ fn compare_with_model(drafts: [Draft], includes_lemmas: Bool) {
 
 test "the findings agree with the model" (seed: u64, includes_lemmas: Bool) {
   compare_with_model(random_drafts(seed), includes_lemmas)
+}
+
+test "the findings agree with the model, whatever notes are commented out" (
+  seed: u64,
+  hidden: u64,
+) {
+  var drafts = random_drafts(seed)
+  for id, edit draft in drafts {
+    draft.comment = "<!--{prose_of(random_drafts(hidden +% u64(id)))}-->"
+  }
+
+  compare_with_model(drafts, includes_lemmas: true)
 }
 
 test "the random notes have every label, and long chains" {

@@ -1,0 +1,123 @@
+// Writes notes with comments in any place, and with anything inside them. What each comment holds
+// is known from how it was built, and not from the program's own reading.
+import ./marks { Placed, find_marks }
+import ./problems { Problem, Problems }
+
+// What a piece of text is taken for outside a comment. A mark needn't be well formed.
+type Role = prose | mark | unknown_word
+
+// No piece begins with a letter, so none can change the word before it.
+table Piece | text: Str                 | role: Role {
+  word      | "é"                       | :prose
+  space     | " "                       | :prose
+  new_line  | "\n"                      | :prose
+  blank     | "\r\n\r\n"                | :prose
+  hash      | "#"                       | :prose
+  heading   | "\n# "                    | :prose
+  underline | "\n\nTitle\n---\n"        | :prose
+  braces    | `{a}`                     | :prose
+  escaped   | `@@cite{a}`               | :prose
+  address   | "(ann@example.org)"       | :prose
+  quoted    | "`<!--`."                 | :prose
+  theorem   | `@theorem{t}`             | :mark
+  lemma     | "@lemma"                  | :mark
+  assume    | `@assume{a: A.}`          | :mark
+  begin     | "@proof"                  | :mark
+  qed       | "@qed"                    | :mark
+  cite      | `@cite{`                  | :mark
+  close     | "1}"                      | :prose
+  see       | `@see{a}`                 | :mark
+  satisfies | `@satisfies{a}`           | :mark
+  gap       | "@gap"                    | :mark
+  no_at     | `(cite{a})`               | :mark
+  code      | "\n~~~\n<!-- @gap\n~~~\n" | :mark
+  todo      | "(@todo)"                 | :unknown_word
+}
+
+// A comment can also hold things that would swallow the text after them if they were read.
+type Hidden = piece(Piece) | fence | opener | backtick | arrow
+type Part = visible(Piece) | comment(List<Hidden>)
+
+fn Hidden.text(self) -> Str {
+  match self {
+    :piece(piece) => piece.text
+    :fence => "\n```\n"
+    :opener => "<!--"
+    :backtick => "`"
+    :arrow => " ->"
+  }
+}
+
+fn Part.text(self) -> Text {
+  match self {
+    :visible(piece) => piece.text
+    :comment(inside) => "<!--{inside.map(hidden => hidden.text()).join("")}-->"
+  }
+}
+
+data Reading { marks: List<Placed>, errors: List<Problem>, warnings: List<Problem> }
+
+fn read(parts: [Part]) -> Reading {
+  var problems = Problems()
+  marks = find_marks(0, parts.map(part => part.text()).join(""), edit problems)
+  Reading {
+    marks,
+    errors: problems.list.filter(each => each.severity == :error),
+    warnings: problems.list.filter(each => each.severity == :warning),
+  }
+}
+
+fn expect_comments_to_be_spaces(parts: [Part]) {
+  // A line of nothing but comments mustn't end a paragraph, as a line of spaces would.
+  marked = parts.map(part => if part is :comment(_) { "\u{1}" } else { part.text() }).join("")
+  kept = marked.lines().filter(line => line.is_blank() or not line.replace("\u{1}", "").is_blank())
+  var problems = Problems()
+  plain = find_marks(0, kept.join("\n").replace("\u{1}", " "), edit problems)
+
+  reading = read(parts)
+  expect reading.marks.map(each => each.mark) == plain.map(each => each.mark)
+  expect reading.errors.map(each => each.message) == problems.list.map(each => each.message)
+}
+
+fn expect_every_mark_on_its_line(parts: [Part]) {
+  var line = 1, counted = List<Int>(), warned = List<Int>()
+  for part in parts {
+    match part {
+      :visible(piece) => if piece.role != :prose {
+        counted.push(line + piece.text.cut('@').0.count("\n"))
+      }
+      :comment(inside) => if inside.any(hidden => hidden is :piece(piece) and piece.role == :mark) {
+        warned.push(line)
+      }
+    }
+
+    line += part.text().count("\n")
+  }
+
+  Reading { marks, errors, warnings } = read(parts)
+  found = marks.filter(each => each.mark is not :heading(_)).map(each => each.place.line)
+  expect (found + errors.map(each => each.place.line)).sorted() == counted
+  expect warnings.map(each => each.place.line) == warned
+}
+
+test "a comment reads as a space, wherever it is and whatever it holds" (parts: List<Part>) {
+  expect_comments_to_be_spaces(parts)
+}
+
+test "each mark is read on its own line, or else its comment gets one warning" (parts: List<Part>) {
+  expect_every_mark_on_its_line(parts)
+}
+
+// Drawn notes seldom put a comment at the one spot that matters, such as before a mark's brace.
+test "both rules hold for a comment between any two pieces" {
+  insides: List<List<Hidden>> = [[], [:piece(:blank)], [:piece(:heading), :piece(:qed), :fence]]
+  for before in Piece.all {
+    for after in Piece.all {
+      for inside in insides {
+        parts: List<Part> = [:visible(before), :comment(inside), :visible(after), :visible(:gap)]
+        expect_comments_to_be_spaces(parts)
+        expect_every_mark_on_its_line(parts)
+      }
+    }
+  }
+}
