@@ -1,7 +1,10 @@
 # Notes
 
 ## Open questions about the spec
-None.
+- **Is a fence's opening line inside its block?** Not here, so a `<!--` on that line opens a
+  comment, and a mark in it gets a warning and doesn't count.
+- **Is `@proof <!-- TODO -->. @qed` an empty proof?** Not here. It reads as `@proof  . @qed`, where
+  the full stop counts as an argument. Only a `.` or `:` straight after the mark doesn't.
 
 ## Rules that must always hold
 1. A result is never labeled complete, or conditional, while it depends on a gap or a circular
@@ -13,6 +16,9 @@ None.
 5. Every gap and circular argument that a theorem rests on is listed under it, and the ranking
    counts each result that depends on a lemma exactly once.
 6. A mark that's misspelled, malformed or out of place is reported, and never quietly skipped.
+   In a comment only the nine marks are looked for, and none is skipped without a warning.
+7. What's written inside a comment never changes a label, an assumption, a gap or the ranking.
+8. A result whose only proof is commented out, or holds nothing but comments, is incomplete.
 
 ## Other rules
 These five readings of the spec are settled, since the owner has confirmed them:
@@ -43,6 +49,11 @@ The rest are finer points:
 - A heading is a line that begins with one to six #, or a one-line title with no @ in it that's
   underlined with three or more = or -. There are none inside a fenced block or an HTML comment,
   and one of those that's never closed is an error.
+- A line of nothing but comments is passed over, even between a title and its underline. The text
+  on either side of a comment of several lines is read as one line.
+- A comment's `-->` can't share the dashes of its `<!--`, so `<!-->` only opens one.
+- In a comment, `cite{a}` is a malformed mark and gets the warning. `@todo`, `@cte{a}` and `@@cite`
+  are none of the nine marks, and get none.
 - Results are printed in the order of the notes, which also breaks ties in the ranking.
 - Each assumption is explained by one shortest chain. A gap or a circle that isn't cited directly
   is shown with just the first citation that leads to it.

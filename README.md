@@ -63,9 +63,21 @@ only on assumptions, and **complete** if it rests on neither.
 | `@satisfies{a, b}` | In a proof, claims that the assumptions are met, so that they aren't inherited from what it cites. |
 | `@satisfies{a by lemma}` | The same, with a result as evidence. All that the evidence assumes is inherited, so this catches a lemma that assumes what it's cited to show. |
 
-Markdown headings make the sections. Marks count everywhere, even in code blocks and comments, and
+Markdown headings make the sections. Marks count everywhere outside comments, even in code, and
 any other `@word` is an error, apart from a mail address. Write `@@` for an @ that starts no mark.
 TeX's `\cite` is only prose. NOTES.md has the finer rules.
+
+## Comments
+- A comment runs from `<!--` to the next `-->` in its file, so comments don't nest. It may begin or
+  end in the middle of a line, and may span paragraphs.
+- A `<!--` inside a fenced block, or straight after a backtick, opens none. Any other does, even
+  one that's further into `inline code`, or in code that's only indented. TeX's `%` is only prose.
+- A comment reads as a space, and never ends a paragraph. Nothing in it is a mark, a heading,
+  wording or an argument. So a result whose only proof is commented out, or holds nothing but
+  comments, is incomplete. Line numbers stay those of the file.
+- A comment that holds any of the nine marks, well formed or not, gets one warning, at the line
+  where it opens. Other comments get none.
+- A comment that's never closed is an error at the line where it opens, with exit code 2.
 
 ## What's proved, and what's tested
 These are proved, for any results and citations that have been read from the notes:
@@ -80,6 +92,8 @@ nothing to any proof. That later steps make no dependency of one is only tested.
 
 These are only tested, by examples and against a slow model on random notes:
 - Finding the marks in prose, the reach of a section, and looking up names.
+- That what's inside a comment changes no finding. Random notes also test that a comment reads as
+  a space, moves no line number, and gets a warning just when it holds a mark.
 - That a result is labeled incomplete or conditional only when it has to be.
 - The lists of gaps and circular arguments, the ranking, and that each chain is a shortest one.
 

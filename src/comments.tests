@@ -121,3 +121,24 @@ test "both rules hold for a comment between any two pieces" {
     }
   }
 }
+
+// The lines of the marks and headings, and then the lines of the problems.
+fn lines_in(text: Str) -> (List<Int>, List<Int>) {
+  var problems = Problems()
+  marks = find_marks(0, text, edit problems)
+  (marks.map(each => each.place.line), problems.list.map(each => each.place.line))
+}
+
+test lines_in {
+  "<!-->\n@gap -->"                => ([], [1])
+  "<!--->\n@gap -->"               => ([], [1])
+  "<!-- <!-- -->\n@gap -->"        => ([2], [])
+  "<!-- `-->`\n@gap"               => ([2], [])
+  "`a <!--\n@gap -->`"             => ([], [1])
+  "<!-- a\n--> <!-- b\n@gap -->"   => ([], [2])
+  "<!-- a\n--> <!-- b\n@gap\n<!--" => ([], [2])
+  "<!-- a\n--> # Title"            => ([2], [])
+  "Title\n<!-- a -->\n==="         => ([1], [])
+  "<!-- a\n--> ```"                => ([], [2])
+  "``` <!-- @gap -->\n@gap\n```"   => ([2], [1])
+}

@@ -1,7 +1,8 @@
-// Finds the marks in a file's prose. Marks count everywhere, even in code and in comments, so that
-// a stray quote can't hide a citation or a gap.
+// Finds the marks in a file's prose. Marks count even in code, so that a stray quote can't hide a
+// citation or a gap. Those in a comment don't, and so the comment gets a warning.
 import unicode
-import ./paragraphs { Paragraph, split_paragraphs }
+import ./paragraphs { split_paragraphs }
+import ./passage { Passage }
 import ./place { Place }
 import ./problems { Problems }
 import ./theory { Kind }
@@ -32,8 +33,8 @@ table Keyword | word: Str   | starts_part: Bool {
   gap         | "gap"       | false
 }
 
-// A word and the @ before it, by their offsets in a paragraph.
-data Token { start: Size, end: Size, place: Place, keyword: Keyword? }
+// A word and the @ before it, by their offsets in a passage.
+data Token { start: Size, end: Size, keyword: Keyword? }
 
 data Malformed { message: Text }
 
@@ -41,33 +42,39 @@ const letters = ascii_set_where(c => c is 'a'..='z' | 'A'..='Z')
 
 pub fn find_marks(file: Size, text: Str, edit problems: Problems) -> List<Placed> {
   var marks = List<Placed>()
-  paragraphs = split_paragraphs(file, text, edit problems)
+  (paragraphs, comments) = split_paragraphs(file, text, edit problems)
+  for comment in comments {
+    if find_tokens(comment).any(token => token.keyword is not none) {
+      problems.warn(comment.place, "the marks in this comment don't count")
+    }
+  }
+
   for index, paragraph in paragraphs {
     if paragraph.heading_level is some(level) {
-      marks.push(Placed { mark: :heading(level), place: paragraph.place })
+      marks.push(Placed { mark: :heading(level), place: paragraph.prose.first_word_place() })
     }
 
-    tokens = find_tokens(paragraph)
-    next_paragraph = if paragraphs.get(index + 1) is some(next) { next.text[..] } else { "" }
+    tokens = find_tokens(paragraph.prose)
+    next_paragraph = if paragraphs.get(index + 1) is some(next) { next.prose.text[..] } else { "" }
     for at, token in tokens {
-      mark = read_mark(paragraph.text, token, tokens[at + 1..], next_paragraph) catch e {
-        problems.error(token.place, e.message)
+      place = paragraph.prose.place_at(token.start)
+      mark = read_mark(paragraph.prose.text, token, tokens[at + 1..], next_paragraph) catch e {
+        problems.error(place, e.message)
         continue
       }
 
-      marks.push(Placed { mark, place: token.place })
+      marks.push(Placed { mark, place })
     }
   }
 
   marks
 }
 
-fn find_tokens(paragraph: Paragraph) -> List<Token> {
-  text = paragraph.text
-  var tokens = List<Token>(), place = paragraph.place, at = 0
+fn find_tokens(passage: Passage) -> List<Token> {
+  text = passage.text
+  var tokens = List<Token>(), at = 0
   while at < text.size {
     start = at
-    if text[start] == '\n' { place.line += 1 }
     if text.bytes[start..].starts_with("@@") {  // This is an @ that starts no mark.
       at += 2
       continue
@@ -81,7 +88,7 @@ fn find_tokens(paragraph: Paragraph) -> List<Token> {
     }
 
     keyword = Keyword.all.first_where(each => each.word == text[word_start..at])
-    token = Token { start, end: at, place, keyword }
+    token = Token { start, end: at, keyword }
     if is_meant_as_mark(text, token) { tokens.push(token) }
   }
 

@@ -85,3 +85,7 @@ test "a typo in the marks doesn't hide a citation" {
     })
   }
 }
+
+test "a comment doesn't close in the next file" {
+  expect read(["<!-- a", "b -->"]).1 == ["error: this comment is never closed by -->"]
+}

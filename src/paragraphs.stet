@@ -1,42 +1,59 @@
-// Splits a file into paragraphs and Markdown headings.
+// Splits a file into paragraphs, Markdown headings and comments.
+import ./comments { without_comments }
+import ./passage { Passage }
 import ./place { Place }
 import ./problems { Problems }
 
-// The text keeps its line breaks. A heading's level is 1 to 6, as in Markdown.
-pub data Paragraph { place: Place, text: Text, heading_level: Int? = none }
+// The prose keeps its line breaks, and has no comments. A heading's level is 1 to 6, as in
+// Markdown.
+pub data Paragraph { prose: Passage, heading_level: Int? = none }
 
-// A code block or a comment, inside which a line that begins with # is no heading.
+// A fenced block, inside which there are no headings and no comments.
 data Block { place: Place, closer: Text }
 
-const comment_closer = "-->"
-
-pub fn split_paragraphs(file: Size, text: Str, edit problems: Problems) -> List<Paragraph> {
-  var paragraphs = List<Paragraph>(), is_continuing = false
+// Returns the paragraphs, and what's inside each comment.
+pub fn split_paragraphs(
+  file: Size,
+  text: Str,
+  edit problems: Problems,
+) -> (List<Paragraph>, List<Passage>) {
+  lines = text.trim_prefix("\u{feff}").lines()
+  var paragraphs = List<Paragraph>(), comments = List<Passage>(), is_continuing = false
   var open_block: Block? = none
-  for index, line in text.trim_prefix("\u{feff}").lines() {
-    place = Place { file, line: index + 1 }
-    may_be_heading = open_block is none
-    if open_block is some(block) {
-      if block.is_closed_by(line) { open_block = none }
-    } else if closer_for(line) is some(closer) {
-      open_block = Block { place, closer }
+  var lines_read = 0
+  while lines_read < lines.size {
+    place = Place { file, line: lines_read + 1 }
+    written = lines[lines_read]
+    is_prose = open_block is none
+    line = if is_prose {
+      without_comments(lines, place, edit comments, edit problems)
+    } else {
+      Passage(place, written)
     }
 
-    if line.is_blank() {
-      is_continuing = false
-    } else if may_be_heading and hash_level(line) is some(level) {
-      paragraphs.push(Paragraph { place, text: line, heading_level: level })
+    lines_read = line.last_line()
+    if open_block is some(block) {
+      if block.is_closed_by(line.text) { open_block = none }
+    } else if closer_for(line.text) is some(closer) {
+      open_block = Block { place: line.first_word_place(), closer }
+    }
+
+    if line.text.is_blank() {
+      // A line of nothing but comments doesn't end a paragraph, or begin one.
+      if written.is_blank() { is_continuing = false }
+    } else if is_prose and hash_level(line.text) is some(level) {
+      paragraphs.push(Paragraph { prose: line, heading_level: level })
       is_continuing = false
     } else if is_continuing {
       edit last = paragraphs[paragraphs.size - 1]
-      if may_be_heading and underline_level(line) is some(level) and may_be_title(last.text) {
+      if is_prose and underline_level(line.text) is some(level) and may_be_title(last.prose.text) {
         last.heading_level = level
         is_continuing = false
       } else {
-        last.text.add("\n{line}")
+        last.prose.append("\n", line)
       }
     } else {
-      paragraphs.push(Paragraph { place, text: line })
+      paragraphs.push(Paragraph { prose: line })
       is_continuing = true
     }
   }
@@ -45,20 +62,18 @@ pub fn split_paragraphs(file: Size, text: Str, edit problems: Problems) -> List<
     problems.error(block.place, "this block is never closed by {block.closer}")
   }
 
-  paragraphs
+  (paragraphs, comments)
 }
 
 // If the line opens a block, returns what will close it.
 fn closer_for(line: Str) -> Str? {
   text = line.trim()
-  if text.starts_with("<!--") and not text.contains(comment_closer) { return comment_closer }
   fence_size = max(text.skip(0, "`"), text.skip(0, "~"))
   if fence_size < 3 or text[fence_size..].has('`') { return none }
   text[..fence_size]
 }
 
 fn Block.is_closed_by(self, line: Str) -> Bool {
-  if @closer == comment_closer { return line.contains(comment_closer) }
   text = line.trim()
   text.starts_with(@closer) and text.bytes.all(byte => byte == @closer[0])
 }

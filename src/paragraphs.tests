@@ -1,19 +1,22 @@
 fn paragraphs_of(text: Str) -> List<Paragraph> {
   var problems = Problems()
-  paragraphs = split_paragraphs(0, text, edit problems)
+  (paragraphs, _) = split_paragraphs(0, text, edit problems)
   expect problems.list.is_empty()
   paragraphs
 }
 
 // The line and the level of each heading.
 fn headings_of(text: Str) -> List<(Int, Int)> {
-  paragraphs_of(text).filter_map(each => each.heading_level.map(level => (each.place.line, level)))
+  paragraphs_of(text).filter_map(
+    each => each.heading_level.map(level => (each.prose.first_word_place().line, level))
+  )
 }
 
 test "blank lines and headings end paragraphs, whatever the line endings" {
   paragraphs = paragraphs_of("\u{feff}# Title\r\none\r\ntwo\r\n \r\nthree\n## More\nfour")
-  expect paragraphs.map(each => each.text) == ["# Title", "one\ntwo", "three", "## More", "four"]
-  expect paragraphs.map(each => each.place.line) == [1, 2, 5, 6, 7]
+  expect paragraphs.map(each => each.prose.text)
+    == ["# Title", "one\ntwo", "three", "## More", "four"]
+  expect paragraphs.map(each => each.prose.place.line) == [1, 2, 5, 6, 7]
 }
 
 test headings_of {
