@@ -61,3 +61,14 @@ assert lines[-1] == "200 theorems: 0 complete, 0 conditional, 200 incomplete"
 
 lines = report_on("one paragraph", [" ".join([lemma(0, "Clear."), *steps, top]).replace("\n", " ")])
 assert lines[-1] == "1 theorem: 1 complete, 0 conditional, 0 incomplete"
+
+comments = {
+    "comments on one line": "<!-- a --> " * (5 * size),
+    "comments that join their lines": "<!-- a\n\n--> " * (5 * size),
+    "one long comment": "<!--" + "\n# <!-- a\n" * (5 * size) + "-->",
+}
+for title, proof in comments.items():
+    lines = report_on(title, [theorem(0, proof), theorem(1, "Clear.")])
+    assert lines[2] == "  gap in t0 (notes.md:2): its proof is empty"
+    line = 4 + proof.count("\n")
+    assert lines[4] == f"theorem t1 (notes.md:{line}): complete"
