@@ -1,0 +1,209 @@
+// Writes random notes as prose, and has a slow model of what they mean. The model works from the
+// drafts, and calls none of the program's code.
+import random
+import ./findings { Label }
+import ./notes { Source }
+
+const assumption_count = 3
+
+// The result rN, where N is its position, and the prose around it.
+pub data Draft {
+  heading_level: Int?,  // A heading to put before it. Level 0 begins another file.
+  assumes: List<Int>,   // The assumptions to mark after it.
+  is_theorem: Bool,
+  has_proof: Bool,
+  proved_after: Int,  // The draft that its proof follows, which is usually itself.
+  has_gap: Bool,
+  cites_unknown: Bool,
+  cites: List<Int>,
+  takes_on: List<Int>,  // The assumptions that its proof cites.
+  satisfies: List<Int>,
+  evidence: List<Int>,
+  mentions: List<Int>,
+  comment: Text = "",  // To put in and around its statement and proof. The model never reads it.
+}
+
+fn pick(edit rng: random.Rng, most: Int, below: Int) -> List<Int> {
+  var picked = List<Int>()
+  for _ in 0..rng.below(most + 1) { picked.push(rng.below(below)) }
+  picked
+}
+
+// Most citations point backward, or nearly every result would be in a circle.
+pub fn random_drafts(seed: u64) -> List<Draft> {
+  var rng = random.new(seed), drafts = List<Draft>()
+  count = 1 + rng.below(10)
+  for id in 0..count {
+    has_proof = rng.below(12) > 0
+    citable = if not has_proof { 0 } else if rng.below(6) == 0 { count } else { id }
+    satisfies = pick(edit rng, if has_proof { 2 } else { 0 }, assumption_count)
+    drafts.push(Draft {
+      heading_level: if rng.below(3) > 0 { rng.below(4) } else { none },
+      assumes: pick(edit rng, rng.below(2), assumption_count),
+      is_theorem: rng.below(3) == 0,
+      has_proof,
+      proved_after: if has_proof and rng.below(5) == 0 { rng.below(count) } else { id },
+      has_gap: has_proof and rng.below(8) == 0,
+      cites_unknown: has_proof and rng.below(20) == 0,
+      cites: pick(edit rng, min(citable, 3), citable),
+      takes_on: pick(edit rng, Int(has_proof and rng.below(4) == 0), assumption_count),
+      evidence: pick(edit rng, min(citable, min(satisfies.size, 1)), citable),
+      satisfies,
+      mentions: pick(edit rng, 2, count),
+    })
+  }
+
+  drafts
+}
+
+fn marks(word: Str, prefix: Str, ids: [Int]) -> Text {
+  ids.map(id => " @{word}\{{prefix}{id}}").join("")
+}
+
+// All that comes after "@proof".
+fn proof_of(draft: Draft) -> Text {
+  var text = " Compare{marks("see", "r", draft.mentions)}.\n"
+  text.add("By{draft.comment}{marks("cite", "r", draft.cites)}.\n\n")
+  text.add("Given{marks("cite", "a", draft.takes_on)}.\n")
+  if draft.cites_unknown { text.add("By @cite\{lost}.\n") }
+  evidence = draft.evidence.map(cited => " by r{cited}").join("")
+  for each in draft.satisfies { text.add("@satisfies\{a{each}{evidence}}\n") }
+  text + if draft.has_gap { "@gap\{later} @qed\n" } else { "@qed\n" }
+}
+
+// The files are named 0.md, 1.md and so on.
+pub fn files_of(drafts: [Draft]) -> List<Source> {
+  var files = List<Source>(), text = ""
+  for id, draft in drafts {
+    if draft.heading_level == 0 {
+      files.push(Source { name: "{files.size}.md", text: replace(edit text, "") })
+    } else if draft.heading_level is some(level) {
+      text.add("{"#".repeat(level)} Title\n")
+    }
+
+    remark = marks("cite", "r", draft.mentions)
+    text.add("@{if draft.is_theorem { "theorem" } else { "lemma" }}\{r{id}} Like{remark}.\n")
+    text.add(draft.comment)
+    if draft.has_proof and draft.proved_after == id {
+      text.add("@proof{proof_of(draft)}")
+    } else if not draft.has_proof and id % 2 == 1 {  // An empty proof is as good as none.
+      text.add("@proof{draft.comment}\n\n{draft.comment}\n\n@qed\n")
+    }
+
+    for other, put_off in drafts {
+      if other != id and put_off.proved_after == id {
+        text.add("@proof\{r{other}}{proof_of(put_off)}")
+      }
+    }
+
+    text.add("Recall{remark}.{marks("assume", "a", draft.assumes)}\n\n")
+  }
+
+  // So that every assumption has a name, in a section with no results.
+  text.add("# End{marks("assume", "a", List.filled_by(assumption_count, each => each))}")
+  files + [Source { name: "{files.size}.md", text }]
+}
+
+// Whether the innermost section around one draft holds another.
+fn covers(drafts: [Draft], marked: Int, id: Int) -> Bool {
+  start = drafts[..marked + 1].find_last_where(draft => draft.heading_level is not none) else 0
+  level = drafts[start].heading_level else 0
+  id >= start
+    and drafts[start + 1..id + 1].all(
+      draft => not (draft.heading_level is some(next) and next <= level)
+    )
+}
+
+// Whether the @assume after the draft `marked` holds where a result is stated or proved.
+pub fn holds_for(drafts: [Draft], marked: Int, id: Int) -> Bool {
+  covers(drafts, marked, id) or covers(drafts, marked, drafts[id].proved_after)
+}
+
+fn makes(drafts: [Draft], id: Int, assumption: Int) -> Bool {
+  drafts[id].takes_on.has(assumption) or any marked in 0..drafts.size {
+    drafts[marked].assumes.has(assumption) and holds_for(drafts, marked, id)
+  }
+}
+
+// The fewest citations that bring an assumption to each result, if any do.
+fn distances(drafts: [Draft], assumption: Int) -> List<Int?> {
+  var best = List<Int?>.filled(drafts.size, none)
+  for _ in 0..drafts.size {
+    for id, draft in drafts {
+      carriers = if draft.satisfies.has(assumption) {
+        draft.evidence
+      } else {
+        draft.cites + draft.evidence
+      }
+
+      best[id] = if makes(drafts, id, assumption) {
+        0
+      } else {
+        carriers.filter_map(cited => best[cited].map(steps => steps + 1)).min()
+      }
+    }
+  }
+
+  best
+}
+
+// Whether each result leads to each other, by one citation or more.
+fn dependencies(drafts: [Draft]) -> List<List<Bool>> {
+  count = drafts.size
+  var needs =
+    drafts.map(draft => List.filled_by(count, id => (draft.cites + draft.evidence).has(id)))
+  for middle in 0..count {
+    for from in 0..count {
+      for to in 0..count {
+        if needs[from][middle] and needs[middle][to] { needs[from][to] = true }
+      }
+    }
+  }
+
+  needs
+}
+
+pub data Model {
+  ids: List<Int>,
+  needs: List<List<Bool>>,
+  gapped: List<Int>,
+  circular: List<Int>,
+  // For each result, the assumptions that it rests on, each with the length of a shortest chain.
+  assumed: List<List<(Text, Int)>>,
+  // Each unfinished lemma in turn, with the numbers of theorems and of lemmas that depend on it.
+  ranking: List<(Int, Int, Int)>,
+}
+
+pub fn model_of(drafts: [Draft]) -> Model {
+  ids = List.filled_by(drafts.size, id => id)
+  needs = dependencies(drafts)
+  gapped =
+    ids.filter(id => drafts[id].has_gap or drafts[id].cites_unknown or not drafts[id].has_proof)
+  circular = ids.filter(id => needs[id][id])
+  var assumed = List.filled(drafts.size, List<(Text, Int)>())
+  for assumption in 0..assumption_count {
+    for id, steps in distances(drafts, assumption) {
+      if steps is some(count) { assumed[id].push(("a{assumption}", count)) }
+    }
+  }
+
+  unfinished = ids.filter(id => not drafts[id].is_theorem and (gapped + circular).has(id))
+  counted = unfinished.map(id => {
+    dependents = ids.filter(other => other != id and needs[other][id])
+    theorems = dependents.count(other => drafts[other].is_theorem)
+    (id, theorems, dependents.size - theorems)
+  })
+
+  ranking = counted.sorted_by(((id, theorems, lemmas)) => (-theorems, -lemmas, id))
+  Model { ids, needs, gapped, circular, assumed, ranking }
+}
+
+pub fn Model.label(self, id: Int) -> Label {
+  if (@gapped + @circular).any(other => other == id or @needs[id][other]) {
+    :incomplete
+  } else if @assumed[id].is_empty() {
+    :complete
+  } else {
+    :conditional
+  }
+}
