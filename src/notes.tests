@@ -35,6 +35,11 @@ test "an assumption covers its whole section with its subsections, and no more" 
     == ["above: one file", "below: inner one file", "beside: one file", "after: file", "elsewhere:"]
 }
 
+test "a rule under a fenced block doesn't end the section, and lose its assumption" {
+  fence = each("```", "~~~~")
+  expect premises_of(["## A @assume\{a}\n{fence}\ncode\n\n{fence}\n---\n@lemma\{l}"]) == ["l: a"]
+}
+
 test "a result has the assumptions of its statement's section and of its proof's" {
   expect premises_of([`@assume{a} @lemma{l}`, `@assume{b} @assume{a} @proof{l} x @qed`])
     == ["l: a b"]

@@ -93,5 +93,7 @@ fn underline_level(line: Str) -> Int? {
   if text.skip(0, "=") == text.size { 1 } else if text.skip(0, "-") == text.size { 2 } else { none }
 }
 
-// A rule under "@qed" or under a long paragraph isn't meant to start a section.
-fn may_be_title(text: Str) -> Bool { not text.has('\n') and not text.has('@') }
+// A rule under "@qed", a long paragraph or a closing fence isn't meant to start a section.
+fn may_be_title(text: Str) -> Bool {
+  not text.has('\n') and not text.has('@') and closer_for(text) is none
+}
