@@ -5,6 +5,9 @@
   comment, and a mark in it gets a warning and doesn't count.
 - **Is `@proof <!-- TODO -->. @qed` an empty proof?** Not here. It reads as `@proof  . @qed`, where
   the full stop counts as an argument. Only a `.` or `:` straight after the mark doesn't.
+- **Does `{l}` name the result if a tab or a line break comes between it and `@proof`?** Here it
+  does, as after a space, or else a wrapped line would prove the wrong result. So a proof whose text
+  begins with a set such as `{x}` needs `@proof.` before it. Braces that hold no name are prose.
 
 ## Rules that must always hold
 1. A result is never labeled complete, or conditional, while it depends on a gap or a circular

@@ -136,11 +136,19 @@ fn read_mark(text: Str, token: Token, later_tokens: [Token], next_paragraph: Str
 }
 
 fn read_proof(written: Str, rest: Str, next_paragraph: Str) -> Mark {
-  // "@proof(name)" mustn't pass for a proof of whatever was stated last.
-  if opening_brace(rest) is none and rest.first_bytes(1) is not "(" | "[" {
-    return :begin_proof(none, is_empty_proof(rest, next_paragraph))
+  // Neither "@proof(name)" nor a name that has wrapped to the next line may pass for a proof of
+  // whatever was stated last.
+  if opening_brace(rest) is not none or rest.first_bytes(1) is "(" | "[" {
+    return read_named_proof(written, rest, next_paragraph)
   }
 
+  unnamed: Mark = :begin_proof(none, is_empty_proof(rest, next_paragraph))
+  body = unicode.trim(rest)
+  if not body.starts_with("\{") { return unnamed }
+  read_named_proof(written, body, next_paragraph) catch _ { unnamed }
+}
+
+fn read_named_proof(written: Str, rest: Str, next_paragraph: Str) -> Mark {
   (name, body) = read_braces(written, rest)
   :begin_proof(read_name(name), is_empty_proof(body, next_paragraph))
 }

@@ -54,6 +54,17 @@ test "a proof can cite a result that's stated later, in another file" {
   expect theory.citations == [Citation { from: 0, to: 1, place: Place { file: 0, line: 1 } }]
 }
 
+test "a proof that names its result after a tab or a line break doesn't prove the last one" {
+  space = each("\t", "\n", " \n  ", "\u{a0}")
+  theory = theory_of(["@lemma\{l} @theorem\{t} @proof{space}\{l} Clear. @qed"])
+  expect theory.results.map(stated => stated.gaps.map(gap => gap.reason)) == [[], [:no_proof]]
+}
+
+test "a proof's second line may begin with braces that hold no name" {
+  text = each(`{1, 2} is finite.`, `{\bf Step 1.}`, `{ is a symbol.`)
+  expect theory_of(["@theorem\{t} @proof\n{text} @qed"]).results[0].gaps.is_empty()
+}
+
 test "a missing proof and a citation of nothing are gaps" {
   theory = theory_of(["@lemma\{a} @lemma\{b} @proof @cite\{c}\n@gap\{later} @qed"])
   expect theory.results.map(stated => stated.gaps.map(gap => gap.reason))
