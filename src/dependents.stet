@@ -1,24 +1,84 @@
-// Finds what depends on some results, by following citations backward from them.
+// Finds what depends on some results, or what they depend on, by following citations from them.
+import ./chains { citation_leads, leads_onward, leads_to_itself, passes_along }
 import ./theory { Citation, Theory }
 
-// Maps each result that leads to a source to the first citation on a shortest way there, and each
-// source to none. It's a Map so that a search costs only as much as it finds.
+// Maps each result that a search finds to the citation that it was found by, which is on a shortest
+// way between it and a source, and each source to none. It's a Map so that a search costs only as
+// much as it finds.
 pub type Routes = Map<Size, Citation?>
 
-// With an assumption, this follows only the citations that carry it. With none, it follows them
-// all.
-pub fn find_routes(theory: Theory, sources: [Size], assumption: Size?) -> Routes {
+// Backward goes from a result to those that cite it.
+pub type Direction = backward | forward
+
+pub fn Direction.start(self, citation: Citation) -> Size {
+  match self {
+    :backward => citation.to
+    :forward => citation.from
+  }
+}
+
+pub fn Direction.end(self, citation: Citation) -> Size {
+  match self {
+    :backward => citation.from
+    :forward => citation.to
+  }
+}
+
+pub spec fn Direction.reaches(self, theory: Theory, source: Int, id: Int) -> Bool {
+  match self {
+    :backward => theory.leads_to(id, source)
+    :forward => theory.leads_to(source, id)
+  }
+}
+
+// Finds the sources, and every result that depends on one of them.
+pub fn find_dependents(theory: Theory, sources: [Size]) -> Routes {
+  require sources.all(source => source < theory.results.size)
+  claim every id in 0..theory.results.size {
+    result.has(id) == any source in sources { theory.leads_to(id, source) }
+  }
+
+  claim is_linked(theory, :backward, result)
+  claim every id, step in result { (step is none) == sources.has(id) }
+
+  routes = find_routes(theory, sources, :backward, _ => true)
+  prove every id in 0..theory.results.size {
+    every source in sources {
+      if theory.leads_to(id, source) { routes.has(id) }
+    }
+  } by {
+    passes_along(theory, id, source, each => not routes.has(each))
+  }
+
+  routes
+}
+
+pub fn find_routes(
+  theory: Theory,
+  sources: [Size],
+  direction: Direction,
+  is_followed: fn(Citation) -> Bool,
+) -> Routes {
   require sources.all(source => source < theory.results.size)
   claim every source in sources { result.has(source) }
   claim every citation in theory.citations {
-    if result.has(citation.to) and is_followed(theory, citation, assumption) {
-      result.has(citation.from)
+    if result.has(direction.start(citation)) and is_followed(citation) {
+      result.has(direction.end(citation))
     }
   }
 
-  claim is_linked(theory, result)
+  claim is_linked(theory, direction, result) and are_reached(theory, sources, direction, result)
   claim every id, step in result {
-    if step is some(citation) { is_followed(theory, citation, assumption) } else { sources.has(id) }
+    if step is some(citation) {
+      is_followed(citation) and not sources.has(id)
+    } else {
+      sources.has(id)
+    }
+  }
+
+  lists = match direction {
+    :backward => theory.incoming[..]
+    :forward => theory.outgoing[..]
   }
 
   var routes = Routes(), queue = copy sources, next = 0
@@ -29,34 +89,44 @@ pub fn find_routes(theory: Theory, sources: [Size], assumption: Size?) -> Routes
     routes[source] = none
   }
 
+  prove every source in sources { theory.leads_to(source, source) } by {
+    leads_to_itself(theory, source)
+  }
+
   while next < queue.size {
-    invariant 0 <= next <= queue.size and is_linked(theory, routes)
+    invariant 0 <= next <= queue.size and is_linked(theory, direction, routes)
+    invariant are_reached(theory, sources, direction, routes)
     invariant every id in queue { routes.has(id) }
     invariant every id, _ in routes { queue.has(id) }
     invariant every id in queue[..next] {
-      every each in theory.incoming[id] {
-        if is_followed(theory, each, assumption) { routes.has(each.from) }
+      every each in lists[id] {
+        if is_followed(each) { routes.has(direction.end(each)) }
       }
     }
 
-    cited = queue[next]
-    for at, citation in theory.incoming[cited] {
-      invariant next < queue.size and queue[next] == cited and is_linked(theory, routes)
+    current = queue[next]
+    for at, citation in lists[current] {
+      invariant next < queue.size
+        and queue[next] == current
+        and is_linked(theory, direction, routes)
+      invariant are_reached(theory, sources, direction, routes)
       invariant every id in queue { routes.has(id) }
       invariant every id, _ in routes { queue.has(id) }
       invariant every id in queue[..next] {
-        every each in theory.incoming[id] {
-          if is_followed(theory, each, assumption) { routes.has(each.from) }
+        every each in lists[id] {
+          if is_followed(each) { routes.has(direction.end(each)) }
         }
       }
 
-      invariant every each in theory.incoming[cited][..at] {
-        if is_followed(theory, each, assumption) { routes.has(each.from) }
+      invariant every each in lists[current][..at] {
+        if is_followed(each) { routes.has(direction.end(each)) }
       }
 
-      if not routes.has(citation.from) and is_followed(theory, citation, assumption) {
-        routes[citation.from] = citation
-        queue.push(citation.from)
+      found = direction.end(citation)
+      if not routes.has(found) and is_followed(citation) {
+        proof reaches_further(theory, sources, direction, citation)
+        routes[found] = citation
+        queue.push(found)
       }
     }
 
@@ -66,16 +136,43 @@ pub fn find_routes(theory: Theory, sources: [Size], assumption: Size?) -> Routes
   routes
 }
 
-fn is_followed(theory: Theory, citation: Citation, assumption: Size?) -> Bool {
-  if assumption is some(carried) { theory.carries(citation, carried) } else { true }
-}
-
-// Each step is a citation in the notes, and leads to a result that has a route too.
-pub spec fn is_linked(theory: Theory, routes: Routes) -> Bool {
+// Each step is a citation in the notes, between its result and another that has a route.
+pub spec fn is_linked(theory: Theory, direction: Direction, routes: Routes) -> Bool {
   every id, step in routes {
     id < theory.results.size
       and if step is some(citation) {
-        theory.citations.has(citation) and citation.from == id and routes.has(citation.to)
+        theory.citations.has(citation)
+          and direction.end(citation) == id
+          and routes.has(direction.start(citation))
       }
+  }
+}
+
+pub spec fn are_reached(
+  theory: Theory,
+  sources: [Size],
+  direction: Direction,
+  routes: Routes,
+) -> Bool {
+  every id, _ in routes {
+    any source in sources { direction.reaches(theory, source, id) }
+  }
+}
+
+proof fn reaches_further(
+  theory: Theory,
+  sources: [Size],
+  direction: Direction,
+  citation: Citation,
+) {
+  require theory.citations.has(citation)
+  claim every source in sources {
+    if direction.reaches(theory, source, direction.start(citation)) {
+      direction.reaches(theory, source, direction.end(citation))
+    }
+  } by {
+    citation_leads(theory, citation)
+    leads_onward(theory, source, citation.from, citation.to)
+    leads_onward(theory, citation.from, citation.to, source)
   }
 }

@@ -106,7 +106,7 @@ pub fn find_heirs(theory: Theory, assumption: Size) -> Routes {
     if stated.has_premise(assumption) { sources.push(id) }
   }
 
-  routes = find_routes(theory, sources, assumption)
+  routes = find_routes(theory, sources, :backward, each => theory.carries(each, assumption))
   prove every id: Size, premise: Premise, chain: List<Citation> {
     if premise.assumption == assumption and explains(theory, id, premise, chain) { routes.has(id) }
   } by {
@@ -145,7 +145,7 @@ spec fn assumes(theory: Theory, id: Int, assumption: Int) -> Bool {
 }
 
 spec fn leads_to_premises(theory: Theory, assumption: Size, routes: Routes) -> Bool {
-  is_linked(theory, routes) and every id, step in routes {
+  is_linked(theory, :backward, routes) and every id, step in routes {
     if step is some(citation) {
       theory.carries(citation, assumption)
     } else {

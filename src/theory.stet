@@ -51,6 +51,9 @@ pub type Theory {
   claim every to, list in @incoming {
     every each in list { each.to == to and @citations.has(each) }
   }
+  claim every from, list in @outgoing {
+    every each in list { each.from == from and @citations.has(each) }
+  }
 
 pub fn Theory.new(
   take results: List<Result>,
@@ -91,6 +94,18 @@ pub spec fn Theory.is_chain(self, start: Int, chain: [Citation]) -> Bool {
 
 pub spec fn end_of(start: Int, chain: [Citation]) -> Int {
   if chain.size == 0 { start } else { chain[chain.size - 1].to }
+}
+
+// Unlike a list in the code, this can be of any length, so that two can always be joined.
+pub spec data Chain { links: List<Citation> }
+
+// Some chain of citations goes from one result to the other. Every result leads to itself.
+pub spec fn Theory.leads_to(self, from: Int, to: Int) -> Bool {
+  opaque
+
+  any chain: Chain {
+    @is_chain(from, chain.links) and end_of(from, chain.links) == to
+  }
 }
 
 // The chain comes back to a result that it has already left.

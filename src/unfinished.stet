@@ -1,6 +1,6 @@
 // Works out what depends on each gap and each circular argument, and ranks the unfinished lemmas.
 import ./circles { Circle }
-import ./dependents { Routes, find_routes }
+import ./dependents { Routes, find_dependents }
 import ./theory { Theory }
 
 // The gaps in one result's own proof, or one circle, by its position in the list of circles.
@@ -27,7 +27,7 @@ pub fn survey(theory: Theory, circles: [Circle], is_wanted: [Bool]) -> Survey {
       :circle(at) => circles[at].members
     }
 
-    routes = find_routes(theory, owners, none)
+    routes = find_dependents(theory, owners)
     for id, step in routes {
       if is_wanted[id] { obstacles[id].push(Obstacle { flaw, through: step?.to }) }
     }

@@ -1,0 +1,69 @@
+// Lemmas about where chains of citations lead.
+import ./theory { Chain, Citation, Theory, end_of }
+
+pub proof fn chain_leads(theory: Theory, start: Int, chain: Chain) {
+  require theory.is_chain(start, chain.links)
+  claim theory.leads_to(start, end_of(start, chain.links))
+}
+
+pub proof fn leads_to_itself(theory: Theory, id: Int) {
+  claim theory.leads_to(id, id)
+
+  chain_leads(theory, id, Chain { links: [] })
+}
+
+pub proof fn citation_leads(theory: Theory, citation: Citation) {
+  require theory.citations.has(citation)
+  claim theory.leads_to(citation.from, citation.to)
+
+  chain_leads(theory, citation.from, Chain { links: [citation] })
+}
+
+pub proof fn leads_onward(theory: Theory, from: Int, middle: Int, to: Int) {
+  claim if theory.leads_to(from, middle) and theory.leads_to(middle, to) {
+    theory.leads_to(from, to)
+  }
+
+  prove every first: Chain, second: Chain {
+    if theory.is_chain(from, first.links)
+        and end_of(from, first.links) == middle
+        and theory.is_chain(middle, second.links)
+        and end_of(middle, second.links) == to {
+      theory.leads_to(from, to)
+    }
+  } by {
+    chain_leads(theory, from, Chain { links: first.links + second.links })
+  }
+}
+
+// What's passed on by every citation is passed on by every chain.
+pub proof fn passes_along(theory: Theory, from: Int, to: Int, holds: fn(Int) -> Bool) {
+  require every citation in theory.citations {
+    if holds(citation.from) { holds(citation.to) }
+  }
+
+  claim if holds(from) and theory.leads_to(from, to) { holds(to) }
+
+  prove every chain: Chain {
+    if holds(from) and theory.is_chain(from, chain.links) { holds(end_of(from, chain.links)) }
+  } by {
+    passes_along_links(theory, from, chain.links, chain.links.size, holds)
+  }
+}
+
+proof fn passes_along_links(
+  theory: Theory,
+  start: Int,
+  chain: [Citation],
+  count: Int,
+  holds: fn(Int) -> Bool,
+) {
+  require theory.is_chain(start, chain), 0 <= count <= chain.size, holds(start)
+  require every citation in theory.citations {
+    if holds(citation.from) { holds(citation.to) }
+  }
+
+  claim if count > 0 { holds(chain[count - 1].to) }
+
+  if count > 0 { passes_along_links(theory, start, chain, count - 1, holds) }
+}
