@@ -67,3 +67,35 @@ proof fn passes_along_links(
 
   if count > 0 { passes_along_links(theory, start, chain, count - 1, holds) }
 }
+
+// A chain can be given one more citation, at either end.
+pub proof fn citations_extend(theory: Theory, id: Int) {
+  claim every citation in theory.citations {
+    (if theory.leads_to(id, citation.from) { theory.leads_to(id, citation.to) })
+      and (if theory.leads_to(citation.to, id) { theory.leads_to(citation.from, id) })
+  } by {
+    citation_leads(theory, citation)
+    leads_onward(theory, id, citation.from, citation.to)
+    leads_onward(theory, citation.from, citation.to, id)
+  }
+}
+
+pub proof fn mutual_onward(theory: Theory, id: Int, one: Int, other: Int) {
+  claim if theory.are_mutual(id, one) {
+    theory.are_mutual(id, other) == theory.are_mutual(one, other)
+  }
+
+  leads_onward(theory, id, one, other)
+  leads_onward(theory, other, one, id)
+  leads_onward(theory, one, id, other)
+  leads_onward(theory, other, id, one)
+}
+
+pub proof fn mutual_is_circular(theory: Theory, id: Int, other: Int) {
+  claim if id != other and theory.are_mutual(id, other) { theory.is_circular(id) }
+
+  if not theory.is_circular(id) {
+    citations_extend(theory, id)
+    passes_along(theory, id, other, each => each == id or not theory.leads_to(each, id))
+  }
+}

@@ -77,7 +77,8 @@ pub fn Theory.new(
 
 // Whether a citation passes on an assumption, if the cited result rests on it.
 pub fn Theory.carries(self, citation: Citation, assumption: Size) -> Bool {
-  citation.is_evidence or not @results[citation.from].satisfies.has(assumption)
+  citation.is_evidence
+    or not (@results.get(citation.from) is some(citer) and citer.satisfies.has(assumption))
 }
 
 // A graph with an edge from each result to each one that it cites.
@@ -106,6 +107,15 @@ pub spec fn Theory.leads_to(self, from: Int, to: Int) -> Bool {
   any chain: Chain {
     @is_chain(from, chain.links) and end_of(from, chain.links) == to
   }
+}
+
+pub spec fn Theory.are_mutual(self, one: Int, other: Int) -> Bool {
+  @leads_to(one, other) and @leads_to(other, one)
+}
+
+// Its proof cites itself, or a result that leads back to it.
+pub spec fn Theory.is_circular(self, id: Int) -> Bool {
+  any citation in @citations { citation.from == id and @leads_to(citation.to, id) }
 }
 
 // The chain comes back to a result that it has already left.
