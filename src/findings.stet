@@ -1,9 +1,9 @@
 // Labels each result, and gathers all that the report says.
-import ./circles { Circle, find_circles }
+import ./circles { Circle, find_circles, lists_circles }
 import ./inheritance { Inherited, explains, find_inherited }
-import ./soundness { find_sound }
+import ./soundness { sound_just_when_unflawed }
 import ./theory { Citation, Premise, Theory }
-import ./unfinished { Obstacle, Ranked, survey }
+import ./unfinished { Obstacle, Ranked, lists_flaws, survey }
 
 pub type Label = complete | conditional | incomplete
 
@@ -19,10 +19,13 @@ pub fn trace_theory(theory: Theory, includes_lemmas: Bool) -> Findings {
     }
   }
 
-  claim every each in result.results { is_honest(theory, each) }
+  claim every each in result.results { is_honest(theory, each) and is_fair(theory, each) }
+  claim lists_circles(theory, result.circles)
+  claim every each in result.results {
+    lists_flaws(theory, result.circles, each.id, each.obstacles)
+  }
 
   is_wanted = theory.results.map(stated => includes_lemmas or stated.kind == :theorem)
-  is_sound = find_sound(theory)
   circles = find_circles(theory)
   var inherited = find_inherited(theory, is_wanted), flaws = survey(theory, circles, is_wanted)
   var results = List<Finding>()
@@ -31,13 +34,10 @@ pub fn trace_theory(theory: Theory, includes_lemmas: Bool) -> Findings {
 
     if not is_wanted[id] { continue }
     assumptions = replace(edit inherited[id], [])
-    label = label_for(is_sound[id], has_assumptions: not assumptions.is_empty())
-    results.push(Finding {
-      id,
-      label,
-      assumptions,
-      obstacles: replace(edit flaws.obstacles[id], []),
-    })
+    obstacles = replace(edit flaws.obstacles[id], [])
+    proof sound_just_when_unflawed(theory, circles, id, obstacles)
+    label = label_for(is_sound: obstacles.is_empty(), has_assumptions: not assumptions.is_empty())
+    results.push(Finding { id, label, assumptions, obstacles })
   }
 
   Findings { results, circles, ranking: flaws.ranking }
@@ -63,4 +63,13 @@ pub spec fn is_honest(theory: Theory, finding: Finding) -> Bool {
           and any each in finding.assumptions { each.premise.assumption == premise.assumption }
       }
     }
+}
+
+// No label is worse than it has to be, and each but `complete` comes with a reason.
+pub spec fn is_fair(theory: Theory, finding: Finding) -> Bool {
+  match finding.label {
+    :complete => finding.assumptions.is_empty() and finding.obstacles.is_empty()
+    :conditional => not finding.assumptions.is_empty() and finding.obstacles.is_empty()
+    :incomplete => not theory.is_sound(finding.id) and not finding.obstacles.is_empty()
+  }
 }

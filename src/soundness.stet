@@ -1,82 +1,88 @@
-// Decides which results rest on no gap and no circular argument.
-import ./theory { Citation, Theory, end_of }
+// Proves that a result is sound just when its list of gaps and circular arguments is empty.
+import ./chains { chain_leads }
+import ./circles { Circle, lists_circles }
+import ./theory { Chain, Citation, Theory, end_of, has_circle }
+import ./unfinished { Obstacle, has_flaw, lists_flaws, rests_on }
 
-// Returns a flag for each result.
-pub fn find_sound(theory: Theory) -> List<Bool> {
-  claim result.size == theory.results.size
-  claim every id, is_sound in result {
-    if is_sound { theory.is_sound(id) }
-  }
+pub proof fn sound_just_when_unflawed(
+  theory: Theory,
+  circles: [Circle],
+  id: Size,
+  obstacles: [Obstacle],
+) {
+  require id < theory.results.size, lists_circles(theory, circles)
+  require lists_flaws(theory, circles, id, obstacles)
+  claim theory.is_sound(id) == obstacles.is_empty()
 
-  // A result is accepted only after all that it cites, so a wrong order could make this refuse a
-  // result, but never accept one.
-  order = theory.citation_graph().strongly_connected_components().order
-  var turns = List<Int?>.filled(theory.results.size, none)
-  for turn, node in order {
-    // This is what rules out gaps and circles.
-    invariant is_grounded(theory, turns)
-    invariant every each in turns {
-      if each is some(earlier) { earlier < turn }
+  if obstacles.is_empty() {
+    prove every other in 0..theory.results.size {
+      if theory.leads_to(id, other) { is_clean(theory, other) }
+    } by {
+      prove not rests_on(theory, circles, id, :gaps_in(other))
+      prove every at in 0..circles.size { not rests_on(theory, circles, id, :circle(at)) }
     }
 
-    id = Int(node)
-    if turns[id] is none
-        and theory.results[id].gaps.is_empty()
-        and theory.outgoing[id].all(citation => turns[citation.to] is not none) {
-      turns[id] = turn
+    clean_is_sound(theory, id)
+  } else {
+    prove every other in 0..theory.results.size {
+      if theory.leads_to(id, other) and has_flaw(theory, circles, other, obstacles[0].flaw) {
+        not theory.is_sound(id)
+      }
+    } by {
+      flawed_is_unsound(theory, id, other)
     }
   }
+}
 
-  prove every id, turn in turns {
-    if turn is not none { theory.is_sound(id) }
-  } by {
-    accepted_is_sound(theory, turns, id)
+spec fn is_clean(theory: Theory, id: Int) -> Bool {
+  0 <= id < theory.results.size
+    and theory.results[id].gaps.is_empty()
+    and not theory.is_circular(id)
+}
+
+proof fn clean_is_sound(theory: Theory, start: Int) {
+  require 0 <= start < theory.results.size
+  require every other in 0..theory.results.size {
+    if theory.leads_to(start, other) { is_clean(theory, other) }
   }
 
-  turns.map(turn => turn is not none)
-}
-
-// A result that has a turn has no gap, and cites only results with earlier turns.
-spec fn is_grounded(theory: Theory, turns: [Int?]) -> Bool {
-  turns.size == theory.results.size
-    and (every id, turn in turns {
-      if turn is not none { theory.results[id].gaps.is_empty() }
-    })
-    and every citation in theory.citations {
-      if turns[citation.from] is not none { is_earlier(turns, citation.to, citation.from) }
-    }
-}
-
-spec fn is_earlier(turns: [Int?], first: Int, second: Int) -> Bool {
-  0 <= first < turns.size
-    and 0 <= second < turns.size
-    and turns[first] is some(early)
-    and turns[second] is some(late)
-    and early < late
-}
-
-proof fn accepted_is_sound(theory: Theory, turns: [Int?], start: Int) {
-  require is_grounded(theory, turns), 0 <= start < turns.size, turns[start] is not none
   claim theory.is_sound(start)
 
-  prove every chain: List<Citation> {
-    if theory.is_chain(start, chain) {
-      turns[end_of(start, chain)] is not none and every last in 0..chain.size {
-        every first in 0..=last { is_earlier(turns, chain[last].to, chain[first].from) }
-      }
+  prove every chain: Chain {
+    if theory.is_chain(start, chain.links) {
+      theory.results[end_of(start, chain.links)].gaps.is_empty() and not has_circle(chain.links)
     }
   } by {
-    turns_fall(theory, turns, start, chain, chain.size)
+    chain_leads(theory, start, chain)
+    prove every last in 0..chain.links.size {
+      every first in 0..=last { chain.links[first].from != chain.links[last].to }
+    } by {
+      chain_leads(theory, start, Chain { links: chain.links[..first] })
+      chain_leads(theory, chain.links[first].to, Chain { links: chain.links[first + 1..last + 1] })
+    }
   }
 }
 
-// Turns fall all the way along a chain, so it can't come back to a result.
-proof fn turns_fall(theory: Theory, turns: [Int?], start: Int, chain: [Citation], count: Int) {
-  require is_grounded(theory, turns), 0 <= start < turns.size, turns[start] is not none
-  require theory.is_chain(start, chain), 0 <= count <= chain.size
-  claim every last in 0..count {
-    every first in 0..=last { is_earlier(turns, chain[last].to, chain[first].from) }
-  }
+proof fn flawed_is_unsound(theory: Theory, start: Int, flawed: Int) {
+  require 0 <= flawed < theory.results.size,
+    theory.leads_to(start, flawed),
+    not is_clean(theory, flawed)
+  claim not theory.is_sound(start)
 
-  if count > 0 { turns_fall(theory, turns, start, chain, count - 1) }
+  // Go to the flawed result, and then once around its circle.
+  prove every there: Chain, citation: Citation, back: Chain {
+    if theory.is_chain(start, there.links)
+        and end_of(start, there.links) == flawed
+        and theory.citations.has(citation)
+        and citation.from == flawed
+        and theory.is_chain(citation.to, back.links)
+        and end_of(citation.to, back.links) == flawed {
+      not theory.is_sound(start)
+    }
+  } by {
+    whole = Chain { links: there.links + [citation] + back.links }
+    prove theory.is_chain(start, whole.links)
+    prove whole.links[there.links.size].from == whole.links[whole.links.size - 1].to
+    prove has_circle(whole.links)
+  }
 }

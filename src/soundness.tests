@@ -1,4 +1,9 @@
+import ./findings { trace_theory }
 import ./sketches { Sketch, theory_of }
+
+fn find_sound(theory: Theory) -> List<Bool> {
+  trace_theory(theory, includes_lemmas: true).results.map(each => each.label != :incomplete)
+}
 
 test "a result is sound when all that it cites is, in whatever order they're stated" {
   diamond = [Sketch { cites: [1, 2] }, Sketch { cites: [3] }, Sketch { cites: [3, 3] }, Sketch {}]

@@ -127,9 +127,9 @@ pub spec fn has_circle(chain: [Citation]) -> Bool {
 
 // No chain of citations from this result, not even the empty one, meets a gap or a circle.
 pub spec fn Theory.is_sound(self, start: Int) -> Bool {
-  0 <= start < @results.size and every chain: List<Citation> {
-    if @is_chain(start, chain) {
-      @results[end_of(start, chain)].gaps.is_empty() and not has_circle(chain)
+  0 <= start < @results.size and every chain: Chain {
+    if @is_chain(start, chain.links) {
+      @results[end_of(start, chain.links)].gaps.is_empty() and not has_circle(chain.links)
     }
   }
 }

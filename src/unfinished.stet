@@ -1,6 +1,6 @@
 // Works out what depends on each gap and each circular argument, and ranks the unfinished lemmas.
-import ./circles { Circle }
-import ./dependents { Routes, find_dependents }
+import ./circles { Circle, lists_circles }
+import ./dependents { Routes, find_dependents, is_linked }
 import ./theory { Theory }
 
 // The gaps in one result's own proof, or one circle, by its position in the list of circles.
@@ -18,18 +18,68 @@ pub data Survey {
   ranking: List<Ranked>,
 }
 
+// The gaps or the circle are real, and this result is one of those that have them.
+pub spec fn has_flaw(theory: Theory, circles: [Circle], id: Int, flaw: Flaw) -> Bool {
+  0 <= id < theory.results.size and match flaw {
+    :gaps_in(owner) => owner == id and not theory.results[id].gaps.is_empty()
+    :circle(at) => at < circles.size and circles[at].members.has(id)
+  }
+}
+
+pub spec fn rests_on(theory: Theory, circles: [Circle], id: Int, flaw: Flaw) -> Bool {
+  any owner in 0..theory.results.size {
+    has_flaw(theory, circles, owner, flaw) and theory.leads_to(id, owner)
+  }
+}
+
+// The flaw is the result's own, or else it really cites `through`, which rests on the flaw.
+pub spec fn is_real(theory: Theory, circles: [Circle], id: Int, obstacle: Obstacle) -> Bool {
+  rests_on(theory, circles, id, obstacle.flaw)
+    and if obstacle.through is some(next) {
+      rests_on(theory, circles, next, obstacle.flaw)
+        and any citation in theory.citations { citation.from == id and citation.to == next }
+    } else {
+      has_flaw(theory, circles, id, obstacle.flaw)
+    }
+}
+
+// Each flaw that the result rests on is listed exactly once, and nothing else is.
+pub spec fn lists_flaws(theory: Theory, circles: [Circle], id: Int, obstacles: [Obstacle]) -> Bool {
+  (every each in obstacles { is_real(theory, circles, id, each) })
+    and obstacles.all_distinct(each => each.flaw)
+    and every flaw: Flaw {
+      if rests_on(theory, circles, id, flaw) {
+        any each in obstacles { each.flaw == flaw }
+      }
+    }
+}
+
 pub fn survey(theory: Theory, circles: [Circle], is_wanted: [Bool]) -> Survey {
+  require is_wanted.size == theory.results.size
+  proved require lists_circles(theory, circles)
+  claim result.obstacles.size == theory.results.size
+  claim every id, list in result.obstacles {
+    if is_wanted[id] { lists_flaws(theory, circles, id, list) }
+  }
+
   var obstacles = List.filled(theory.results.size, List<Obstacle>())
   var ranked = Map<Size, Ranked>()
-  for flaw in list_flaws(theory, circles) {
-    owners: List<Size> = match flaw {
-      :gaps_in(id) => [id]
-      :circle(at) => circles[at].members
+  flaws = list_flaws(theory, circles)
+  for at, flaw in flaws {
+    invariant obstacles.size == theory.results.size
+    invariant every id, list in obstacles {
+      if is_wanted[id] { lists_among(theory, circles, id, list, flaws[..at]) }
     }
 
+    owners = owners_of(circles, flaw)
     routes = find_dependents(theory, owners)
-    for id, step in routes {
-      if is_wanted[id] { obstacles[id].push(Obstacle { flaw, through: step?.to }) }
+    prove traces(theory, circles, flaw, routes)
+    spec before = obstacles
+    add_obstacles(flaw, routes, is_wanted, edit obstacles)
+    prove every id, list in obstacles {
+      if is_wanted[id] { lists_among(theory, circles, id, list, flaws[..at + 1]) }
+    } by {
+      lists_one_more(theory, circles, id, before[id], list, flaws, at, routes)
     }
 
     // The members of a circle have the same dependents, so one search serves them all.
@@ -46,14 +96,115 @@ pub fn survey(theory: Theory, circles: [Circle], is_wanted: [Bool]) -> Survey {
 
 // Circles come last, so that a lemma with both kinds of flaw ends up ranked as circular.
 fn list_flaws(theory: Theory, circles: [Circle]) -> List<Flaw> {
+  claim result.all_distinct(flaw => flaw)
+  claim every flaw: Flaw {
+    result.has(flaw) == match flaw {
+      :gaps_in(id) => id < theory.results.size and not theory.results[id].gaps.is_empty()
+      :circle(at) => at < circles.size
+    }
+  }
+
   var flaws = List<Flaw>()
   for id, stated in theory.results {
+    invariant flaws.all_distinct(flaw => flaw)
+    invariant every flaw: Flaw {
+      flaws.has(flaw)
+        == (flaw is :gaps_in(each) and each < id and not theory.results[each].gaps.is_empty())
+    }
+
     if not stated.gaps.is_empty() { flaws.push(:gaps_in(id)) }
   }
 
-  for at in 0..circles.size { flaws.push(:circle(at)) }
+  spec gapped = flaws
+  for at in 0..circles.size {
+    invariant flaws.all_distinct(flaw => flaw)
+    invariant every flaw: Flaw {
+      flaws.has(flaw) == (gapped.has(flaw) or (flaw is :circle(each) and each < at))
+    }
+
+    flaws.push(:circle(at))
+  }
 
   flaws
+}
+
+fn owners_of(circles: [Circle], flaw: Flaw) -> List<Size> {
+  match flaw {
+    :gaps_in(id) => [id]
+    :circle(at) => circles[at].members
+  }
+}
+
+fn add_obstacles(flaw: Flaw, routes: Routes, is_wanted: [Bool], edit obstacles: [List<Obstacle>]) {
+  require is_wanted.size == obstacles.size
+  claim every id, list in obstacles {
+    list
+      == if is_wanted[id] and routes.get(id) is some(step) {
+        (old obstacles)[id] + [Obstacle { flaw, through: step?.to }]
+      } else {
+        (old obstacles)[id]
+      }
+  }
+
+  for heir, route in routes {
+    invariant every id, list in obstacles {
+      list
+        == if is_wanted[id] and not _rest.has(id) and routes.get(id) is some(step) {
+          (old obstacles)[id] + [Obstacle { flaw, through: step?.to }]
+        } else {
+          (old obstacles)[id]
+        }
+    }
+
+    if is_wanted[heir] { obstacles[heir].push(Obstacle { flaw, through: route?.to }) }
+  }
+}
+
+spec fn traces(theory: Theory, circles: [Circle], flaw: Flaw, routes: Routes) -> Bool {
+  is_linked(theory, :backward, routes)
+    and (every id in 0..theory.results.size {
+      routes.has(id) == rests_on(theory, circles, id, flaw)
+    })
+    and every id, step in routes { step is not none or has_flaw(theory, circles, id, flaw) }
+}
+
+spec fn lists_among(
+  theory: Theory,
+  circles: [Circle],
+  id: Int,
+  obstacles: [Obstacle],
+  flaws: [Flaw],
+) -> Bool {
+  (every each in obstacles { is_real(theory, circles, id, each) and flaws.has(each.flaw) })
+    and obstacles.all_distinct(each => each.flaw)
+    and every flaw in flaws {
+      if rests_on(theory, circles, id, flaw) {
+        any each in obstacles { each.flaw == flaw }
+      }
+    }
+}
+
+proof fn lists_one_more(
+  theory: Theory,
+  circles: [Circle],
+  id: Size,
+  before: [Obstacle],
+  after: [Obstacle],
+  flaws: [Flaw],
+  at: Int,
+  routes: Routes,
+) {
+  require id < theory.results.size, 0 <= at < flaws.size, flaws.all_distinct(flaw => flaw)
+  require lists_among(theory, circles, id, before, flaws[..at]),
+    traces(theory, circles, flaws[at], routes)
+  require after
+    == if routes.get(id) is some(step) {
+      before + [Obstacle { flaw: flaws[at], through: step?.to }]
+    } else {
+      before
+    }
+
+  claim lists_among(theory, circles, id, after, flaws[..at + 1])
 }
 
 // Returns how many theorems and how many lemmas have a route.
