@@ -1,9 +1,10 @@
 // Labels each result, and gathers all that the report says.
 import ./circles { Circle, find_circles, lists_circles }
 import ./inheritance { Inherited, explains, find_inherited }
+import ./ranking { Ranked, is_ranking }
 import ./soundness { sound_just_when_unflawed }
 import ./theory { Citation, Premise, Theory }
-import ./unfinished { Obstacle, Ranked, lists_flaws, survey }
+import ./unfinished { Obstacle, lists_flaws, survey }
 
 pub type Label = complete | conditional | incomplete
 
@@ -20,7 +21,7 @@ pub fn trace_theory(theory: Theory, includes_lemmas: Bool) -> Findings {
   }
 
   claim every each in result.results { is_honest(theory, each) and is_fair(theory, each) }
-  claim lists_circles(theory, result.circles)
+  claim lists_circles(theory, result.circles) and is_ranking(theory, result.ranking)
   claim every each in result.results {
     lists_flaws(theory, result.circles, each.id, each.obstacles)
   }

@@ -4,8 +4,9 @@ import ./circles { Circle }
 import ./findings { Finding, Findings, Label }
 import ./inheritance { Inherited }
 import ./place { Place }
+import ./ranking { Ranked }
 import ./theory { Citation, GapReason, Theory }
-import ./unfinished { Obstacle, Ranked }
+import ./unfinished { Obstacle }
 
 pub data Report { theory: Theory, findings: Findings, file_names: List<Text> }
 

@@ -1,6 +1,8 @@
 // Works out what depends on each gap and each circular argument, and ranks the unfinished lemmas.
+import ./chains { leads_onward, mutual_onward }
 import ./circles { Circle, lists_circles }
 import ./dependents { Routes, find_dependents, is_linked }
+import ./ranking { Ranked, are_counted, count_lemmas, in_order, is_ranking, is_unfinished }
 import ./theory { Theory }
 
 // The gaps in one result's own proof, or one circle, by its position in the list of circles.
@@ -9,9 +11,6 @@ pub type Flaw = gaps_in(Size) | circle(Size)
 // A flaw that a result rests on. `through` is the first result on a shortest chain of citations to
 // the flaw, and is none if the flaw is the result's own.
 pub data Obstacle { flaw: Flaw, through: Size? }
-
-// A lemma that has a gap or is in a circle, and how many other results depend on it.
-pub data Ranked { id: Size, is_circular: Bool, theorem_count: Int, lemma_count: Int }
 
 pub data Survey {
   obstacles: List<List<Obstacle>>,  // One list for each result, which is empty if it isn't wanted.
@@ -62,13 +61,26 @@ pub fn survey(theory: Theory, circles: [Circle], is_wanted: [Bool]) -> Survey {
     if is_wanted[id] { lists_flaws(theory, circles, id, list) }
   }
 
+  claim is_ranking(theory, result.ranking)
+
   var obstacles = List.filled(theory.results.size, List<Obstacle>())
   var ranked = Map<Size, Ranked>()
+  circular = Set.of(circles.flat_map(circle => circle.members))
+  prove every id in 0..theory.results.size { circular.has(id) == theory.is_circular(id) }
   flaws = list_flaws(theory, circles)
   for at, flaw in flaws {
     invariant obstacles.size == theory.results.size
     invariant every id, list in obstacles {
       if is_wanted[id] { lists_among(theory, circles, id, list, flaws[..at]) }
+    }
+
+    invariant are_counted(theory, ranked)
+    invariant every earlier in flaws[..at] {
+      every id in 0..theory.results.size {
+        if has_flaw(theory, circles, id, earlier) and theory.results[id].kind == :lemma {
+          ranked.has(id)
+        }
+      }
     }
 
     owners = owners_of(circles, flaw)
@@ -83,18 +95,25 @@ pub fn survey(theory: Theory, circles: [Circle], is_wanted: [Bool]) -> Survey {
     }
 
     // The members of a circle have the same dependents, so one search serves them all.
-    (theorem_count, lemma_count) = count_kinds(theory, routes)
-    for id in owners.filter(owner => theory.results[owner].kind == :lemma) {
-      is_circular = flaw is :circle(_)
-      ranked[id] = Ranked { id, is_circular, theorem_count, lemma_count: lemma_count - 1 }
+    prove every owner in owners {
+      every id in 0..theory.results.size { routes.has(id) == theory.leads_to(id, owner) }
+    } by {
+      owners_share_dependents(theory, circles, flaw, owner, id)
     }
+
+    count_lemmas(theory, owners, routes, circular, edit ranked)
   }
 
-  ranking = ranked.values().sorted_by(each => (-each.theorem_count, -each.lemma_count, each.id))
-  Survey { obstacles, ranking }
+  prove every id in 0..theory.results.size {
+    if is_unfinished(theory, id) { ranked.has(id) }
+  } by {
+    prove if not theory.results[id].gaps.is_empty() { flaws.has(:gaps_in(id)) }
+    prove every at in 0..circles.size { flaws.has(:circle(at)) }
+  }
+
+  Survey { obstacles, ranking: in_order(theory, ranked) }
 }
 
-// Circles come last, so that a lemma with both kinds of flaw ends up ranked as circular.
 fn list_flaws(theory: Theory, circles: [Circle]) -> List<Flaw> {
   claim result.all_distinct(flaw => flaw)
   claim every flaw: Flaw {
@@ -207,8 +226,22 @@ proof fn lists_one_more(
   claim lists_among(theory, circles, id, after, flaws[..at + 1])
 }
 
-// Returns how many theorems and how many lemmas have a route.
-fn count_kinds(theory: Theory, routes: Routes) -> (Int, Int) {
-  theorem_count = routes.count((id, _) => theory.results[id].kind == :theorem)
-  (theorem_count, routes.size - theorem_count)
+proof fn owners_share_dependents(
+  theory: Theory,
+  circles: [Circle],
+  flaw: Flaw,
+  owner: Size,
+  id: Int,
+) {
+  require lists_circles(theory, circles), has_flaw(theory, circles, owner, flaw)
+  claim rests_on(theory, circles, id, flaw) == theory.leads_to(id, owner)
+
+  if flaw is :circle(at) {
+    prove every other in circles[at].members {
+      if theory.leads_to(id, other) { theory.leads_to(id, owner) }
+    } by {
+      mutual_onward(theory, circles[at].members[0], other, owner)
+      leads_onward(theory, id, other, owner)
+    }
+  }
 }
