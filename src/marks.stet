@@ -8,6 +8,7 @@ import ./problems { Problems }
 import ./theory { Kind }
 
 pub type Mark =
+  | next_file  // Goes between the marks of two files.
   | heading(level: Int)
   | statement(kind: Kind, name: Text, wording: Text)
   | assume(name: Text, wording: Text)

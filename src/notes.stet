@@ -1,6 +1,6 @@
 // Reads a set of notes, and looks up their names to make a Theory.
-import ./marks { find_marks }
-import ./outline { Assumed, Outline, Proof, Reference, Statement }
+import ./marks { Placed, find_marks }
+import ./outline { Assumed, Outline, Proof, Reference, Statement, are_nested }
 import ./place { Place }
 import ./problems { Problems }
 import ./theory { Assumption, Citation, Gap, Premise, Result, Theory }
@@ -24,10 +24,16 @@ data Linker {
 pub fn read_notes(sources: [Source], edit problems: Problems) -> Theory? {
   claim (result is none) == problems.has_errors()
 
-  var outline = Outline {}
+  var marks = List<Placed>()
   for file, source in sources {
-    outline.add_file(find_marks(file, source.text, edit problems), edit problems)
+    if file > 0 {
+      marks.push(Placed { mark: :next_file, place: Place { file, line: 1 } })
+    }
+
+    marks.append(find_marks(file, source.text, edit problems))
   }
+
+  outline = Outline.of(marks, edit problems)
 
   // A name whose mark was malformed would be reported again wherever it's used.
   if problems.has_errors() { return none }
@@ -39,6 +45,8 @@ pub fn read_notes(sources: [Source], edit problems: Problems) -> Theory? {
 }
 
 fn Linker.link(edit self, outline: Outline, edit problems: Problems) {
+  proved require are_nested(outline.sections)
+
   for section in outline.sections {
     for assumed in section.assumed { @add_assumption(assumed, edit problems) }
   }
@@ -79,6 +87,8 @@ fn Linker.add_statement(
   statement: Statement,
   edit problems: Problems,
 ) {
+  proved require are_nested(outline.sections)
+
   Statement { kind, name, wording, place, section } = statement
   if @names.has(name) {
     return problems.error(place, "the name {name} is also used at {@where_defined(name)}")
@@ -90,6 +100,8 @@ fn Linker.add_statement(
 }
 
 fn Linker.add_proof(edit self, outline: Outline, proof: Proof, edit problems: Problems) {
+  proved require are_nested(outline.sections)
+
   subject = proof.subject else panic("an outline with no errors has a subject for each proof")
   some(:result(id)) = @meaning_of(subject)
     else return problems.error(proof.place, "no theorem or lemma is named {subject}")
@@ -112,6 +124,8 @@ fn Linker.add_proof(edit self, outline: Outline, proof: Proof, edit problems: Pr
 }
 
 fn Linker.add_section_premises(edit self, outline: Outline, id: Size, section: Size) {
+  proved require are_nested(outline.sections)
+
   for each in outline.enclosing(section) {
     for assumed in outline.sections[each].assumed {
       assumption = @assumption_named(assumed.name) else panic("assumptions are named first")

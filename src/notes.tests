@@ -105,3 +105,9 @@ test "a typo in the marks doesn't hide a citation" {
 test "a comment doesn't close in the next file" {
   expect read(["<!-- a", "b -->"]).1 == ["error: this comment is never closed by -->"]
 }
+
+test "a proof doesn't end in the next file, or prove what the last one stated" {
+  expect read([`@lemma{l} @proof x`, "@qed"]).1
+    == ["error: this proof has no @qed", "error: this @qed ends no proof"]
+  expect read([`@lemma{l}`, "@proof x @qed"]).1[0].starts_with("error: say what this proves")
+}

@@ -1,8 +1,8 @@
 import ./marks { find_marks }
 
 fn read(text: Str) -> (Outline, List<Text>) {
-  var outline = Outline {}, problems = Problems()
-  outline.add_file(find_marks(0, text, edit problems), edit problems)
+  var problems = Problems()
+  outline = Outline.of(find_marks(0, text, edit problems), edit problems)
   (outline, problems.list.map(each => "{each.place.line}: {each.message}"))
 }
 
