@@ -1,21 +1,16 @@
 // Reads a set of notes, and looks up their names to make a Theory.
 import ./marks { Placed, find_marks }
-import ./outline { Assumed, Outline, Proof, Reference, Statement, are_nested }
+import ./names { Names }
+import ./outline { Outline, Proof, Reference, Statement, are_nested }
 import ./place { Place }
 import ./problems { Problems }
-import ./theory { Assumption, Citation, Gap, Premise, Result, Theory }
+import ./theory { Citation, Gap, Premise, Result, Theory }
 
 pub data Source { name: Text, text: Text }
 
-// Results and assumptions share one set of names, across all the files.
-type Meaning = result(Size) | assumption(Size)
-data Definition { meaning: Meaning, place: Place }
-
 data Linker {
-  file_names: List<Text>,
-  names: Map<Text, Definition> = Map(),
+  names: Names,
   results: List<Result> = [],
-  assumptions: List<Assumption> = [],
   citations: List<Citation> = [],
   proof_places: Map<Size, Place> = Map(),
 }
@@ -38,20 +33,24 @@ pub fn read_notes(sources: [Source], edit problems: Problems) -> Theory? {
   // A name whose mark was malformed would be reported again wherever it's used.
   if problems.has_errors() { return none }
 
-  var linker = Linker { file_names: sources.map(source => source.name) }
+  var linker = Linker {
+    names: Names.of(outline, sources.map(source => source.name), edit problems),
+  }
+
   linker.link(outline, edit problems)
   if problems.has_errors() { return none }
-  Theory(linker.results, linker.assumptions, linker.citations)
+  Theory(linker.results, linker.names.assumptions, linker.citations)
 }
 
 fn Linker.link(edit self, outline: Outline, edit problems: Problems) {
   proved require are_nested(outline.sections)
 
-  for section in outline.sections {
-    for assumed in section.assumed { @add_assumption(assumed, edit problems) }
+  for id, statement in outline.statements {
+    Statement { kind, name, wording, place, section } = statement
+    @results.push(Result { name, kind, statement: wording, place })
+    @add_section_premises(outline, id, section)
   }
 
-  for statement in outline.statements { @add_statement(outline, statement, edit problems) }
   for proof in outline.proofs { @add_proof(outline, proof, edit problems) }
   for id, edit stated in @results {
     if not @proof_places.has(id) {
@@ -59,56 +58,21 @@ fn Linker.link(edit self, outline: Outline, edit problems: Problems) {
     }
   }
 
-  for mention in outline.mentions.filter(each => not @names.has(each.name)) {
+  for mention in outline.mentions.filter(each => @names.meaning_of(each.name) is none) {
     problems.warn(mention.place, "nothing is named {mention.name}")
   }
-}
-
-// Several sections may make the same assumption, as long as they don't word it differently.
-fn Linker.add_assumption(edit self, assumed: Assumed, edit problems: Problems) {
-  Assumed { name, wording, place } = assumed
-  id = @assumption_named(name) else {
-    @names[name] = Definition { meaning: :assumption(@assumptions.size), place }
-    return @assumptions.push(Assumption { name, wording })
-  }
-
-  if wording.is_empty() or wording == @assumptions[id].wording { return }
-  if not @assumptions[id].wording.is_empty() {
-    return problems.error(place, "{name} is worded differently at {@where_defined(name)}")
-  }
-
-  @assumptions[id].wording = wording
-  @names[name].place = place
-}
-
-fn Linker.add_statement(
-  edit self,
-  outline: Outline,
-  statement: Statement,
-  edit problems: Problems,
-) {
-  proved require are_nested(outline.sections)
-
-  Statement { kind, name, wording, place, section } = statement
-  if @names.has(name) {
-    return problems.error(place, "the name {name} is also used at {@where_defined(name)}")
-  }
-
-  @names[name] = Definition { meaning: :result(@results.size), place }
-  @results.push(Result { name, kind, statement: wording, place })
-  @add_section_premises(outline, @results.size - 1, section)
 }
 
 fn Linker.add_proof(edit self, outline: Outline, proof: Proof, edit problems: Problems) {
   proved require are_nested(outline.sections)
 
   subject = proof.subject else panic("an outline with no errors has a subject for each proof")
-  some(:result(id)) = @meaning_of(subject)
+  some(:result(id)) = @names.meaning_of(subject)
     else return problems.error(proof.place, "no theorem or lemma is named {subject}")
   if @proof_places.get(id) is some(first) {
     return problems.error(
       proof.place,
-      "{subject} already has a proof, at {first.text(@file_names)}",
+      "{subject} already has a proof, at {first.text(@names.file_names)}",
     )
   }
 
@@ -128,7 +92,7 @@ fn Linker.add_section_premises(edit self, outline: Outline, id: Size, section: S
 
   for each in outline.enclosing(section) {
     for assumed in outline.sections[each].assumed {
-      assumption = @assumption_named(assumed.name) else panic("assumptions are named first")
+      assumption = @names.assumption_named(assumed.name) else panic("assumptions are named first")
       @add_premise(id, Premise { assumption, source: :section, place: assumed.place })
     }
   }
@@ -140,7 +104,7 @@ fn Linker.add_premise(edit self, id: Size, premise: Premise) {
 
 fn Linker.add_citation(edit self, id: Size, cited: Reference, is_evidence: Bool) {
   Reference { name, place } = cited
-  match @meaning_of(name) {
+  match @names.meaning_of(name) {
     some(:result(to)) => @citations.push(Citation { from: id, to, place, is_evidence })
     some(:assumption(assumption)) =>
       @add_premise(id, Premise { assumption, source: :citation, place })
@@ -152,18 +116,10 @@ fn Linker.add_citation(edit self, id: Size, cited: Reference, is_evidence: Bool)
 fn Linker.add_satisfied(edit self, id: Size, satisfied: Reference, edit problems: Problems) {
   Reference { name, place } = satisfied
   assumption =
-    @assumption_named(name) else return problems.error(place, "no assumption is named {name}")
+    @names.assumption_named(name) else return problems.error(place, "no assumption is named {name}")
   if @results[id].has_premise(assumption) {
     problems.warn(place, "{@results[id].name} itself assumes {name}, so it still rests on it")
   }
 
   @results[id].satisfies.push(assumption)
 }
-
-fn Linker.meaning_of(self, name: Str) -> Meaning? { @names.get(name)?.meaning }
-
-fn Linker.assumption_named(self, name: Str) -> Size? {
-  if @meaning_of(name) is some(:assumption(id)) { id } else { none }
-}
-
-fn Linker.where_defined(self, name: Str) -> Text { @names[name].place.text(@file_names) }

@@ -1,3 +1,5 @@
+import ./theory { Assumption }
+
 // The files are named 0.md, 1.md and so on.
 fn read(texts: [Str]) -> (Theory?, List<Text>) {
   var problems = Problems()
