@@ -1,4 +1,4 @@
-import ./theory { Assumption }
+import ./theory { Assumption, Citation }
 
 // The files are named 0.md, 1.md and so on.
 fn read(texts: [Str]) -> (Theory?, List<Text>) {

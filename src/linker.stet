@@ -1,0 +1,243 @@
+// Turns an outline's statements and proofs into results and citations.
+part linked
+
+import ./facts { encloses }
+import ./names { Names }
+import ./outline { Assumed, Outline, Proof, Reference, Statement, are_nested }
+import ./place { Place }
+import ./problems { Problems }
+import ./theory { Citation, Gap, Premise, Result }
+
+pub data Linked { results: List<Result>, citations: List<Citation> }
+
+// There's a result for each statement, in order.
+pub fn link(outline: Outline, names: Names, edit problems: Problems) -> Linked {
+  proved require are_nested(outline.sections) and names.point_into(outline.statements)
+  claim problems.has_errors() or not (old problems).has_errors()
+  claim problems.has_errors() or is_linked(outline, names, result)
+
+  var results = outline.statements.map(statement => state_result(outline, names, statement))
+  var citations = List<Citation>(), proof_places = Map<Size, Place>()
+  for at, proof in outline.proofs {
+    invariant problems.has_errors() or not (old problems).has_errors()
+    invariant results.size == outline.statements.size
+    invariant if not problems.has_errors() {
+      (every id, stated in results {
+        is_built(outline, names, outline.proofs[..at], id, stated, false)
+      })
+        and lists_citations(names, outline.proofs[..at], citations)
+        and are_placed(names, outline.proofs[..at])
+        and every id in 0..results.size {
+          proof_places.has(id) == is_proved(names, outline.proofs[..at], id)
+        }
+    }
+
+    subject = proof.subject else panic("an outline with no errors has a subject for each proof")
+    some(:result(id)) = names.meaning_of(subject) else {
+      problems.error(proof.place, "no theorem or lemma is named {subject}")
+      continue
+    }
+
+    if proof_places.get(id) is some(first) {
+      problems.error(
+        proof.place,
+        "{subject} already has a proof, at {first.text(names.file_names)}",
+      )
+      continue
+    }
+
+    proof_places[id] = proof.place
+    spec before = results
+    add_proof(outline, names, proof, id, edit results[id], edit citations, edit problems)
+    prove if not problems.has_errors() {
+      every each, stated in results {
+        is_built(outline, names, outline.proofs[..at + 1], each, stated, false)
+      }
+    } by {
+      prove every each, stated in results {
+        is_built(outline, names, outline.proofs[..at + 1], each, stated, false)
+      } by {
+        built_further(outline, names, at, id, each, before[each], stated)
+      }
+    }
+  }
+
+  spec proved = results
+  for id in 0..results.size {
+    invariant results.size == proved.size
+    invariant every each, stated in results {
+      stated
+        == if each < id and not proof_places.has(each) {
+          Result { ..proved[each], gaps: stated.gaps }
+        } else {
+          proved[each]
+        }
+    }
+
+    invariant problems.has_errors() or every each in 0..id {
+      is_built(outline, names, outline.proofs, each, results[each], true)
+    }
+
+    if not proof_places.has(id) {
+      results[id].gaps.push(Gap { reason: :no_proof, place: results[id].place })
+    }
+  }
+
+  Linked { results, citations }
+}
+
+fn state_result(outline: Outline, names: Names, statement: Statement) -> Result {
+  proved require are_nested(outline.sections)
+  claim result == Result {
+    name: statement.name,
+    kind: statement.kind,
+    statement: statement.wording,
+    place: statement.place,
+    premises: result.premises,
+  }
+
+  claim takes_on(
+    [],
+    result.premises,
+    premise => holds_in(outline, names, statement.section, premise),
+  )
+
+  Statement { kind, name, wording, place, section } = statement
+  var premises = List<Premise>()
+  add_section_premises(outline, names, section, edit premises)
+  Result { name, kind, statement: wording, place, premises }
+}
+
+fn add_proof(
+  outline: Outline,
+  names: Names,
+  proof: Proof,
+  id: Size,
+  edit stated: Result,
+  edit citations: List<Citation>,
+  edit problems: Problems,
+) {
+  proved require are_nested(outline.sections)
+  claim problems.has_errors() or not (old problems).has_errors()
+  claim gains_proof(outline, names, proof, old stated, stated)
+  claim every each: Citation {
+    citations.has(each)
+      == ((old citations).has(each) or (each.from == id and cites(names, proof, each)))
+  }
+
+  // A proof that's put off until another section may use that section's assumptions too.
+  add_section_premises(outline, names, proof.section, edit stated.premises)
+  stated.gaps.extend(proof.gaps)
+  add_citations(names, id, proof.cited, is_evidence: false, edit stated, edit citations)
+  add_citations(names, id, proof.evidence, is_evidence: true, edit stated, edit citations)
+  stated.gaps.sort_by(gap => gap.place.line)
+  add_satisfied(names, proof.satisfied, edit stated, edit problems)
+}
+
+fn add_section_premises(
+  outline: Outline,
+  names: Names,
+  section: Size,
+  edit premises: List<Premise>,
+) {
+  proved require are_nested(outline.sections)
+  claim takes_on(old premises, premises, premise => holds_in(outline, names, section, premise))
+
+  enclosing = outline.enclosing(section)
+  for at, outer in enclosing {
+    invariant takes_on(old premises, premises, premise => any each in enclosing[..at] {
+      is_assumed(names, outline.sections[each].assumed, premise)
+    })
+
+    spec before = premises
+    for done, assumed in outline.sections[outer].assumed {
+      invariant takes_on(
+        before,
+        premises,
+        premise => is_assumed(names, outline.sections[outer].assumed[..done], premise),
+      )
+
+      assumption = names.assumption_named(assumed.name) else panic("assumptions are named first")
+      add_premise(edit premises, Premise { assumption, source: :section, place: assumed.place })
+    }
+  }
+}
+
+fn add_premise(edit premises: List<Premise>, premise: Premise) {
+  claim takes_on(old premises, premises, each => each == premise)
+
+  if not premises.any(each => each.assumption == premise.assumption) { premises.push(premise) }
+}
+
+fn add_citations(
+  names: Names,
+  id: Size,
+  cited: [Reference],
+  is_evidence: Bool,
+  edit stated: Result,
+  edit citations: List<Citation>,
+) {
+  claim gains_citations(names, cited, old stated, stated)
+  claim every each: Citation {
+    citations.has(each)
+      == ((old citations).has(each)
+        or (each.from == id
+          and each.is_evidence == is_evidence
+          and names_result(names, cited, each)))
+  }
+
+  for at, reference in cited {
+    invariant gains_citations(names, cited[..at], old stated, stated)
+    invariant every each: Citation {
+      citations.has(each)
+        == ((old citations).has(each)
+          or (each.from == id
+            and each.is_evidence == is_evidence
+            and names_result(names, cited[..at], each)))
+    }
+
+    Reference { name, place } = reference
+    match names.meaning_of(name) {
+      some(:result(to)) => citations.push(Citation { from: id, to, place, is_evidence })
+      some(:assumption(assumption)) =>
+        add_premise(edit stated.premises, Premise { assumption, source: :citation, place })
+      // Drafts cite lemmas that nobody has written yet.
+      none => stated.gaps.push(Gap { reason: :unknown_citation(name), place })
+    }
+  }
+}
+
+fn add_satisfied(
+  names: Names,
+  satisfied: [Reference],
+  edit stated: Result,
+  edit problems: Problems,
+) {
+  claim problems.has_errors() or not (old problems).has_errors()
+  claim stated == Result { ..old stated, satisfies: stated.satisfies }
+  claim every each: Size {
+    stated.satisfies.has(each)
+      == ((old stated).satisfies.has(each) or names_assumption(names, satisfied, each))
+  }
+
+  for at, reference in satisfied {
+    invariant problems.has_errors() or not (old problems).has_errors()
+    invariant stated == Result { ..old stated, satisfies: stated.satisfies }
+    invariant every each: Size {
+      stated.satisfies.has(each)
+        == ((old stated).satisfies.has(each) or names_assumption(names, satisfied[..at], each))
+    }
+
+    Reference { name, place } = reference
+    assumption = names.assumption_named(name) else {
+      problems.error(place, "no assumption is named {name}")
+      continue
+    }
+
+    if stated.has_premise(assumption) {
+      problems.warn(place, "{stated.name} itself assumes {name}, so it still rests on it")
+    }
+
+    stated.satisfies.push(assumption)
+  }
+}
