@@ -26,11 +26,7 @@ pub spec fn is_built(
   statement = outline.statements[id]
   (stated.name, stated.kind, stated.statement, stated.place)
       == (statement.name, statement.kind, statement.wording, statement.place)
-    and takes_on([], stated.premises, premise => {
-      holds_in(outline, names, statement.section, premise) or any proof in proofs {
-        is_about(names, proof, id) and brings(outline, names, proof, premise)
-      }
-    })
+    and takes_on([], stated.premises, premise => is_offered(outline, names, proofs, id, premise))
     and (every gap: Gap {
       stated.gaps.has(gap)
         == ((any proof in proofs { is_about(names, proof, id) and leaves(names, proof, gap) })
@@ -43,6 +39,20 @@ pub spec fn is_built(
       stated.satisfies.has(assumption) == any proof in proofs {
         is_about(names, proof, id) and names_assumption(names, proof.satisfied, assumption)
       }
+    }
+}
+
+pub spec fn is_offered(
+  outline: Outline,
+  names: Names,
+  proofs: [Proof],
+  id: Int,
+  premise: Premise,
+) -> Bool {
+  (0 <= id < outline.statements.size
+      and holds_in(outline, names, outline.statements[id].section, premise))
+    or any proof in proofs {
+      is_about(names, proof, id) and brings(outline, names, proof, premise)
     }
 }
 
@@ -72,13 +82,12 @@ pub spec fn is_about(names: Names, proof: Proof, id: Int) -> Bool {
 
 // A list keeps only one premise for each assumption. It gains none that isn't offered, and it ends
 // up with every assumption that it had or that's offered.
-pub spec fn takes_on(before: [Premise], after: [Premise], is_offered: fn(Premise) -> Bool) -> Bool {
-  (every premise in after { before.has(premise) or is_offered(premise) })
-    and every premise: Premise {
-      if before.has(premise) or is_offered(premise) {
-        any each in after { each.assumption == premise.assumption }
-      }
+pub spec fn takes_on(before: [Premise], after: [Premise], offers: fn(Premise) -> Bool) -> Bool {
+  (every premise in after { before.has(premise) or offers(premise) }) and every premise: Premise {
+    if before.has(premise) or offers(premise) {
+      any each in after { each.assumption == premise.assumption }
     }
+  }
 }
 
 pub spec fn holds_in(outline: Outline, names: Names, inner: Int, premise: Premise) -> Bool {

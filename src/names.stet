@@ -1,6 +1,6 @@
 // Gives each name in an outline its meaning. Results and assumptions share one set of names, across
 // all the files.
-import ./outline { Assumed, Outline, Statement }
+import ./outline { Assumed, Outline, Section, Statement }
 import ./place { Place }
 import ./problems { Problems }
 import ./theory { Assumption }
@@ -21,24 +21,14 @@ pub type Names {
 
 pub fn Names.of(outline: Outline, take file_names: List<Text>, edit problems: Problems) -> Names {
   claim problems.has_errors() or not (old problems).has_errors()
-  claim every name: Text {
-    (result.assumption_named(name) is not none) == any section in outline.sections {
-      any each in section.assumed { each.name == name }
-    }
-  }
-
-  claim result.point_into(outline.statements)
+  claim result.list_assumptions(outline.sections) and result.point_into(outline.statements)
   claim problems.has_errors() or result.cover(outline.statements)
 
   var names = Names { file_names }
   for at, section in outline.sections {
     invariant problems.has_errors() or not (old problems).has_errors()
     invariant names.point_into([])
-    invariant every name: Text {
-      (names.assumption_named(name) is not none) == any earlier in outline.sections[..at] {
-        any each in earlier.assumed { each.name == name }
-      }
-    }
+    invariant names.list_assumptions(outline.sections[..at])
 
     spec before = names
     for done, assumed in section.assumed {
@@ -68,6 +58,14 @@ pub fn Names.of(outline: Outline, take file_names: List<Text>, edit problems: Pr
   }
 
   names
+}
+
+pub spec fn Names.list_assumptions(self, sections: [Section]) -> Bool {
+  every name: Text {
+    (@assumption_named(name) is not none) == any section in sections {
+      any each in section.assumed { each.name == name }
+    }
+  }
 }
 
 // A result's name leads to a statement that has that name.

@@ -1,4 +1,6 @@
 // Reads a set of notes, and looks up their names to make a Theory.
+import ./facts { are_in_place }
+import ./faithful { is_faithful, reading_is_faithful }
 import ./linker { Linked, link }
 import ./marks { Placed, find_marks }
 import ./names { Names }
@@ -22,17 +24,26 @@ pub fn read_notes(sources: [Source], edit problems: Problems) -> Theory? {
     marks.append(find_marks(file, source.text, edit problems))
   }
 
+  read_theory(marks, sources.map(source => source.name), edit problems)
+}
+
+fn read_theory(marks: [Placed], take file_names: List<Text>, edit problems: Problems) -> Theory? {
+  claim (result is none) == problems.has_errors()
+  claim if result is some(theory) { are_in_place(marks) and is_faithful(theory, marks) }
+
   outline = Outline.of(marks, edit problems)
 
   // A name whose mark was malformed would be reported again wherever it's used.
   if problems.has_errors() { return none }
 
-  names = Names.of(outline, sources.map(source => source.name), edit problems)
+  names = Names.of(outline, file_names, edit problems)
   Linked { results, citations } = take link(outline, names, edit problems)
   for mention in outline.mentions.filter(each => names.meaning_of(each.name) is none) {
     problems.warn(mention.place, "nothing is named {mention.name}")
   }
 
   if problems.has_errors() { return none }
-  Theory(results, names.assumptions, citations)
+  theory = Theory(results, copy names.assumptions, citations)
+  proof reading_is_faithful(theory, marks, outline, names)
+  theory
 }

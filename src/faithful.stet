@@ -1,0 +1,127 @@
+// What it is for a theory to be true to the marks that it was read from. This speaks only of marks
+// and names, and of none of the steps in between.
+part proofs/faithful
+
+import ./facts { Fact, encloses, levels_in, says }
+import ./linker { Linked, holds_in, is_about, is_linked, is_offered, names_premise }
+import ./marks { Placed }
+import ./names { Names }
+import ./outline { Assumed, Outline, Reference }
+import ./theory { Citation, Gap, Premise, Result, Theory }
+
+pub spec fn is_faithful(theory: Theory, marks: [Placed]) -> Bool {
+  has_names(theory, marks) and has_citations(theory, marks) and every stated in theory.results {
+    has_gaps(theory, marks, stated)
+      and has_premises(theory, marks, stated)
+      and has_satisfied(theory, marks, stated)
+  }
+}
+
+// The results and assumptions are those that are marked, no two share a name, and each proof is of
+// one of the results.
+pub spec fn has_names(theory: Theory, marks: [Placed]) -> Bool {
+  (every fact: Fact {
+    if says(marks, fact) {
+      match fact {
+        :states(_, _, _, _) => any stated in theory.results { fact == statement_of(stated) }
+        :proves(subject) => any stated in theory.results { stated.name == subject }
+        :assumes(_, assumed) => any each in theory.assumptions { each.name == assumed.name }
+        else => true
+      }
+    }
+  })
+    and (every stated in theory.results {
+      says(marks, statement_of(stated))
+        and every each in theory.assumptions { each.name != stated.name }
+    })
+    and (every each in theory.assumptions {
+      any fact: Fact {
+        says(marks, fact) and fact is :assumes(_, assumed) and assumed.name == each.name
+      }
+    })
+    and theory.results.all_distinct(stated => stated.name)
+    and theory.assumptions.all_distinct(each => each.name)
+}
+
+pub spec fn statement_of(stated: Result) -> Fact {
+  :states(stated.name, stated.kind, stated.statement, stated.place)
+}
+
+// There's a citation just where a mark in one result's proof names another.
+pub spec fn has_citations(theory: Theory, marks: [Placed]) -> Bool {
+  every each: Citation {
+    theory.citations.has(each)
+      == (each.from < theory.results.size
+        and each.to < theory.results.size
+        and says(
+          marks,
+          :cites(
+            theory.results[each.from].name,
+            Reference { name: theory.results[each.to].name, place: each.place },
+            each.is_evidence,
+          ),
+        ))
+  }
+}
+
+// A result has a gap for each @gap in its proof and each name there that's stated nowhere, and for
+// a proof that's missing or empty. It has no others.
+pub spec fn has_gaps(theory: Theory, marks: [Placed], stated: Result) -> Bool {
+  every gap: Gap {
+    stated.gaps.has(gap) == match gap.reason {
+      :marked(_) | :empty_proof => says(marks, :lacks(stated.name, gap))
+      :no_proof => gap.place == stated.place and not says(marks, :proves(stated.name))
+      :unknown_citation(name) => is_cited(marks, stated.name, Reference { name, place: gap.place })
+        and (every each in theory.results { each.name != name })
+        and every each in theory.assumptions { each.name != name }
+    }
+  }
+}
+
+// A result has every assumption that's marked for it, and each of its premises names such a mark.
+pub spec fn has_premises(theory: Theory, marks: [Placed], stated: Result) -> Bool {
+  (every premise in stated.premises { is_marked(theory, marks, stated.name, premise) })
+    and every premise: Premise {
+      if is_marked(theory, marks, stated.name, premise) {
+        any each in stated.premises { each.assumption == premise.assumption }
+      }
+    }
+}
+
+// The assumption is made in a section around the result's statement or proof, or its proof cites
+// it.
+pub spec fn is_marked(theory: Theory, marks: [Placed], subject: Text, premise: Premise) -> Bool {
+  if premise.assumption >= theory.assumptions.size { return false }
+  name = theory.assumptions[premise.assumption].name
+  match premise.source {
+    :citation => is_cited(marks, subject, Reference { name, place: premise.place })
+    :section => any section: Size {
+      says(marks, :is_in(subject, section))
+        and is_assumed_around(marks, section, Reference { name, place: premise.place })
+    }
+  }
+}
+
+pub spec fn is_assumed_around(marks: [Placed], inner: Size, marked: Reference) -> Bool {
+  any outer: Size, assumed: Assumed {
+    assumed.name == marked.name
+      and assumed.place == marked.place
+      and says(marks, :assumes(outer, assumed))
+      and encloses(levels_in(marks), outer, inner)
+  }
+}
+
+// A result stops just the assumptions that a @satisfies in its own proof names.
+pub spec fn has_satisfied(theory: Theory, marks: [Placed], stated: Result) -> Bool {
+  every id: Size {
+    stated.satisfies.has(id)
+      == (id < theory.assumptions.size and any satisfied: Reference {
+        satisfied.name == theory.assumptions[id].name
+          and says(marks, :satisfies(stated.name, satisfied))
+      })
+  }
+}
+
+pub spec fn is_cited(marks: [Placed], subject: Text, cited: Reference) -> Bool {
+  says(marks, :cites(subject, cited, false)) or says(marks, :cites(subject, cited, true))
+}
