@@ -1,7 +1,7 @@
 // Labels each result, and gathers all that the report says.
 import ./circles { Circle, find_circles, lists_circles }
 import ./inheritance { Inherited, explains, find_inherited }
-import ./ranking { Ranked, is_ranking }
+import ./ranking { Ranked, is_kind, is_ranking }
 import ./soundness { sound_just_when_unflawed }
 import ./theory { Citation, Premise, Theory }
 import ./unfinished { Obstacle, lists_flaws, survey }
@@ -14,17 +14,10 @@ pub data Findings { results: List<Finding>, circles: List<Circle>, ranking: List
 
 // There's a finding for every theorem, and with `includes_lemmas` for every lemma too.
 pub fn trace_theory(theory: Theory, includes_lemmas: Bool) -> Findings {
-  claim every id, stated in theory.results {
-    if includes_lemmas or stated.kind == :theorem {
-      any each in result.results { each.id == id }
-    }
-  }
-
-  claim every each in result.results { is_honest(theory, each) and is_fair(theory, each) }
-  claim lists_circles(theory, result.circles) and is_ranking(theory, result.ranking)
-  claim every each in result.results {
-    lists_flaws(theory, result.circles, each.id, each.obstacles)
-  }
+  claim are_findings(theory, result)
+  claim result.results.map(each => Int(each.id))
+    == range_list(0, theory.results.size)
+      .filter(id => { includes_lemmas or is_kind(theory, id, :theorem) })
 
   is_wanted = theory.results.map(stated => includes_lemmas or stated.kind == :theorem)
   circles = find_circles(theory)
@@ -48,6 +41,22 @@ table label_for(is_sound: Bool, has_assumptions: Bool) -> Label {
   false | _     => :incomplete
   true  | true  => :conditional
   true  | false => :complete
+}
+
+pub spec fn are_findings(theory: Theory, findings: Findings) -> Bool {
+  (every id, stated in theory.results {
+    if stated.kind == :theorem {
+      any each in findings.results { each.id == id }
+    }
+  })
+    and (every each in findings.results {
+      each.id < theory.results.size
+        and is_honest(theory, each)
+        and is_fair(theory, each)
+        and lists_flaws(theory, findings.circles, each.id, each.obstacles)
+    })
+    and lists_circles(theory, findings.circles)
+    and is_ranking(theory, findings.ranking)
 }
 
 pub spec fn is_honest(theory: Theory, finding: Finding) -> Bool {

@@ -4,10 +4,9 @@
 import cli
 import io
 import printf
-import ./findings { trace_theory }
 import ./notes { Source, read_notes }
 import ./problems { Problems }
-import ./report { Report }
+import ./report { Report, are_theorems_sound }
 
 // Shows the assumptions and gaps that each theorem in the notes rests on. With no FILE, it reads
 // standard input.
@@ -25,6 +24,23 @@ const exit_output_lost: u8 = 3
 
 fn main() -> u8 {
   options = cli.read<Options>("assumes") catch e { return cli.report(e) }
+  run(options)
+}
+
+fn run(options: Options) -> u8 {
+  // The report is on the notes that were read, and there's none if they have an error.
+  claim before print_report(printed) {
+    last read_notes(_, _) returned some(read) and identical(printed.theory, read)
+  }
+
+  // Once the report is out, --check exits with 1 just when a theorem rests on a gap or a circle.
+  claim every print_report(printed) returned _ {
+    result == if options.check and not are_theorems_sound(printed.theory) { 1 } else { 0 }
+  }
+
+  // Without a whole report, a run never looks like a verdict.
+  claim print_report returned _ or result >= 2
+
   sources = read_sources(options.files) catch e { return io.report(exit_bad_input, "assumes: {e}") }
   file_names = sources.map(source => source.name)
 
@@ -33,17 +49,12 @@ fn main() -> u8 {
   print_problems(problems, file_names)
   theory = parsed else return exit_bad_input
 
-  report = Report {
-    findings: trace_theory(theory, includes_lemmas: options.lemmas),
-    theory,
-    file_names,
-  }
-
+  report = Report(theory, file_names, includes_lemmas: options.lemmas)
   print_report(report) catch e {
     return io.report(exit_output_lost, "assumes: output was lost: {e}")
   }
 
-  if options.check and report.theorem_labels().has(:incomplete) { exit_incomplete } else { 0 }
+  if options.check and report.has_incomplete_theorem() { exit_incomplete } else { 0 }
 }
 
 fn read_sources(files: [cli.File]) -> List<Source> {

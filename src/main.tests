@@ -90,6 +90,13 @@ test "--check fails only for an incomplete theorem" with scenarios {
   })
 }
 
+test "a misspelled --check doesn't pass" with scenarios {
+  with_tool(() => {
+    result = run_command("--chek", input: `@theorem{t}`)
+    expect result.exit_code == 2 and result.stdout == "" and result.stderr.contains("--chek")
+  })
+}
+
 test "errors are listed in order, and there's no report" with scenarios {
   with_tool(() => {
     expect run_command("", input: "@theorem\{t} @proof\n@cte\{l}") == CommandResult {

@@ -1,14 +1,37 @@
 // Writes the findings as text.
 import unicode
 import ./circles { Circle }
-import ./findings { Finding, Findings, Label }
+import ./findings { Finding, Findings, Label, are_findings, trace_theory }
 import ./inheritance { Inherited }
 import ./place { Place }
 import ./ranking { Ranked }
 import ./theory { Citation, GapReason, Theory }
 import ./unfinished { Obstacle }
 
-pub data Report { theory: Theory, findings: Findings, file_names: List<Text> }
+pub type Report { pub readonly theory: Theory, findings: Findings, file_names: List<Text> }
+  claim are_findings(@theory, @findings)
+
+pub fn Report.new(
+  take theory: Theory,
+  take file_names: List<Text>,
+  includes_lemmas: Bool,
+) -> Report {
+  claim identical(result.theory, old theory)
+
+  Report { findings: trace_theory(theory, includes_lemmas), theory, file_names }
+}
+
+pub fn Report.has_incomplete_theorem(self) -> Bool {
+  claim result == not are_theorems_sound(@theory)
+
+  @findings.results.any(
+    each => each.label == :incomplete and @theory.results[each.id].kind == :theorem
+  )
+}
+
+pub spec fn are_theorems_sound(theory: Theory) -> Bool {
+  every id, stated in theory.results { stated.kind != :theorem or theory.is_sound(id) }
+}
 
 // Passes on a line at a time, since a report can be far longer than its notes.
 pub fn Report.write<E>(self, print: fn(Str) fails E) {
@@ -131,7 +154,7 @@ fn Report.why_unfinished(self, ranked: Ranked) -> Text {
   reasons.join(", ")
 }
 
-pub fn Report.theorem_labels(self) -> List<Label> {
+fn Report.theorem_labels(self) -> List<Label> {
   @findings.results.filter_map(finding => {
     if @theory.results[finding.id].kind == :theorem { some(finding.label) } else { none }
   })
