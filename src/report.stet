@@ -1,11 +1,13 @@
 // Writes the findings as text.
+part layout
+
 import unicode
 import ./circles { Circle }
 import ./findings { Finding, Findings, Label, are_findings, trace_theory }
 import ./inheritance { Inherited }
 import ./place { Place }
 import ./ranking { Ranked }
-import ./theory { Citation, GapReason, Theory }
+import ./theory { Citation, Gap, GapReason, Theory, end_of }
 import ./unfinished { Obstacle }
 
 pub type Report { pub readonly theory: Theory, findings: Findings, file_names: List<Text> }
@@ -47,6 +49,8 @@ fn print_section<E>(lines: [Text], print: fn(Str) fails E) {
 }
 
 fn Report.finding_lines(self, finding: Finding) -> List<Text> {
+  claim bytes_of(result) == @lines_for(finding)
+
   stated = @theory.results[finding.id]
   var lines: List<Text> = [
     "{stated.kind.name} {stated.name} ({@locate(stated.place)}): {finding.label.name}",
@@ -58,6 +62,8 @@ fn Report.finding_lines(self, finding: Finding) -> List<Text> {
 }
 
 fn Report.assumption_lines(self, id: Size, inherited: Inherited) -> List<Text> {
+  claim bytes_of(result) == @lines_for_assumption(id, inherited)
+
   Inherited { premise, chain } = inherited
   assumption = @theory.assumptions[premise.assumption]
   owner = @name_of(chain.last()?.to else id)
@@ -73,6 +79,8 @@ fn Report.assumption_lines(self, id: Size, inherited: Inherited) -> List<Text> {
 }
 
 fn Report.chain_lines(self, chain: [Citation]) -> List<Text> {
+  claim bytes_of(result) == chain.map(link => @line_for_link(link))
+
   chain.map(link => {
     purpose = if link.is_evidence { " as evidence" } else { "" }
     "    {@locate(link.place)}: {@name_of(link.from)} cites {@name_of(link.to)}{purpose}"
@@ -80,6 +88,8 @@ fn Report.chain_lines(self, chain: [Citation]) -> List<Text> {
 }
 
 fn Report.obstacle_lines(self, obstacle: Obstacle) -> List<Text> {
+  claim bytes_of(result) == @lines_for_obstacle(obstacle)
+
   match obstacle.flaw {
     :gaps_in(id) => @theory.results[id].gaps.map(gap => {
       route = @route(obstacle.through, id)
