@@ -103,3 +103,32 @@ spec fn detail(text: [u8]) -> [u8] {
 }
 
 spec fn bytes_of(lines: [Text]) -> [[u8]] { lines.map(line => line.bytes) }
+
+spec fn section_of(lines: [[u8]]) -> [u8] {
+  if lines.size == 0 { [] } else { lines.flat_map(line => shown(line) + "\n") + "\n" }
+}
+
+pub spec fn Report.results_text(self) -> [u8] {
+  @findings.results.flat_map(each => section_of(@lines_for(each)))
+}
+
+spec fn shown(line: [u8]) -> [u8] {
+  opaque
+
+  unicode.utf8_of_chars(utf8_chars(line).map(code => shown_code(code)))
+}
+
+spec fn shown_code(code: Int) -> Int {
+  if u32.of(code) is some(number) and Char.of(number) is some(c) and c.is_unsafe_to_print() {
+    0xfffd
+  } else {
+    code
+  }
+}
+
+proof fn chars_have_codes(text: Str) {
+  decreases text.size
+  claim text.chars.remaining().map(c => Int(c)) == utf8_chars(text.bytes)
+
+  if text.size > 0 { chars_have_codes(text[utf8_width(text[0])..]) }
+}

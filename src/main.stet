@@ -73,7 +73,10 @@ fn print_problems(problems: Problems, file_names: [Text]) {
   }
 }
 
-// Control characters are replaced, so that the notes can't make a terminal rewrite a label.
 fn print_report(report: Report) {
-  io.with_stdout(add => report.write(line => add("{printf.replace_control_chars(line)}\n")))
+  claim if succeeds {
+    io.printed() is some(out) and out.starts_with(report.results_text())
+  }
+
+  io.with_stdout(add => report.write(text => add(text)))
 }

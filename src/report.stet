@@ -1,6 +1,7 @@
 // Writes the findings as text.
 part layout
 
+import printf
 import unicode
 import ./circles { Circle }
 import ./findings { Finding, Findings, Label, are_findings, trace_theory }
@@ -35,17 +36,37 @@ pub spec fn are_theorems_sound(theory: Theory) -> Bool {
   every id, stated in theory.results { stated.kind != :theorem or theory.is_sound(id) }
 }
 
-// Passes on a line at a time, since a report can be far longer than its notes.
-pub fn Report.write<E>(self, print: fn(Str) fails E) {
-  for finding in @findings.results { print_section(@finding_lines(finding), print) }
-  print_section(@circle_lines(), print)
-  print_section(@ranking_lines(), print)
-  print(@summary())
+// Passes on a section at a time, since a report can be far longer than its notes.
+pub fn Report.write<E>(self, add: fn(Str) fails E) {
+  for finding in @findings.results { add(section_text(@finding_lines(finding))) }
+  add(section_text(@circle_lines()))
+  add(section_text(@ranking_lines()))
+  add("{@summary()}\n")
 }
 
-fn print_section<E>(lines: [Text], print: fn(Str) fails E) {
-  for line in lines { print(line) }
-  if not lines.is_empty() { print("") }
+fn section_text(lines: [Text]) -> Text {
+  claim result == section_of(bytes_of(lines))
+
+  var text = ""
+  for line in lines {
+    text.add(safe_line(line))
+    text.add("\n")
+  }
+
+  if not lines.is_empty() { text.add("\n") }
+  text
+}
+
+// Control characters are replaced, so that the notes can't make a terminal rewrite a label.
+fn safe_line(line: Str) -> Text {
+  claim result == shown(line.bytes)
+
+  safe = printf.replace_control_chars(line)
+  proof unicode.utf8_round_trips_text(safe.bytes)
+  proof chars_have_codes(line)
+  proof chars_have_codes(safe)
+  prove utf8_chars(safe.bytes) == utf8_chars(line.bytes).map(code => shown_code(code))
+  safe
 }
 
 fn Report.finding_lines(self, finding: Finding) -> List<Text> {
