@@ -55,26 +55,122 @@ pub fn find_marks(file: Size, text: Str, edit problems: Problems) -> List<Placed
       marks.push(Placed { mark: :heading(level), place: paragraph.prose.first_word_place() })
     }
 
-    tokens = find_tokens(paragraph.prose)
     next_paragraph = if paragraphs.get(index + 1) is some(next) { next.prose.text[..] } else { "" }
-    for at, token in tokens {
-      place = paragraph.prose.place_at(token.start)
-      mark = read_mark(paragraph.prose.text, token, tokens[at + 1..], next_paragraph) catch e {
-        problems.error(place, e.message)
-        continue
-      }
-
-      marks.push(Placed { mark, place })
-    }
+    marks.append(read_marks(paragraph.prose, next_paragraph, edit problems))
   }
 
   marks
 }
 
+fn read_marks(prose: Passage, next_paragraph: Str, edit problems: Problems) -> List<Placed> {
+  // No mark is quietly skipped, or read as another.
+  claim problems.has_errors() or every at in 0..prose.text.size {
+    every keyword: Keyword {
+      if is_written(prose.text, at, keyword) {
+        any each in result { is_from(each, prose, at, keyword) }
+      }
+    }
+  }
+
+  // And none is made up.
+  claim every each in result {
+    any at in 0..prose.text.size {
+      any keyword: Keyword {
+        is_spelled(prose.text, at, keyword) and is_from(each, prose, at, keyword)
+      }
+    }
+  }
+
+  var marks = List<Placed>()
+  tokens = find_tokens(prose)
+  for at, token in tokens {
+    invariant problems.has_errors() or every done in tokens[..at] {
+      done.keyword is some(keyword)
+        and any each in marks { is_from(each, prose, done.start, keyword) }
+    }
+
+    invariant every each in marks {
+      any start in 0..prose.text.size {
+        any keyword: Keyword {
+          is_spelled(prose.text, start, keyword) and is_from(each, prose, start, keyword)
+        }
+      }
+    }
+
+    place = prose.place_at(token.start)
+    mark = read_mark(prose.text, token, tokens[at + 1..], next_paragraph) catch e {
+      problems.error(place, e.message)
+      continue
+    }
+
+    marks.push(Placed { mark, place })
+  }
+
+  marks
+}
+
+// An @ and the whole of one of the nine words.
+spec fn is_spelled(text: [u8], at: Int, keyword: Keyword) -> Bool {
+  end = at + 1 + keyword.word.size
+  0 <= at
+    and end <= text.size
+    and text[at] == '@'
+    and text[at + 1..end] == keyword.word.bytes
+    and (end == text.size or not text[end].is_letter())
+}
+
+spec fn is_written(text: [u8], at: Int, keyword: Keyword) -> Bool {
+  is_spelled(text, at, keyword) and (at == 0 or text[at - 1] != '@')
+}
+
+spec fn is_from(placed: Placed, prose: Passage, at: Size, keyword: Keyword) -> Bool {
+  keyword_of(placed.mark) == keyword and placed.place == prose.place_at(at)
+}
+
+spec fn keyword_of(mark: Mark) -> Keyword? {
+  match mark {
+    :next_file | :heading(_) => none
+    :statement(:theorem, _, _) => :theorem
+    :statement(:lemma, _, _) => :lemma
+    :assume(_, _) => :assume
+    :begin_proof(_, _) => :begin_proof
+    :end_proof => :end_proof
+    :cite(_) => :cite
+    :see(_) => :see
+    :satisfies(_, _) => :satisfies
+    :gap(_) => :gap
+  }
+}
+
+spec fn is_token(text: [u8], token: Token) -> Bool {
+  token.start < token.end <= text.size
+    and if text[token.start] == '@' and token.keyword is some(keyword) {
+      is_spelled(text, token.start, keyword)
+    }
+}
+
 fn find_tokens(passage: Passage) -> List<Token> {
+  claim every token in result { is_token(passage.text, token) }
+  claim every start in 0..passage.text.size {
+    every keyword: Keyword {
+      if is_written(passage.text, start, keyword) {
+        any token in result { token.start == start and token.keyword == keyword }
+      }
+    }
+  }
+
   text = passage.text
   var tokens = List<Token>(), at = 0
   while at < text.size {
+    invariant 0 <= at <= text.size and every token in tokens { is_token(text, token) }
+    invariant every start in 0..at {
+      every keyword: Keyword {
+        if is_written(text, start, keyword) {
+          any token in tokens { token.start == start and token.keyword == keyword }
+        }
+      }
+    }
+
     start = at
     if text.bytes[start..].starts_with("@@") {  // This is an @ that starts no mark.
       at += 2
@@ -110,6 +206,13 @@ fn is_meant_as_mark(text: Str, token: Token) -> Bool {
 }
 
 fn read_mark(text: Str, token: Token, later_tokens: [Token], next_paragraph: Str) -> Mark {
+  claim if succeeds {
+    token.start < text.size
+      and text[token.start] == '@'
+      and token.keyword is not none
+      and keyword_of(result) == token.keyword
+  }
+
   written = text[token.start..token.end]
   if not written.starts_with("@") {
     fail Malformed { message: "{written}\{ needs an @ before it, or @@ if it's prose" }
