@@ -27,11 +27,16 @@ pub fn read_notes(sources: [Source], edit problems: Problems) -> Theory? {
   read_theory(marks, sources.map(source => source.name), edit problems)
 }
 
-fn read_theory(marks: [Placed], take file_names: List<Text>, edit problems: Problems) -> Theory? {
+fn read_theory(
+  take marks: List<Placed>,
+  take file_names: List<Text>,
+  edit problems: Problems,
+) -> Theory? {
   claim (result is none) == problems.has_errors()
-  claim if result is some(theory) { are_in_place(marks) and is_faithful(theory, marks) }
+  claim if result is some(theory) { are_in_place(old marks) and is_faithful(theory, old marks) }
 
   outline = Outline.of(marks, edit problems)
+  _ = take marks  // Free them now, since they take as much room as the outline.
 
   // A name whose mark was malformed would be reported again wherever it's used.
   if problems.has_errors() { return none }
@@ -44,6 +49,6 @@ fn read_theory(marks: [Placed], take file_names: List<Text>, edit problems: Prob
 
   if problems.has_errors() { return none }
   theory = Theory(results, copy names.assumptions, citations)
-  proof reading_is_faithful(theory, marks, outline, names)
+  proof reading_is_faithful(theory, old marks, outline, names)
   theory
 }
