@@ -1,5 +1,5 @@
 // Lemmas about where chains of citations lead.
-import ./theory { Chain, Citation, Theory, end_of }
+import ./theory { Chain, Citation, Theory, end_of, has_circle }
 
 pub proof fn chain_leads(theory: Theory, start: Int, chain: Chain) {
   require theory.is_chain(start, chain.links)
@@ -98,4 +98,33 @@ pub proof fn mutual_is_circular(theory: Theory, id: Int, other: Int) {
     citations_extend(theory, id)
     passes_along(theory, id, other, each => each == id or not theory.leads_to(each, id))
   }
+}
+
+pub proof fn sound_has_no_gap(theory: Theory, id: Int) {
+  require theory.is_sound(id)
+  claim theory.results[id].gaps.is_empty()
+
+  sound_along(theory, id, Chain { links: [] })
+}
+
+pub proof fn cites_only_sound(theory: Theory, citation: Citation) {
+  require theory.citations.has(citation), theory.is_sound(citation.from)
+  claim citation.to != citation.from and theory.is_sound(citation.to)
+
+  sound_along(theory, citation.from, Chain { links: [citation] })
+  prove every chain: Chain {
+    if theory.is_chain(citation.to, chain.links) {
+      theory.results[end_of(citation.to, chain.links)].gaps.is_empty()
+        and not has_circle(chain.links)
+    }
+  } by {
+    longer = Chain { links: [citation] + chain.links }
+    sound_along(theory, citation.from, longer)
+    prove every at, link in chain.links { longer.links[at + 1] == link }
+  }
+}
+
+proof fn sound_along(theory: Theory, start: Int, chain: Chain) {
+  require theory.is_sound(start), theory.is_chain(start, chain.links)
+  claim theory.results[end_of(start, chain.links)].gaps.is_empty() and not has_circle(chain.links)
 }

@@ -57,6 +57,23 @@ pub spec fn begins_proof(context: Context, mark: Mark, subject: Text) -> Bool {
   mark is :begin_proof(_, _) and after(context, mark).proving == subject
 }
 
+// Changing what commentary refers to changes nothing that the notes say.
+pub proof fn commentary_says_nothing(marks: [Placed], edited: [Placed], fact: Fact) {
+  require edited.size == marks.size
+  require every at in 0..marks.size {
+    edited[at] == marks[at]
+      or (is_commentary(marks, at, marks[at].mark) and is_commentary(marks, at, edited[at].mark))
+  }
+
+  claim says(edited, fact) == says(marks, fact)
+
+  prove every at in 0..=marks.size { context_at(edited, at) == context_at(marks, at) }
+}
+
+pub spec fn is_commentary(marks: [Placed], at: Int, mark: Mark) -> Bool {
+  mark is :see(_) or (mark is :cite(_) and context_at(marks, at).proving is none)
+}
+
 // Where a mark stands: in which section, after which of its statements, and in whose proof.
 pub spec data Context { section: Int, last_stated: Text?, proving: Text? }
 

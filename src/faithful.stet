@@ -2,6 +2,7 @@
 // and names, and of none of the steps in between.
 part proofs/faithful
 
+import ./chains { cites_only_sound, sound_has_no_gap }
 import ./facts { Fact, encloses, levels_in, says }
 import ./linker { Linked, holds_in, is_about, is_linked, is_offered, names_premise }
 import ./marks { Placed }
@@ -15,6 +16,37 @@ pub spec fn is_faithful(theory: Theory, marks: [Placed]) -> Bool {
       and has_premises(theory, marks, stated)
       and has_satisfied(theory, marks, stated)
   }
+}
+
+// Nobody is told to trust what isn't there. A result that isn't labeled incomplete has a proof in
+// the notes, with no gap marked, and all that it cites is an assumption or another such result.
+pub proof fn sound_results_are_proved(theory: Theory, marks: [Placed], id: Size) {
+  require is_faithful(theory, marks), theory.is_sound(id)
+  claim says(marks, :proves(theory.results[id].name))
+  claim every gap: Gap { not says(marks, :lacks(theory.results[id].name, gap)) }
+  claim every cited: Reference {
+    if is_cited(marks, theory.results[id].name, cited) {
+      (any each in theory.assumptions { each.name == cited.name })
+        or any other, stated in theory.results {
+          stated.name == cited.name and other != id and theory.is_sound(other)
+        }
+    }
+  } by {
+    prove not theory.results[id].gaps.has(Gap {
+      reason: :unknown_citation(cited.name),
+      place: cited.place,
+    })
+
+    prove every other, stated in theory.results {
+      if stated.name == cited.name { other != id and theory.is_sound(other) }
+    } by {
+      is_evidence = says(marks, :cites(theory.results[id].name, cited, true))
+      cites_only_sound(theory, Citation { from: id, to: other, place: cited.place, is_evidence })
+    }
+  }
+
+  sound_has_no_gap(theory, id)
+  prove not theory.results[id].gaps.has(Gap { reason: :no_proof, place: theory.results[id].place })
 }
 
 // The results and assumptions are those that are marked, no two share a name, and each proof is of
