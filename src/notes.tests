@@ -1,3 +1,4 @@
+import ./findings { trace_theory }
 import ./theory { Assumption, Citation }
 
 // The files are named 0.md, 1.md and so on.
@@ -101,6 +102,26 @@ test "a typo in the marks doesn't hide a citation" {
     expect theory.results.all(stated => {
       stated.name != "t" or not stated.gaps.is_empty() or theory.citations.size == 1
     })
+  }
+}
+
+test "a byte that's dropped, swapped or in capitals never makes a theorem look complete" {
+  (before, mark, after) = each(
+    (`@theorem{t} @proof Clear. `, `@gap{later}`, " @qed"),
+    (`@lemma{l} @theorem{t} @proof By `, `@cite{l}`, " @qed"),
+    ("# A\n", `@assume{a: A.}`, ` @theorem{t} @proof Clear. @qed`),
+  )
+  for at in 0..mark.size {
+    next = min(at + 2, mark.size)
+    typos = [
+      "{mark[..at]}{mark[at + 1..]}",
+      "{mark[..at]}{mark[at + 1..next]}{mark[at..at + 1]}{mark[next..]}",
+      "{mark[..at]}{mark[at..at + 1].upper_ascii()}{mark[at + 1..]}",
+    ]
+    for typo in typos {
+      theory = read(["{before}{typo}{after}"]).0 else continue
+      expect trace_theory(theory, includes_lemmas: false).results[0].label != :complete
+    }
   }
 }
 
