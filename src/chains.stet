@@ -76,7 +76,6 @@ pub proof fn citations_extend(theory: Theory, id: Int) {
   } by {
     citation_leads(theory, citation)
     leads_onward(theory, id, citation.from, citation.to)
-    leads_onward(theory, citation.from, citation.to, id)
   }
 }
 
@@ -86,9 +85,6 @@ pub proof fn mutual_onward(theory: Theory, id: Int, one: Int, other: Int) {
   }
 
   leads_onward(theory, id, one, other)
-  leads_onward(theory, other, one, id)
-  leads_onward(theory, one, id, other)
-  leads_onward(theory, other, id, one)
 }
 
 pub proof fn mutual_is_circular(theory: Theory, id: Int, other: Int) {

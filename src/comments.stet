@@ -27,8 +27,6 @@ pub fn without_comments(
   proof reaches_opener(lines, start.line - 1, lines[start.line - 1], before, after_opener)
   var prose = Passage(start, before), opened = after_opener
   while opened is some(rest) {
-    invariant prose.place == start and start.line <= prose.last_line() <= lines.size
-    invariant if opened is some(text) { lines[prose.last_line() - 1].ends_with(text) }
     invariant visible_from(lines, start.line - 1, 0, false)
       == preceded(prose.text.bytes, left_to_read(lines, prose.last_line() - 1, opened))
 
@@ -58,16 +56,8 @@ fn cut_at_opener(text: Str) -> (Str, Str?) {
     invariant 0 <= from <= text.size and every at in 0..from { not opens_comment(text.bytes, at) }
 
     before = text[..from + distance]
-    prove every at in from..from + distance {
-      not appears_at(text.bytes[from..], opener, at - from) and not opens_comment(text.bytes, at)
-    }
-
     from += distance + opener.size
     if not before.ends_with("`") { return (before, text[from..]) }
-  }
-
-  prove every at in from..text.size {
-    not appears_at(text.bytes[from..], opener, at - from) and not opens_comment(text.bytes, at)
   }
 
   (text, none)

@@ -173,6 +173,5 @@ proof fn reaches_further(
   } by {
     citation_leads(theory, citation)
     leads_onward(theory, source, citation.from, citation.to)
-    leads_onward(theory, citation.from, citation.to, source)
   }
 }

@@ -67,6 +67,7 @@ pub proof fn commentary_says_nothing(marks: [Placed], edited: [Placed], fact: Fa
 
   claim says(edited, fact) == says(marks, fact)
 
+  // Commentary doesn't even change where the marks after it stand.
   prove every at in 0..=marks.size { context_at(edited, at) == context_at(marks, at) }
 }
 

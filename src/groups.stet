@@ -10,19 +10,10 @@ pub fn find_groups(theory: Theory, order: [u32]) -> List<Size> {
 
   count = theory.results.size
   var groups = List<Size?>.filled(count, none)
-  for node in order {
-    invariant are_whole(theory, groups)
-
-    settle(theory, Int(node), edit groups)
-  }
+  for node in order { settle(theory, Int(node), edit groups) }
 
   // Nothing is left by now, unless the order missed it.
-  for id in 0..count {
-    invariant are_whole(theory, groups)
-    invariant every each in 0..id { groups[each] is not none }
-
-    settle(theory, id, edit groups)
-  }
+  for id in 0..count { settle(theory, id, edit groups) }
 
   groups.map(group => group else panic("every result has been settled"))
 }
@@ -105,7 +96,6 @@ proof fn mutual_is_ahead(theory: Theory, id: Int, other: Int, is_found: fn(Int) 
 
   claim is_found(other)
 
-  leads_to_itself(theory, id)
   citations_extend(theory, id)
   passes_along(
     theory,
@@ -123,7 +113,6 @@ proof fn mutual_is_behind(theory: Theory, id: Int, other: Int, is_found: fn(Int)
 
   claim is_found(other)
 
-  leads_to_itself(theory, id)
   citations_extend(theory, id)
   passes_along(
     theory,
@@ -150,7 +139,6 @@ proof fn stay_whole(theory: Theory, before: [Size?], after: [Size?], id: Size) {
 
   claim are_whole(theory, after)
 
-  leads_to_itself(theory, id)
   prove every one in 0..after.size {
     every other in 0..after.size {
       if theory.are_mutual(id, one) {

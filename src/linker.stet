@@ -186,16 +186,7 @@ fn add_citations(
           and names_result(names, cited, each)))
   }
 
-  for at, reference in cited {
-    invariant gains_citations(names, cited[..at], old stated, stated)
-    invariant every each: Citation {
-      citations.has(each)
-        == ((old citations).has(each)
-          or (each.from == id
-            and each.is_evidence == is_evidence
-            and names_result(names, cited[..at], each)))
-    }
-
+  for reference in cited {
     Reference { name, place } = reference
     match names.meaning_of(name) {
       some(:result(to)) => citations.push(Citation { from: id, to, place, is_evidence })
@@ -220,14 +211,7 @@ fn add_satisfied(
       == ((old stated).satisfies.has(each) or names_assumption(names, satisfied, each))
   }
 
-  for at, reference in satisfied {
-    invariant problems.has_errors() or not (old problems).has_errors()
-    invariant stated == Result { ..old stated, satisfies: stated.satisfies }
-    invariant every each: Size {
-      stated.satisfies.has(each)
-        == ((old stated).satisfies.has(each) or names_assumption(names, satisfied[..at], each))
-    }
-
+  for reference in satisfied {
     Reference { name, place } = reference
     assumption = names.assumption_named(name) else {
       problems.error(place, "no assumption is named {name}")

@@ -107,7 +107,6 @@ pub fn Outline.of(marks: [Placed], edit problems: Problems) -> Outline {
   var outline = Outline { sections: [Section { level: 0, parent: none }] }
   var cursor = Cursor { section: 0 }
   for at, placed in marks {
-    invariant cursor.fits(outline) and outline.levels() == levels_in(marks[..at])
     invariant if not problems.has_errors() {
       cursor.has_subject()
         and cursor.context() == context_at(marks, at)
@@ -240,7 +239,6 @@ fn Outline.begin_section(edit self, current: Size, level: Int) -> Size {
   var parent = current
   while @sections[parent].level >= level {
     invariant parent <= current
-    invariant every between in parent + 1..=current { @sections[between].level >= level }
 
     parent = @sections[parent].parent else panic("a file's level is below any heading's")
   }

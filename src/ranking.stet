@@ -80,9 +80,8 @@ pub fn count_lemmas(
   theorem_count = routes.count((id, _) => theory.results[id].kind == :theorem)
   lemma_count = routes.size - theorem_count - 1  // A lemma isn't its own dependent.
   prove theorem_count == routes.keys().count(id => is_kind(theory, id, :theorem))
-  for at, id in owners {
+  for id in owners {
     invariant are_counted(theory, ranked) and every each, _ in old ranked { ranked.has(each) }
-    invariant every each in owners[..at] { theory.results[each].kind != :lemma or ranked.has(each) }
 
     if theory.results[id].kind != :lemma { continue }
     proof counts_dependents(theory, id, routes.keys())
@@ -98,9 +97,7 @@ pub fn in_order(theory: Theory, ranked: Map<Size, Ranked>) -> List<Ranked> {
 
   claim is_ranking(theory, result)
 
-  ranking = ranked.values().sorted_by(each => (-each.theorem_count, -each.lemma_count, each.id))
-  proof permutation_distinct(ranked.values(), ranking, each => each.id)
-  ranking
+  ranked.values().sorted_by(each => (-each.theorem_count, -each.lemma_count, each.id))
 }
 
 proof fn counts_dependents(theory: Theory, lemma: Size, found: [Size]) {

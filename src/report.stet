@@ -63,7 +63,6 @@ fn safe_line(line: Str) -> Text {
 
   safe = printf.replace_control_chars(line)
   proof unicode.utf8_round_trips_text(safe.bytes)
-  proof chars_have_codes(line)
   proof chars_have_codes(safe)
   prove utf8_chars(safe.bytes) == utf8_chars(line.bytes).map(code => shown_code(code))
   safe

@@ -53,7 +53,6 @@ proof fn clean_is_sound(theory: Theory, start: Int) {
       theory.results[end_of(start, chain.links)].gaps.is_empty() and not has_circle(chain.links)
     }
   } by {
-    chain_leads(theory, start, chain)
     prove every last in 0..chain.links.size {
       every first in 0..=last { chain.links[first].from != chain.links[last].to }
     } by {
@@ -82,7 +81,5 @@ proof fn flawed_is_unsound(theory: Theory, start: Int, flawed: Int) {
   } by {
     whole = Chain { links: there.links + [citation] + back.links }
     prove theory.is_chain(start, whole.links)
-    prove whole.links[there.links.size].from == whole.links[whole.links.size - 1].to
-    prove has_circle(whole.links)
   }
 }

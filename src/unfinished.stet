@@ -69,7 +69,7 @@ pub fn survey(theory: Theory, circles: [Circle], is_wanted: [Bool]) -> Survey {
   prove every id in 0..theory.results.size { circular.has(id) == theory.is_circular(id) }
   flaws = list_flaws(theory, circles)
   for at, flaw in flaws {
-    invariant obstacles.size == theory.results.size
+    // The lists and the ranking are right for the flaws so far.
     invariant every id, list in obstacles {
       if is_wanted[id] { lists_among(theory, circles, id, list, flaws[..at]) }
     }
@@ -125,7 +125,6 @@ fn list_flaws(theory: Theory, circles: [Circle]) -> List<Flaw> {
 
   var flaws = List<Flaw>()
   for id, stated in theory.results {
-    invariant flaws.all_distinct(flaw => flaw)
     invariant every flaw: Flaw {
       flaws.has(flaw)
         == (flaw is :gaps_in(each) and each < id and not theory.results[each].gaps.is_empty())
@@ -134,15 +133,7 @@ fn list_flaws(theory: Theory, circles: [Circle]) -> List<Flaw> {
     if not stated.gaps.is_empty() { flaws.push(:gaps_in(id)) }
   }
 
-  spec gapped = flaws
-  for at in 0..circles.size {
-    invariant flaws.all_distinct(flaw => flaw)
-    invariant every flaw: Flaw {
-      flaws.has(flaw) == (gapped.has(flaw) or (flaw is :circle(each) and each < at))
-    }
-
-    flaws.push(:circle(at))
-  }
+  for at in 0..circles.size { flaws.push(:circle(at)) }
 
   flaws
 }

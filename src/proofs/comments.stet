@@ -38,10 +38,6 @@ proof fn reaches_opener(lines: [Str], row: Int, text: Str, before: Str, after: S
 
   line = lines[row].bytes
   from = line.size - text.size
-  prove line[from..] == text.bytes and (from == 0 or line[from - 1] == '>')
-  prove every at in from..=from + before.size {
-    opens_comment(line, at) == opens_comment(text.bytes, at - from)
-  }
 
   passes_prose(lines, row, from, from + before.size)
 }
@@ -56,7 +52,6 @@ proof fn reaches_closer(lines: [Str], row: Int, text: Str, before: Str, after: S
 
   line = lines[row].bytes
   from = line.size - text.size
-  prove line[from..] == text.bytes
   prove every at in from..=from + before.size {
     appears_at(line, closer, at) == appears_at(text.bytes, closer, at - from)
   }

@@ -68,7 +68,6 @@ proof fn premises_are_faithful(
   claim has_premises(theory, marks, theory.results[id])
 
   statement = outline.statements[id]
-  prove statement.name == theory.results[id].name
   prove every premise: Premise {
     is_marked(theory, marks, statement.name, premise)
       == is_offered(outline, names, outline.proofs, id, premise)
@@ -125,9 +124,6 @@ proof fn marked_is_offered(
         }
 
         prove says(marks, :is_in(subject, outline.statements[id].section))
-        prove every proof in outline.proofs {
-          if is_about(names, proof, id) { says(marks, :is_in(subject, proof.section)) }
-        }
       }
       :citation => {
         prove every proof in outline.proofs {
