@@ -22,6 +22,8 @@
    In a comment only the nine marks are looked for, and none is skipped without a warning.
 7. What's written inside a comment never changes a label, an assumption, a gap or the ranking.
 8. A result whose only proof is commented out, or holds nothing but comments, is incomplete.
+9. No label is worse than it has to be, and `--check` exits with 1 just when a theorem is
+   incomplete.
 
 ## Other rules
 These five readings of the spec are settled, since the owner has confirmed them:

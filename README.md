@@ -80,22 +80,62 @@ TeX's `\cite` is only prose. NOTES.md has the finer rules.
 - A comment that's never closed is an error at the line where it opens, with exit code 2.
 
 ## What's proved, and what's tested
-These are proved, for any results and citations that have been read from the notes:
-- A result that's found complete or conditional depends on no gap and no circular argument.
-- Each assumption that's found comes with a chain of real citations, which leads to a result that
-  makes it, and along which no proof stops it with `@satisfies`.
-- Every theorem gets a finding, and every assumption that has such a chain is in it. A complete
-  result has none.
+The proofs cover any notes, in five stretches. Each says where it stops.
 
-It's also proved that, as marks are sorted into proofs, a `@see` or a `@cite` outside a proof adds
-nothing to any proof. That later steps make no dependency of one is only tested.
+**Comments** (src/visible.stet). A line of prose is proved to keep all that's outside its comments,
+with a space for each comment and nothing from inside it, however many lines it spans. Telling
+prose from a fenced block, and joining lines into paragraphs and headings, are only tested.
 
-These are only tested, by examples and against a slow model on random notes:
-- Finding the marks in prose, the reach of a section, and looking up names.
-- That what's inside a comment changes no finding. Random notes also test that a comment reads as
-  a space, moves no line number, and gets a warning just when it holds a mark.
-- That a result is labeled incomplete or conditional only when it has to be.
-- The lists of gaps and circular arguments, the ranking, and that each chain is a shortest one.
+**Marks** (src/marks.stet). In a paragraph, each of the nine words after a single @ is proved to
+give a mark of that kind, or else there's an error. No mark is found where its word isn't written.
+These are only tested: reading the names in a mark's braces, seeing that a proof is empty, line
+numbers, errors for misspelled marks, and gathering the marks of all the paragraphs and files.
 
-The report's text, the error messages and the exit codes are tested by examples alone. A script
-runs chains and circles of 100,000 lemmas, which take under a second each.
+**From marks to results** (src/facts.stet, src/faithful.stet). Unless there's an error:
+- Every mark is in a place where it counts, every proof ends, and no two things share a name.
+- A result cites just what its proof names by `@cite` or as evidence. A `@see`, or a `@cite`
+  outside a proof, adds nothing.
+- It has a gap for each `@gap`, for each name that it cites and that's stated nowhere, and for a
+  proof that's missing or was seen to be empty. It has no others.
+- It makes just the assumptions of the sections around its statement and its proof, and those that
+  it cites. It stops just those that its own `@satisfies` marks name.
+
+That well-formed notes get no error is only tested, and so are the errors for a second proof or a
+second wording, the warnings, and that an assumption keeps its wording.
+
+**Findings** (src/findings.stet).
+- Every theorem gets a label. It's incomplete exactly when it depends on a gap or a circular
+  argument. Otherwise it's conditional if an assumption reaches it, and complete if none does.
+- Each assumption that's listed comes with a chain of real citations, which leads to a result that
+  makes it, and along which no proof stops it with `@satisfies`. Every assumption that has such a
+  chain is listed.
+- Each result with gaps, and each circular argument, that a result depends on is listed under it
+  once, and nothing else is. So an incomplete result always has one. The result that it's said to
+  come through is really cited, and really leads there.
+- A circular argument is just a set of results that all depend on each other, and each result that
+  depends on itself is in exactly one.
+- The ranking has each unfinished lemma once, in the right order, with the exact numbers of other
+  theorems and lemmas that depend on it.
+
+These are only tested: that chains and routes are the shortest, the order of what's listed under a
+result, that no assumption is listed twice, and the chain that's shown for a circle.
+
+**Output** (src/layout.stet, src/main.stet).
+- The report is proved to begin with each finding's lines, exactly and in order: its label, its
+  statement, each assumption with every link of its chain, and each gap and circular argument.
+  Only control characters are changed on the way.
+- Once a report is out, the exit code is 1 if `--check` was given and a theorem depends on a gap or
+  a circular argument, and otherwise 0. Notes that have an error get no report, and a run on notes
+  that ends without a whole report exits with 2 or more.
+
+The text after the findings is only tested: the list of circles, the ranking's table and the
+summary. So are reading the files and the options, which of 2 and 3 is the code, and the messages.
+
+No proof says that the program finishes, or never panics. A panic exits with 101, so it can't pass
+for a verdict.
+
+**The tests** have examples for each stretch. They also run the whole program on random notes, and
+check every printed line and the exit code against a slow model and against the lines of the notes
+(src/report.tests). Other random notes test that a comment reads as a space, changes no finding,
+moves no line number, and gets a warning just when it holds a mark. A script runs chains and
+circles of 100,000 lemmas, which take under a second each.
