@@ -170,6 +170,19 @@ test "a proof that holds nothing but comments is empty" with scenarios {
   })
 }
 
+test "punctuation or markup around the comments doesn't make them a proof" with scenarios {
+  proof = each(
+    "@proof <!-- TODO -->. @qed",
+    "**@proof** <!-- TODO --> @qed",
+    "> @proof\n> <!-- A wrong argument. -->\n> @qed",
+    "@proof\n\n$$\n<!-- x = y -->\n$$\n\n@qed",
+  )
+  with_tool(() => {
+    expect check_notes([`@theorem{t} T.`, proof])
+      == CommandResult { exit_code: 1, stdout: report_of_gaps([(2, "its proof is empty")]) }
+  })
+}
+
 test "a @satisfies that's commented out removes no assumption" with scenarios {
   notes = [
     `# Finite`,
