@@ -3,8 +3,6 @@
 ## Open questions about the spec
 - **Is a fence's opening line inside its block?** Not here, so a `<!--` on that line opens a
   comment, and a mark in it gets a warning and doesn't count.
-- **Is `@proof <!-- TODO -->. @qed` an empty proof?** Not here. It reads as `@proof  . @qed`, where
-  the full stop counts as an argument. Only a `.` or `:` straight after the mark doesn't.
 - **Does `{l}` name the result if a tab or a line break comes between it and `@proof`?** Here it
   does, as after a space, or else a wrapped line would prove the wrong result. So a proof whose text
   begins with a set such as `{x}` needs `@proof.` before it. Braces that hold no name are prose.
@@ -46,6 +44,7 @@ The rest are finer points:
   or to satisfy something that isn't an assumption.
 - An unknown name in commentary gets a warning.
 - A proof ends in its own file, and holds no heading, statement, `@assume` or other proof.
+- A proof is empty if it has no letter, digit or @, in any script, so `@proof ... @qed` is a gap.
 - A proof has to name its result if a heading comes between them.
 - A mark's braces close within its paragraph. Marks inside a gap's description still count.
 - A mark's word and brace with no @, as in `cite{a}`, is an error.

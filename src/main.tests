@@ -178,8 +178,8 @@ test "punctuation or markup around the comments doesn't make them a proof" with 
     "@proof\n\n$$\n<!-- x = y -->\n$$\n\n@qed",
   )
   with_tool(() => {
-    expect check_notes([`@theorem{t} T.`, proof])
-      == CommandResult { exit_code: 1, stdout: report_of_gaps([(2, "its proof is empty")]) }
+    expect check_notes([`@theorem{t} T.`, "", proof])
+      == CommandResult { exit_code: 1, stdout: report_of_gaps([(3, "its proof is empty")]) }
   })
 }
 

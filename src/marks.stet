@@ -1,7 +1,7 @@
 // Finds the marks in a file's prose. Marks count even in code, so that a stray quote can't hide a
 // citation or a gap. Those in a comment don't, and so the comment gets a warning.
 import unicode
-import ./paragraphs { split_paragraphs }
+import ./paragraphs { Paragraph, split_paragraphs }
 import ./passage { Passage }
 import ./place { Place }
 import ./problems { Problems }
@@ -55,14 +55,17 @@ pub fn find_marks(file: Size, text: Str, edit problems: Problems) -> List<Placed
       marks.push(Placed { mark: :heading(level), place: paragraph.prose.first_word_place() })
     }
 
-    next_paragraph = if paragraphs.get(index + 1) is some(next) { next.prose.text[..] } else { "" }
-    marks.append(read_marks(paragraph.prose, next_paragraph, edit problems))
+    marks.append(read_marks(paragraph.prose, paragraphs[index + 1..], edit problems))
   }
 
   marks
 }
 
-fn read_marks(prose: Passage, next_paragraph: Str, edit problems: Problems) -> List<Placed> {
+fn read_marks(
+  prose: Passage,
+  later_paragraphs: [Paragraph],
+  edit problems: Problems,
+) -> List<Placed> {
   // No mark is quietly skipped, or read as another.
   claim problems.has_errors() or every at in 0..prose.text.size {
     every keyword: Keyword {
@@ -98,7 +101,7 @@ fn read_marks(prose: Passage, next_paragraph: Str, edit problems: Problems) -> L
     }
 
     place = prose.place_at(token.start)
-    mark = read_mark(prose.text, token, tokens[at + 1..], next_paragraph) catch e {
+    mark = read_mark(prose.text, token, tokens[at + 1..], later_paragraphs) catch e {
       problems.error(place, e.message)
       continue
     }
@@ -205,7 +208,12 @@ fn is_meant_as_mark(text: Str, token: Token) -> Bool {
   token.keyword is not none or not is_mail_address
 }
 
-fn read_mark(text: Str, token: Token, later_tokens: [Token], next_paragraph: Str) -> Mark {
+fn read_mark(
+  text: Str,
+  token: Token,
+  later_tokens: [Token],
+  later_paragraphs: [Paragraph],
+) -> Mark {
   claim if succeeds {
     token.start < text.size
       and text[token.start] == '@'
@@ -229,7 +237,7 @@ fn read_mark(text: Str, token: Token, later_tokens: [Token], next_paragraph: Str
       :statement(kind, read_name(name), on_one_line(wording))
     }
     :assume => read_assumption(read_braces(written, rest).0)
-    :begin_proof => read_proof(written, rest, next_paragraph)
+    :begin_proof => read_proof(written, rest, later_paragraphs)
     :end_proof => :end_proof
     :cite => :cite(read_names(read_braces(written, rest).0))
     :see => :see(read_names(read_braces(written, rest).0))
@@ -239,27 +247,40 @@ fn read_mark(text: Str, token: Token, later_tokens: [Token], next_paragraph: Str
   }
 }
 
-fn read_proof(written: Str, rest: Str, next_paragraph: Str) -> Mark {
+fn read_proof(written: Str, rest: Str, later_paragraphs: [Paragraph]) -> Mark {
   // Neither "@proof(name)" nor a name that has wrapped to the next line may pass for a proof of
   // whatever was stated last.
   if opening_brace(rest) is not none or rest.first_bytes(1) is "(" | "[" {
-    return read_named_proof(written, rest, next_paragraph)
+    return read_named_proof(written, rest, later_paragraphs)
   }
 
-  unnamed: Mark = :begin_proof(none, is_empty_proof(rest, next_paragraph))
+  unnamed: Mark = :begin_proof(none, is_empty_proof(rest, later_paragraphs))
   body = unicode.trim(rest)
   if not body.starts_with("\{") { return unnamed }
-  read_named_proof(written, body, next_paragraph) catch _ { unnamed }
+  read_named_proof(written, body, later_paragraphs) catch _ { unnamed }
 }
 
-fn read_named_proof(written: Str, rest: Str, next_paragraph: Str) -> Mark {
+fn read_named_proof(written: Str, rest: Str, later_paragraphs: [Paragraph]) -> Mark {
   (name, body) = read_braces(written, rest)
-  :begin_proof(read_name(name), is_empty_proof(body, next_paragraph))
+  :begin_proof(read_name(name), is_empty_proof(body, later_paragraphs))
 }
 
-fn is_empty_proof(rest: Str, next_paragraph: Str) -> Bool {
-  body = unicode.trim(rest.trim_prefix(".").trim_prefix(":"))
-  unicode.trim(if body.is_empty() { next_paragraph } else { body }).starts_with("@qed")
+// Punctuation and markup are no argument, so a proof is empty if its first word is @qed.
+fn is_empty_proof(rest: Str, later_paragraphs: [Paragraph]) -> Bool {
+  if from_first_word(rest) is some(text) { return text.starts_with("@qed") }
+  for paragraph in later_paragraphs {
+    if from_first_word(paragraph.prose.text) is some(text) { return text.starts_with("@qed") }
+  }
+
+  false
+}
+
+fn from_first_word(text: Str) -> Str? {
+  for (at, c) in unicode.char_indices(text) {
+    if c == '@' or unicode.is_letter(c) or unicode.is_digit(c) { return text[at..] }
+  }
+
+  none
 }
 
 fn opening_brace(rest: Str) -> Size? {
