@@ -43,6 +43,17 @@ test "a rule under a fenced block doesn't end the section, and lose its assumpti
   expect premises_of(["## A @assume\{a}\n{fence}\ncode\n\n{fence}\n---\n@lemma\{l}"]) == ["l: a"]
 }
 
+test "nor does a rule under a list item, a quote, a tag or another rule" {
+  above = each("- One point.", "> A remark.", "</details>", "***")
+  expect premises_of(["## A @assume\{a}\n\n{above}\n---\n@lemma\{l}"]) == ["l: a"]
+}
+
+test "dashes that could be a rule or an underline are an error" {
+  above = each("1. One point.", "    code", "- One point.\n\n  More of it.")
+  expect problems_in("## A @assume\{a}\n\n{above}\n---\n@lemma\{l}")
+    == "error: write a title with #, or leave a blank line above a rule: this could be either"
+}
+
 test "a result has the assumptions of its statement's section and of its proof's" {
   expect premises_of([`@assume{a} @lemma{l}`, `@assume{b} @assume{a} @proof{l} x @qed`])
     == ["l: a b"]
