@@ -1,0 +1,84 @@
+// Writes Markdown a block at a time, and compares the headings that are found with those that were
+// written. A heading too many, or one too few, can take an assumption away from a theorem.
+import ./marks { find_marks }
+import ./problems { Problems }
+
+// What a reader takes a block for, if a line of dashes comes straight after it.
+type Dashed = title | rule | either
+
+table Body | text: Str              | dashed: Dashed {
+  line     | "One line."            | :title
+  signed   | "-1 is *odd*"          | :title
+  decimal  | "2.1 Safety"           | :title
+  tagged   | "<b>Safety</b>"        | :title
+  lines    | "Two\nlines."          | :rule
+  marked   | "Done. @qed"           | :rule
+  dash     | "- An item."           | :rule
+  star     | " * An item."          | :rule
+  plus     | "+\tAn item."          | :rule
+  items    | "1. One.\n2. Two."     | :rule
+  quote    | "> A remark."          | :rule
+  nested   | ">- An item."          | :rule
+  tag      | "</details>"           | :rule
+  dashes   | "---"                  | :rule
+  stars    | "* * *"                | :rule
+  stripe   | "_____"                | :rule
+  bar      | "====="                | :rule
+  fenced   | "```\n# Code\n\n```"   | :rule
+  numbered | "1. Safety"            | :either
+  counted  | "12) Safety"           | :either
+  code     | "    x = 1"            | :either
+  tabbed   | "\tx = 1"              | :either
+  loose    | "- An item.\n\n  More" | :either
+}
+
+table Heading | text: Str          | level: Int {
+  hashed      | "### Title"        | 3
+  doubled     | "Title\n==="       | 1
+  dashed      | "Title\n---"       | 2
+  numbered    | "1. Title\n======" | 1
+  centered    | "    Title\n=====" | 1
+}
+
+type Block = heading(Heading) | body(Body) | above_dashes(Body)
+
+// The line and the level of each heading, and the line of each problem.
+data Reading { headings: List<(Int, Int)> = [], problems: List<Int> = [] }
+
+data Notes { text: Text = "", expected: Reading = Reading {} }
+
+fn Notes.add(edit self, block: Block) {
+  line = @text.count("\n") + 1
+  match block {
+    :heading(heading) => {
+      @text.add(heading.text)
+      @expected.headings.push((line, heading.level))
+    }
+    :body(body) => @text.add(body.text)
+    :above_dashes(body) => {
+      @text.add("{body.text}\n---")
+      match body.dashed {
+        :title => @expected.headings.push((line, 2))
+        :rule => {}
+        :either => @expected.problems.push(@text.count("\n") + 1)
+      }
+    }
+  }
+
+  @text.add("\n\n")
+}
+
+fn read(text: Str) -> Reading {
+  var problems = Problems()
+  headings = find_marks(0, text, edit problems).filter_map(each => {
+    if each.mark is :heading(level) { some((each.place.line, level)) } else { none }
+  })
+
+  Reading { headings, problems: problems.list.map(each => each.place.line) }
+}
+
+test "the headings are those that were written, and any doubt is reported" (blocks: List<Block>) {
+  var notes = Notes {}
+  for block in blocks { notes.add(block) }
+  expect read(notes.text) == notes.expected
+}
