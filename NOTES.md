@@ -52,7 +52,9 @@ The rest are finer points:
 - An `@assume` above the first heading covers its whole file, and never another file.
 - A heading is a line that begins with one to six #, or a one-line title with no @ in it that's
   underlined with three or more = or -. There are none inside a fenced block or an HTML comment,
-  and one of those that's never closed is an error. A fence is no title.
+  and one of those that's never closed is an error.
+- A fence, a rule, a quote, a line with a bullet or a lone HTML tag is no title. Dashes under a
+  line that's numbered, or indented by two or more, are an error, since they could be a rule.
 - A line of nothing but comments is passed over, even between a title and its underline. The text
   on either side of a comment of several lines is read as one line.
 - A comment's `-->` can't share the dashes of its `<!--`, so `<!-->` only opens one.

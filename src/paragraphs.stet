@@ -1,5 +1,6 @@
 // Splits a file into paragraphs, Markdown headings and comments.
 import ./comments { without_comments }
+import ./margins { indent_of, marker_of }
 import ./passage { Passage }
 import ./place { Place }
 import ./problems { Problems }
@@ -47,7 +48,15 @@ pub fn split_paragraphs(
     } else if is_continuing {
       edit last = paragraphs[paragraphs.size - 1]
       if is_prose and underline_level(line.text) is some(level) and may_be_title(last.prose.text) {
-        last.heading_level = level
+        if level == 2 and may_be_above_rule(last.prose.text) {
+          problems.error(
+            line.place,
+            "write a title with #, or leave a blank line above a rule: this could be either",
+          )
+        } else {
+          last.heading_level = level
+        }
+
         is_continuing = false
       } else {
         last.prose.append("\n", line)
@@ -93,7 +102,27 @@ fn underline_level(line: Str) -> Int? {
   if text.skip(0, "=") == text.size { 1 } else if text.skip(0, "-") == text.size { 2 } else { none }
 }
 
-// A rule under "@qed", a long paragraph or a closing fence isn't meant to start a section.
-fn may_be_title(text: Str) -> Bool {
-  not text.has('\n') and not text.has('@') and closer_for(text) is none
+// A rule under "@qed", a long paragraph or any other kind of block isn't meant to start a section.
+fn may_be_title(line: Str) -> Bool {
+  if line.has('\n') or line.has('@') { return false }
+  text = line.trim()
+  is_other_block = marker_of(text) is some((:quote | :bullet, _))
+    or closer_for(text) is not none
+    or is_rule(text)
+    or is_tag(text)
+  not is_other_block
 }
+
+// Plain text has numbered and indented titles, but Markdown would show a list or code, and a rule.
+fn may_be_above_rule(line: Str) -> Bool {
+  indent_of(line) >= 2 or marker_of(line.trim()) is some((:number, _))
+}
+
+// As in "---" or "* * *".
+fn is_rule(line: Str) -> Bool {
+  dashes = line.bytes.filter(byte => not byte.is_space())
+  dashes.size >= 3 and dashes[0] is '-' | '*' | '_' | '=' and dashes.all(byte => byte == dashes[0])
+}
+
+// As in "</details>".
+fn is_tag(text: Str) -> Bool { text.starts_with("<") and text.find('>') == text.size - 1 }
