@@ -1,16 +1,14 @@
 // Splits a file into paragraphs, Markdown headings and comments.
-import ./comments { without_comments }
+import ./lines { Line, read_lines }
 import ./margins { indent_of, marker_of }
 import ./passage { Passage }
-import ./place { Place }
 import ./problems { Problems }
 
 // The prose keeps its line breaks, and has no comments. A heading's level is 1 to 6, as in
 // Markdown.
 pub data Paragraph { prose: Passage, heading_level: Int? = none }
 
-// A fenced block, inside which there are no headings and no comments.
-data Block { place: Place, closer: Text }
+data Heading { level: Int, line_count: Size }
 
 // Returns the paragraphs, and what's inside each comment.
 pub fn split_paragraphs(
@@ -18,73 +16,49 @@ pub fn split_paragraphs(
   text: Str,
   edit problems: Problems,
 ) -> (List<Paragraph>, List<Passage>) {
-  lines = text.trim_prefix("\u{feff}").lines()
-  var paragraphs = List<Paragraph>(), comments = List<Passage>(), is_continuing = false
-  var open_block: Block? = none
-  var lines_read = 0
-  while lines_read < lines.size {
-    place = Place { file, line: lines_read + 1 }
-    written = lines[lines_read]
-    is_prose = open_block is none
-    line = if is_prose {
-      without_comments(lines, place, edit comments, edit problems)
-    } else {
-      Passage(place, written)
-    }
-
-    lines_read = line.last_line()
-    if open_block is some(block) {
-      if block.is_closed_by(line.text) { open_block = none }
-    } else if closer_for(line.text) is some(closer) {
-      open_block = Block { place: line.first_word_place(), closer }
-    }
-
-    if line.text.is_blank() {
-      // A line of nothing but comments doesn't end a paragraph, or begin one.
-      if written.is_blank() { is_continuing = false }
-    } else if is_prose and hash_level(line.text) is some(level) {
-      paragraphs.push(Paragraph { prose: line, heading_level: level })
+  (lines, comments) = read_lines(file, text, edit problems)
+  var paragraphs = List<Paragraph>(), is_continuing = false, at = 0
+  while at < lines.size {
+    content = lines[at].content
+    var line_count = 1
+    if content.text.is_blank() {
       is_continuing = false
+    } else if read_heading(lines[at..], not is_continuing, edit problems) is some(heading) {
+      paragraphs.push(Paragraph { prose: content, heading_level: heading.level })
+      is_continuing = false
+      line_count = heading.line_count
     } else if is_continuing {
-      edit last = paragraphs[paragraphs.size - 1]
-      if is_prose and underline_level(line.text) is some(level) and may_be_title(last.prose.text) {
-        if level == 2 and may_be_above_rule(last.prose.text) {
-          problems.error(
-            line.place,
-            "write a title with #, or leave a blank line above a rule: this could be either",
-          )
-        } else {
-          last.heading_level = level
-        }
-
-        is_continuing = false
-      } else {
-        last.prose.append("\n", line)
-      }
+      paragraphs[paragraphs.size - 1].prose.append("\n", content)
     } else {
-      paragraphs.push(Paragraph { prose: line })
+      paragraphs.push(Paragraph { prose: content })
       is_continuing = true
     }
-  }
 
-  if open_block is some(block) {
-    problems.error(block.place, "this block is never closed by {block.closer}")
+    at += line_count
   }
 
   (paragraphs, comments)
 }
 
-// If the line opens a block, returns what will close it.
-fn closer_for(line: Str) -> Str? {
-  text = line.trim()
-  fence_size = max(text.skip(0, "`"), text.skip(0, "~"))
-  if fence_size < 3 or text[fence_size..].has('`') { return none }
-  text[..fence_size]
-}
+// The heading that these lines begin with. A title has to begin a block, since it has only one
+// line.
+fn read_heading(lines: [Line], begins_block: Bool, edit problems: Problems) -> Heading? {
+  if lines[0].role != :prose { return none }
+  title = lines[0].content.text
+  if hash_level(title) is some(level) { return Heading { level, line_count: 1 } }
 
-fn Block.is_closed_by(self, line: Str) -> Bool {
-  text = line.trim()
-  text.starts_with(@closer) and text.bytes.all(byte => byte == @closer[0])
+  underline = (try lines.get(1)).content
+  level = try underline_level(underline.text)
+  if not begins_block or not may_be_title(title) { return none }
+  if level == 2 and may_be_above_rule(title) {
+    problems.error(
+      underline.place,
+      "write a title with #, or leave a blank line above a rule: this could be either",
+    )
+    return none
+  }
+
+  Heading { level, line_count: 2 }
 }
 
 // The level of a heading such as "## Safety".
@@ -102,15 +76,11 @@ fn underline_level(line: Str) -> Int? {
   if text.skip(0, "=") == text.size { 1 } else if text.skip(0, "-") == text.size { 2 } else { none }
 }
 
-// A rule under "@qed", a long paragraph or any other kind of block isn't meant to start a section.
+// A rule under "@qed", or under any other kind of block, isn't meant to start a section.
 fn may_be_title(line: Str) -> Bool {
-  if line.has('\n') or line.has('@') { return false }
   text = line.trim()
-  is_other_block = marker_of(text) is some((:quote | :bullet, _))
-    or closer_for(text) is not none
-    or is_rule(text)
-    or is_tag(text)
-  not is_other_block
+  is_other_block = marker_of(text) is some((:quote | :bullet, _)) or is_rule(text) or is_tag(text)
+  not text.has('@') and not is_other_block
 }
 
 // Plain text has numbered and indented titles, but Markdown would show a list or code, and a rule.
