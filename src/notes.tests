@@ -54,6 +54,20 @@ test "dashes that could be a rule or an underline are an error" {
     == "error: write a title with #, or leave a blank line above a rule: this could be either"
 }
 
+test "a # in a fenced block ends no section, wherever the block is" {
+  code = each(
+    "1. ```sh\n   # Build\n   ```\n2. ```sh\n   make\n   ```",
+    "```\n    ```\n# Build\n    ```\n```",
+    "~~~ `sh`\n# Build\n~~~\n~~~ `sh`\n~~~",
+  )
+  expect premises_of(["## A @assume\{a}\n{code}\n\n@lemma\{l}"]) == ["l: a"]
+}
+
+test "no comment opens in a fenced block that's quoted, and hides a gap" {
+  theory = theory_of(["@theorem\{t} @proof Run\n> ```\n> <!-- @gap -->\n> ```\n@qed"])
+  expect theory.results[0].gaps.size == 1
+}
+
 test "a result has the assumptions of its statement's section and of its proof's" {
   expect premises_of([`@assume{a} @lemma{l}`, `@assume{b} @assume{a} @proof{l} x @qed`])
     == ["l: a b"]
