@@ -40,7 +40,43 @@ table Heading | text: Str          | level: Int {
   centered    | "    Title\n=====" | 1
 }
 
-type Block = heading(Heading) | body(Body) | above_dashes(Body)
+// What comes before the first line of a fenced block, and before each later one.
+table Nesting | first: Str           | later: Str {
+  top         | ""                   | ""
+  indented    | "   "                | "   "
+  bullet      | "- "                 | "  "
+  number      | "10. "               | "    "
+  tabbed      | "*\t"                | "\t"
+  inner       | "- 1) "              | "     "
+  item_body   | "- An item.\n\n    " | "    "
+  quote       | "> "                 | "> "
+  tight_quote | ">"                  | " > "
+  two_quotes  | "> > "               | "> > "
+  quoted_item | "> - "               | ">   "
+  item_quote  | "- > "               | "  > "
+}
+
+table Fence | opener: Str | closer: Str {
+  backticks | "```"       | "```"
+  named     | "```sh"     | "`````"
+  tildes    | "~~~ `sh`"  | "~~~ "
+}
+
+// None of these is a heading, a comment or the end of the block.
+table Code       | text: Str {
+  blank          | ""
+  hashed         | "# Build"
+  title          | "Title"
+  underline      | "==="
+  opener         | "<!--"
+  deep_backticks | "    ```"
+  deep_tildes    | "\t\t~~~"
+  quoted         | "> ```"
+  listed         | "- ```"
+  named          | "```sh"
+}
+
+type Block = heading(Heading) | body(Body) | above_dashes(Body) | fenced(Nesting, Fence, List<Code>)
 
 // The line and the level of each heading, and the line of each problem.
 data Reading { headings: List<(Int, Int)> = [], problems: List<Int> = [] }
@@ -63,6 +99,11 @@ fn Notes.add(edit self, block: Block) {
         :either => @expected.problems.push(@text.count("\n") + 1)
       }
     }
+    :fenced(nesting, fence, code) => {
+      @text.add("{nesting.first}{fence.opener}\n")
+      for each in code { @text.add("{"{nesting.later}{each.text}".trim_end()}\n") }
+      @text.add("{nesting.later}{fence.closer}")
+    }
   }
 
   @text.add("\n\n")
@@ -80,5 +121,12 @@ fn read(text: Str) -> Reading {
 test "the headings are those that were written, and any doubt is reported" (blocks: List<Block>) {
   var notes = Notes {}
   for block in blocks { notes.add(block) }
+  expect read(notes.text) == notes.expected
+}
+
+test "each kind of block hides each kind of code, and no heading after it" {
+  var notes = Notes {}
+  notes.add(:fenced(each(Nesting.all), each(Fence.all), Code.all.map(code => code)))
+  notes.add(:heading(:hashed))
   expect read(notes.text) == notes.expected
 }
