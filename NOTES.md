@@ -53,6 +53,8 @@ The rest are finer points:
 - A heading is a line that begins with one to six #, or a one-line title with no @ in it that's
   underlined with three or more = or -. There are none inside a fenced block or an HTML comment,
   and one of those that's never closed is an error.
+- A fenced block may be in a list item or a quote, and has to be closed before that ends. A fence
+  that's indented four columns further than the opening one is only code.
 - A fence, a rule, a quote, a line with a bullet or a lone HTML tag is no title. Dashes under a
   line that's numbered, or indented by two or more, are an error, since they could be a rule.
 - A line of nothing but comments is passed over, even between a title and its underline. The text

@@ -36,3 +36,11 @@ test "a block that's never closed is an error, since it would hide the headings 
   expect problems.list.map(each => "{each.place.line}: {each.message}")
     == ["2: this block is never closed by ```"]
 }
+
+test "so is a block that's still open where its quote, list item or indented code ends" {
+  block = each("> ```\n> a", "- ```\n  a", "    ```\n    a")
+  var problems = Problems()
+  _ = split_paragraphs(0, "{block}\n# b\n```sh\n```", edit problems)
+  expect problems.list.map(each => "{each.place.line}: {each.message}")
+    == ["1: this block needs a ``` before line 3, which is outside its quote or indent"]
+}
