@@ -68,6 +68,11 @@ test "no comment opens in a fenced block that's quoted, and hides a gap" {
   expect theory.results[0].gaps.size == 1
 }
 
+test "an assumption after front matter covers the whole file" {
+  settings = each("# Settings\ntitle: Notes", "title: Notes\n\nauthor: Ann")
+  expect premises_of(["---\n{settings}\n---\n@assume\{a}\n# Results\n@lemma\{l}"]) == ["l: a"]
+}
+
 test "a result has the assumptions of its statement's section and of its proof's" {
   expect premises_of([`@assume{a} @lemma{l}`, `@assume{b} @assume{a} @proof{l} x @qed`])
     == ["l: a b"]
