@@ -76,6 +76,16 @@ table Code       | text: Str {
   named          | "```sh"
 }
 
+table Setting | text: Str {
+  blank       | ""
+  remark      | "# Settings"
+  pair        | "date created: 2027-01-09"
+  address     | "author: ann@example.org"
+  list        | "tags:\n- one\n  - two"
+  long        | "abstract: |\n  # Safety"
+  comment     | "<!--\nA remark.\n---\n-->"
+}
+
 type Block = heading(Heading) | body(Body) | above_dashes(Body) | fenced(Nesting, Fence, List<Code>)
 
 // The line and the level of each heading, and the line of each problem.
@@ -129,4 +139,26 @@ test "each kind of block hides each kind of code, and no heading after it" {
   notes.add(:fenced(each(Nesting.all), each(Fence.all), Code.all.map(code => code)))
   notes.add(:heading(:hashed))
   expect read(notes.text) == notes.expected
+}
+
+test "front matter has no headings, and hides none" (settings: List<Setting>, blocks: List<Block>) {
+  (top, end) =
+    each(("# Draft\ntitle: Notes", "---"), ("title: Notes", "---"), ("title: Notes", "..."))
+  var notes = Notes {
+    text: "---\n{top}\n{settings.map(each => "{each.text}\n").join("")}{end}\n\n",
+  }
+
+  for block in blocks { notes.add(block) }
+  expect read(notes.text) == notes.expected
+}
+
+test "a rule at the top of a file isn't front matter" {
+  text = each(
+    "---\n# Title\n\n---",
+    "---\n# Title\nNote: this.",
+    "---\n\n# Title\nNote: this.\n\n---",
+    "---\n# Title\nNote: this.\nAnd prose.\n\n---",
+    "---\n# Title\n@assume\{a: A.}\n\n---",
+  )
+  expect read(text).headings.map(((_, level)) => level) == [1]
 }
