@@ -55,6 +55,8 @@ The rest are finer points:
   and one of those that's never closed is an error.
 - A fenced block may be in a list item or a quote, and has to be closed before that ends. A fence
   that's indented four columns further than the opening one is only code.
+- YAML front matter has no headings, though its marks count. It runs from a `---` at the top of a
+  file, with no blank line under it, to the next `---` or `...`, and all of it has to look like YAML.
 - A fence, a rule, a quote, a line with a bullet or a lone HTML tag is no title. Dashes under a
   line that's numbered, or indented by two or more, are an error, since they could be a rule.
 - A line of nothing but comments is passed over, even between a title and its underline. The text

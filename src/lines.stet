@@ -1,11 +1,12 @@
-// Reads a file as lines that have no comments, and tells prose from fenced blocks.
+// Reads a file as lines that have no comments, and tells prose from code.
 import ./comments { without_comments }
 import ./margins { Margin }
 import ./passage { Passage }
 import ./place { Place }
 import ./problems { Problems }
 
-// Marks count in both, but only prose has headings. A block's fences are code too.
+// Marks count in both, but only prose has headings. A block's fences and a file's front matter are
+// code too.
 pub type Role = prose | code
 
 pub data Line { content: Passage, role: Role }
@@ -51,7 +52,30 @@ pub fn read_lines(file: Size, text: Str, edit problems: Problems) -> (List<Line>
     problems.error(block.place, "this block is never closed by {block.closer}")
   }
 
+  for at in 0..front_matter_size(lines) { lines[at].role = :code }
+
   (lines, comments)
+}
+
+// The number of lines in the YAML at the top of a file. Notes may begin with a rule instead, so
+// every line has to look like YAML, or real headings could be hidden.
+fn front_matter_size(lines: [Line]) -> Size {
+  [first, second, ..] = lines else return 0
+  if first.content.text.trim_end() != "---" or second.content.text.is_blank() { return 0 }
+  var has_setting = false
+  for at in 1..lines.size {
+    text = lines[at].content.text.trim_end()
+    if text is "---" | "..." {
+      return if has_setting { at + 1 } else { 0 }
+    }
+
+    if text.is_empty() or text[0] is ' ' | '#' | '-' { continue }
+    (key, value) = text.cut(':')
+    if value is none or key.has('@') { return 0 }
+    has_setting = true
+  }
+
+  0
 }
 
 fn block_opened_by(line: Passage) -> Block? {
