@@ -73,6 +73,11 @@ test "an assumption after front matter covers the whole file" {
   expect premises_of(["---\n{settings}\n---\n@assume\{a}\n# Results\n@lemma\{l}"]) == ["l: a"]
 }
 
+test "an underlined title begins a section, even straight after a fenced block or a rule" {
+  above = each("```\ncode\n```", "\n***")
+  expect premises_of(["## A\n{above}\nPart\n====\n@assume\{a}\n## B\n@lemma\{l}"]) == ["l: a"]
+}
+
 test "a result has the assumptions of its statement's section and of its proof's" {
   expect premises_of([`@assume{a} @lemma{l}`, `@assume{b} @assume{a} @proof{l} x @qed`])
     == ["l: a b"]
