@@ -134,6 +134,21 @@ test "the headings are those that were written, and any doubt is reported" (bloc
   expect read(notes.text) == notes.expected
 }
 
+test "a heading needs no blank line after a block that has ended" (heading: Heading) {
+  above =
+    each("# Title", "Title\n===", "Prose.\n```\n```", "- ```\n  ```", "---\ntitle: Notes\n...")
+  var notes = Notes { text: "{above}\n", expected: read(above) }
+  notes.add(:heading(heading))
+  expect read(notes.text) == notes.expected
+}
+
+test "nor after a rule, but a line between a rule and dashes may only be boxed" (heading: Heading) {
+  var notes = Notes { text: "Two\nlines.\n{each("---", "* * *", "=====")}\n" }
+  notes.add(:heading(heading))
+  expect read(notes.text)
+    == if heading == :dashed { Reading { problems: [5] } } else { notes.expected }
+}
+
 test "each kind of block hides each kind of code, and no heading after it" {
   var notes = Notes {}
   notes.add(:fenced(each(Nesting.all), each(Fence.all), Code.all.map(code => code)))
