@@ -58,7 +58,8 @@ The rest are finer points:
 - YAML front matter has no headings, though its marks count. It runs from a `---` at the top of a
   file, with no blank line under it, to the next `---` or `...`, and all of it has to look like YAML.
 - A fence, a rule, a quote, a line with a bullet or a lone HTML tag is no title. Dashes under a
-  line that's numbered, or indented by two or more, are an error, since they could be a rule.
+  line that's numbered, indented by two or more, or straight after a rule are an error, since they
+  could be a rule or an underline.
 - A line of nothing but comments is passed over, even between a title and its underline. The text
   on either side of a comment of several lines is read as one line.
 - A comment's `-->` can't share the dashes of its `<!--`, so `<!-->` only opens one.

@@ -8,6 +8,9 @@ import ./problems { Problems }
 // Markdown.
 pub data Paragraph { prose: Passage, heading_level: Int? = none }
 
+// What's above a line. A title has only one line, so it can't come straight after text.
+type Above = boundary | rule | text
+
 data Heading { level: Int, line_count: Size }
 
 // Returns the paragraphs, and what's inside each comment.
@@ -20,10 +23,11 @@ pub fn split_paragraphs(
   var paragraphs = List<Paragraph>(), is_continuing = false, at = 0
   while at < lines.size {
     content = lines[at].content
+    above: Above = if is_continuing { kind_of(lines[at - 1]) } else { :boundary }
     var line_count = 1
     if content.text.is_blank() {
       is_continuing = false
-    } else if read_heading(lines[at..], not is_continuing, edit problems) is some(heading) {
+    } else if read_heading(lines[at..], above, edit problems) is some(heading) {
       paragraphs.push(Paragraph { prose: content, heading_level: heading.level })
       is_continuing = false
       line_count = heading.line_count
@@ -40,17 +44,20 @@ pub fn split_paragraphs(
   (paragraphs, comments)
 }
 
-// The heading that these lines begin with. A title has to begin a block, since it has only one
-// line.
-fn read_heading(lines: [Line], begins_block: Bool, edit problems: Problems) -> Heading? {
+fn kind_of(line: Line) -> Above {
+  if line.role == :code { :boundary } else if is_rule(line.content.text) { :rule } else { :text }
+}
+
+// The heading that these lines begin with.
+fn read_heading(lines: [Line], above: Above, edit problems: Problems) -> Heading? {
   if lines[0].role != :prose { return none }
   title = lines[0].content.text
   if hash_level(title) is some(level) { return Heading { level, line_count: 1 } }
 
   underline = (try lines.get(1)).content
   level = try underline_level(underline.text)
-  if not begins_block or not may_be_title(title) { return none }
-  if level == 2 and may_be_above_rule(title) {
+  if above == :text or not may_be_title(title) { return none }
+  if level == 2 and (above == :rule or may_be_above_rule(title)) {
     problems.error(
       underline.place,
       "write a title with #, or leave a blank line above a rule: this could be either",
@@ -90,8 +97,10 @@ fn may_be_above_rule(line: Str) -> Bool {
 
 // As in "---" or "* * *".
 fn is_rule(line: Str) -> Bool {
-  dashes = line.bytes.filter(byte => not byte.is_space())
-  dashes.size >= 3 and dashes[0] is '-' | '*' | '_' | '=' and dashes.all(byte => byte == dashes[0])
+  dash = line.trim().get(0) else return false
+  dash is '-' | '*' | '_' | '='
+    and line.bytes.all(byte => byte == dash or byte.is_space())
+    and line.bytes.count(byte => byte == dash) >= 3
 }
 
 // As in "</details>".
