@@ -50,6 +50,8 @@ test error_in {
   `@cte{a}`       => "@cte isn't a mark; write @@cte if it's prose"
   `by@cte{a}`     => "@cte isn't a mark; write @@cte if it's prose"
   `@Gap`          => "@Gap isn't a mark; write @@Gap if it's prose"
+  `Step 2@Gap.`   => "@Gap isn't a mark; write @@Gap if it's prose"
+  `by@cte {a}`    => "@cte isn't a mark; write @@cte if it's prose"
   `@cite a`       => `@cite needs {…} after it`
   `@proof(a)`     => `@proof needs {…} after it`
   "@gap\{a\n\nb}" => `the { after @gap is never closed`
