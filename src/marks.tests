@@ -68,3 +68,20 @@ test "a mark has the line of its @, even after a mark that spans lines" {
   marks = find_marks(3, "\n@cite\{a,\nb} and\n@gap", edit problems)
   expect marks.map(each => each.place) == [Place { file: 3, line: 2 }, Place { file: 3, line: 4 }]
 }
+
+test "a misspelled mark is an error, whatever is around it" (keyword: Keyword) {
+  word = keyword.word
+  typos = [word[1..], word.upper_ascii(), "{word}s"]
+  for before in ["", " ", "by", "2", "é", ".", "$", "}"] {
+    for after in ["", ".", ". Then", ".\nThen", "...", ", so", "-free", `{a.b}`, ` {a}`, "\n\{a}"] {
+      for typo in typos {
+        expect error_in("{before}@{typo}{after}").contains("isn't a mark")
+      }
+    }
+  }
+}
+
+test "a mail address is no mark" {
+  domain = each("example.org", "cs.example.org.", "uni-x.example", "x2.example>", "münchen.example")
+  expect marks_of("ann{each("", "2")}@{domain}").is_empty()
+}
