@@ -48,6 +48,8 @@ The rest are finer points:
 - A proof has to name its result if a heading comes between them.
 - A mark's braces close within its paragraph. Marks inside a gap's description still count.
 - A mark's word and brace with no @, as in `cite{a}`, is an error.
+- A mail address has an ASCII letter or digit before its @, and a dot in its domain, so `xs@ys` is
+  an error. One of the nine words is a mark even there, as in `ann@gap.example`.
 - A proof that cites an assumption takes it on, even from outside its section.
 - An `@assume` above the first heading covers its whole file, and never another file.
 - A heading is a line that begins with one to six #, or a one-line title with no @ in it that's

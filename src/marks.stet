@@ -204,8 +204,19 @@ fn is_meant_as_mark(text: Str, token: Token) -> Bool {
     return token.keyword is not none and has_brace and before is not '@' | '\\'
   }
 
-  is_mail_address = (before.is_letter() or before.is_digit()) and not has_brace
+  is_mail_address =
+    (before.is_letter() or before.is_digit()) and begins_domain(text[token.start + 1..])
   token.keyword is not none or not is_mail_address
+}
+
+// As in "example.org". A full stop that ends a sentence has no letter straight after it.
+fn begins_domain(text: Str) -> Bool {
+  dot = text.bytes.find_where(byte => not is_in_label(byte)) else return false
+  text[dot] == '.' and text.get(dot + 1) is some(next) and is_in_label(next)
+}
+
+fn is_in_label(byte: u8) -> Bool {
+  byte.is_letter() or byte.is_digit() or byte == '-' or byte >= 0x80
 }
 
 fn read_mark(
