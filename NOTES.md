@@ -1,11 +1,33 @@
 # Notes
 
 ## Open questions about the spec
+In each of the first six, today's answer can label a theorem complete when its writer meant
+otherwise.
+- **Should a `<!--` after a closing backtick open a comment?** The owner's rule says that none opens
+  straight after any backtick. So in `` `n`<!-- @satisfies{a} --> `` the mark counts, with no
+  warning, though Markdown hides it. The rule could be kept for opening backticks alone.
+- **Which other ways of naming a proof's result should count?** `@proof (l)`, `@proof of @see{l}`,
+  `**@proof**{l}`, a `{l}` that wraps inside a quote, and wrapped braces that hold no name are all
+  prose, so they prove the last result that was stated. They could be errors where `l` is another
+  result, at the price of refusing some proofs that begin with a case such as `(a)`.
+- **Should every heading be the one that Markdown shows?** A title that has an @ or two lines, or
+  whose underline is indented or shorter than three, starts no section here, since formulas and
+  `@qed` above a rule look the same. Its `@assume` goes to the section before, and may end early.
+  The other way around, HTML is only prose, so a `# comment` inside `<pre>` ends a section. Each
+  could get a warning instead.
+- **Is any word an argument?** Here it is, so `@proof TODO @qed` is a proof, and so is one that has
+  only a `@see`, an HTML tag or the language of an empty fenced block. Those could be gaps.
+- **Should near misses of a mark get a warning?** A bare `gap`, `@ gap`, TeX's `\cite{l}` and the
+  second braces in `@cite{k}{l}` are prose. They could get one, the last two where `l` is a result.
 - **Is a fence's opening line inside its block?** Not here, so a `<!--` on that line opens a
   comment, and a mark in it gets a warning and doesn't count.
+- **Should `--check` pass on notes with no theorems?** It does, even for an empty file, or UTF-16
+  with no byte-order mark. It could exit with 2.
+- **Is a numbered line above dashes a title?** It's an error here, since Markdown shows a list and
+  a rule. If the notes are mostly plain text, it could be a title.
 - **Does `{l}` name the result if a tab or a line break comes between it and `@proof`?** Here it
   does, as after a space, or else a wrapped line would prove the wrong result. So a proof whose text
-  begins with a set such as `{x}` needs `@proof.` before it. Braces that hold no name are prose.
+  begins with a set such as `{x}` needs `@proof.` before it.
 
 ## Rules that must always hold
 1. A result is never labeled complete, or conditional, while it depends on a gap or a circular
@@ -53,12 +75,12 @@ The rest are finer points:
 - A proof that cites an assumption takes it on, even from outside its section.
 - An `@assume` above the first heading covers its whole file, and never another file.
 - A heading is a line that begins with one to six #, or a one-line title with no @ in it that's
-  underlined with three or more = or -. There are none inside a fenced block or an HTML comment,
-  and one of those that's never closed is an error.
+  underlined, from the first column, with three or more = or -. There are none inside a fenced block
+  or an HTML comment, and one of those that's never closed is an error.
 - A fenced block may be in a list item or a quote, and has to be closed before that ends. A fence
   that's indented four columns further than the opening one is only code.
 - YAML front matter has no headings, though its marks count. It runs from a `---` at the top of a
-  file, with no blank line under it, to the next `---` or `...`, and all of it has to look like YAML.
+  file, with no blank line under it, to the next `---` or `...`, if all of it looks like YAML.
 - A fence, a rule, a quote, a line with a bullet or a lone HTML tag is no title. Dashes under a
   line that's numbered, indented by two or more, or straight after a rule are an error, since they
   could be a rule or an underline.
@@ -72,4 +94,4 @@ The rest are finer points:
   is shown with just the first citation that leads to it.
 - Results that all depend on each other are reported as one circular argument, named after the
   first of them, with a shortest circle through it.
-- Files must be UTF-8. Control characters are printed as U+FFFD.
+- Files must be UTF-8, with lines that end in LF or CR LF. Control characters are printed as U+FFFD.
