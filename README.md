@@ -9,7 +9,8 @@ how much depends on them. It doesn't check the mathematics.
 
 It reads any number of files as one set of notes, or standard input if there are none.
 `--lemmas` shows every lemma as well, and `--check` exits with 1 if a theorem is incomplete.
-Unreadable files and errors in the marks exit with 2, and lost output with 3.
+Unreadable files and errors in the marks exit with 2, and lost output with 3. A closed pipe
+ends it quietly with 141.
 
 ## An example
 Notes are plain text or Markdown. With this in notes.md:
@@ -54,7 +55,7 @@ only on assumptions, and **complete** if it rests on neither.
 ## The marks
 | Mark | Meaning |
 |-|-|
-| `@theorem{name}`, `@lemma{name}` | States a result. The rest of the paragraph, up to its proof, is its wording. |
+| `@theorem{name}`, `@lemma{name}` | States a result. The rest of the paragraph, up to a proof, an `@assume` or another statement, is its wording. |
 | `@proof` … `@qed` | Proves the last result that was stated. `@proof{name}` proves one from anywhere in the notes. |
 | `@cite{a, b}` | In a proof, depends on those results. Anywhere else, even in a statement, it's commentary. |
 | `@see{a, b}` | Is commentary, even in a proof. |
@@ -84,12 +85,14 @@ The proofs cover any notes, in five stretches. Each says where it stops.
 
 **Comments** (src/visible.stet). A line of prose is proved to keep all that's outside its comments,
 with a space for each comment and nothing from inside it, however many lines it spans. Telling
-prose from a fenced block, and joining lines into paragraphs and headings, are only tested.
+prose from code, joining lines into paragraphs, and finding the headings and their levels are only
+tested. So where a section begins and ends isn't proved.
 
 **Marks** (src/marks.stet). In a paragraph, each of the nine words after a single @ is proved to
 give a mark of that kind, or else there's an error. No mark is found where its word isn't written.
-These are only tested: reading the names in a mark's braces, seeing that a proof is empty, line
-numbers, errors for misspelled marks, and gathering the marks of all the paragraphs and files.
+These are only tested: that `@@` starts no mark, reading names and wording, seeing that a proof is
+empty, line numbers, errors for misspelled marks, and gathering the marks of all the paragraphs and
+files.
 
 **From marks to results** (src/facts.stet, src/faithful.stet). Unless there's an error:
 - Every mark is in a place where it counts, every proof ends, and no two things share a name.
@@ -137,5 +140,6 @@ for a verdict.
 **The tests** have examples for each stretch. They also run the whole program on random notes, and
 check every printed line and the exit code against a slow model and against the lines of the notes
 (src/report.tests). Other random notes test that a comment reads as a space, changes no finding,
-moves no line number, and gets a warning just when it holds a mark. A script runs chains and
-circles of 100,000 lemmas, which take under a second each.
+moves no line number, and gets a warning just when it holds a mark. Others test that the headings
+are found among lists, quotes, code and front matter, and that no punctuation passes for an
+argument. A script runs chains and circles of 100,000 lemmas, which take under a second each.
