@@ -277,3 +277,21 @@ test "a comment that's never closed is an error" with scenarios {
     }
   })
 }
+
+fn refused(line: Int, message: Str) -> CommandResult {
+  CommandResult { exit_code: 2, stderr: "notes.md:{line}: error: {message}\n" }
+}
+
+test "a proof that seems to be of another result doesn't prove the last one" with scenarios {
+  (proof, beginning) = each(
+    ("@proof (l) By counting. @qed", "the name l"),
+    ("**@proof**\{l} By counting. @qed", "the name l"),
+    ("> @proof\n> \{l} By counting. @qed", "the name l"),
+    ("@proof of @see\{l} By counting. @qed", `"of"`),
+    ("**@proof** of Lemma @see\{l}.\nBy counting. @qed", `"of"`),
+  )
+  with_tool(() => {
+    expect check_notes([`@lemma{l} L.`, "", `@theorem{t} T.`, "", proof])
+      == refused(5, "write @proof\{name}: this would prove t, but it begins with {beginning}")
+  })
+}
