@@ -5,7 +5,7 @@ import ./notes { Source, read_notes }
 import ./problems { Problems }
 
 // What a writer leaves behind when the argument is taken out.
-table Layout | text: Str {
+pub table Layout | text: Str {
   space      | " "
   new_line   | "\n"
   paragraph  | "\r\n\r\n"
@@ -35,7 +35,7 @@ table Argument | text: Str {
   escaped_mark | "@@qed"
 }
 
-fn text_of(layout: [Layout]) -> Text { layout.map(each => each.text).join("") }
+pub fn text_of(layout: [Layout]) -> Text { layout.map(each => each.text).join("") }
 
 fn label_with(opening: Str, proof: Str) -> Label {
   var problems = Problems()
