@@ -1,15 +1,11 @@
 # Notes
 
 ## Open questions about the spec
-In each of the first six, today's answer can label a theorem complete when its writer meant
+In each of the first five, today's answer can label a theorem complete when its writer meant
 otherwise.
 - **Should a `<!--` after a closing backtick open a comment?** The owner's rule says that none opens
   straight after any backtick. So in `` `n`<!-- @satisfies{a} --> `` the mark counts, with no
   warning, though Markdown hides it. The rule could be kept for opening backticks alone.
-- **Which other ways of naming a proof's result should count?** `@proof (l)`, `@proof of @see{l}`,
-  `**@proof**{l}`, a `{l}` that wraps inside a quote, and wrapped braces that hold no name are all
-  prose, so they prove the last result that was stated. They could be errors where `l` is another
-  result, at the price of refusing some proofs that begin with a case such as `(a)`.
 - **Should every heading be the one that Markdown shows?** A title that has an @ or two lines, or
   whose underline is indented or shorter than three, starts no section here, since formulas and
   `@qed` above a rule look the same. Its `@assume` goes to the section before, and may end early.
@@ -44,6 +40,8 @@ otherwise.
 8. A result whose only proof is commented out, or holds nothing but comments, is incomplete.
 9. No label is worse than it has to be, and `--check` exits with 1 just when a theorem is
    incomplete.
+10. A proof that names no result, and begins with `of` or with another result's name in brackets or
+    in a `@see`, never proves the last one that was stated.
 
 ## Other rules
 These five readings of the spec are settled, since the owner has confirmed them:
@@ -68,6 +66,8 @@ The rest are finer points:
 - A proof ends in its own file, and holds no heading, statement, `@assume` or other proof.
 - A proof is empty if it has no letter, digit or @, in any script, so `@proof ... @qed` is a gap.
 - A proof has to name its result if a heading comes between them.
+- The brackets that a proof begins with may be in a later paragraph, and may have spaces around the
+  name. They're passed over if another of the same kind opens inside them before the first word.
 - A mark's braces close within its paragraph. Marks inside a gap's description still count.
 - A mark's word and brace with no @, as in `cite{a}`, is an error.
 - A mail address has an ASCII letter or digit before its @, and a dot in its domain, so `xs@ys` is

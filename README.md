@@ -68,6 +68,15 @@ Markdown headings make the sections. Marks count everywhere outside comments, ev
 any other `@word` is an error, apart from a mail address. Write `@@` for an @ that starts no mark.
 TeX's `\cite` is only prose. NOTES.md has the finer rules.
 
+## Slips of the pen
+Where a writer's meaning would be a guess, a simple rule applies. Each has its limit.
+
+**A proof of the wrong result.** A `@proof` that names no result is an error if, past spaces and
+punctuation, it begins with the word `of`, in lower case, or with another result's name in round,
+square or curly brackets or in a `@see`. Write `@proof{name}`, which may begin with anything.
+`@proof (a)` is fine where no other result is called `a`. The limit: `@proof Of l`, `@proof for l`,
+`@proof (Lemma l)` and `@proof (l, m)` still prove the last result that was stated.
+
 ## Comments
 - A comment runs from `<!--` to the next `-->` in its file, so comments don't nest. It may begin or
   end in the middle of a line, and may span paragraphs.

@@ -95,7 +95,7 @@ fn expect_every_mark_on_its_line(parts: [Part]) {
   }
 
   Reading { marks, errors, warnings } = read(parts)
-  found = marks.filter(each => each.mark is not :heading(_)).map(each => each.place.line)
+  found = marks.filter(each => each.mark is not :heading(_) | :slip(_)).map(each => each.place.line)
   expect (found + errors.map(each => each.place.line)).sorted() == counted
   expect warnings.map(each => each.place.line) == warned
 }

@@ -6,25 +6,25 @@ import ./problems { Problems }
 
 // What a writer leaves behind when the argument is taken out.
 pub table Layout | text: Str {
-  space      | " "
-  new_line   | "\n"
-  paragraph  | "\r\n\r\n"
-  comment    | "<!-- By\n\ninduction. -->"
-  full_stop  | "."
-  colon      | ":"
-  bold       | "**"
-  italic     | "_"
-  quote      | "\n> "
-  bullet     | "\n- "
-  rule       | "\n\n***\n\n"
-  display    | "\n$$\n$$\n"
-  fences     | "\n~~~\n\n~~~\n"
-  brackets   | " ()"
-  dots       | "…"
-  query      | "?"
-  tombstone  | "∎"
-  no_break   | "\u{a0}"
-  zero_width | "\u{200b}"
+  space          | " "
+  new_line       | "\n"
+  paragraph      | "\r\n\r\n"
+  comment        | "<!-- By\n\ninduction. -->"
+  full_stop      | "."
+  colon          | ":"
+  bold           | "**"
+  italic         | "_"
+  quote          | "\n> "
+  bullet         | "\n- "
+  rule           | "\n\n***\n\n"
+  display        | "\n$$\n$$\n"
+  fences         | "\n~~~\n\n~~~\n"
+  brackets       | " ()"
+  dots           | "…"
+  query          | "?"
+  tombstone      | "∎"
+  no_break       | "\u{a0}"
+  zero_width     | "\u{200b}"
 }
 
 table Argument | text: Str {

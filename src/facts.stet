@@ -96,7 +96,7 @@ pub spec fn after(context: Context, mark: Mark) -> Context {
     :statement(_, name, _) => Context { ..context, last_stated: name }
     :begin_proof(name, _) => Context { ..context, proving: name else context.last_stated }
     :end_proof => Context { ..context, proving: none }
-    :assume(_, _) | :cite(_) | :see(_) | :satisfies(_, _) | :gap(_) => context
+    :assume(_, _) | :cite(_) | :see(_) | :satisfies(_, _) | :gap(_) | :slip(_) => context
   }
 }
 
@@ -105,7 +105,7 @@ pub spec fn is_in_place(context: Context, mark: Mark) -> Bool {
     :heading(_) | :next_file | :statement(_, _, _) | :assume(_, _) => context.proving is none
     :begin_proof(_, _) => context.proving is none and after(context, mark).proving is not none
     :end_proof | :satisfies(_, _) | :gap(_) => context.proving is not none
-    :cite(_) | :see(_) => true
+    :cite(_) | :see(_) | :slip(_) => true
   }
 }
 

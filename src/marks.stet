@@ -1,5 +1,7 @@
 // Finds the marks in a file's prose. Marks count even in code, so that a stray quote can't hide a
 // citation or a gap. Those in a comment don't, and so the comment gets a warning.
+part slips
+
 import unicode
 import ./paragraphs { Paragraph, split_paragraphs }
 import ./passage { Passage }
@@ -18,8 +20,10 @@ pub type Mark =
   | see(names: List<Text>)
   | satisfies(names: List<Text>, evidence: List<Text>)
   | gap(description: Text)
+  | slip(Slip)
 
-pub data Placed { mark: Mark, place: Place }
+// The offset is in its paragraph.
+pub data Placed { mark: Mark, place: Place, offset: Size = 0 }
 
 // The words that may follow an @. One that starts a part also ends the wording of a statement.
 table Keyword | word: Str   | starts_part: Bool {
@@ -55,7 +59,10 @@ pub fn find_marks(file: Size, text: Str, edit problems: Problems) -> List<Placed
       marks.push(Placed { mark: :heading(level), place: paragraph.prose.first_word_place() })
     }
 
-    marks.append(read_marks(paragraph.prose, paragraphs[index + 1..], edit problems))
+    later = paragraphs[index + 1..]
+    marks.append(
+      with_slips(read_marks(paragraph.prose, later, edit problems), paragraph.prose, later)
+    )
   }
 
   marks
@@ -106,7 +113,7 @@ fn read_marks(
       continue
     }
 
-    marks.push(Placed { mark, place })
+    marks.push(Placed { mark, place, offset: token.start })
   }
 
   marks
@@ -132,7 +139,7 @@ spec fn is_from(placed: Placed, prose: Passage, at: Size, keyword: Keyword) -> B
 
 spec fn keyword_of(mark: Mark) -> Keyword? {
   match mark {
-    :next_file | :heading(_) => none
+    :next_file | :heading(_) | :slip(_) => none
     :statement(:theorem, _, _) => :theorem
     :statement(:lemma, _, _) => :lemma
     :assume(_, _) => :assume
@@ -288,7 +295,7 @@ fn is_empty_proof(rest: Str, later_paragraphs: [Paragraph]) -> Bool {
 
 fn from_first_word(text: Str) -> Str? {
   for (at, c) in unicode.char_indices(text) {
-    if c == '@' or unicode.is_letter(c) or unicode.is_digit(c) { return text[at..] }
+    if c == '@' or is_in_word(c) { return text[at..] }
   }
 
   none

@@ -1,4 +1,5 @@
 // Reads a set of notes, and looks up their names to make a Theory.
+import ./doubts { refuse_doubts }
 import ./facts { are_in_place }
 import ./faithful { is_faithful, reading_is_faithful }
 import ./linker { Linked, link }
@@ -43,6 +44,7 @@ fn read_theory(
 
   names = Names.of(outline, file_names, edit problems)
   Linked { results, citations } = take link(outline, names, edit problems)
+  refuse_doubts(outline.proofs, names, edit problems)
   for mention in outline.mentions.filter(each => names.meaning_of(each.name) is none) {
     problems.warn(mention.place, "nothing is named {mention.name}")
   }

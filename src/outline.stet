@@ -4,7 +4,7 @@ import ./facts {
   Context, Fact, after, are_in_place, context_at, encloses, is_in_place, level_begun, levels_in,
   mark_says, says,
 }
-import ./marks { Mark, Placed }
+import ./marks { Mark, Placed, Slip }
 import ./place { Place }
 import ./problems { Problems }
 import ./theory { Gap, Kind }
@@ -24,6 +24,9 @@ pub data Proof {
   satisfied: List<Reference> = [],
   evidence: List<Reference> = [],
   gaps: List<Gap> = [],
+  // How it begins, if it names no result.
+  opens_with_of: Bool = false,
+  opening_names: List<Text> = [],
 }
 
 pub data Outline {
@@ -211,13 +214,21 @@ fn Outline.add_mark(
       edit proof = cursor.open_proof else return problems.error(place, "@gap belongs in a proof")
       proof.gaps.push(Gap { reason: :marked(description), place })
     }
+    :slip(slip) => if edit cursor.open_proof is some(proof) { proof.add_slip(slip) }
+  }
+}
+
+fn Proof.add_slip(edit self, slip: Slip) {
+  match slip {
+    :opens_with_of => @opens_with_of = true
+    :opens_with(names) => @opening_names = names
   }
 }
 
 fn is_refused_in_proof(mark: Mark) -> Bool {
   match mark {
     :heading(_) | :statement(_, _, _) | :assume(_, _) | :begin_proof(_, _) => true
-    :next_file | :end_proof | :cite(_) | :see(_) | :satisfies(_, _) | :gap(_) => false
+    :next_file | :end_proof | :cite(_) | :see(_) | :satisfies(_, _) | :gap(_) | :slip(_) => false
   }
 }
 

@@ -1,0 +1,92 @@
+// Finds prose that may have been meant as a mark. Whether it matters depends on what's around it
+// and on what names mean, so later steps decide that.
+part of marks
+
+pub type Slip =
+  | opens_with_of                  // A proof that names no result begins with "of",
+  | opens_with(names: List<Text>)  // or with these, in brackets or in a @see.
+
+// Returns a paragraph's marks with its slips among them, in the order that they're written.
+fn with_slips(take marks: List<Placed>, prose: Passage, later: [Paragraph]) -> List<Placed> {
+  slips = find_openings(marks, prose, later)
+  if slips.is_empty() { return marks }
+  marks.append(slips)
+  marks.sort_by(each => each.offset)
+  marks
+}
+
+fn slip_at(prose: Passage, offset: Size, take slip: Slip) -> Placed {
+  Placed { mark: :slip(slip), place: prose.place_at(offset), offset }
+}
+
+// The text after a mark's word.
+fn after_word(text: Str, placed: Placed) -> Str { text[text.skip(placed.offset + 1, letters)..] }
+
+fn find_openings(marks: [Placed], prose: Passage, later: [Paragraph]) -> List<Placed> {
+  marks.filter_map(placed => {
+    if placed.mark is not :begin_proof(none, _) { return none }
+    slip_at(prose, placed.offset, try read_opening(after_word(prose.text, placed), later))
+  })
+}
+
+// Reads as far as a proof's first word, which may be in a later paragraph.
+fn read_opening(rest: Str, later: [Paragraph]) -> Slip? {
+  var names = List<Text>()
+  for at in 0..=later.size {
+    text: Str = if at == 0 { rest } else { later[at - 1].prose.text }
+    words = from_first_word(text) else ""
+    if words.strip_prefix("of") is some(after) and not begins_in_word(after) {
+      return :opens_with_of
+    }
+
+    names.append(names_in_brackets(text, text.size - words.size))
+    if words.strip_prefix("@see") is some(braces) {
+      names.append(read_names(read_braces("@see", braces).0) catch _ { [] })
+    }
+
+    if not words.is_empty() { break }
+  }
+
+  if names.is_empty() { none } else { :opens_with(names) }
+}
+
+// The names in the brackets that open before a text's first word.
+fn names_in_brackets(text: Str, first_word: Size) -> List<Text> {
+  var names = List<Text>()
+  for open in 0..first_word {
+    if inside_brackets(text, open, first_word) is some(inside)
+        and loose_name(inside) is some(name) {
+      names.push(name)
+    }
+  }
+
+  names
+}
+
+// Brackets nest, as in "(3(a))". It gives up where there can be no name, or where another of the
+// same kind opens before the first word, so that it doesn't read the same text again and again.
+fn inside_brackets(text: Str, open: Size, first_word: Size) -> Str? {
+  closer = ")]}"[try "([\{".find(text[open])]
+  var depth = 1
+  for at in open + 1..text.size {
+    if text[at] == '@' or (text[at] == text[open] and at < first_word) { return none }
+    if text[at] == text[open] { depth += 1 }
+    if text[at] == closer { depth -= 1 }
+    if depth == 0 { return text[open + 1..at] }
+  }
+
+  none
+}
+
+const quote_margin = ascii_set("> \t")
+
+// A name in prose, which may have wrapped inside a quote.
+fn loose_name(written: Str) -> Text? {
+  var lines = written.lines()
+  for at in 1..lines.size { lines[at] = lines[at][lines[at].skip(0, quote_margin)..] }
+  read_name(lines.join(" ")) catch _ { none }
+}
+
+fn is_in_word(c: Char) -> Bool { unicode.is_letter(c) or unicode.is_digit(c) }
+
+fn begins_in_word(text: Str) -> Bool { text.chars.first() is some(c) and is_in_word(c) }
