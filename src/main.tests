@@ -295,3 +295,46 @@ test "a proof that seems to be of another result doesn't prove the last one" wit
       == refused(5, "write @proof\{name}: this would prove t, but it begins with {beginning}")
   })
 }
+
+test "a citation in TeX's way, or in a second pair of braces, isn't lost" with scenarios {
+  citation = each(`Lemma \ref{l}`, `\cite{l}`, `@cite{k}{l}`)
+  notes = [
+    `@lemma{k} K.`,
+    "@proof Easy. @qed",
+    `@lemma{l} L.`,
+    "",
+    `@theorem{t} T.`,
+    "@proof Count the states,",
+    "and use {citation}. @qed",
+  ]
+  with_tool(() => {
+    expect check_notes(notes)
+      == refused(7, `no mark in this proof names l: write @cite{l} to use it, or else @see{l}`)
+  })
+}
+
+test "a case, a book, a remark and a reference that's marked too are no slips" with scenarios {
+  notes = [
+    `@lemma{l} L.`,
+    `@proof (a) Of course, by \cite{lamport}. @qed`,
+    "",
+    `@lemma{m} M, unlike \ref{l}.`,
+    "",
+    `@theorem{t} T.`,
+    `@proof{t} (m) isn't needed. Lemma \ref{l} (@cite{l}) gives Theorem \ref{t}. @qed`,
+  ]
+  with_tool(() => {
+    expect check_notes(notes) == CommandResult {
+      stdout: joined([
+        "theorem t (notes.md:6): complete",
+        "  > T.",
+        "",
+        "Unfinished lemmas, by how many results depend on them",
+        "  theorems  lemmas  unfinished lemma  stated at   why",
+        "         0       0  m                 notes.md:4  no proof",
+        "",
+        "1 theorem: 1 complete, 0 conditional, 0 incomplete",
+      ]),
+    }
+  })
+}
