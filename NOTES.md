@@ -13,8 +13,8 @@ otherwise.
   could get a warning instead.
 - **Is any word an argument?** Here it is, so `@proof TODO @qed` is a proof, and so is one that has
   only a `@see`, an HTML tag or the language of an empty fenced block. Those could be gaps.
-- **Should near misses of a mark get a warning?** A bare `gap`, `@ gap`, TeX's `\cite{l}` and the
-  second braces in `@cite{k}{l}` are prose. They could get one, the last two where `l` is a result.
+- **Should near misses of a mark get a warning?** A bare `gap` and `@ gap` are prose. They could
+  get one.
 - **Is a fence's opening line inside its block?** Not here, so a `<!--` on that line opens a
   comment, and a mark in it gets a warning and doesn't count.
 - **Should `--check` pass on notes with no theorems?** It does, even for an empty file, or UTF-16
@@ -42,6 +42,8 @@ otherwise.
    incomplete.
 10. A proof that names no result, and begins with `of` or with another result's name in brackets or
     in a `@see`, never proves the last one that was stated.
+11. No assumption or other result that a proof names by TeX's `\cite` or `\ref`, or in second braces
+    after a `@cite`, is quietly left out. A mark in that proof names it too, or there's an error.
 
 ## Other rules
 These five readings of the spec are settled, since the owner has confirmed them:
@@ -68,6 +70,9 @@ The rest are finer points:
 - A proof has to name its result if a heading comes between them.
 - The brackets that a proof begins with may be in a later paragraph, and may have spaces around the
   name. They're passed over if another of the same kind opens inside them before the first word.
+- The marks that name something are `@cite`, `@see` and `@satisfies`, with its evidence. A `\ref`
+  that needs one is reported at the line of its opening brace, even in code or in a gap's
+  description. Braces that don't close in their paragraph hold no name.
 - A mark's braces close within its paragraph. Marks inside a gap's description still count.
 - A mark's word and brace with no @, as in `cite{a}`, is an error.
 - A mail address has an ASCII letter or digit before its @, and a dot in its domain, so `xs@ys` is

@@ -66,7 +66,7 @@ only on assumptions, and **complete** if it rests on neither.
 
 Markdown headings make the sections. Marks count everywhere outside comments, even in code, and
 any other `@word` is an error, apart from a mail address. Write `@@` for an @ that starts no mark.
-TeX's `\cite` is only prose. NOTES.md has the finer rules.
+TeX's `\cite` is no citation. NOTES.md has the finer rules.
 
 ## Slips of the pen
 Where a writer's meaning would be a guess, a simple rule applies. Each has its limit.
@@ -76,6 +76,13 @@ punctuation, it begins with the word `of`, in lower case, or with another result
 square or curly brackets or in a `@see`. Write `@proof{name}`, which may begin with anything.
 `@proof (a)` is fine where no other result is called `a`. The limit: `@proof Of l`, `@proof for l`,
 `@proof (Lemma l)` and `@proof (l, m)` still prove the last result that was stated.
+
+**A lost citation.** In a proof, the braces straight after a TeX command that ends in `cite` or
+`ref`, and those straight after a `@cite{…}`, are looked at. If they hold the name of an assumption
+or another result, alone or among commas, that's an error, unless a `@cite`, `@see` or `@satisfies`
+in the same proof names it too. The limit: any other name is prose, as in `\cite{lamport}` or a
+misspelled one. So are `\citep{l}`, `\cite[p. 3]{l}`, `\ref {l}`, a third pair of braces, and all of
+this outside a proof.
 
 ## Comments
 - A comment runs from `<!--` to the next `-->` in its file, so comments don't nest. It may begin or

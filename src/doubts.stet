@@ -1,6 +1,6 @@
 // Refuses a proof whose prose may have been meant as a mark, now that the names are known.
 import ./names { Names }
-import ./outline { Proof }
+import ./outline { Proof, Reference }
 import ./problems { Problems }
 
 pub fn refuse_doubts(proofs: [Proof], names: Names, edit problems: Problems) {
@@ -14,7 +14,25 @@ pub fn refuse_doubts(proofs: [Proof], names: Names, edit problems: Problems) {
         "write @proof\{name}: this would prove {subject}, but it begins with {opening}",
       )
     }
+
+    for Reference { name, place } in lost_references(proof, subject, names) {
+      problems.error(
+        place,
+        "no mark in this proof names {name}: write @cite\{{name}} to use it, or else @see\{{name}}",
+      )
+    }
   }
+}
+
+// The references in a proof's prose to an assumption or another result, which none of its marks
+// names.
+fn lost_references(proof: Proof, subject: Str, names: Names) -> List<Reference> {
+  if proof.loose_references.is_empty() { return [] }
+  var marked = Set.of(proof.seen)
+  for each in proof.cited + proof.satisfied + proof.evidence { marked.add(each.name) }
+  proof.loose_references.filter(each => {
+    each.name != subject and names.meaning_of(each.name) is not none and not marked.has(each.name)
+  })
 }
 
 // What a proof begins with, if that suggests a result other than the last one stated.

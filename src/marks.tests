@@ -25,7 +25,7 @@ test "a statement's wording runs to the end of its paragraph, or to the next par
 }
 
 test marks_of {
-  `\cite{knuth} excite{s} a gap`    => []
+  `\cite{knuth} excite{s} a gap`    => [:slip(:refers_to(["knuth"]))]
   `@cite{a, b}@satisfies {c}`       => [:cite(["a", "b"]), :satisfies(["c"], [])]
   "@satisfies\{a, b by\nc, d}"      => [:satisfies(["a", "b"], ["c", "d"])]
   `@assume{x:y: n is {1: 2}}`       => [:assume("x:y", `n is {1: 2}`)]

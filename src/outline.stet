@@ -24,6 +24,8 @@ pub data Proof {
   satisfied: List<Reference> = [],
   evidence: List<Reference> = [],
   gaps: List<Gap> = [],
+  seen: List<Text> = [],
+  loose_references: List<Reference> = [],  // Those in its prose, which may name anything.
   // How it begins, if it names no result.
   opens_with_of: Bool = false,
   opening_names: List<Text> = [],
@@ -97,6 +99,11 @@ spec fn Cursor.has_subject(self) -> Bool {
   not (@open_proof is some(proof) and proof.subject is none)
 }
 
+spec fn Cursor.without_seen(self) -> Cursor {
+  proof = @open_proof else return self
+  Cursor { ..self, open_proof: Proof { ..proof, seen: [] } }
+}
+
 spec fn has_read(outline: Outline, cursor: Cursor, fact: Fact) -> Bool {
   outline.says(fact) or (cursor.open_proof is some(proof) and proof.says(fact))
 }
@@ -156,9 +163,11 @@ fn Outline.add_mark(
     }
   }
 
-  // A reference in commentary is noted as a mention, and changes nothing else.
+  // A reference in commentary is noted as a mention, and as seen by any proof that it's in. It
+  // changes nothing else.
   claim if mark is :see(_) or (mark is :cite(_) and old cursor.open_proof is none) {
-    cursor == old cursor and self == Outline { ..old self, mentions: @mentions }
+    cursor.without_seen() == (old cursor).without_seen()
+      and self == Outline { ..old self, mentions: @mentions }
   }
 
   if is_refused_in_proof(mark) and cursor.open_proof is some(proof) {
@@ -198,7 +207,10 @@ fn Outline.add_mark(
       proof = cursor.open_proof.take() else return problems.error(place, "this @qed ends no proof")
       @proofs.push(proof)
     }
-    :see(names) => @mentions.append(references(names, place))
+    :see(names) => {
+      @mentions.append(references(names, place))
+      if edit cursor.open_proof is some(proof) { proof.seen.extend(names) }
+    }
     :cite(names) => if edit cursor.open_proof is some(proof) {
       proof.cited.append(references(names, place))
     } else {
@@ -214,14 +226,15 @@ fn Outline.add_mark(
       edit proof = cursor.open_proof else return problems.error(place, "@gap belongs in a proof")
       proof.gaps.push(Gap { reason: :marked(description), place })
     }
-    :slip(slip) => if edit cursor.open_proof is some(proof) { proof.add_slip(slip) }
+    :slip(slip) => if edit cursor.open_proof is some(proof) { proof.add_slip(slip, place) }
   }
 }
 
-fn Proof.add_slip(edit self, slip: Slip) {
+fn Proof.add_slip(edit self, slip: Slip, place: Place) {
   match slip {
     :opens_with_of => @opens_with_of = true
     :opens_with(names) => @opening_names = names
+    :refers_to(names) => @loose_references.append(references(names, place))
   }
 }
 

@@ -5,10 +5,11 @@ part of marks
 pub type Slip =
   | opens_with_of                  // A proof that names no result begins with "of",
   | opens_with(names: List<Text>)  // or with these, in brackets or in a @see.
+  | refers_to(names: List<Text>)   // As in \ref{a}, or the second braces of @cite{a}{b}.
 
 // Returns a paragraph's marks with its slips among them, in the order that they're written.
 fn with_slips(take marks: List<Placed>, prose: Passage, later: [Paragraph]) -> List<Placed> {
-  slips = find_openings(marks, prose, later)
+  slips = find_openings(marks, prose, later) + find_references(marks, prose)
   if slips.is_empty() { return marks }
   marks.append(slips)
   marks.sort_by(each => each.offset)
@@ -21,6 +22,13 @@ fn slip_at(prose: Passage, offset: Size, take slip: Slip) -> Placed {
 
 // The text after a mark's word.
 fn after_word(text: Str, placed: Placed) -> Str { text[text.skip(placed.offset + 1, letters)..] }
+
+// Where the braces of a mark that was read without an error end.
+fn end_of_braces(text: Str, placed: Placed) -> Size {
+  braces = text[text[placed.offset..].find_or_end('{') + placed.offset..]
+  (_, after) = read_braces("", braces) catch _ { panic("the mark's braces were read") }
+  text.size - after.size
+}
 
 fn find_openings(marks: [Placed], prose: Passage, later: [Paragraph]) -> List<Placed> {
   marks.filter_map(placed => {
@@ -76,6 +84,56 @@ fn inside_brackets(text: Str, open: Size, first_word: Size) -> Str? {
   }
 
   none
+}
+
+// Braces are matched as in read_braces, but all in one pass, since in prose they needn't close.
+fn find_references(marks: [Placed], prose: Passage) -> List<Placed> {
+  text = prose.text
+  second_braces = Set.of(marks.filter_map(placed => {
+    if placed.mark is not :cite(_) { return none }
+    end = end_of_braces(text, placed)
+    if text.get(end) == '{' { some(end) } else { none }
+  }))
+
+  // The offsets of the braces that are open, and of the commas in them.
+  var cuts = List<Size>(), slips = List<Placed>(), at = 0
+  while at < text.size {
+    match text[at] {
+      '\\' => at += 1
+      '{' => cuts.push(at)
+      ',' if not cuts.is_empty() => cuts.push(at)
+      '}' if cuts.find_last_where(cut => text[cut] == '{') is some(first) => {
+        open = cuts[first]
+        if second_braces.has(open) or ends_with_tex_reference(text[..open]) {
+          cuts.push(at)
+          slips.push(slip_at(prose, open, :refers_to(names_between(text, cuts[first..]))))
+        }
+
+        cuts.truncate(first)
+      }
+      else => {}
+    }
+
+    at += 1
+  }
+
+  slips
+}
+
+// As in "\cite" or "\eqref".
+fn ends_with_tex_reference(text: Str) -> Bool {
+  (text.ends_with("cite") or text.ends_with("ref"))
+    and text.bytes.last_where(byte => not byte.is_letter()) == '\\'
+}
+
+fn names_between(text: Str, cuts: [Size]) -> List<Text> {
+  var names = List<Text>()
+  for at in 1..cuts.size {
+    written = text[cuts[at - 1] + 1..cuts[at]]
+    if not written.has('{') and loose_name(written) is some(name) { names.push(name) }
+  }
+
+  names
 }
 
 const quote_margin = ascii_set("> \t")
