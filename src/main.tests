@@ -338,3 +338,45 @@ test "a case, a book, a remark and a reference that's marked too are no slips" w
     }
   })
 }
+
+test "a proof that says TODO has a gap" with scenarios {
+  word = each("TODO", "TBD", "FIXME")
+  with_tool(() => {
+    expect check_notes([`@theorem{t} T.`, "@proof {word} @qed"])
+      == CommandResult { exit_code: 1, stdout: report_of_gaps([(2, "it says {word}")]) }
+  })
+}
+
+test "a TODO is listed, counted and ranked like a @gap, in a proof's own prose" with scenarios {
+  notes = [
+    `@lemma{l} L.`,
+    "@proof By induction. TODO: the step.",
+    `@gap{the base, TBD} <!-- FIXME --> @qed`,
+    "",
+    `@theorem{t} T.`,
+    `@proof By @cite{l}. @qed`,
+    "",
+    `@theorem{u} U. TODO: reword.`,
+    "@proof The todo list holds no TODOs. @qed",
+  ]
+  with_tool(() => {
+    expect check_notes(notes) == CommandResult {
+      exit_code: 1,
+      stdout: joined([
+        "theorem t (notes.md:5): incomplete",
+        "  > T.",
+        "  gap in l (notes.md:2): it says TODO",
+        "  gap in l (notes.md:3): the base, TBD",
+        "",
+        "theorem u (notes.md:8): complete",
+        "  > U. TODO: reword.",
+        "",
+        "Unfinished lemmas, by how many results depend on them",
+        "  theorems  lemmas  unfinished lemma  stated at   why",
+        "         1       0  l                 notes.md:1  2 gaps",
+        "",
+        "2 theorems: 1 complete, 0 conditional, 1 incomplete",
+      ]),
+    }
+  })
+}
