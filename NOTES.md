@@ -1,7 +1,7 @@
 # Notes
 
 ## Open questions about the spec
-In each of the first five, today's answer can label a theorem complete when its writer meant
+In each of the first four, today's answer can label a theorem complete when its writer meant
 otherwise.
 - **Should a `<!--` after a closing backtick open a comment?** The owner's rule says that none opens
   straight after any backtick. So in `` `n`<!-- @satisfies{a} --> `` the mark counts, with no
@@ -11,8 +11,6 @@ otherwise.
   `@qed` above a rule look the same. Its `@assume` goes to the section before, and may end early.
   The other way around, HTML is only prose, so a `# comment` inside `<pre>` ends a section. Each
   could get a warning instead.
-- **Is any word an argument?** Here it is, so `@proof TODO @qed` is a proof, and so is one that has
-  only a `@see`, an HTML tag or the language of an empty fenced block. Those could be gaps.
 - **Should near misses of a mark get a warning?** A bare `gap` and `@ gap` are prose. They could
   get one.
 - **Is a fence's opening line inside its block?** Not here, so a `<!--` on that line opens a
@@ -31,7 +29,7 @@ otherwise.
 2. No assumption is lost. It's carried along every citation until a proof claims to satisfy it,
    and a result that's labeled complete has none left.
 3. Every assumption that's reported comes with a real chain of citations that explains it.
-4. A reference in commentary creates no dependency.
+4. A reference in commentary creates no dependency and no gap.
 5. Every gap and circular argument that a theorem rests on is listed under it, and the ranking
    counts each result that depends on a lemma exactly once.
 6. A mark that's misspelled, malformed or out of place is reported, and never quietly skipped.
@@ -44,6 +42,8 @@ otherwise.
     in a `@see`, never proves the last one that was stated.
 11. No assumption or other result that a proof names by TeX's `\cite` or `\ref`, or in second braces
     after a `@cite`, is quietly left out. A mark in that proof names it too, or there's an error.
+12. A result is never complete or conditional while a proof that it rests on says TODO, TBD or
+    FIXME.
 
 ## Other rules
 These five readings of the spec are settled, since the owner has confirmed them:
@@ -67,6 +67,8 @@ The rest are finer points:
 - An unknown name in commentary gets a warning.
 - A proof ends in its own file, and holds no heading, statement, `@assume` or other proof.
 - A proof is empty if it has no letter, digit or @, in any script, so `@proof ... @qed` is a gap.
+- A TODO counts in code, in TeX's braces and next to an underscore. The letters and digits that it
+  mustn't touch are those of any script.
 - A proof has to name its result if a heading comes between them.
 - The brackets that a proof begins with may be in a later paragraph, and may have spaces around the
   name. They're passed over if another of the same kind opens inside them before the first word.

@@ -84,6 +84,11 @@ in the same proof names it too. The limit: any other name is prose, as in `\cite
 misspelled one. So are `\citep{l}`, `\cite[p. 3]{l}`, `\ref {l}`, a third pair of braces, and all of
 this outside a proof.
 
+**A proof that's left to do.** In a proof, each `TODO`, `TBD` or `FIXME`, in capitals and touching
+no letter or digit, is a gap at its line, described as `it says TODO`. It's listed, counted and
+ranked like a `@gap`. It doesn't count in a comment or in a mark's braces. The limit: any other word
+is an argument, even `todo`, `TODOs` or `XXX`, and so is a lone `@see` or HTML tag.
+
 ## Comments
 - A comment runs from `<!--` to the next `-->` in its file, so comments don't nest. It may begin or
   end in the middle of a line, and may span paragraphs.
@@ -114,8 +119,9 @@ files.
 - Every mark is in a place where it counts, every proof ends, and no two things share a name.
 - A result cites just what its proof names by `@cite` or as evidence. A `@see`, or a `@cite`
   outside a proof, adds nothing.
-- It has a gap for each `@gap`, for each name that it cites and that's stated nowhere, and for a
-  proof that's missing or was seen to be empty. It has no others.
+- It has a gap for each `@gap`, for each TODO, TBD or FIXME that was found in its proof, for each
+  name that it cites and that's stated nowhere, and for a proof that's missing or was seen to be
+  empty. It has no others.
 - It makes just the assumptions of the sections around its statement and its proof, and those that
   it cites. It stops just those that its own `@satisfies` marks name.
 

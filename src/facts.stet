@@ -47,6 +47,7 @@ pub spec fn mark_says(context: Context, mark: Mark, place: Place, fact: Fact) ->
       and names.has(satisfied.name)
     :lacks(subject, gap) => gap.place == place and match gap.reason {
       :marked(description) => context.proving == subject and mark == :gap(description)
+      :todo(word) => context.proving == subject and mark == :slip(:todo(word))
       :empty_proof => begins_proof(context, mark, subject) and mark is :begin_proof(_, true)
       :no_proof | :unknown_citation(_) => false
     }

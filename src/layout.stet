@@ -76,6 +76,7 @@ spec fn Report.line_for_gap(self, id: Size, through: Size?, gap: Gap) -> [u8] {
     + @by_way_of(through, id)
     + match gap.reason {
       :marked(description) => detail(description)
+      :todo(word) => ": it says ".bytes + word
       :no_proof => ": it has no proof".bytes
       :empty_proof => ": its proof is empty".bytes
       :unknown_citation(name) => ": it cites ".bytes + name + ", which is stated nowhere"

@@ -235,6 +235,7 @@ fn Proof.add_slip(edit self, slip: Slip, place: Place) {
     :opens_with_of => @opens_with_of = true
     :opens_with(names) => @opening_names = names
     :refers_to(names) => @loose_references.append(references(names, place))
+    :todo(word) => @gaps.push(Gap { reason: :todo(word), place })
   }
 }
 

@@ -130,6 +130,7 @@ fn Report.route(self, through: Size?, flawed: Size) -> Text {
 fn describe(reason: GapReason) -> Text {
   match reason {
     :marked(description) => description
+    :todo(word) => "it says {word}"
     :no_proof => "it has no proof"
     :empty_proof => "its proof is empty"
     :unknown_citation(name) => "it cites {name}, which is stated nowhere"

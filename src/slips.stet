@@ -6,10 +6,12 @@ pub type Slip =
   | opens_with_of                  // A proof that names no result begins with "of",
   | opens_with(names: List<Text>)  // or with these, in brackets or in a @see.
   | refers_to(names: List<Text>)   // As in \ref{a}, or the second braces of @cite{a}{b}.
+  | todo(word: Text)
 
 // Returns a paragraph's marks with its slips among them, in the order that they're written.
 fn with_slips(take marks: List<Placed>, prose: Passage, later: [Paragraph]) -> List<Placed> {
-  slips = find_openings(marks, prose, later) + find_references(marks, prose)
+  slips =
+    find_openings(marks, prose, later) + find_references(marks, prose) + find_todos(marks, prose)
   if slips.is_empty() { return marks }
   marks.append(slips)
   marks.sort_by(each => each.offset)
@@ -22,6 +24,15 @@ fn slip_at(prose: Passage, offset: Size, take slip: Slip) -> Placed {
 
 // The text after a mark's word.
 fn after_word(text: Str, placed: Placed) -> Str { text[text.skip(placed.offset + 1, letters)..] }
+
+fn has_braces(text: Str, placed: Placed) -> Bool {
+  match placed.mark {
+    :statement(_, _, _) | :assume(_, _) | :cite(_) | :see(_) | :satisfies(_, _) => true
+    :begin_proof(name, _) => name is not none
+    :gap(_) => opening_brace(after_word(text, placed)) is not none
+    :next_file | :heading(_) | :end_proof | :slip(_) => false
+  }
+}
 
 // Where the braces of a mark that was read without an error end.
 fn end_of_braces(text: Str, placed: Placed) -> Size {
@@ -136,6 +147,34 @@ fn names_between(text: Str, cuts: [Size]) -> List<Text> {
   names
 }
 
+const todo_words: List<Text> = ["TODO", "TBD", "FIXME"]
+const todo_initials = ascii_set("TF")
+
+fn find_todos(marks: [Placed], prose: Passage) -> List<Placed> {
+  text = prose.text
+  var slips = List<Placed>(), from = 0, marks_passed = 0, braces_end = 0
+  while text[from..].find_in(todo_initials) is some(distance) {
+    at = from + distance
+    from = at + 1
+    word = todo_words.first_where(each => is_whole_word(text, at, each)) else continue
+    while marks.get(marks_passed) is some(placed) and placed.offset < at {
+      // Braces that were opened before a proof began can't hide what it says.
+      if placed.mark is :begin_proof(_, _) { braces_end = 0 }
+      if has_braces(text, placed) { braces_end = max(braces_end, end_of_braces(text, placed)) }
+      marks_passed += 1
+    }
+
+    if at >= braces_end { slips.push(slip_at(prose, at, :todo(word))) }
+  }
+
+  slips
+}
+
+fn is_whole_word(text: Str, at: Size, word: Str) -> Bool {
+  after = text[at..].strip_prefix(word) else return false
+  not begins_in_word(after) and not ends_in_word(text[..at])
+}
+
 const quote_margin = ascii_set("> \t")
 
 // A name in prose, which may have wrapped inside a quote.
@@ -148,3 +187,6 @@ fn loose_name(written: Str) -> Text? {
 fn is_in_word(c: Char) -> Bool { unicode.is_letter(c) or unicode.is_digit(c) }
 
 fn begins_in_word(text: Str) -> Bool { text.chars.first() is some(c) and is_in_word(c) }
+
+// A character has at most four bytes.
+fn ends_in_word(text: Str) -> Bool { text.last_bytes(4).chars.last() is some(c) and is_in_word(c) }

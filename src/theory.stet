@@ -26,7 +26,7 @@ pub data Premise { assumption: Size, source: PremiseSource, place: Place }
 pub type PremiseSource = section | citation
 
 pub data Gap { reason: GapReason, place: Place }
-pub type GapReason = marked(Text) | no_proof | empty_proof | unknown_citation(Text)
+pub type GapReason = marked(Text) | todo(Text) | no_proof | empty_proof | unknown_citation(Text)
 
 // The proof of the result `from` cites the result `to`. Evidence is cited to show that an
 // assumption is satisfied, so it mustn't lean on that claim, or on another that leans on it.
