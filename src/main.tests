@@ -380,3 +380,22 @@ test "a TODO is listed, counted and ranked like a @gap, in a proof's own prose" 
     }
   })
 }
+
+test "a title that starts no section gets a warning" with scenarios {
+  title =
+    each("\nAbout @see\{t}\n=============", "\nAbout t\n==", "@lemma\{l} @proof x @qed\nPart\n====")
+  notes = [
+    "## Start",
+    title,
+    `@assume{finite: Few states.}`,
+    "## Results",
+    `@theorem{t} T.`,
+    "@proof By counting. @qed",
+  ]
+  with_tool(() => {
+    expect check_notes(notes) == CommandResult {
+      stdout: "theorem t (notes.md:7): complete\n  > T.\n\n1 theorem: 1 complete, 0 conditional, 0 incomplete\n",
+      stderr: "notes.md:4: warning: this starts no section: write a title with #, or leave a blank line above a rule\n",
+    }
+  })
+}
