@@ -1,16 +1,11 @@
 # Notes
 
 ## Open questions about the spec
-In each of the first four, today's answer can label a theorem complete when its writer meant
+In each of the first three, today's answer can label a theorem complete when its writer meant
 otherwise.
 - **Should a `<!--` after a closing backtick open a comment?** The owner's rule says that none opens
   straight after any backtick. So in `` `n`<!-- @satisfies{a} --> `` the mark counts, with no
   warning, though Markdown hides it. The rule could be kept for opening backticks alone.
-- **Should every heading be the one that Markdown shows?** A title that has an @ or two lines, or
-  whose underline is indented or shorter than three, starts no section here, since formulas and
-  `@qed` above a rule look the same. Its `@assume` goes to the section before, and may end early.
-  The other way around, HTML is only prose, so a `# comment` inside `<pre>` ends a section. Each
-  could get a warning instead.
 - **Should near misses of a mark get a warning?** A bare `gap` and `@ gap` are prose. They could
   get one.
 - **Is a fence's opening line inside its block?** Not here, so a `<!--` on that line opens a
@@ -44,6 +39,8 @@ otherwise.
     after a `@cite`, is quietly left out. A mark in that proof names it too, or there's an error.
 12. A result is never complete or conditional while a proof that it rests on says TODO, TBD or
     FIXME.
+13. Outside proofs and code, an underline that's straight under text starts a section or is
+    reported, unless the line above holds a `@qed`.
 
 ## Other rules
 These five readings of the spec are settled, since the owner has confirmed them:
@@ -91,6 +88,8 @@ The rest are finer points:
 - A fence, a rule, a quote, a line with a bullet or a lone HTML tag is no title. Dashes under a
   line that's numbered, indented by two or more, or straight after a rule are an error, since they
   could be a rule or an underline.
+- For the warning about an underline, a list item, a quote and an HTML tag are text, and a heading,
+  a rule and a fence aren't. `@@qed`, or a `@qed` in a comment, doesn't stop the warning.
 - A line of nothing but comments is passed over, even between a title and its underline. The text
   on either side of a comment of several lines is read as one line.
 - A comment's `-->` can't share the dashes of its `<!--`, so `<!-->` only opens one.

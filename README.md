@@ -89,6 +89,13 @@ no letter or digit, is a gap at its line, described as `it says TODO`. It's list
 ranked like a `@gap`. It doesn't count in a comment or in a mark's braces. The limit: any other word
 is an argument, even `todo`, `TODOs` or `XXX`, and so is a lone `@see` or HTML tag.
 
+**A title that isn't read.** A title with an @ in it, or straight under other text such as a `@qed`
+line, or with a short or indented underline, starts no section. So outside proofs, fenced blocks and
+front matter, a line of nothing but two or more `=`, or two or more `-`, gets a warning if it's
+straight under text and starts no section. Write the title with #. There's no warning if the line
+above holds `@qed`, or if the line already gets an error. The limit: it's only a warning, so the
+`@assume` under such a title may still end early, and `--check` may pass.
+
 ## Comments
 - A comment runs from `<!--` to the next `-->` in its file, so comments don't nest. It may begin or
   end in the middle of a line, and may span paragraphs.

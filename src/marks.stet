@@ -54,15 +54,15 @@ pub fn find_marks(file: Size, text: Str, edit problems: Problems) -> List<Placed
     }
   }
 
+  error_places = problems.error_places()
   for index, paragraph in paragraphs {
     if paragraph.heading_level is some(level) {
       marks.push(Placed { mark: :heading(level), place: paragraph.prose.first_word_place() })
     }
 
     later = paragraphs[index + 1..]
-    marks.append(
-      with_slips(read_marks(paragraph.prose, later, edit problems), paragraph.prose, later)
-    )
+    written = read_marks(paragraph.prose, later, edit problems)
+    marks.append(with_slips(written, paragraph, later, error_places))
   }
 
   marks

@@ -226,7 +226,14 @@ fn Outline.add_mark(
       edit proof = cursor.open_proof else return problems.error(place, "@gap belongs in a proof")
       proof.gaps.push(Gap { reason: :marked(description), place })
     }
-    :slip(slip) => if edit cursor.open_proof is some(proof) { proof.add_slip(slip, place) }
+    :slip(slip) => if edit cursor.open_proof is some(proof) {
+      proof.add_slip(slip, place)
+    } else if slip is :stray_underline {
+      problems.warn(
+        place,
+        "this starts no section: write a title with #, or leave a blank line above a rule",
+      )
+    }
   }
 }
 
@@ -236,6 +243,7 @@ fn Proof.add_slip(edit self, slip: Slip, place: Place) {
     :opens_with(names) => @opening_names = names
     :refers_to(names) => @loose_references.append(references(names, place))
     :todo(word) => @gaps.push(Gap { reason: :todo(word), place })
+    :stray_underline => {}
   }
 }
 

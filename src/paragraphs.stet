@@ -6,7 +6,11 @@ import ./problems { Problems }
 
 // The prose keeps its line breaks, and has no comments. A heading's level is 1 to 6, as in
 // Markdown.
-pub data Paragraph { prose: Passage, heading_level: Int? = none }
+pub data Paragraph {
+  prose: Passage,
+  heading_level: Int? = none,
+  stray_underlines: List<Size> = [],  // Their offsets in the prose. They start no section.
+}
 
 // What's above a line. A title has only one line, so it can't come straight after text.
 type Above = boundary | rule | text
@@ -32,7 +36,11 @@ pub fn split_paragraphs(
       is_continuing = false
       line_count = heading.line_count
     } else if is_continuing {
-      paragraphs[paragraphs.size - 1].prose.append("\n", content)
+      edit paragraph = paragraphs[paragraphs.size - 1]
+      paragraph.prose.append("\n", content)
+      if above == :text and may_underline(content.text, lines[at - 1].content.text) {
+        paragraph.stray_underlines.push(paragraph.prose.text.size - content.text.trim_start().size)
+      }
     } else {
       paragraphs.push(Paragraph { prose: content })
       is_continuing = true
@@ -81,6 +89,14 @@ fn underline_level(line: Str) -> Int? {
   text = line.trim_end()
   if text.size < 3 { return none }
   if text.skip(0, "=") == text.size { 1 } else if text.skip(0, "-") == text.size { 2 } else { none }
+}
+
+// Whether a writer may have meant a line to make a title of the text above it.
+fn may_underline(line: Str, text_above: Str) -> Bool {
+  text = line.trim()
+  text.size >= 2
+    and max(text.skip(0, "="), text.skip(0, "-")) == text.size
+    and not text_above.replace("@@", " ").contains("@qed")
 }
 
 // A rule under "@qed", or under any other kind of block, isn't meant to start a section.

@@ -19,3 +19,7 @@ pub fn Problems.warn(edit self, place: Place, message: Str) {
 }
 
 pub fn Problems.has_errors(self) -> Bool { @list.any(problem => problem.severity == :error) }
+
+pub fn Problems.error_places(self) -> Set<Place> {
+  Set.of(@list.filter(problem => problem.severity == :error).map(problem => problem.place))
+}

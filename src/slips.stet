@@ -7,11 +7,20 @@ pub type Slip =
   | opens_with(names: List<Text>)  // or with these, in brackets or in a @see.
   | refers_to(names: List<Text>)   // As in \ref{a}, or the second braces of @cite{a}{b}.
   | todo(word: Text)
+  | stray_underline
 
 // Returns a paragraph's marks with its slips among them, in the order that they're written.
-fn with_slips(take marks: List<Placed>, prose: Passage, later: [Paragraph]) -> List<Placed> {
-  slips =
-    find_openings(marks, prose, later) + find_references(marks, prose) + find_todos(marks, prose)
+fn with_slips(
+  take marks: List<Placed>,
+  paragraph: Paragraph,
+  later: [Paragraph],
+  error_places: Set<Place>,
+) -> List<Placed> {
+  prose = paragraph.prose
+  slips = find_openings(marks, prose, later)
+    + find_references(marks, prose)
+    + find_todos(marks, prose)
+    + find_underlines(paragraph, error_places)
   if slips.is_empty() { return marks }
   marks.append(slips)
   marks.sort_by(each => each.offset)
@@ -173,6 +182,12 @@ fn find_todos(marks: [Placed], prose: Passage) -> List<Placed> {
 fn is_whole_word(text: Str, at: Size, word: Str) -> Bool {
   after = text[at..].strip_prefix(word) else return false
   not begins_in_word(after) and not ends_in_word(text[..at])
+}
+
+// One that has an error already needs no more said of it.
+fn find_underlines(paragraph: Paragraph, error_places: Set<Place>) -> List<Placed> {
+  slips = paragraph.stray_underlines.map(at => slip_at(paragraph.prose, at, :stray_underline))
+  slips.filter(each => not error_places.has(each.place))
 }
 
 const quote_margin = ascii_set("> \t")
