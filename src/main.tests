@@ -399,3 +399,16 @@ test "a title that starts no section gets a warning" with scenarios {
     }
   })
 }
+
+test "--check doesn't pass on notes that state no theorem" with scenarios {
+  notes =
+    each("", "Prose.", `@lemma{l} L.`, `@lemma{l} L. @proof Clear. @qed`, "<!-- A theorem. -->")
+  with_tool(() => {
+    write_file("notes.md", notes)
+    expect run_command(
+      each("--check notes.md", "--check --lemmas notes.md", "--check"),
+      input: notes,
+    ) == CommandResult { exit_code: 2, stderr: "assumes: the notes state no theorem to check\n" }
+    expect run_command("notes.md").exit_code == 0
+  })
+}
