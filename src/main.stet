@@ -38,6 +38,11 @@ fn run(options: Options) -> u8 {
     result == if options.check and not are_theorems_sound(printed.theory) { 1 } else { 0 }
   }
 
+  // --check gives no verdict on notes that have nothing to check.
+  claim before print_report(printed) {
+    not options.check or any stated in printed.theory.results { stated.kind == :theorem }
+  }
+
   // Without a whole report, a run never looks like a verdict.
   claim print_report returned _ or result >= 2
 

@@ -191,6 +191,11 @@ fn check_report(drafts: [Draft], shows_lemmas: Bool, is_check: Bool) -> Text {
   if is_check { arguments.push("--check") }
   run = run_command(arguments.join(" "))
 
+  if is_check and not drafts.any(draft => draft.is_theorem) {
+    expect run.exit_code == 2 and run.stdout == "" and run.stderr.contains("no theorem")
+    return ""
+  }
+
   model = model_of(drafts)
   var reader = Reader {
     drafts,
@@ -233,7 +238,9 @@ test "the first 100 reports agree too, and have every kind of line" with scenari
   scenarios.run(tool.main, autostart: false, () => {
     var printed = ""
     for seed in 0..100 {
-      printed.add(check_report(random_drafts(u64(seed)), shows_lemmas: true, is_check: true))
+      drafts = random_drafts(u64(seed))
+      printed.add(check_report(drafts, shows_lemmas: true, is_check: true))
+      printed.add(check_report(drafts, shows_lemmas: true, is_check: false))
     }
 
     kinds = [
