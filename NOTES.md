@@ -10,8 +10,6 @@ otherwise.
   get one.
 - **Is a fence's opening line inside its block?** Not here, so a `<!--` on that line opens a
   comment, and a mark in it gets a warning and doesn't count.
-- **Should `--check` pass on notes with no theorems?** It does, even for an empty file, or UTF-16
-  with no byte-order mark. It could exit with 2.
 - **Is a numbered line above dashes a title?** It's an error here, since Markdown shows a list and
   a rule. If the notes are mostly plain text, it could be a title.
 - **Does `{l}` name the result if a tab or a line break comes between it and `@proof`?** Here it
@@ -32,7 +30,7 @@ otherwise.
 7. What's written inside a comment never changes a label, an assumption, a gap or the ranking.
 8. A result whose only proof is commented out, or holds nothing but comments, is incomplete.
 9. No label is worse than it has to be, and `--check` exits with 1 just when a theorem is
-   incomplete.
+   incomplete. It never passes on notes that state no theorem.
 10. A proof that names no result, and begins with `of` or with another result's name in brackets or
     in a `@see`, never proves the last one that was stated.
 11. No assumption or other result that a proof names by TeX's `\cite` or `\ref`, or in second braces

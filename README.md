@@ -9,8 +9,8 @@ how much depends on them. It doesn't check the mathematics.
 
 It reads any number of files as one set of notes, or standard input if there are none.
 `--lemmas` shows every lemma as well, and `--check` exits with 1 if a theorem is incomplete.
-Unreadable files and errors in the marks exit with 2, and lost output with 3. A closed pipe
-ends it quietly with 141.
+Unreadable files, errors in the marks and `--check` on notes that state no theorem give no report,
+and exit with 2. Lost output exits with 3, and a closed pipe ends it quietly with 141.
 
 ## An example
 Notes are plain text or Markdown. With this in notes.md:
@@ -157,8 +157,9 @@ result, that no assumption is listed twice, and the chain that's shown for a cir
   statement, each assumption with every link of its chain, and each gap and circular argument.
   Only control characters are changed on the way.
 - Once a report is out, the exit code is 1 if `--check` was given and a theorem depends on a gap or
-  a circular argument, and otherwise 0. Notes that have an error get no report, and a run on notes
-  that ends without a whole report exits with 2 or more.
+  a circular argument, and otherwise 0. Notes that have an error get no report, and nor does
+  `--check` on notes with no theorem. A run on notes that ends without a whole report exits with 2
+  or more.
 
 The text after the findings is only tested: the list of circles, the ranking's table and the
 summary. So are reading the files and the options, which of 2 and 3 is the code, and the messages.

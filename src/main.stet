@@ -13,7 +13,7 @@ import ./report { Report, are_theorems_sound }
 data Options {
   files: List<cli.File>,
   lemmas: Bool,  // show what each lemma rests on too
-  check: Bool,   // exit with 1 if a theorem is incomplete
+  check: Bool,   // exit with 1 if a theorem is incomplete, or 2 if there is none
 }
 
 Options is cli.Cli { files as "FILE" }
@@ -53,6 +53,9 @@ fn run(options: Options) -> u8 {
   parsed = read_notes(sources, edit problems)
   print_problems(problems, file_names)
   theory = parsed else return exit_bad_input
+  if options.check and not theory.results.any(stated => stated.kind == :theorem) {
+    return io.report(exit_bad_input, "assumes: the notes state no theorem to check")
+  }
 
   report = Report(theory, file_names, includes_lemmas: options.lemmas)
   print_report(report) catch e {
