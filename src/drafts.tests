@@ -14,6 +14,7 @@ pub data Draft {
   has_proof: Bool,
   proved_after: Int,  // The draft that its proof follows, which is usually itself.
   has_gap: Bool,
+  says_todo: Bool,
   cites_unknown: Bool,
   cites: List<Int>,
   takes_on: List<Int>,  // The assumptions that its proof cites.
@@ -44,6 +45,7 @@ pub fn random_drafts(seed: u64) -> List<Draft> {
       has_proof,
       proved_after: if has_proof and rng.below(5) == 0 { rng.below(count) } else { id },
       has_gap: has_proof and rng.below(8) == 0,
+      says_todo: has_proof and rng.below(20) == 0,
       cites_unknown: has_proof and rng.below(20) == 0,
       cites: pick(edit rng, min(citable, 3), citable),
       takes_on: pick(edit rng, Int(has_proof and rng.below(4) == 0), assumption_count),
@@ -66,6 +68,7 @@ fn proof_of(draft: Draft) -> Text {
   text.add("By{draft.comment}{marks("cite", "r", draft.cites)}.\n\n")
   text.add("Given{marks("cite", "a", draft.takes_on)}.\n")
   if draft.cites_unknown { text.add("By @cite\{lost}.\n") }
+  if draft.says_todo { text.add("TODO: the step.\n") }
   evidence = draft.evidence.map(cited => " by r{cited}").join("")
   for each in draft.satisfies { text.add("@satisfies\{a{each}{evidence}}\n") }
   text + if draft.has_gap { "@gap\{later} @qed\n" } else { "@qed\n" }
@@ -177,8 +180,11 @@ pub data Model {
 pub fn model_of(drafts: [Draft]) -> Model {
   ids = List.filled_by(drafts.size, id => id)
   needs = dependencies(drafts)
-  gapped =
-    ids.filter(id => drafts[id].has_gap or drafts[id].cites_unknown or not drafts[id].has_proof)
+  gapped = ids.filter(id => {
+    Draft { has_proof, has_gap, says_todo, cites_unknown, .. } = drafts[id]
+    has_gap or says_todo or cites_unknown or not has_proof
+  })
+
   circular = ids.filter(id => needs[id][id])
   var assumed = List.filled(drafts.size, List<(Text, Int)>())
   for assumption in 0..assumption_count {

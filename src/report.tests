@@ -101,6 +101,7 @@ fn Reader.gaps_in(self, id: Int) -> List<(Text, Text)> {
   }
 
   @places_in_proof(id, "lost").map(place => (place, "it cites lost, which is stated nowhere"))
+    + @places_in_proof(id, "TODO").map(place => (place, "it says TODO"))
     + @places_in_proof(id, "@gap").map(place => (place, "later"))
 }
 
@@ -171,7 +172,7 @@ fn Reader.read_ranking(edit self) {
     if not @drafts[id].has_proof {
       why.push("no proof")
     } else if @gaps_in(id).size > 0 {
-      why.push(if @gaps_in(id).size == 1 { "1 gap" } else { "2 gaps" })
+      why.push(if @gaps_in(id).size == 1 { "1 gap" } else { "{@gaps_in(id).size} gaps" })
     }
 
     if @model.circular.has(id) { why.push("circular") }
@@ -253,6 +254,7 @@ test "the first 100 reports agree too, and have every kind of line" with scenari
       "stated nowhere",
       "it has no proof",
       "its proof is empty",
+      "it says TODO",
       ", through",
       ", with r",
       "2 gaps",
