@@ -1,20 +1,7 @@
 # Notes
 
 ## Open questions about the spec
-In each of the first three, today's answer can label a theorem complete when its writer meant
-otherwise.
-- **Should a `<!--` after a closing backtick open a comment?** The owner's rule says that none opens
-  straight after any backtick. So in `` `n`<!-- @satisfies{a} --> `` the mark counts, with no
-  warning, though Markdown hides it. The rule could be kept for opening backticks alone.
-- **Should near misses of a mark get a warning?** A bare `gap` and `@ gap` are prose. They could
-  get one.
-- **Is a fence's opening line inside its block?** Not here, so a `<!--` on that line opens a
-  comment, and a mark in it gets a warning and doesn't count.
-- **Is a numbered line above dashes a title?** It's an error here, since Markdown shows a list and
-  a rule. If the notes are mostly plain text, it could be a title.
-- **Does `{l}` name the result if a tab or a line break comes between it and `@proof`?** Here it
-  does, as after a space, or else a wrapped line would prove the wrong result. So a proof whose text
-  begins with a set such as `{x}` needs `@proof.` before it.
+None.
 
 ## Rules that must always hold
 1. A result is never labeled complete, or conditional, while it depends on a gap or a circular
@@ -51,6 +38,16 @@ These five readings of the spec are settled, since the owner has confirmed them:
   argument. A lemma that only cites one of those isn't ranked.
 - How much depends on a lemma is the number of theorems that rest on it, however indirectly, and
   then the number of other lemmas.
+
+So are these five:
+- No comment opens straight after any backtick, even a closing one. One may open on a fence's
+  opening line.
+- Dashes under a numbered line are an error.
+- `{l}` after a tab or a line break names the proof's result, as it does after a space. So a proof
+  whose text begins with a set such as `{x}` needs `@proof.` or `@proof{name}` before it.
+- A proof of nothing but comments and punctuation is empty.
+- A bare `gap`, `@ gap` and HTML, even `<pre>`, are prose. So a `# comment` inside `<pre>` starts a
+  section.
 
 The rest are finer points:
 - An error stops the report, since it could change what a theorem rests on. A warning doesn't.

@@ -134,6 +134,7 @@ test lines_in {
   "<!--->\n@gap -->"               => ([], [1])
   "<!-- <!-- -->\n@gap -->"        => ([2], [])
   "<!-- `-->`\n@gap"               => ([2], [])
+  "`n`<!-- @gap -->"               => ([1], [])
   "`a <!--\n@gap -->`"             => ([], [1])
   "<!-- a\n--> <!-- b\n@gap -->"   => ([], [2])
   "<!-- a\n--> <!-- b\n@gap\n<!--" => ([], [2])

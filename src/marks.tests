@@ -34,6 +34,8 @@ test marks_of {
   `@gap{adapt @cite{a}}`            => [:gap(`adapt @cite{a}`), :cite(["a"])]
   `## @theorem{t} Safety`           => [:heading(2), :statement(:theorem, "t", "Safety")]
   `@@cite{a} ann@example.org x @ y` => []
+  `a gap, @ gap`                    => []
+  "<pre>\n# a @gap\n</pre>"         => [:heading(1), :gap("")]
   `by@cite{a}, @@@qed`              => [:cite(["a"]), :end_proof]
   "@cite\{e\u{301}}"                => [:cite(["\u{e9}"])]
   "`so' by @cite\{a} and `so'"      => [:cite(["a"])]
