@@ -72,3 +72,20 @@ for title, proof in comments.items():
     assert lines[2] == "  gap in t0 (notes.md:2): its proof is empty"
     line = 4 + proof.count("\n")
     assert lines[4] == f"theorem t1 (notes.md:{line}): complete"
+
+# Prose that looks like a slip, again and again, in one paragraph.
+near_slips = {
+    "brackets that open a proof": "([{" * size + "x" + "}])" * size,
+    "references that never close": "By " + "\\ref{a, " * (5 * size),
+    "references inside each other": "By " + "\\ref{a, " * size + "}" * size,
+    "references that are marked too": "By " + "\\ref{l0} @cite{l0}{l0} " * size,
+    "one long word": "TODO" * (5 * size),
+    "a command that is one long word": "\\" + "ref" * (5 * size) + "{a}",
+    "rules in a proof": "By" + " x\n--\n" * size,
+}
+for title, proof in near_slips.items():
+    lines = report_on(title, [lemma(0, "Clear."), theorem(0, ". " + proof)])
+    assert lines[-1] == "1 theorem: 1 complete, 0 conditional, 0 incomplete"
+
+lines = report_on("TODOs between marks", [theorem(0, "TODO @gap{TBD} " * size)])
+assert lines[2:-2] == [f"  gap in t0 (notes.md:2): {why}" for why in ["it says TODO", "TBD"]] * size
