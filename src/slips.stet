@@ -31,7 +31,6 @@ fn slip_at(prose: Passage, offset: Size, take slip: Slip) -> Placed {
   Placed { mark: :slip(slip), place: prose.place_at(offset), offset }
 }
 
-// The text after a mark's word.
 fn after_word(text: Str, placed: Placed) -> Str { text[text.skip(placed.offset + 1, letters)..] }
 
 fn has_braces(text: Str, placed: Placed) -> Bool {
@@ -45,8 +44,11 @@ fn has_braces(text: Str, placed: Placed) -> Bool {
 
 // Where the braces of a mark that was read without an error end.
 fn end_of_braces(text: Str, placed: Placed) -> Size {
-  braces = text[text[placed.offset..].find_or_end('{') + placed.offset..]
-  (_, after) = read_braces("", braces) catch _ { panic("the mark's braces were read") }
+  rest = after_word(text, placed)
+  (_, after) = read_braces("", rest[rest.find_or_end('{')..]) catch _ {
+    panic("the mark's braces were read")
+  }
+
   text.size - after.size
 }
 
@@ -109,6 +111,7 @@ fn inside_brackets(text: Str, open: Size, first_word: Size) -> Str? {
 // Braces are matched as in read_braces, but all in one pass, since in prose they needn't close.
 fn find_references(marks: [Placed], prose: Passage) -> List<Placed> {
   text = prose.text
+  if not text.has('\\') and not text.contains("}\{") { return [] }
   second_braces = Set.of(marks.filter_map(placed => {
     if placed.mark is not :cite(_) { return none }
     end = end_of_braces(text, placed)
