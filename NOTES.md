@@ -64,8 +64,7 @@ The rest are finer points:
 - A proof has to name its result if a heading comes between them.
 - The brackets that a proof begins with may be in a later paragraph, and may have spaces around the
   name. They're passed over if another of the same kind opens inside them before the first word.
-- The marks that name something are `@cite`, `@see` and `@satisfies`, with its evidence. A `\ref`
-  that needs one is reported at the line of its opening brace, even in code or in a gap's
+- A lost citation is reported at the line of its opening brace, even in code or in a gap's
   description. Braces that don't close in their paragraph hold no name.
 - A mark's braces close within its paragraph. Marks inside a gap's description still count.
 - A mark's word and brace with no @, as in `cite{a}`, is an error.

@@ -59,7 +59,7 @@ only on assumptions, and **complete** if it rests on neither.
 | `@proof` … `@qed` | Proves the last result that was stated. `@proof{name}` proves one from anywhere in the notes. |
 | `@cite{a, b}` | In a proof, depends on those results. Anywhere else, even in a statement, it's commentary. |
 | `@see{a, b}` | Is commentary, even in a proof. |
-| `@gap`, `@gap{what's missing}` | In a proof, marks a missing argument. A missing or empty proof is a gap too, and so is citing a name that's stated nowhere. |
+| `@gap`, `@gap{what's missing}` | In a proof, marks a missing argument. A missing or empty proof is a gap too, and so are a TODO and citing a name that's stated nowhere. |
 | `@assume{name: wording}` | Holds for every result that's stated or proved in this section or its subsections. `@assume{name}` makes the same assumption in another section. |
 | `@satisfies{a, b}` | In a proof, claims that the assumptions are met, so that they aren't inherited from what it cites. |
 | `@satisfies{a by lemma}` | The same, with a result as evidence. All that the evidence assumes is inherited, so this catches a lemma that assumes what it's cited to show. |
@@ -119,8 +119,8 @@ tested. So where a section begins and ends isn't proved.
 **Marks** (src/marks.stet). In a paragraph, each of the nine words after a single @ is proved to
 give a mark of that kind, or else there's an error. No mark is found where its word isn't written.
 These are only tested: that `@@` starts no mark, reading names and wording, seeing that a proof is
-empty, line numbers, errors for misspelled marks, and gathering the marks of all the paragraphs and
-files.
+empty, line numbers, errors for misspelled marks, finding the slips of the pen (src/slips.stet), and
+gathering the marks and slips of all the paragraphs and files.
 
 **From marks to results** (src/facts.stet, src/faithful.stet). Unless there's an error:
 - Every mark is in a place where it counts, every proof ends, and no two things share a name.
@@ -133,7 +133,8 @@ files.
   it cites. It stops just those that its own `@satisfies` marks name.
 
 That well-formed notes get no error is only tested, and so are the errors for a second proof or a
-second wording, the warnings, and that an assumption keeps its wording.
+second wording, those for a proof of the wrong result or a lost citation (src/doubts.stet), the
+warnings, and that an assumption keeps its wording.
 
 **Findings** (src/findings.stet).
 - Every theorem gets a label. It's incomplete exactly when it depends on a gap or a circular
@@ -172,4 +173,6 @@ check every printed line and the exit code against a slow model and against the 
 (src/report.tests). Other random notes test that a comment reads as a space, changes no finding,
 moves no line number, and gets a warning just when it holds a mark. Others test that the headings
 are found among lists, quotes, code and front matter, and that no punctuation passes for an
-argument. A script runs chains and circles of 100,000 lemmas, which take under a second each.
+argument. Each slip of the pen is written in many settings, along with prose that only looks like
+it. A script runs chains and circles of 100,000 lemmas, and as many slips, which take under a second
+each.
