@@ -4,6 +4,7 @@
 None.
 
 ## Rules that must always hold
+README.md gives the limits of rules 10 to 13, under "Slips of the pen".
 1. A result is never labeled complete, or conditional, while it depends on a gap or a circular
    argument.
 2. No assumption is lost. It's carried along every citation until a proof claims to satisfy it,
