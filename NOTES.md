@@ -1,20 +1,28 @@
 # Notes
 
 ## Open questions about the spec
-None.
+The ticket says that each item between commas in a `@satisfies` is one claim, and that evidence
+works as it did. But `{a, b by x, y}` already meant two claims that share two pieces of evidence. So
+every mark that was valid keeps its meaning, which leaves two questions:
+- Is a bare name after evidence a claim? It's read as more evidence, so `{a by x, b}` still takes on
+  the assumption `b`. In `{a for l by x, b}`, `b` is evidence too, unless it's an assumption. Then
+  it's an item that lacks its `for`, which is an error.
+- Whose evidence is `x` in `{a, b by x}`? `--trust` shows it for both claims. In
+  `{a for l, b for m by x}` it's shown only for `b`. No label depends on this.
 
 ## Rules that must always hold
 README.md gives the limits of rules 10 to 13, under "Slips of the pen".
 1. A result is never labeled complete, or conditional, while it depends on a gap or a circular
    argument.
-2. No assumption is lost. It's carried along every citation until a proof claims to satisfy it,
+2. No assumption is lost. It's carried along every citation until a claim covers that citation,
    and a result that's labeled complete has none left.
-3. Every assumption that's reported comes with a real chain of citations that explains it.
+3. Every assumption that's reported comes with a real chain of citations that explains it, and that
+   no claim stops.
 4. A reference in commentary creates no dependency and no gap.
 5. Every gap and circular argument that a theorem rests on is listed under it, and the ranking
    counts each result that depends on a lemma exactly once.
 6. A mark that's misspelled, malformed or out of place is reported, and never quietly skipped.
-   In a comment only the nine marks are looked for, and none is skipped without a warning.
+   In a comment only the ten marks are looked for, and none is skipped without a warning.
 7. What's written inside a comment never changes a label, an assumption, a gap or the ranking.
 8. A result whose only proof is commented out, or holds nothing but comments, is incomplete.
 9. No label is worse than it has to be, and `--check` exits with 1 just when a theorem is
@@ -27,6 +35,11 @@ README.md gives the limits of rules 10 to 13, under "Slips of the pen".
     FIXME.
 13. Outside proofs and code, an underline that's straight under text starts a section or is
     reported, unless the line above holds a `@qed`.
+14. No assumption vanishes unexplained. With `--trust`, each assumption of any result that a theorem
+    depends on appears under the theorem, as assumed or in a claim.
+15. A theorem lists exactly the known results that it depends on. A known result has no proof and no
+    gap, and is never ranked as unfinished.
+16. `--trust` only adds lines. It never changes a label or the exit code.
 
 ## Other rules
 These five readings of the spec are settled, since the owner has confirmed them:
@@ -34,7 +47,7 @@ These five readings of the spec are settled, since the owner has confirmed them:
 - A proof can't satisfy an assumption of its own section. It was free to use the assumption, so
   the result keeps it, and the claim gets a warning.
 - A result with assumptions but no gaps is `conditional`. `complete` is kept for a result that
-  rests on nothing at all.
+  rests on nothing but known results and claims.
 - A lemma is unfinished if it has work of its own to do: a gap, no proof, or a part in a circular
   argument. A lemma that only cites one of those isn't ranked.
 - How much depends on a lemma is the number of theorems that rest on it, however indirectly, and
@@ -57,6 +70,14 @@ The rest are finer points:
   can't end in a colon, and has no space, comma, brace or @.
 - It's an error to use a name twice, to word one assumption in two ways, to prove a result twice,
   or to satisfy something that isn't an assumption.
+- A known result is a result for the slips of the pen too, so `\cite{k}` or `@proof (k)` can be an
+  error.
+- The name after `for` may be cited before or after the claim, but not just as evidence. If it's
+  cited and is an assumption or is stated nowhere, the claim covers nothing.
+- A claim that's written twice is two claims. One that gets a warning is still listed if it's used.
+- A claim's covered results are in the order of their first `@cite`. Its evidence is shown as it's
+  written, with commas between the names.
+- Claims are in the order of their marks, wherever their results are stated.
 - An unknown name in commentary gets a warning.
 - A proof ends in its own file, and holds no heading, statement, `@assume` or other proof.
 - A proof is empty if it has no letter, digit or @, in any script, so `@proof ... @qed` is a gap.
@@ -70,7 +91,7 @@ The rest are finer points:
 - A mark's braces close within its paragraph. Marks inside a gap's description still count.
 - A mark's word and brace with no @, as in `cite{a}`, is an error.
 - A mail address has an ASCII letter or digit before its @, and a dot in its domain, so `xs@ys` is
-  an error. One of the nine words is a mark even there, as in `ann@gap.example`.
+  an error. One of the ten words is a mark even there, as in `ann@gap.example`.
 - A proof that cites an assumption takes it on, even from outside its section.
 - An `@assume` above the first heading covers its whole file, and never another file.
 - A heading is a line that begins with one to six #, or a one-line title with no @ in it that's
@@ -89,10 +110,10 @@ The rest are finer points:
   on either side of a comment of several lines is read as one line.
 - A comment's `-->` can't share the dashes of its `<!--`, so `<!-->` only opens one.
 - In a comment, `cite{a}` is a malformed mark and gets the warning. `@todo`, `@cte{a}` and `@@cite`
-  are none of the nine marks, and get none.
+  are none of the ten marks, and get none.
 - Results are printed in the order of the notes, which also breaks ties in the ranking.
-- Each assumption is explained by one shortest chain. A gap or a circle that isn't cited directly
-  is shown with just the first citation that leads to it.
+- Each assumption is explained by one shortest chain. A gap, a circle, a known result or a claim
+  that isn't cited directly is shown with just the first citation that leads to it.
 - Results that all depend on each other are reported as one circular argument, named after the
   first of them, with a shortest circle through it.
 - Files must be UTF-8, with lines that end in LF or CR LF. Control characters are printed as U+FFFD.
