@@ -21,6 +21,7 @@ table Piece | text: Str                 | role: Role {
   quoted    | "`<!--`."                 | :prose
   theorem   | `@theorem{t}`             | :mark
   lemma     | "@lemma"                  | :mark
+  known     | `@known{k: K.}`           | :mark
   assume    | `@assume{a: A.}`          | :mark
   begin     | "@proof"                  | :mark
   qed       | "@qed"                    | :mark

@@ -18,11 +18,12 @@ pub spec fn is_faithful(theory: Theory, marks: [Placed]) -> Bool {
   }
 }
 
-// Nobody is told to trust what isn't there. A result that isn't labeled incomplete has a proof in
-// the notes, with no gap or TODO, and all that it cites is an assumption or another such result.
+// Nobody is told to trust what isn't there. A result that isn't labeled incomplete is marked as
+// known or has a proof in the notes, with no gap or TODO, and all that it cites is an assumption or
+// another such result.
 pub proof fn sound_results_are_proved(theory: Theory, marks: [Placed], id: Size) {
   require is_faithful(theory, marks), theory.is_sound(id)
-  claim says(marks, :proves(theory.results[id].name))
+  claim theory.results[id].kind is :known(_) or says(marks, :proves(theory.results[id].name))
   claim every gap: Gap { not says(marks, :lacks(theory.results[id].name, gap)) }
   claim every cited: Reference {
     if is_cited(marks, theory.results[id].name, cited) {
@@ -97,12 +98,14 @@ pub spec fn has_citations(theory: Theory, marks: [Placed]) -> Bool {
 }
 
 // A result has a gap for each @gap or TODO in its proof and each name there that's stated nowhere,
-// and for a proof that's missing or empty. It has no others.
+// and for a proof that's missing or empty, unless it's a known result. It has no others.
 pub spec fn has_gaps(theory: Theory, marks: [Placed], stated: Result) -> Bool {
   every gap: Gap {
     stated.gaps.has(gap) == match gap.reason {
       :marked(_) | :todo(_) | :empty_proof => says(marks, :lacks(stated.name, gap))
-      :no_proof => gap.place == stated.place and not says(marks, :proves(stated.name))
+      :no_proof => stated.kind is not :known(_)
+        and gap.place == stated.place
+        and not says(marks, :proves(stated.name))
       :unknown_citation(name) => is_cited(marks, stated.name, Reference { name, place: gap.place })
         and (every each in theory.results { each.name != name })
         and every each in theory.assumptions { each.name != name }

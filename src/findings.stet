@@ -16,10 +16,13 @@ pub data Findings { results: List<Finding>, circles: List<Circle>, ranking: List
 pub fn trace_theory(theory: Theory, includes_lemmas: Bool) -> Findings {
   claim are_findings(theory, result)
   claim result.results.map(each => Int(each.id))
-    == range_list(0, theory.results.size)
-      .filter(id => { includes_lemmas or is_kind(theory, id, :theorem) })
+    == range_list(0, theory.results.size).filter(id => {
+      (includes_lemmas and is_kind(theory, id, :lemma)) or is_kind(theory, id, :theorem)
+    })
 
-  is_wanted = theory.results.map(stated => includes_lemmas or stated.kind == :theorem)
+  is_wanted = theory.results.map(
+    stated => (includes_lemmas and stated.kind == :lemma) or stated.kind == :theorem
+  )
   circles = find_circles(theory)
   var inherited = find_inherited(theory, is_wanted), flaws = survey(theory, circles, is_wanted)
   var results = List<Finding>()

@@ -12,6 +12,7 @@ spec fn Report.opening(self, finding: Finding) -> [[u8]] {
   kind = match stated.kind {
     :theorem => "theorem"
     :lemma => "lemma"
+    :known(_) => "known"
   }
 
   label = match finding.label {

@@ -31,6 +31,7 @@ pub spec fn is_built(
       stated.gaps.has(gap)
         == ((any proof in proofs { is_about(names, proof, id) and leaves(names, proof, gap) })
           or (is_finished
+            and stated.kind is not :known(_)
             and gap.reason is :no_proof
             and gap.place == stated.place
             and not is_proved(names, proofs, id)))

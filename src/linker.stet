@@ -38,6 +38,11 @@ pub fn link(outline: Outline, names: Names, edit problems: Problems) -> Linked {
       continue
     }
 
+    if results[id].kind is :known(_) {
+      problems.error(proof.place, "this would prove {subject}, but a known result has no proof")
+      continue
+    }
+
     if proof_places.get(id) is some(first) {
       problems.error(
         proof.place,
@@ -78,7 +83,7 @@ pub fn link(outline: Outline, names: Names, edit problems: Problems) -> Linked {
       is_built(outline, names, outline.proofs, each, results[each], true)
     }
 
-    if not proof_places.has(id) {
+    if not proof_places.has(id) and results[id].kind is not :known(_) {
       results[id].gaps.push(Gap { reason: :no_proof, place: results[id].place })
     }
   }

@@ -412,3 +412,17 @@ test "--check doesn't pass on notes that state no theorem" with scenarios {
     expect run_command("notes.md").exit_code == 0
   })
 }
+
+test "a proof after a known result is an error at its own line" with scenarios {
+  with_tool(() => {
+    expect check_notes([`@theorem{t} T.`, "", `@known{k: A book} K.`, "@proof Easy. @qed"])
+      == refused(4, "this would prove k, but a known result has no proof")
+  })
+}
+
+test "a known result has no entry, and isn't unfinished" with scenarios {
+  with_tool(() => {
+    expect run_command("--lemmas", input: `@known{k: A book} K.`)
+      == CommandResult { stdout: "0 theorems: 0 complete, 0 conditional, 0 incomplete\n" }
+  })
+}

@@ -29,6 +29,7 @@ pub data Placed { mark: Mark, place: Place, offset: Size = 0 }
 table Keyword | word: Str   | starts_part: Bool {
   theorem     | "theorem"   | true
   lemma       | "lemma"     | true
+  known       | "known"     | true
   assume      | "assume"    | true
   begin_proof | "proof"     | true
   end_proof   | "qed"       | true
@@ -119,7 +120,7 @@ fn read_marks(
   marks
 }
 
-// An @ and the whole of one of the nine words.
+// An @ and the whole of one of the ten words.
 spec fn is_spelled(text: [u8], at: Int, keyword: Keyword) -> Bool {
   end = at + 1 + keyword.word.size
   0 <= at
@@ -142,6 +143,7 @@ spec fn keyword_of(mark: Mark) -> Keyword? {
     :next_file | :heading(_) | :slip(_) => none
     :statement(:theorem, _, _) => :theorem
     :statement(:lemma, _, _) => :lemma
+    :statement(:known(_), _, _) => :known
     :assume(_, _) => :assume
     :begin_proof(_, _) => :begin_proof
     :end_proof => :end_proof
@@ -248,11 +250,12 @@ fn read_mark(
     else fail Malformed { message: "{written} isn't a mark; write @{written} if it's prose" }
   rest = text[token.end..]
   match keyword {
-    :theorem | :lemma => {
+    :theorem | :lemma | :known => {
       next_part = later_tokens.first_where(each => each.keyword?.starts_part == true)
-      (name, wording) = read_braces(written, text[token.end..next_part?.start else text.size])
+      (inside, wording) = read_braces(written, text[token.end..next_part?.start else text.size])
+      if keyword == :known { return read_known(inside, wording) }
       kind: Kind = if keyword == :theorem { :theorem } else { :lemma }
-      :statement(kind, read_name(name), on_one_line(wording))
+      :statement(kind, read_name(inside), on_one_line(wording))
     }
     :assume => read_assumption(read_braces(written, rest).0)
     :begin_proof => read_proof(written, rest, later_paragraphs)
@@ -331,6 +334,14 @@ fn read_assumption(inside: Str) -> Mark {
   text = on_one_line(inside)
   (name, wording) = text.cut_text(": ")
   :assume(read_name(name), wording else "")
+}
+
+// Reads "name: source", in the same way.
+fn read_known(inside: Str, wording: Str) -> Mark {
+  text = on_one_line(inside)
+  (name, some(source)) = text.cut_text(": ")
+    else fail Malformed { message: `@known needs a source, as in @known{name: source}` }
+  :statement(:known(source), read_name(name), on_one_line(wording))
 }
 
 // Reads "names" or "names by names".

@@ -24,6 +24,19 @@ test "a statement's wording runs to the end of its paragraph, or to the next par
     ]
 }
 
+test "a known result has a source, and is worded like a lemma" {
+  expect marks_of("@lemma\{l} L. @known\{k:1: Knuth,\n \{TAOCP}: 2} It\nholds. @lemma\{m}") == [
+    :statement(:lemma, "l", "L."),
+    :statement(:known(`Knuth, {TAOCP}: 2`), "k:1", "It holds."),
+    :statement(:lemma, "m", ""),
+  ]
+}
+
+test "a known result with no source is an error" {
+  expect error_in(each(`@known{k} K.`, `@known{k:}`, `@known{k: }`, `@known{k:Knuth}`, `@known{}`))
+    == `@known needs a source, as in @known{name: source}`
+}
+
 test marks_of {
   `\cite{knuth} excite{s} a gap`    => [:slip(:refers_to(["knuth"]))]
   `@cite{a, b}@satisfies {c}`       => [:cite(["a", "b"]), :satisfies(["c"], [])]
@@ -58,6 +71,8 @@ test error_in {
   `@proof(a)`     => `@proof needs {…} after it`
   "@gap\{a\n\nb}" => `the { after @gap is never closed`
   `@cite{a,}`     => "a name is missing"
+  `@known{: A}`   => "a name is missing"
+  `known{k: A}`   => `known{ needs an @ before it, or @@ if it's prose`
   `@lemma{}`      => "a name is missing"
 }
 

@@ -124,6 +124,23 @@ test problems_in {
   `@lemma{a} @cite{b} @see{a}`                  => "warning: nothing is named b"
 }
 
+test "a known result has its sections' assumptions, and no gap" {
+  notes = "@assume\{a}\n# One\n@known\{k: TODO} @assume\{b}\n# Two @assume\{c}"
+  expect premises_of([notes]) == ["k: b a"]
+  expect theory_of([notes]).results[0].gaps.is_empty()
+}
+
+test "a known result can't be proved" {
+  proof = each("@proof x @qed", "@proof @qed", `@lemma{l} @proof{k} x @qed`)
+  expect problems_in("@known\{k: A book} {proof}")
+    == "error: this would prove k, but a known result has no proof"
+}
+
+test "a known result's name is a result's, for the slips of the pen too" {
+  rest = each(`@lemma{k}`, `@lemma{l} @proof (k) x @qed`, `@lemma{l} @proof By \cite{k}. @qed`)
+  expect problems_in("@known\{k: A book} {rest}").starts_with("error: ")
+}
+
 test "a proof is warned that it can't satisfy its own section's assumption" {
   expect problems_in(`@assume{a} @lemma{l} @proof @satisfies{a} @qed`)
     == "warning: l itself assumes a, so it still rests on it"

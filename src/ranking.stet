@@ -78,8 +78,11 @@ pub fn count_lemmas(
   claim every id in owners { theory.results[id].kind != :lemma or ranked.has(id) }
 
   theorem_count = routes.count((id, _) => theory.results[id].kind == :theorem)
-  lemma_count = routes.size - theorem_count - 1  // A lemma isn't its own dependent.
+
+  // A lemma isn't its own dependent.
+  lemma_count = routes.count((id, _) => theory.results[id].kind == :lemma) - 1
   prove theorem_count == routes.keys().count(id => is_kind(theory, id, :theorem))
+  prove lemma_count == routes.keys().count(id => is_kind(theory, id, :lemma)) - 1
   for id in owners {
     invariant are_counted(theory, ranked) and every each, _ in old ranked { ranked.has(each) }
 
@@ -105,8 +108,7 @@ proof fn counts_dependents(theory: Theory, lemma: Size, found: [Size]) {
   require every id in found { id < theory.results.size }
   require every id in 0..theory.results.size { found.has(id) == theory.leads_to(id, lemma) }
   claim dependent_count(theory, lemma, :theorem) == found.count(id => is_kind(theory, id, :theorem))
-  claim dependent_count(theory, lemma, :lemma)
-    == found.size - found.count(id => is_kind(theory, id, :theorem)) - 1
+  claim dependent_count(theory, lemma, :lemma) == found.count(id => is_kind(theory, id, :lemma)) - 1
 
   count = theory.results.size
   ids = range_list(0, count)
@@ -124,9 +126,6 @@ proof fn counts_dependents(theory: Theory, lemma: Size, found: [Size]) {
     id => is_among(found, id) and is_kind(theory, id, :lemma),
     other => other != lemma and is_kind(theory, other, :lemma) and theory.leads_to(other, lemma),
   )
-  prove found.count(id => is_kind(theory, id, :theorem))
-      + found.count(id => is_kind(theory, id, :lemma))
-    == found.size
 }
 
 spec fn is_among(found: [Size], id: Int) -> Bool {

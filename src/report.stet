@@ -8,7 +8,7 @@ import ./findings { Finding, Findings, Label, are_findings, trace_theory }
 import ./inheritance { Inherited }
 import ./place { Place }
 import ./ranking { Ranked }
-import ./theory { Citation, Gap, GapReason, Theory, end_of }
+import ./theory { Citation, Gap, GapReason, Kind, Theory, end_of }
 import ./unfinished { Obstacle }
 
 pub type Report { pub readonly theory: Theory, findings: Findings, file_names: List<Text> }
@@ -73,12 +73,18 @@ fn Report.finding_lines(self, finding: Finding) -> List<Text> {
 
   stated = @theory.results[finding.id]
   var lines: List<Text> = [
-    "{stated.kind.name} {stated.name} ({@locate(stated.place)}): {finding.label.name}",
+    "{word_for(stated.kind)} {stated.name} ({@locate(stated.place)}): {finding.label.name}",
   ]
   if not stated.statement.is_empty() { lines.push("  > {stated.statement}") }
   for inherited in finding.assumptions { lines.append(@assumption_lines(finding.id, inherited)) }
   for obstacle in finding.obstacles { lines.append(@obstacle_lines(obstacle)) }
   lines
+}
+
+table word_for(kind: Kind) -> Str {
+  :theorem  => "theorem"
+  :lemma    => "lemma"
+  :known(_) => "known"
 }
 
 fn Report.assumption_lines(self, id: Size, inherited: Inherited) -> List<Text> {

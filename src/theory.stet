@@ -3,7 +3,8 @@
 import graph
 import ./place { Place }
 
-pub type Kind = theorem | lemma
+// A known result is taken from the literature, and has no proof in the notes.
+pub type Kind = theorem | lemma | known(source: Text)
 
 pub data Result {
   name: Text,
