@@ -11,6 +11,7 @@ pub data Draft {
   heading_level: Int?,  // A heading to put before it. Level 0 begins another file.
   assumes: List<Int>,   // The assumptions to mark after it.
   is_theorem: Bool,
+  is_known: Bool,
   has_proof: Bool,
   proved_after: Int,  // The draft that its proof follows, which is usually itself.
   has_gap: Bool,
@@ -24,6 +25,14 @@ pub data Draft {
   comment: Text = "",  // To put in and around its statement and proof. The model never reads it.
 }
 
+pub fn Draft.word(self) -> Str {
+  if @is_known { "known" } else if @is_theorem { "theorem" } else { "lemma" }
+}
+
+pub fn Draft.is_printed(self, shows_lemmas: Bool) -> Bool {
+  @is_theorem or (shows_lemmas and not @is_known)
+}
+
 fn pick(edit rng: random.Rng, most: Int, below: Int) -> List<Int> {
   var picked = List<Int>()
   for _ in 0..rng.below(most + 1) { picked.push(rng.below(below)) }
@@ -33,15 +42,17 @@ fn pick(edit rng: random.Rng, most: Int, below: Int) -> List<Int> {
 // Most citations point backward, or nearly every result would be in a circle.
 pub fn random_drafts(seed: u64) -> List<Draft> {
   var rng = random.new(seed), drafts = List<Draft>()
-  count = 1 + rng.below(10)
+  count = 1 + rng.below(12)
   for id in 0..count {
-    has_proof = rng.below(12) > 0
+    is_known = rng.below(7) == 0
+    has_proof = not is_known and rng.below(12) > 0
     citable = if not has_proof { 0 } else if rng.below(6) == 0 { count } else { id }
     satisfies = pick(edit rng, if has_proof { 2 } else { 0 }, assumption_count)
     drafts.push(Draft {
       heading_level: if rng.below(3) > 0 { rng.below(4) } else { none },
       assumes: pick(edit rng, rng.below(2), assumption_count),
-      is_theorem: rng.below(3) == 0,
+      is_theorem: not is_known and rng.below(3) == 0,
+      is_known,
       has_proof,
       proved_after: if has_proof and rng.below(5) == 0 { rng.below(count) } else { id },
       has_gap: has_proof and rng.below(8) == 0,
@@ -85,11 +96,13 @@ pub fn files_of(drafts: [Draft]) -> List<Source> {
     }
 
     remark = marks("cite", "r", draft.mentions)
-    text.add("@{if draft.is_theorem { "theorem" } else { "lemma" }}\{r{id}} Like{remark}.\n")
+    source = if draft.is_known { ": Book {id}" } else { "" }
+    text.add("@{draft.word()}\{r{id}{source}} Like{remark}.\n")
     text.add(draft.comment)
     if draft.has_proof and draft.proved_after == id {
       text.add("@proof{proof_of(draft)}")
-    } else if not draft.has_proof and id % 2 == 1 {  // An empty proof is as good as none.
+    } else if not draft.has_proof and not draft.is_known and id % 2 == 1 {
+      // An empty proof is as good as none.
       text.add("@proof{draft.comment}\n\n{draft.comment}\n\n@qed\n")
     }
 
@@ -181,8 +194,8 @@ pub fn model_of(drafts: [Draft]) -> Model {
   ids = List.filled_by(drafts.size, id => id)
   needs = dependencies(drafts)
   gapped = ids.filter(id => {
-    Draft { has_proof, has_gap, says_todo, cites_unknown, .. } = drafts[id]
-    has_gap or says_todo or cites_unknown or not has_proof
+    Draft { is_known, has_proof, has_gap, says_todo, cites_unknown, .. } = drafts[id]
+    has_gap or says_todo or cites_unknown or not (has_proof or is_known)
   })
 
   circular = ids.filter(id => needs[id][id])

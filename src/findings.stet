@@ -4,13 +4,25 @@ import ./inheritance { Inherited, explains, find_inherited }
 import ./ranking { Ranked, is_kind, is_ranking }
 import ./soundness { sound_just_when_unflawed }
 import ./theory { Citation, Premise, Theory }
+import ./trust { Reliance, Trusted, find_reliances, list_trusted }
 import ./unfinished { Obstacle, lists_flaws, survey }
 
 pub type Label = complete | conditional | incomplete
 
-pub data Finding { id: Size, label: Label, assumptions: List<Inherited>, obstacles: List<Obstacle> }
+pub data Finding {
+  id: Size,
+  label: Label,
+  assumptions: List<Inherited>,
+  obstacles: List<Obstacle>,
+  reliances: List<Reliance>,
+}
 
-pub data Findings { results: List<Finding>, circles: List<Circle>, ranking: List<Ranked> }
+pub data Findings {
+  results: List<Finding>,
+  circles: List<Circle>,
+  ranking: List<Ranked>,
+  trusted: List<Trusted>,
+}
 
 // There's a finding for every theorem, and with `includes_lemmas` for every lemma too.
 pub fn trace_theory(theory: Theory, includes_lemmas: Bool) -> Findings {
@@ -25,19 +37,21 @@ pub fn trace_theory(theory: Theory, includes_lemmas: Bool) -> Findings {
   )
   circles = find_circles(theory)
   var inherited = find_inherited(theory, is_wanted), flaws = survey(theory, circles, is_wanted)
-  var results = List<Finding>()
+  trusted = list_trusted(theory)
+  var relied = find_reliances(theory, trusted, is_wanted), results = List<Finding>()
   for id in 0..theory.results.size {
     invariant inherited.size == theory.results.size
 
     if not is_wanted[id] { continue }
     assumptions = replace(edit inherited[id], [])
     obstacles = replace(edit flaws.obstacles[id], [])
+    reliances = replace(edit relied[id], [])
     proof sound_just_when_unflawed(theory, circles, id, obstacles)
     label = label_for(is_sound: obstacles.is_empty(), has_assumptions: not assumptions.is_empty())
-    results.push(Finding { id, label, assumptions, obstacles })
+    results.push(Finding { id, label, assumptions, obstacles, reliances })
   }
 
-  Findings { results, circles, ranking: flaws.ranking }
+  Findings { results, circles, ranking: flaws.ranking, trusted }
 }
 
 table label_for(is_sound: Bool, has_assumptions: Bool) -> Label {

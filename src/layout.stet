@@ -5,6 +5,7 @@ spec fn Report.lines_for(self, finding: Finding) -> [[u8]] {
   @opening(finding)
     + finding.assumptions.flat_map(each => @lines_for_assumption(finding.id, each))
     + finding.obstacles.flat_map(each => @lines_for_obstacle(each))
+    + finding.reliances.map(each => @line_for_reliance(each))
 }
 
 spec fn Report.opening(self, finding: Finding) -> [[u8]] {
@@ -84,8 +85,26 @@ spec fn Report.line_for_gap(self, id: Size, through: Size?, gap: Gap) -> [u8] {
     }
 }
 
-spec fn Report.by_way_of(self, through: Size?, flawed: Size) -> [u8] {
-  if through is some(id) and id != flawed { ", through ".bytes + @named(id) } else { [] }
+spec fn Report.line_for_reliance(self, reliance: Reliance) -> [u8] {
+  trusted = @findings.trusted.get(reliance.at) else return []
+  match trusted {
+    :known(id) => {
+      stated = @theory.results.get(id) else return []
+      :known(source) = stated.kind else return []
+      "  known ".bytes
+        + stated.name
+        + " ("
+        + @cited_at(stated.place)
+        + ")"
+        + @by_way_of(reliance.through, id)
+        + ": "
+        + source
+    }
+  }
+}
+
+spec fn Report.by_way_of(self, through: Size?, owner: Size) -> [u8] {
+  if through is some(id) and id != owner { ", through ".bytes + @named(id) } else { [] }
 }
 
 spec fn Report.named(self, id: Int) -> [u8] {

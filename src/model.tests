@@ -17,7 +17,7 @@ fn compare_with_model(drafts: [Draft], includes_lemmas: Bool) {
   needs = model.needs
 
   expect findings.results.map(each => Int(each.id))
-    == model.ids.filter(id => includes_lemmas or drafts[id].is_theorem)
+    == model.ids.filter(id => drafts[id].is_printed(includes_lemmas))
   for finding in findings.results {
     id = finding.id
     listed = finding.assumptions.map(each => {
@@ -47,6 +47,8 @@ fn compare_with_model(drafts: [Draft], includes_lemmas: Bool) {
 
     expect gaps == model.gapped.filter(other => other == id or needs[id][other])
     expect circled.sorted() == model.circular.filter(other => needs[id][other])
+    expect finding.reliances.map(each => Int(findings.trusted[each.at].owner()))
+      == model.ids.filter(other => drafts[other].is_known and needs[id][other])
     expect finding.label == model.label(id)
   }
 

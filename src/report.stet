@@ -9,6 +9,7 @@ import ./inheritance { Inherited }
 import ./place { Place }
 import ./ranking { Ranked }
 import ./theory { Citation, Gap, GapReason, Kind, Theory, end_of }
+import ./trust { Reliance, Trusted }
 import ./unfinished { Obstacle }
 
 pub type Report { pub readonly theory: Theory, findings: Findings, file_names: List<Text> }
@@ -78,6 +79,7 @@ fn Report.finding_lines(self, finding: Finding) -> List<Text> {
   if not stated.statement.is_empty() { lines.push("  > {stated.statement}") }
   for inherited in finding.assumptions { lines.append(@assumption_lines(finding.id, inherited)) }
   for obstacle in finding.obstacles { lines.append(@obstacle_lines(obstacle)) }
+  for reliance in finding.reliances { lines.push(@reliance_line(reliance)) }
   lines
 }
 
@@ -128,9 +130,24 @@ fn Report.obstacle_lines(self, obstacle: Obstacle) -> List<Text> {
   }
 }
 
-// Says which of its citations leads a result to a flaw, unless it's the flawed result itself.
-fn Report.route(self, through: Size?, flawed: Size) -> Text {
-  if through is some(id) and id != flawed { ", through {@name_of(id)}" } else { "" }
+fn Report.reliance_line(self, reliance: Reliance) -> Text {
+  "  {@trusted_text(@findings.trusted[reliance.at], reliance.through)}"
+}
+
+fn Report.trusted_text(self, trusted: Trusted, through: Size?) -> Text {
+  route = @route(through, trusted.owner())
+  match trusted {
+    :known(id) => {
+      stated = @theory.results[id]
+      :known(source) = stated.kind else panic("only a known result is listed as one")
+      "known {stated.name} ({@locate(stated.place)}){route}: {source}"
+    }
+  }
+}
+
+// Says which of its citations leads a result to another, unless it cites that one itself.
+fn Report.route(self, through: Size?, owner: Size) -> Text {
+  if through is some(id) and id != owner { ", through {@name_of(id)}" } else { "" }
 }
 
 fn describe(reason: GapReason) -> Text {

@@ -13,8 +13,8 @@ fn lines_of(files: [Source]) -> List<Line> {
   var lines = List<Line>(), draft: Int? = none, proof: Int? = none
   for file in files {
     for at, text in file.text.lines() {
-      named = (text.cut_text("\{r").1 else "").cut('}').0.to_int()
-      if text.starts_with("@theorem") or text.starts_with("@lemma") { draft = named }
+      named = (text.cut_text("\{r").1 else "").cut('}').0.cut(':').0.to_int()
+      if ["@theorem", "@lemma", "@known"].any(word => text.starts_with(word)) { draft = named }
       if text.starts_with("@proof") {
         proof = if text.starts_with("@proof\{") { named } else { draft }
       }
@@ -120,8 +120,7 @@ fn Reader.routes(self, id: Int, owners: [Int]) -> List<Text> {
 }
 
 fn Reader.read_result(edit self, id: Int) {
-  kind = if @drafts[id].is_theorem { "theorem" } else { "lemma" }
-  @read("{kind} r{id} ({@stated_at(id)}): {@model.label(id).name}")
+  @read("{@drafts[id].word()} r{id} ({@stated_at(id)}): {@model.label(id).name}")
   @read("  > {@wording(id)}")
 
   assumed = @notes.map(line => line.text).join("")
@@ -138,6 +137,11 @@ fn Reader.read_result(edit self, id: Int) {
     @read_one_of(
       @routes(id, members).map(route => "  circular argument around r{members[0]}{route}")
     )
+  }
+
+  for known in @model.ids.filter(other => @drafts[other].is_known and @model.needs[id][other]) {
+    start = "  known r{known} ({@stated_at(known)})"
+    @read_one_of(@routes(id, [known]).map(route => "{start}{route}: Book {known}"))
   }
 
   @read("")
@@ -205,7 +209,7 @@ fn check_report(drafts: [Draft], shows_lemmas: Bool, is_check: Bool) -> Text {
     unread: run.stdout.lines().map(line => copy line),
   }
 
-  for id in model.ids.filter(each => shows_lemmas or drafts[each].is_theorem) {
+  for id in model.ids.filter(each => drafts[each].is_printed(shows_lemmas)) {
     reader.read_result(id)
   }
 
@@ -257,6 +261,7 @@ test "the first 100 reports agree too, and have every kind of line" with scenari
       "it says TODO",
       ", through",
       ", with r",
+      "  known r",
       "2 gaps",
       "gap, circular",
     ]

@@ -1,0 +1,73 @@
+// Runs the real main on notes that take things on trust.
+import server/scenarios { CommandResult, run_command, write_file }
+import ./main as tool
+
+fn joined(lines: [Str]) -> Text { lines.map(line => "{line}\n").join("") }
+
+fn expect_run(options: Str, notes: [Str], expected: CommandResult) {
+  scenarios.run(tool.main, autostart: false, () => {
+    write_file("notes.md", joined(notes))
+    expect run_command("{options} notes.md") == expected
+  })
+}
+
+test "a known result is listed under all that depends on it, and lowers no label" with scenarios {
+  notes = [
+    `@known{konig: Konig 1927} An infinite binary tree has an infinite path.`,
+    "",
+    `@lemma{l} L.`,
+    `@proof By @cite{konig}. @qed`,
+    "",
+    `@theorem{t} T.`,
+    `@proof By @cite{l}. @qed`,
+  ]
+  report = [
+    "lemma l (notes.md:3): complete",
+    "  > L.",
+    "  known konig (notes.md:1): Konig 1927",
+    "",
+    "theorem t (notes.md:6): complete",
+    "  > T.",
+    "  known konig (notes.md:1), through l: Konig 1927",
+    "",
+    "1 theorem: 1 complete, 0 conditional, 0 incomplete",
+  ]
+  expect_run("--check --lemmas", notes, CommandResult { stdout: joined(report) })
+}
+
+test "known results follow the gaps in the order of the notes, and pass on assumptions"
+    with scenarios {
+  notes = [
+    "# Trees",
+    `@assume{branching: Finitely many children.}`,
+    `@known{konig: Konig 1927} K.`,
+    "# Results",
+    `@known{flp: Fischer, Lynch and Paterson 1985} F.`,
+    `@lemma{l} L.`,
+    `@theorem{t} T.`,
+    `@proof By @cite{konig} and @cite{l}, unlike @see{flp}. @qed`,
+    `@theorem{u} U.`,
+    `@proof The tree is binary, which @satisfies{branching}. Use @cite{flp} and @cite{konig}. @qed`,
+  ]
+  report = [
+    "theorem t (notes.md:7): incomplete",
+    "  > T.",
+    "  assumes branching: Finitely many children.",
+    "    notes.md:8: t cites konig",
+    "    notes.md:2: konig is in a section that assumes branching",
+    "  gap in l (notes.md:6): it has no proof",
+    "  known konig (notes.md:3): Konig 1927",
+    "",
+    "theorem u (notes.md:9): complete",
+    "  > U.",
+    "  known konig (notes.md:3): Konig 1927",
+    "  known flp (notes.md:5): Fischer, Lynch and Paterson 1985",
+    "",
+    "Unfinished lemmas, by how many results depend on them",
+    "  theorems  lemmas  unfinished lemma  stated at   why",
+    "         1       0  l                 notes.md:6  no proof",
+    "",
+    "2 theorems: 1 complete, 0 conditional, 1 incomplete",
+  ]
+  expect_run("--check", notes, CommandResult { exit_code: 1, stdout: joined(report) })
+}
