@@ -1,6 +1,7 @@
-// Refuses a proof whose prose may have been meant as a mark, now that the names are known.
+// Refuses a proof whose prose may have been meant as a mark, or whose claims may not mean what they
+// say, now that the names are known.
 import ./names { Names }
-import ./outline { Proof, Reference }
+import ./outline { Proof, Reference, Satisfied }
 import ./problems { Problems }
 
 pub fn refuse_doubts(proofs: [Proof], names: Names, edit problems: Problems) {
@@ -21,6 +22,28 @@ pub fn refuse_doubts(proofs: [Proof], names: Names, edit problems: Problems) {
         "no mark in this proof names {name}: write @cite\{{name}} to use it, or else @see\{{name}}",
       )
     }
+
+    refuse_doubtful_claims(proof, names, edit problems)
+  }
+}
+
+fn refuse_doubtful_claims(proof: Proof, names: Names, edit problems: Problems) {
+  claim problems.has_errors() or not (old problems).has_errors()
+
+  if proof.satisfied.is_empty() { return }
+  cited = Set.of(proof.cited.map(each => each.name))
+  for Satisfied { claimed, place } in proof.satisfied {
+    target = claimed.target else continue
+    if not cited.has(target) {
+      problems.error(place, "this claim is for {target}, but no @cite in this proof names it")
+    }
+
+    // In "a for l by x, b", b was read as more evidence.
+    for at, name in claimed.evidence {
+      if at > 0 and names.assumption_named(name) is not none {
+        problems.error(place, "{name} needs a \"for\", since another claim in this mark has one")
+      }
+    }
   }
 }
 
@@ -29,7 +52,8 @@ pub fn refuse_doubts(proofs: [Proof], names: Names, edit problems: Problems) {
 fn lost_references(proof: Proof, subject: Str, names: Names) -> List<Reference> {
   if proof.loose_references.is_empty() { return [] }
   var marked = Set.of(proof.seen)
-  for each in proof.cited + proof.satisfied + proof.evidence { marked.add(each.name) }
+  for each in proof.cited + proof.evidence { marked.add(each.name) }
+  for each in proof.satisfied { marked.add(each.claimed.name) }
   proof.loose_references.filter(each => {
     each.name != subject and names.meaning_of(each.name) is not none and not marked.has(each.name)
   })

@@ -6,6 +6,9 @@ import ./notes { Source }
 
 const assumption_count = 3
 
+// A claim that an assumption is met, for one of the results that's cited or for them all.
+pub data Met { assumption: Int, target: Int? }
+
 // The result rN, where N is its position, and the prose around it.
 pub data Draft {
   heading_level: Int?,  // A heading to put before it. Level 0 begins another file.
@@ -19,7 +22,7 @@ pub data Draft {
   cites_unknown: Bool,
   cites: List<Int>,
   takes_on: List<Int>,  // The assumptions that its proof cites.
-  satisfies: List<Int>,
+  satisfies: List<Met>,
   evidence: List<Int>,
   mentions: List<Int>,
   comment: Text = "",  // To put in and around its statement and proof. The model never reads it.
@@ -31,6 +34,14 @@ pub fn Draft.word(self) -> Str {
 
 pub fn Draft.is_printed(self, shows_lemmas: Bool) -> Bool {
   @is_theorem or (shows_lemmas and not @is_known)
+}
+
+// The results that it cites, and that no claim keeps from passing on an assumption.
+pub fn Draft.uncovered(self, assumption: Int) -> List<Int> {
+  @cites.filter(cited => {
+    not @satisfies.has(Met { assumption, target: none })
+      and not @satisfies.has(Met { assumption, target: cited })
+  })
 }
 
 fn pick(edit rng: random.Rng, most: Int, below: Int) -> List<Int> {
@@ -47,7 +58,11 @@ pub fn random_drafts(seed: u64) -> List<Draft> {
     is_known = rng.below(7) == 0
     has_proof = not is_known and rng.below(12) > 0
     citable = if not has_proof { 0 } else if rng.below(6) == 0 { count } else { id }
-    satisfies = pick(edit rng, if has_proof { 2 } else { 0 }, assumption_count)
+    cites = pick(edit rng, min(citable, 3), citable)
+    satisfies = pick(edit rng, if has_proof { 3 } else { 0 }, assumption_count).map(assumption => {
+      Met { assumption, target: if rng.below(2) == 0 { rng.choice(cites) } else { none } }
+    })
+
     drafts.push(Draft {
       heading_level: if rng.below(3) > 0 { rng.below(4) } else { none },
       assumes: pick(edit rng, rng.below(2), assumption_count),
@@ -58,7 +73,7 @@ pub fn random_drafts(seed: u64) -> List<Draft> {
       has_gap: has_proof and rng.below(8) == 0,
       says_todo: has_proof and rng.below(20) == 0,
       cites_unknown: has_proof and rng.below(20) == 0,
-      cites: pick(edit rng, min(citable, 3), citable),
+      cites,
       takes_on: pick(edit rng, Int(has_proof and rng.below(4) == 0), assumption_count),
       evidence: pick(edit rng, min(citable, min(satisfies.size, 1)), citable),
       satisfies,
@@ -81,7 +96,11 @@ fn proof_of(draft: Draft) -> Text {
   if draft.cites_unknown { text.add("By @cite\{lost}.\n") }
   if draft.says_todo { text.add("TODO: the step.\n") }
   evidence = draft.evidence.map(cited => " by r{cited}").join("")
-  for each in draft.satisfies { text.add("@satisfies\{a{each}{evidence}}\n") }
+  for each in draft.satisfies {
+    target = if each.target is some(cited) { " for r{cited}" } else { "" }
+    text.add("@satisfies\{a{each.assumption}{target}{evidence}}\n")
+  }
+
   text + if draft.has_gap { "@gap\{later} @qed\n" } else { "@qed\n" }
 }
 
@@ -146,12 +165,7 @@ fn distances(drafts: [Draft], assumption: Int) -> List<Int?> {
   var best = List<Int?>.filled(drafts.size, none)
   for _ in 0..drafts.size {
     for id, draft in drafts {
-      carriers = if draft.satisfies.has(assumption) {
-        draft.evidence
-      } else {
-        draft.cites + draft.evidence
-      }
-
+      carriers = draft.uncovered(assumption) + draft.evidence
       best[id] = if makes(drafts, id, assumption) {
         0
       } else {

@@ -1,6 +1,6 @@
 // What a list of marks says. This is for claims, and none of it runs.
 import ./marks { Mark, Placed }
-import ./outline { Assumed, Reference }
+import ./outline { Assumed, Reference, Satisfied }
 import ./place { Place }
 import ./theory { Gap, Kind }
 
@@ -11,7 +11,7 @@ pub type Fact =
   | is_in(subject: Text, section: Size)  // It's stated or proved there.
   | assumes(section: Size, assumed: Assumed)
   | cites(subject: Text, cited: Reference, is_evidence: Bool)
-  | satisfies(subject: Text, satisfied: Reference)
+  | satisfies(subject: Text, satisfied: Satisfied)
   | lacks(subject: Text, gap: Gap)
 
 pub spec fn says(marks: [Placed], fact: Fact) -> Bool {
@@ -43,8 +43,8 @@ pub spec fn mark_says(context: Context, mark: Mark, place: Place, fact: Fact) ->
       }
     :satisfies(subject, satisfied) => context.proving == subject
       and satisfied.place == place
-      and mark is :satisfies(names, _)
-      and names.has(satisfied.name)
+      and mark is :satisfies(claims, _)
+      and claims.has(satisfied.claimed)
     :lacks(subject, gap) => gap.place == place and match gap.reason {
       :marked(description) => context.proving == subject and mark == :gap(description)
       :todo(word) => context.proving == subject and mark == :slip(:todo(word))

@@ -5,17 +5,18 @@ part proofs/faithful
 import ./chains { cites_only_sound, sound_has_no_gap }
 import ./facts { Fact, encloses, levels_in, says }
 import ./linker { Linked, holds_in, is_about, is_linked, is_offered, names_premise }
-import ./marks { Placed }
+import ./marks { Claimed, Placed }
 import ./names { Names }
-import ./outline { Assumed, Outline, Reference }
-import ./theory { Citation, Gap, Premise, Result, Theory }
+import ./outline { Assumed, Outline, Reference, Satisfied }
+import ./theory { Citation, Claim, Gap, Premise, Result, Theory }
 
 pub spec fn is_faithful(theory: Theory, marks: [Placed]) -> Bool {
-  has_names(theory, marks) and has_citations(theory, marks) and every stated in theory.results {
-    has_gaps(theory, marks, stated)
-      and has_premises(theory, marks, stated)
-      and has_satisfied(theory, marks, stated)
-  }
+  has_names(theory, marks)
+    and has_citations(theory, marks)
+    and has_claims(theory, marks)
+    and every stated in theory.results {
+      has_gaps(theory, marks, stated) and has_premises(theory, marks, stated)
+    }
 }
 
 // Nobody is told to trust what isn't there. A result that isn't labeled incomplete is marked as
@@ -146,15 +147,20 @@ pub spec fn is_assumed_around(marks: [Placed], inner: Size, marked: Reference) -
   }
 }
 
-// A result stops just the assumptions that a @satisfies in its own proof names.
-pub spec fn has_satisfied(theory: Theory, marks: [Placed], stated: Result) -> Bool {
-  every id: Size {
-    stated.satisfies.has(id)
-      == (id < theory.assumptions.size and any satisfied: Reference {
-        satisfied.name == theory.assumptions[id].name
-          and says(marks, :satisfies(stated.name, satisfied))
-      })
+// A result makes just the claims that a @satisfies in its own proof does, each for the result that
+// it names, if any.
+pub spec fn has_claims(theory: Theory, marks: [Placed]) -> Bool {
+  every each: Claim {
+    theory.claims.has(each) == (fact_of(theory, each) is some(fact) and says(marks, fact))
   }
+}
+
+pub spec fn fact_of(theory: Theory, made: Claim) -> Fact? {
+  owner = try theory.results.get(made.from)
+  assumption = try theory.assumptions.get(made.assumption)
+  target: Text? = if made.to is some(to) { (try theory.results.get(to)).name } else { none }
+  claimed = Claimed { name: assumption.name, target, evidence: made.evidence }
+  :satisfies(owner.name, Satisfied { claimed, place: made.place })
 }
 
 pub spec fn is_cited(marks: [Placed], subject: Text, cited: Reference) -> Bool {

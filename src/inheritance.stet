@@ -6,15 +6,13 @@ import ./theory { Citation, Premise, Theory, end_of }
 // premise, and is empty if they're the same.
 pub data Inherited { premise: Premise, chain: List<Citation> }
 
-// The chain is real, the result at its end has the premise, and no proof along the way claims to
-// satisfy its assumption, except where the link is the evidence for such a claim.
+// The chain is real, the result at its end has the premise, and no claim stops its assumption at
+// any link.
 pub spec fn explains(theory: Theory, start: Int, premise: Premise, chain: [Citation]) -> Bool {
   0 <= start < theory.results.size
     and theory.is_chain(start, chain)
     and theory.results[end_of(start, chain)].premises.has(premise)
-    and every link in chain {
-      link.is_evidence or not theory.results[link.from].satisfies.has(premise.assumption)
-    }
+    and every link in chain { not theory.stops(link, premise.assumption) }
 }
 
 // Lists the assumptions that each result rests on, each with a shortest chain. Chains can be long,
@@ -124,9 +122,7 @@ fn follow_route(theory: Theory, assumption: Size, routes: Routes, heir: Size) ->
   var chain = List<Citation>(), end = heir
   while routes[end] is some(citation) {
     invariant routes.has(end) and end == end_of(heir, chain) and theory.is_chain(heir, chain)
-    invariant every link in chain {
-      link.is_evidence or not theory.results[link.from].satisfies.has(assumption)
-    }
+    invariant every link in chain { not theory.stops(link, assumption) }
 
     chain.push(citation)
     end = citation.to

@@ -36,6 +36,13 @@ test "an assumption gets around the proof that satisfies it, if there's another 
   expect first_rests_on(sketches) == [(0, [2, 3, 4])]
 }
 
+test "a claim for one citation stops no other, even one that leads to the same result" {
+  rest = [Sketch { assumes: [0] }, Sketch { cites: [1] }]
+  expect first_rests_on([Sketch { cites: [1], satisfies: [0], target: 1 }] + rest).is_empty()
+  expect first_rests_on([Sketch { cites: [1, 2], satisfies: [0], target: 1 }] + rest)
+    == [(0, [2, 1])]
+}
+
 test "a result can't satisfy its own premise" {
   expect first_rests_on([Sketch { assumes: [0], satisfies: [0] }]) == [(0, [])]
 }

@@ -7,6 +7,7 @@ pub spec fn is_linked(outline: Outline, names: Names, linked: Linked) -> Bool {
       is_built(outline, names, outline.proofs, id, stated, true)
     })
     and lists_citations(names, outline.proofs, linked.citations)
+    and lists_claims(names, outline.proofs, linked.claims)
     and are_placed(names, outline.proofs)
 }
 
@@ -27,7 +28,7 @@ pub spec fn is_built(
   (stated.name, stated.kind, stated.statement, stated.place)
       == (statement.name, statement.kind, statement.wording, statement.place)
     and takes_on([], stated.premises, premise => is_offered(outline, names, proofs, id, premise))
-    and (every gap: Gap {
+    and every gap: Gap {
       stated.gaps.has(gap)
         == ((any proof in proofs { is_about(names, proof, id) and leaves(names, proof, gap) })
           or (is_finished
@@ -35,11 +36,6 @@ pub spec fn is_built(
             and gap.reason is :no_proof
             and gap.place == stated.place
             and not is_proved(names, proofs, id)))
-    })
-    and every assumption: Size {
-      stated.satisfies.has(assumption) == any proof in proofs {
-        is_about(names, proof, id) and names_assumption(names, proof.satisfied, assumption)
-      }
     }
 }
 
@@ -61,6 +57,14 @@ pub spec fn lists_citations(names: Names, proofs: [Proof], citations: [Citation]
   every each: Citation {
     citations.has(each) == any proof in proofs {
       is_about(names, proof, each.from) and cites(names, proof, each)
+    }
+  }
+}
+
+pub spec fn lists_claims(names: Names, proofs: [Proof], claims: [Claim]) -> Bool {
+  every each: Claim {
+    claims.has(each) == any proof in proofs {
+      is_about(names, proof, each.from) and names_claim(names, proof.satisfied, each)
     }
   }
 }
@@ -141,8 +145,19 @@ pub spec fn names_nothing(names: Names, cited: [Reference], gap: Gap) -> Bool {
     and cited.has(Reference { name, place: gap.place })
 }
 
-pub spec fn names_assumption(names: Names, satisfied: [Reference], assumption: Size) -> Bool {
-  any each in satisfied { names.assumption_named(each.name) == assumption }
+pub spec fn names_claim(names: Names, satisfied: [Satisfied], made: Claim) -> Bool {
+  any each in satisfied { is_named(names, each, made) }
+}
+
+pub spec fn is_named(names: Names, satisfied: Satisfied, made: Claim) -> Bool {
+  satisfied.place == made.place
+    and satisfied.claimed.evidence == made.evidence
+    and names.assumption_named(satisfied.claimed.name) == made.assumption
+    and if made.to is some(to) {
+      satisfied.claimed.target is some(target) and names.meaning_of(target) == :result(to)
+    } else {
+      satisfied.claimed.target is none
+    }
 }
 
 spec fn gains_citations(names: Names, cited: [Reference], before: Result, after: Result) -> Bool {
@@ -160,15 +175,10 @@ spec fn gains_proof(
   before: Result,
   after: Result,
 ) -> Bool {
-  after
-      == Result { ..before, premises: after.premises, gaps: after.gaps, satisfies: after.satisfies }
+  after == Result { ..before, premises: after.premises, gaps: after.gaps }
     and takes_on(before.premises, after.premises, premise => brings(outline, names, proof, premise))
-    and (every gap: Gap {
+    and every gap: Gap {
       after.gaps.has(gap) == (before.gaps.has(gap) or leaves(names, proof, gap))
-    })
-    and every each: Size {
-      after.satisfies.has(each)
-        == (before.satisfies.has(each) or names_assumption(names, proof.satisfied, each))
     }
 }
 

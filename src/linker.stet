@@ -1,14 +1,14 @@
-// Turns an outline's statements and proofs into results and citations.
+// Turns an outline's statements and proofs into results, citations and claims.
 part linked
 
 import ./facts { encloses }
 import ./names { Names }
-import ./outline { Assumed, Outline, Proof, Reference, Statement, are_nested }
+import ./outline { Assumed, Outline, Proof, Reference, Satisfied, Statement, are_nested }
 import ./place { Place }
 import ./problems { Problems }
-import ./theory { Citation, Gap, Premise, Result }
+import ./theory { Citation, Claim, Gap, Premise, Result }
 
-pub data Linked { results: List<Result>, citations: List<Citation> }
+pub data Linked { results: List<Result>, citations: List<Citation>, claims: List<Claim> }
 
 // There's a result for each statement, in order.
 pub fn link(outline: Outline, names: Names, edit problems: Problems) -> Linked {
@@ -17,7 +17,7 @@ pub fn link(outline: Outline, names: Names, edit problems: Problems) -> Linked {
   claim problems.has_errors() or is_linked(outline, names, result)
 
   var results = outline.statements.map(statement => state_result(outline, names, statement))
-  var citations = List<Citation>(), proof_places = Map<Size, Place>()
+  var citations = List<Citation>(), claims = List<Claim>(), proof_places = Map<Size, Place>()
   for at, proof in outline.proofs {
     invariant problems.has_errors() or not (old problems).has_errors()
     invariant results.size == outline.statements.size
@@ -26,6 +26,7 @@ pub fn link(outline: Outline, names: Names, edit problems: Problems) -> Linked {
         is_built(outline, names, outline.proofs[..at], id, stated, false)
       })
         and lists_citations(names, outline.proofs[..at], citations)
+        and lists_claims(names, outline.proofs[..at], claims)
         and are_placed(names, outline.proofs[..at])
         and every id in 0..results.size {
           proof_places.has(id) == is_proved(names, outline.proofs[..at], id)
@@ -53,7 +54,8 @@ pub fn link(outline: Outline, names: Names, edit problems: Problems) -> Linked {
 
     proof_places[id] = proof.place
     spec before = results
-    add_proof(outline, names, proof, id, edit results[id], edit citations, edit problems)
+    add_proof(outline, names, proof, id, edit results[id], edit citations)
+    add_claims(names, proof, id, results[id], edit claims, edit problems)
     prove if not problems.has_errors() {
       every each, stated in results {
         is_built(outline, names, outline.proofs[..at + 1], each, stated, false)
@@ -88,7 +90,7 @@ pub fn link(outline: Outline, names: Names, edit problems: Problems) -> Linked {
     }
   }
 
-  Linked { results, citations }
+  Linked { results, citations, claims }
 }
 
 fn state_result(outline: Outline, names: Names, statement: Statement) -> Result {
@@ -120,10 +122,8 @@ fn add_proof(
   id: Size,
   edit stated: Result,
   edit citations: List<Citation>,
-  edit problems: Problems,
 ) {
   proved require are_nested(outline.sections)
-  claim problems.has_errors() or not (old problems).has_errors()
   claim gains_proof(outline, names, proof, old stated, stated)
   claim every each: Citation {
     citations.has(each)
@@ -136,7 +136,6 @@ fn add_proof(
   add_citations(names, id, proof.cited, is_evidence: false, edit stated, edit citations)
   add_citations(names, id, proof.evidence, is_evidence: true, edit stated, edit citations)
   stated.gaps.sort_by(gap => gap.place.line)
-  add_satisfied(names, proof.satisfied, edit stated, edit problems)
 }
 
 fn add_section_premises(
@@ -203,21 +202,22 @@ fn add_citations(
   }
 }
 
-fn add_satisfied(
+fn add_claims(
   names: Names,
-  satisfied: [Reference],
-  edit stated: Result,
+  proof: Proof,
+  id: Size,
+  stated: Result,
+  edit claims: List<Claim>,
   edit problems: Problems,
 ) {
   claim problems.has_errors() or not (old problems).has_errors()
-  claim stated == Result { ..old stated, satisfies: stated.satisfies }
-  claim every each: Size {
-    stated.satisfies.has(each)
-      == ((old stated).satisfies.has(each) or names_assumption(names, satisfied, each))
+  claim every each: Claim {
+    claims.has(each)
+      == ((old claims).has(each) or (each.from == id and names_claim(names, proof.satisfied, each)))
   }
 
-  for reference in satisfied {
-    Reference { name, place } = reference
+  for Satisfied { claimed, place } in proof.satisfied {
+    name = claimed.name
     assumption = names.assumption_named(name) else {
       problems.error(place, "no assumption is named {name}")
       continue
@@ -227,6 +227,13 @@ fn add_satisfied(
       problems.warn(place, "{stated.name} itself assumes {name}, so it still rests on it")
     }
 
-    stated.satisfies.push(assumption)
+    var to: Size? = none
+    if claimed.target is some(target) {
+      // Only a result has assumptions to pass on.
+      some(:result(cited)) = names.meaning_of(target) else continue
+      to = cited
+    }
+
+    claims.push(Claim { from: id, assumption, to, evidence: claimed.evidence, place })
   }
 }

@@ -18,9 +18,12 @@ pub type Mark =
   | end_proof
   | cite(names: List<Text>)
   | see(names: List<Text>)
-  | satisfies(names: List<Text>, evidence: List<Text>)
+  | satisfies(claims: List<Claimed>, evidence: List<Text>)  // It has the evidence for them all.
   | gap(description: Text)
   | slip(Slip)
+
+// One claim in a @satisfies: "name for target by evidence".
+pub data Claimed { name: Text, target: Text? = none, evidence: List<Text> = [] }
 
 // The offset is in its paragraph.
 pub data Placed { mark: Mark, place: Place, offset: Size = 0 }
@@ -344,11 +347,43 @@ fn read_known(inside: Str, wording: Str) -> Mark {
   :statement(:known(source), read_name(name), on_one_line(wording))
 }
 
-// Reads "names" or "names by names".
+// Each item between commas is a claim, except that a bare name after evidence is more evidence.
 fn read_satisfies(inside: Str) -> Mark {
-  text = on_one_line(inside)
-  (names, evidence) = text.cut_text(" by ")
-  :satisfies(read_names(names), if evidence is some(cited) { read_names(cited) } else { [] })
+  var claims = List<Claimed>()
+  for item in read_items(inside) {
+    is_bare = item.target is none and item.evidence.is_empty()
+    if is_bare and edit claims.last() is some(last) and not last.evidence.is_empty() {
+      last.evidence.push(item.name)
+    } else {
+      claims.push(item)
+    }
+  }
+
+  target_count = claims.count(each => each.target is not none)
+  if 0 < target_count < claims.size {
+    fail Malformed { message: `either every claim in a @satisfies has "for", or none does` }
+  }
+
+  evidence = claims.flat_map(each => each.evidence)
+  if target_count == 0 and claims.find_where(each => not each.evidence.is_empty()) is some(first) {
+    // As in "a, b by x".
+    for at in 0..first { claims[at].evidence = claims[first].evidence }
+  }
+
+  :satisfies(claims, evidence)
+}
+
+fn read_items(inside: Str) -> List<Claimed> {
+  inside.split(',').list().map(written => {
+    item = on_one_line(written)
+    (claimed, evidence) = item.cut_text(" by ")
+    (name, target) = claimed.cut_text(" for ")
+    Claimed {
+      name: read_name(name),
+      target: target.map(cited => read_name(cited)),
+      evidence: if evidence is some(cited) { [read_name(cited)] } else { [] },
+    }
+  })
 }
 
 fn read_names(inside: Str) -> List<Text> { inside.split(',').list().map(name => read_name(name)) }

@@ -43,14 +43,14 @@ fn read_theory(
   if problems.has_errors() { return none }
 
   names = Names.of(outline, file_names, edit problems)
-  Linked { results, citations } = take link(outline, names, edit problems)
+  Linked { results, citations, claims } = take link(outline, names, edit problems)
   refuse_doubts(outline.proofs, names, edit problems)
   for mention in outline.mentions.filter(each => names.meaning_of(each.name) is none) {
     problems.warn(mention.place, "nothing is named {mention.name}")
   }
 
   if problems.has_errors() { return none }
-  theory = Theory(results, copy names.assumptions, citations)
+  theory = Theory(results, copy names.assumptions, citations, claims)
   proof reading_is_faithful(theory, old marks, outline, names)
   theory
 }

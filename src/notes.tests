@@ -146,6 +146,32 @@ test "a proof is warned that it can't satisfy its own section's assumption" {
     == "warning: l itself assumes a, so it still rests on it"
 }
 
+fn problems_in_proof(proof: Str) -> Text {
+  problems_in("@lemma\{l} @lemma\{m} @proof So {proof} @qed\n# Rest @assume\{a} @assume\{b}")
+}
+
+test "a claim is for something that the same proof names in a @cite" {
+  proof = each(`@satisfies{a for l}`, `@see{l} @satisfies{a for l}`, `@satisfies{a for l by l}`)
+  other_proof = each("", `@qed @proof{l} @cite{l}`)
+  expect problems_in_proof("{proof} {other_proof}")
+    == "error: this claim is for l, but no @cite in this proof names it"
+}
+
+test "the @cite may come later, and a claim for what isn't a result covers nothing" {
+  target = each("l", "b", "lost")
+  proof = "@satisfies\{a for {target}} @cite\{{target}}"
+  expect problems_in_proof(proof) == ""
+  theory = theory_of(["@lemma\{l} @lemma\{m} @proof {proof} @qed", `@assume{a} @assume{b}`])
+  expect theory.claims.map(made => made.to) == if target == "l" { [0] } else { [] }
+}
+
+test "an assumption after a claim's evidence is a claim that lacks its for" {
+  expect problems_in_proof(`@cite{l} @satisfies{a for l by l, b}`)
+    == `error: b needs a "for", since another claim in this mark has one`
+  expect problems_in_proof(each(`@cite{l} @satisfies{a for l by b, l}`, `@satisfies{a by l, b}`))
+    == ""
+}
+
 // Dropping any one byte from a mark must give an error, a gap, or the same dependency.
 test "a typo in the marks doesn't hide a citation" {
   notes = `@lemma{l} @theorem{t} @proof By @cite{l}. @qed`

@@ -4,12 +4,13 @@ import ./facts {
   Context, Fact, after, are_in_place, context_at, encloses, is_in_place, level_begun, levels_in,
   mark_says, says,
 }
-import ./marks { Mark, Placed, Slip }
+import ./marks { Claimed, Mark, Placed, Slip }
 import ./place { Place }
 import ./problems { Problems }
 import ./theory { Gap, Kind }
 
 pub data Reference { name: Text, place: Place }
+pub data Satisfied { claimed: Claimed, place: Place }
 
 // A whole file is a section too, of level 0.
 pub data Section { level: Int, parent: Size?, assumed: List<Assumed> = [] }
@@ -21,7 +22,7 @@ pub data Proof {
   place: Place,
   section: Size,
   cited: List<Reference> = [],
-  satisfied: List<Reference> = [],
+  satisfied: List<Satisfied> = [],
   evidence: List<Reference> = [],
   gaps: List<Gap> = [],
   seen: List<Text> = [],
@@ -216,10 +217,10 @@ fn Outline.add_mark(
     } else {
       @mentions.append(references(names, place))
     }
-    :satisfies(names, evidence) => {
+    :satisfies(claims, evidence) => {
       edit proof =
         cursor.open_proof else return problems.error(place, "@satisfies belongs in a proof")
-      proof.satisfied.append(references(names, place))
+      proof.satisfied.append(placed_claims(claims, place))
       proof.evidence.append(references(evidence, place))
     }
     :gap(description) => {
@@ -260,6 +261,14 @@ fn references(names: [Text], place: Place) -> List<Reference> {
   }
 
   names.map(name => Reference { name, place })
+}
+
+fn placed_claims(claims: [Claimed], place: Place) -> List<Satisfied> {
+  claim every each: Satisfied {
+    result.has(each) == (each.place == place and claims.has(each.claimed))
+  }
+
+  claims.map(claimed => Satisfied { claimed, place })
 }
 
 // A heading ends every open section of its own level or a deeper one.

@@ -54,15 +54,16 @@ fn Reader.wording(self, id: Int) -> Text {
 
 fn Reader.cited_by(self, id: Int) -> List<Int> { @drafts[id].cites + @drafts[id].evidence }
 
-// Reads one link of a chain, and returns the result that it leads to.
-fn Reader.read_link(edit self, from: Int, is_only_evidence: Bool) -> Int {
+// Reads one link of a chain, and returns the result that it leads to. That's evidence, or else it's
+// among `allowed`.
+fn Reader.read_link(edit self, from: Int, allowed: [Int]) -> Int {
   var links = Map<Text, Int>()
   for to in @model.ids {
     for place in @places_in_proof(from, " by r{to}}") {
       links["    {place}: r{from} cites r{to} as evidence"] = to
     }
 
-    if is_only_evidence { continue }
+    if not allowed.has(to) { continue }
     for place in @places_in_proof(from, "@cite\{r{to}}") {
       links["    {place}: r{from} cites r{to}"] = to
     }
@@ -75,10 +76,9 @@ fn Reader.read_link(edit self, from: Int, is_only_evidence: Bool) -> Int {
 
 fn Reader.read_assumption(edit self, id: Int, name: Str, chain_size: Int) {
   @read("  assumes {name}")
+  assumption = name[1..].to_int() else panic("an assumption is named aN")
   var end = id
-  for _ in 0..chain_size {
-    end = @read_link(end, is_only_evidence: @drafts[end].satisfies.any(each => "a{each}" == name))
-  }
+  for _ in 0..chain_size { end = @read_link(end, @drafts[end].uncovered(assumption)) }
 
   cited = @places_in_proof(end, "@cite\{{name}}")
   marked = @notes.filter(line => {
@@ -157,7 +157,7 @@ fn Reader.read_circles(edit self) {
     // The chain has to close as soon as any could.
     var end = first, reached: List<Int> = [first]
     loop {
-      end = @read_link(end, is_only_evidence: false)
+      end = @read_link(end, copy @drafts[end].cites)
       reached = Set.of(reached.flat_map(id => @cited_by(id))).keys()
       if reached.has(first) { break }
     }

@@ -12,7 +12,6 @@ pub data Result {
   statement: Text,
   place: Place,
   premises: List<Premise> = [],
-  satisfies: List<Size> = [],  // The assumptions that its proof claims to satisfy.
   gaps: List<Gap> = [],
 }
 
@@ -33,13 +32,24 @@ pub type GapReason = marked(Text) | todo(Text) | no_proof | empty_proof | unknow
 // assumption is satisfied, so it mustn't lean on that claim, or on another that leans on it.
 pub data Citation { from: Size, to: Size, place: Place, is_evidence: Bool = false }
 
+// The proof of the result `from` claims that an assumption is met where it cites the result `to`,
+// or else wherever it cites. The evidence is here only to be shown, since it's cited too.
+pub data Claim { from: Size, assumption: Size, to: Size?, evidence: List<Text>, place: Place }
+
+// No claim covers evidence.
+pub fn Claim.covers(self, citation: Citation) -> Bool {
+  not citation.is_evidence and citation.from == @from and (@to is none or @to == citation.to)
+}
+
 pub type Theory {
   pub readonly results: List<Result>,
   pub readonly assumptions: List<Assumption>,
   pub readonly citations: List<Citation>,
+  pub readonly claims: List<Claim>,  // In the order of the notes.
   // For each result, the citations in its proof, and those that name it.
   pub readonly outgoing: List<List<Citation>>,
   pub readonly incoming: List<List<Citation>>,
+  met: Set<(Size, Size, Size?)>,  // The `from`, `assumption` and `to` of each claim.
 }
   claim every stated in @results {
     every premise in stated.premises { premise.assumption < @assumptions.size }
@@ -55,16 +65,24 @@ pub type Theory {
   claim every from, list in @outgoing {
     every each in list { each.from == from and @citations.has(each) }
   }
+  claim every each in @claims {
+    each.from < @results.size and each.assumption < @assumptions.size
+  }
+  claim every key: (Size, Size, Size?) {
+    @met.has(key) == any each in @claims { key == (each.from, each.assumption, each.to) }
+  }
 
 pub fn Theory.new(
   take results: List<Result>,
   take assumptions: List<Assumption>,
   take citations: List<Citation>,
+  take claims: List<Claim>,
 ) -> Theory {
   require results.all(each => each.premises.all(premise => premise.assumption < assumptions.size))
   require citations.all(each => each.from < results.size and each.to < results.size)
+  require claims.all(each => each.from < results.size and each.assumption < assumptions.size)
   claim result.results == old results and result.citations == old citations
-  claim result.assumptions == old assumptions
+  claim result.assumptions == old assumptions and result.claims == old claims
 
   var outgoing = List.filled(results.size, List<Citation>())
   var incoming = List.filled(results.size, List<Citation>())
@@ -73,13 +91,20 @@ pub fn Theory.new(
     incoming[citation.to].push(citation)
   }
 
-  Theory { results, assumptions, citations, outgoing, incoming }
+  met = Set.of(claims.map(each => (each.from, each.assumption, each.to)))
+  Theory { results, assumptions, citations, claims, outgoing, incoming, met }
 }
 
 // Whether a citation passes on an assumption, if the cited result rests on it.
 pub fn Theory.carries(self, citation: Citation, assumption: Size) -> Bool {
-  citation.is_evidence
-    or not (@results.get(citation.from) is some(citer) and citer.satisfies.has(assumption))
+  claim result == not @stops(citation, assumption)
+
+  Citation { from, to, is_evidence, .. } = citation
+  is_evidence or not (@met.has((from, assumption, none)) or @met.has((from, assumption, to)))
+}
+
+pub spec fn Theory.stops(self, citation: Citation, assumption: Int) -> Bool {
+  any each in @claims { each.assumption == assumption and each.covers(citation) }
 }
 
 // A graph with an edge from each result to each one that it cites.

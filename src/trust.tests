@@ -71,3 +71,40 @@ test "known results follow the gaps in the order of the notes, and pass on assum
   ]
   expect_run("--check", notes, CommandResult { exit_code: 1, stdout: joined(report) })
 }
+
+test "a claim for a result that's only mentioned is an error" with scenarios {
+  notes = [
+    "# Finite",
+    `@assume{finite: Few states.}`,
+    `@lemma{repeats} R.`,
+    "@proof Count. @qed",
+    `@lemma{bound} B.`,
+    "@proof Count. @qed",
+    "# Results",
+    `@theorem{t} T.`,
+    `@proof Use @cite{bound}, as in @see{repeats}.`,
+    `It @satisfies{finite for repeats}. @qed`,
+  ]
+  stderr =
+    joined(["notes.md:10: error: this claim is for repeats, but no @cite in this proof names it"])
+  expect_run("", notes, CommandResult { exit_code: 2, stderr })
+}
+
+test "a mark that has for on only some of its claims is an error" with scenarios {
+  notes = [
+    `@assume{fair: No starving.}`,
+    "# Finite",
+    `@assume{finite: Few states.}`,
+    `@lemma{repeats} R.`,
+    "@proof Count. @qed",
+    `@lemma{bound} B.`,
+    "@proof Count. @qed",
+    "# Results",
+    `@theorem{t} T.`,
+    `@proof Use @cite{bound}.`,
+    `It @satisfies{finite, fair for bound}. @qed`,
+  ]
+  stderr =
+    joined([`notes.md:11: error: either every claim in a @satisfies has "for", or none does`])
+  expect_run("", notes, CommandResult { exit_code: 2, stderr })
+}

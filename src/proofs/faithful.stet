@@ -8,7 +8,11 @@ pub spec fn was_read(theory: Theory, marks: [Placed], outline: Outline, names: N
     and names.point_into(outline.statements)
     and names.cover(outline.statements)
     and theory.assumptions == names.assumptions
-    and is_linked(outline, names, Linked { results: theory.results, citations: theory.citations })
+    and is_linked(outline, names, Linked {
+      results: theory.results,
+      citations: theory.citations,
+      claims: theory.claims,
+    })
 }
 
 pub proof fn reading_is_faithful(theory: Theory, marks: [Placed], outline: Outline, names: Names) {
@@ -17,14 +21,12 @@ pub proof fn reading_is_faithful(theory: Theory, marks: [Placed], outline: Outli
 
   names_are_faithful(theory, marks, outline, names)
   citations_are_faithful(theory, marks, outline, names)
+  claims_are_faithful(theory, marks, outline, names)
   prove every id, stated in theory.results {
-    has_gaps(theory, marks, stated)
-      and has_premises(theory, marks, stated)
-      and has_satisfied(theory, marks, stated)
+    has_gaps(theory, marks, stated) and has_premises(theory, marks, stated)
   } by {
     gaps_are_faithful(theory, marks, outline, names, id)
     premises_are_faithful(theory, marks, outline, names, id)
-    satisfied_are_faithful(theory, marks, outline, names, id)
   }
 }
 
@@ -76,21 +78,9 @@ proof fn premises_are_faithful(
   }
 }
 
-proof fn satisfied_are_faithful(
-  theory: Theory,
-  marks: [Placed],
-  outline: Outline,
-  names: Names,
-  id: Int,
-) {
-  require was_read(theory, marks, outline, names), 0 <= id < theory.results.size
-  claim has_satisfied(theory, marks, theory.results[id])
-
-  prove every proof in outline.proofs {
-    every each in proof.satisfied {
-      if is_about(names, proof, id) { says(marks, :satisfies(theory.results[id].name, each)) }
-    }
-  }
+proof fn claims_are_faithful(theory: Theory, marks: [Placed], outline: Outline, names: Names) {
+  require was_read(theory, marks, outline, names)
+  claim has_claims(theory, marks)
 }
 
 proof fn marked_is_offered(
