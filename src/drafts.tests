@@ -193,6 +193,33 @@ fn dependencies(drafts: [Draft]) -> List<List<Bool>> {
   needs
 }
 
+// A claim that's used: the result that makes it, which of its claims it is, and what it covers.
+pub data Used { id: Int, at: Int, covered: List<Int> }
+
+fn used_claims(drafts: [Draft]) -> List<Used> {
+  // A draft's own proof is written before those that were put off until after it.
+  in_order = List
+    .filled_by(drafts.size, id => id)
+    .sorted_by(id => { (drafts[id].proved_after, drafts[id].proved_after != id) })
+
+  var used = List<Used>()
+  for id in in_order {
+    for at, met in drafts[id].satisfies {
+      steps = distances(drafts, met.assumption)
+      var covered = List<Int>()
+      for cited in drafts[id].cites {
+        if (met.target else cited) == cited and steps[cited] is not none {
+          covered.push_unique(cited)
+        }
+      }
+
+      if not covered.is_empty() { used.push(Used { id, at, covered }) }
+    }
+  }
+
+  used
+}
+
 pub data Model {
   ids: List<Int>,
   needs: List<List<Bool>>,
@@ -202,6 +229,7 @@ pub data Model {
   assumed: List<List<(Text, Int)>>,
   // Each unfinished lemma in turn, with the numbers of theorems and of lemmas that depend on it.
   ranking: List<(Int, Int, Int)>,
+  used: List<Used>,
 }
 
 pub fn model_of(drafts: [Draft]) -> Model {
@@ -228,7 +256,7 @@ pub fn model_of(drafts: [Draft]) -> Model {
   })
 
   ranking = counted.sorted_by(((id, theorems, lemmas)) => (-theorems, -lemmas, id))
-  Model { ids, needs, gapped, circular, assumed, ranking }
+  Model { ids, needs, gapped, circular, assumed, ranking, used: used_claims(drafts) }
 }
 
 pub fn Model.label(self, id: Int) -> Label {

@@ -24,8 +24,9 @@ pub data Findings {
   trusted: List<Trusted>,
 }
 
-// There's a finding for every theorem, and with `includes_lemmas` for every lemma too.
-pub fn trace_theory(theory: Theory, includes_lemmas: Bool) -> Findings {
+// There's a finding for every theorem, and with `includes_lemmas` for every lemma too. Claims are
+// looked into only with `shows_trust`.
+pub fn trace_theory(theory: Theory, includes_lemmas: Bool, shows_trust: Bool = false) -> Findings {
   claim are_findings(theory, result)
   claim result.results.map(each => Int(each.id))
     == range_list(0, theory.results.size).filter(id => {
@@ -37,7 +38,7 @@ pub fn trace_theory(theory: Theory, includes_lemmas: Bool) -> Findings {
   )
   circles = find_circles(theory)
   var inherited = find_inherited(theory, is_wanted), flaws = survey(theory, circles, is_wanted)
-  trusted = list_trusted(theory)
+  trusted = list_trusted(theory, includes_claims: shows_trust)
   var relied = find_reliances(theory, trusted, is_wanted), results = List<Finding>()
   for id in 0..theory.results.size {
     invariant inherited.size == theory.results.size

@@ -100,6 +100,25 @@ spec fn Report.line_for_reliance(self, reliance: Reliance) -> [u8] {
         + ": "
         + source
     }
+    :used(at, covered) => {
+      made = @theory.claims.get(at) else return []
+      assumption = @theory.assumptions.get(made.assumption) else return []
+      "  claim in ".bytes
+        + @named(made.from)
+        + " ("
+        + @cited_at(made.place)
+        + ")"
+        + @by_way_of(reliance.through, made.from)
+        + ": "
+        + assumption.name
+        + " is met for "
+        + with_commas(covered.map(id => @named(id)))
+        + if made.evidence.is_empty() {
+          []
+        } else {
+          " (by ".bytes + with_commas(bytes_of(made.evidence)) + ")"
+        }
+    }
   }
 }
 
@@ -122,6 +141,8 @@ spec fn Report.cited_at(self, place: Place) -> [u8] {
 spec fn detail(text: [u8]) -> [u8] {
   if text.size == 0 { [] } else { ": ".bytes + text }
 }
+
+spec fn with_commas(names: [[u8]]) -> [u8] { names.join(", ".bytes) }
 
 spec fn bytes_of(lines: [Text]) -> [[u8]] { lines.map(line => line.bytes) }
 

@@ -1,4 +1,4 @@
-// assumes [--lemmas] [--check] [FILE...]
+// assumes [--lemmas] [--trust] [--check] [FILE...]
 //
 // Reads mathematical notes, and prints what each theorem rests on.
 import cli
@@ -13,6 +13,7 @@ import ./report { Report, are_theorems_sound }
 data Options {
   files: List<cli.File>,
   lemmas: Bool,  // show what each lemma rests on too
+  trust: Bool,   // show the claims that are used, and rank all that is taken on trust
   check: Bool,   // exit with 1 if a theorem is incomplete, or 2 if there is none
 }
 
@@ -57,7 +58,7 @@ fn run(options: Options) -> u8 {
     return io.report(exit_bad_input, "assumes: the notes state no theorem to check")
   }
 
-  report = Report(theory, file_names, includes_lemmas: options.lemmas)
+  report = Report(theory, file_names, includes_lemmas: options.lemmas, shows_trust: options.trust)
   print_report(report) catch e {
     return io.report(exit_output_lost, "assumes: output was lost: {e}")
   }

@@ -47,7 +47,7 @@ fn compare_with_model(drafts: [Draft], includes_lemmas: Bool) {
 
     expect gaps == model.gapped.filter(other => other == id or needs[id][other])
     expect circled.sorted() == model.circular.filter(other => needs[id][other])
-    expect finding.reliances.map(each => Int(findings.trusted[each.at].owner()))
+    expect finding.reliances.map(each => Int(findings.trusted[each.at].owner(theory)))
       == model.ids.filter(other => drafts[other].is_known and needs[id][other])
     expect finding.label == model.label(id)
   }

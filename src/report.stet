@@ -8,7 +8,7 @@ import ./findings { Finding, Findings, Label, are_findings, trace_theory }
 import ./inheritance { Inherited }
 import ./place { Place }
 import ./ranking { Ranked }
-import ./theory { Citation, Gap, GapReason, Kind, Theory, end_of }
+import ./theory { Citation, Claim, Gap, GapReason, Kind, Theory, end_of }
 import ./trust { Reliance, Trusted }
 import ./unfinished { Obstacle }
 
@@ -19,10 +19,11 @@ pub fn Report.new(
   take theory: Theory,
   take file_names: List<Text>,
   includes_lemmas: Bool,
+  shows_trust: Bool,
 ) -> Report {
   claim identical(result.theory, old theory)
 
-  Report { findings: trace_theory(theory, includes_lemmas), theory, file_names }
+  Report { findings: trace_theory(theory, includes_lemmas, shows_trust), theory, file_names }
 }
 
 pub fn Report.has_incomplete_theorem(self) -> Bool {
@@ -135,12 +136,19 @@ fn Report.reliance_line(self, reliance: Reliance) -> Text {
 }
 
 fn Report.trusted_text(self, trusted: Trusted, through: Size?) -> Text {
-  route = @route(through, trusted.owner())
+  route = @route(through, trusted.owner(@theory))
   match trusted {
     :known(id) => {
       stated = @theory.results[id]
       :known(source) = stated.kind else panic("only a known result is listed as one")
       "known {stated.name} ({@locate(stated.place)}){route}: {source}"
+    }
+    :used(at, covered) => {
+      Claim { from, assumption, evidence, place, .. } = @theory.claims[at]
+      cited = covered.map(id => copy @name_of(id)).join(", ")
+      reason = if evidence.is_empty() { "" } else { " (by {evidence.join(", ")})" }
+      met = "{@theory.assumptions[assumption].name} is met for {cited}{reason}"
+      "claim in {@name_of(from)} ({@locate(place)}){route}: {met}"
     }
   }
 }

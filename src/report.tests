@@ -2,7 +2,7 @@
 // checked against the slow model, and each place against the line of the notes that it names. Where
 // several chains would do, any real one is accepted.
 import server/scenarios { run_command, write_file }
-import ./drafts { Draft, Model, files_of, holds_for, model_of, random_drafts }
+import ./drafts { Draft, Model, Used, files_of, holds_for, model_of, random_drafts }
 import ./main as tool
 import ./notes { Source }
 
@@ -119,7 +119,16 @@ fn Reader.routes(self, id: Int, owners: [Int]) -> List<Text> {
   @cited_by(id).filter(next => @model.needs[next][owners[0]]).map(next => ", through r{next}")
 }
 
-fn Reader.read_result(edit self, id: Int) {
+fn Reader.claim_text(self, used: Used, route: Str) -> Text {
+  draft = @drafts[used.id]
+  place = copy @places_in_proof(used.id, "@satisfies")[used.at]
+  covered = used.covered.map(id => "r{id}").join(", ")
+  evidence = draft.evidence.map(id => " (by r{id})").join("")
+  met = "a{draft.satisfies[used.at].assumption} is met for {covered}{evidence}"
+  "claim in r{used.id} ({place}){route}: {met}"
+}
+
+fn Reader.read_result(edit self, id: Int, shows_trust: Bool) {
   @read("{@drafts[id].word()} r{id} ({@stated_at(id)}): {@model.label(id).name}")
   @read("  > {@wording(id)}")
 
@@ -142,6 +151,12 @@ fn Reader.read_result(edit self, id: Int) {
   for known in @model.ids.filter(other => @drafts[other].is_known and @model.needs[id][other]) {
     start = "  known r{known} ({@stated_at(known)})"
     @read_one_of(@routes(id, [known]).map(route => "{start}{route}: Book {known}"))
+  }
+
+  for used in @model.used.filter(each => each.id == id or @model.needs[id][each.id]) {
+    if shows_trust {
+      @read_one_of(@routes(id, [used.id]).map(route => "  {@claim_text(used, route)}"))
+    }
   }
 
   @read("")
@@ -188,11 +203,12 @@ fn Reader.read_ranking(edit self) {
 }
 
 // Returns the report.
-fn check_report(drafts: [Draft], shows_lemmas: Bool, is_check: Bool) -> Text {
+fn check_report(drafts: [Draft], shows_lemmas: Bool, shows_trust: Bool, is_check: Bool) -> Text {
   files = files_of(drafts)
   for file in files { write_file(file.name, file.text) }
   var arguments = files.map(file => file.name)
   if shows_lemmas { arguments.push("--lemmas") }
+  if shows_trust { arguments.push("--trust") }
   if is_check { arguments.push("--check") }
   run = run_command(arguments.join(" "))
 
@@ -210,7 +226,7 @@ fn check_report(drafts: [Draft], shows_lemmas: Bool, is_check: Bool) -> Text {
   }
 
   for id in model.ids.filter(each => drafts[each].is_printed(shows_lemmas)) {
-    reader.read_result(id)
+    reader.read_result(id, shows_trust)
   }
 
   if not model.circular.is_empty() { reader.read_circles() }
@@ -231,10 +247,11 @@ fn check_report(drafts: [Draft], shows_lemmas: Bool, is_check: Bool) -> Text {
 test "every line of the report, and the exit code, agree with the notes and the model" (
   seed: u64,
   shows_lemmas: Bool,
+  shows_trust: Bool,
   is_check: Bool,
 ) with scenarios {
   scenarios.run(tool.main, autostart: false, () => {
-    _ = check_report(random_drafts(seed), shows_lemmas, is_check)
+    _ = check_report(random_drafts(seed), shows_lemmas, shows_trust, is_check)
   })
 }
 
@@ -244,8 +261,8 @@ test "the first 100 reports agree too, and have every kind of line" with scenari
     var printed = ""
     for seed in 0..100 {
       drafts = random_drafts(u64(seed))
-      printed.add(check_report(drafts, shows_lemmas: true, is_check: true))
-      printed.add(check_report(drafts, shows_lemmas: true, is_check: false))
+      printed.add(check_report(drafts, shows_lemmas: true, shows_trust: false, is_check: true))
+      printed.add(check_report(drafts, shows_lemmas: true, shows_trust: true, is_check: false))
     }
 
     kinds = [
@@ -262,6 +279,8 @@ test "the first 100 reports agree too, and have every kind of line" with scenari
       ", through",
       ", with r",
       "  known r",
+      "  claim in r",
+      " (by r",
       "2 gaps",
       "gap, circular",
     ]

@@ -1,13 +1,17 @@
 // Works out what each result takes on trust.
 import ./dependents { Routes, find_dependents }
-import ./theory { Theory }
+import ./inheritance { find_heirs }
+import ./theory { Claim, Theory }
 
-pub type Trusted = known(Size)
+// A known result, or a claim that's used, by its position in the theory. `covered` has the results
+// that have the assumption, among those whose citations the claim covers.
+pub type Trusted = known(Size) | used(at: Size, covered: List<Size>)
 
 // The result that it belongs to.
-pub fn Trusted.owner(self) -> Size {
+pub fn Trusted.owner(self, theory: Theory) -> Size {
   match self {
     :known(id) => id
+    :used(at, _) => theory.claims[at].from
   }
 }
 
@@ -15,14 +19,42 @@ pub fn Trusted.owner(self) -> Size {
 // is as in an Obstacle.
 pub data Reliance { at: Size, through: Size? }
 
-// Lists the known results, in the order of the notes.
-pub fn list_trusted(theory: Theory) -> List<Trusted> {
+// Lists the known results and then the used claims, each in the order of the notes.
+pub fn list_trusted(theory: Theory, includes_claims: Bool) -> List<Trusted> {
   var trusted = List<Trusted>()
   for id, stated in theory.results {
     if stated.kind is :known(_) { trusted.push(:known(id)) }
   }
 
+  if not includes_claims { return trusted }
+  for at, covered in list_covered(theory) {
+    if not covered.is_empty() { trusted.push(:used(at, covered)) }
+  }
+
   trusted
+}
+
+// Returns one list for each claim.
+fn list_covered(theory: Theory) -> List<List<Size>> {
+  var lists = List.filled(theory.claims.size, List<Size>())
+  for assumption in 0..theory.assumptions.size {
+    heirs = find_heirs(theory, assumption)
+    for at, made in theory.claims {
+      if made.assumption == assumption { lists[at] = find_covered(theory, made, heirs) }
+    }
+  }
+
+  lists
+}
+
+// The heirs whose citations a claim covers, in the order that they're first cited.
+fn find_covered(theory: Theory, made: Claim, heirs: Routes) -> List<Size> {
+  var covered = Set<Size>()
+  for citation in theory.outgoing[made.from] {
+    if made.covers(citation) and heirs.has(citation.to) { covered.add(citation.to) }
+  }
+
+  covered.keys()
 }
 
 // Returns one list for each result, which is empty if it isn't wanted.
@@ -35,7 +67,7 @@ pub fn find_reliances(
 
   var lists = List.filled(theory.results.size, List<Reliance>())
   for at, each in trusted {
-    add_reliances(at, find_dependents(theory, [each.owner()]), is_wanted, edit lists)
+    add_reliances(at, find_dependents(theory, [each.owner(theory)]), is_wanted, edit lists)
   }
 
   lists

@@ -108,3 +108,46 @@ test "a mark that has for on only some of its claims is an error" with scenarios
     joined([`notes.md:11: error: either every claim in a @satisfies has "for", or none does`])
   expect_run("", notes, CommandResult { exit_code: 2, stderr })
 }
+
+// The lines about claims under the results, for a theorem t with this proof.
+fn expect_claims(proof: Str, expected: [Str]) {
+  notes = [
+    `# Base @assume{a} @assume{b} @lemma{x} @proof Clear. @qed @lemma{y} @proof Clear. @qed`,
+    `# Rest @lemma{heir} @proof By @cite{x}. @qed @lemma{free} @proof Clear. @qed`,
+    "@theorem\{t} @proof By {proof} @qed",
+  ]
+  scenarios.run(tool.main, autostart: false, () => {
+    write_file("notes.md", joined(notes))
+    run = run_command("--trust notes.md")
+    expect run.exit_code == 0
+    expect run.stdout.lines().filter(line => line.starts_with("  claim")).map(line => copy line)
+      == expected.map(each => "  claim in t (notes.md:3): {each}")
+  })
+}
+
+test "a claim lists what it covers that has the assumption, once each, as first cited"
+    with scenarios {
+  expect_claims(`@cite{y, free, heir} @satisfies{a} @cite{x, y}`, ["a is met for y, heir, x"])
+}
+
+test "a claim that covers nothing with its assumption isn't listed" with scenarios {
+  expect_claims(
+    each(
+      `@satisfies{a}`,
+      `@cite{free} @satisfies{a by x}`,
+      `@cite{x, free} @satisfies{a for free}`,
+      `@cite{a} @satisfies{a}`,
+    ),
+    [],
+  )
+}
+
+test "each item is a claim, in the order written, even where another covers the same"
+    with scenarios {
+  expect_claims(`@cite{x, y} @satisfies{b for y, a for x by free} @satisfies{b, a by free, heir}`, [
+    "b is met for y",
+    "a is met for x (by free)",
+    "b is met for x, y (by free, heir)",
+    "a is met for x, y (by free, heir)",
+  ])
+}
