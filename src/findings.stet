@@ -4,7 +4,7 @@ import ./inheritance { Inherited, explains, find_inherited }
 import ./ranking { Ranked, is_kind, is_ranking }
 import ./soundness { sound_just_when_unflawed }
 import ./theory { Citation, Premise, Theory }
-import ./trust { Reliance, Trusted, find_reliances, list_trusted }
+import ./trust { Reliance, Tally, Trusted, list_trusted, trace_trust }
 import ./unfinished { Obstacle, lists_flaws, survey }
 
 pub type Label = complete | conditional | incomplete
@@ -22,10 +22,11 @@ pub data Findings {
   circles: List<Circle>,
   ranking: List<Ranked>,
   trusted: List<Trusted>,
+  trust_ranking: List<Tally>,
 }
 
-// There's a finding for every theorem, and with `includes_lemmas` for every lemma too. Claims are
-// looked into only with `shows_trust`.
+// There's a finding for every theorem, and with `includes_lemmas` for every lemma too. Without
+// `shows_trust`, no claim is listed, and nothing that's taken on trust is ranked.
 pub fn trace_theory(theory: Theory, includes_lemmas: Bool, shows_trust: Bool = false) -> Findings {
   claim are_findings(theory, result)
   claim result.results.map(each => Int(each.id))
@@ -39,20 +40,21 @@ pub fn trace_theory(theory: Theory, includes_lemmas: Bool, shows_trust: Bool = f
   circles = find_circles(theory)
   var inherited = find_inherited(theory, is_wanted), flaws = survey(theory, circles, is_wanted)
   trusted = list_trusted(theory, includes_claims: shows_trust)
-  var relied = find_reliances(theory, trusted, is_wanted), results = List<Finding>()
+  var trust = trace_trust(theory, trusted, is_wanted), results = List<Finding>()
   for id in 0..theory.results.size {
     invariant inherited.size == theory.results.size
 
     if not is_wanted[id] { continue }
     assumptions = replace(edit inherited[id], [])
     obstacles = replace(edit flaws.obstacles[id], [])
-    reliances = replace(edit relied[id], [])
+    reliances = replace(edit trust.reliances[id], [])
     proof sound_just_when_unflawed(theory, circles, id, obstacles)
     label = label_for(is_sound: obstacles.is_empty(), has_assumptions: not assumptions.is_empty())
     results.push(Finding { id, label, assumptions, obstacles, reliances })
   }
 
-  Findings { results, circles, ranking: flaws.ranking, trusted }
+  trust_ranking: List<Tally> = if shows_trust { trust.ranking } else { [] }
+  Findings { results, circles, ranking: flaws.ranking, trusted, trust_ranking }
 }
 
 table label_for(is_sound: Bool, has_assumptions: Bool) -> Label {

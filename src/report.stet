@@ -43,6 +43,7 @@ pub fn Report.write<E>(self, add: fn(Str) fails E) {
   for finding in @findings.results { add(section_text(@finding_lines(finding))) }
   add(section_text(@circle_lines()))
   add(section_text(@ranking_lines()))
+  add(section_text(@trust_lines()))
   add("{@summary()}\n")
 }
 
@@ -214,6 +215,17 @@ fn Report.why_unfinished(self, ranked: Ranked) -> Text {
 
   if ranked.is_circular { reasons.push("circular") }
   reasons.join(", ")
+}
+
+fn Report.trust_lines(self) -> List<Text> {
+  if @findings.trust_ranking.is_empty() { return [] }
+  var lines: List<Text> = ["Taken on trust, by how many theorems depend on it"]
+  for tally in @findings.trust_ranking {
+    count = tally.theorem_count.with_noun("theorem", "theorems")
+    lines.push("  {count}: {@trusted_text(@findings.trusted[tally.at], through: none)}")
+  }
+
+  lines
 }
 
 fn Report.theorem_labels(self) -> List<Label> {

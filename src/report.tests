@@ -202,6 +202,25 @@ fn Reader.read_ranking(edit self) {
   @read("")
 }
 
+fn Reader.read_trust(edit self) {
+  knowns = @model.ids.filter(id => @drafts[id].is_known)
+  rows = knowns.map(id => (id, "known r{id} ({@stated_at(id)}): Book {id}"))
+    + @model.used.map(used => (used.id, @claim_text(used, "")))
+  if rows.is_empty() { return }
+
+  @read("Taken on trust, by how many theorems depend on it")
+  theorems = @model.ids.filter(id => @drafts[id].is_theorem)
+  for count in reverse 0..=theorems.size {
+    for (owner, text) in rows {
+      if theorems.count(id => id == owner or @model.needs[id][owner]) == count {
+        @read("  {count} theorem{if count == 1 { "" } else { "s" }}: {text}")
+      }
+    }
+  }
+
+  @read("")
+}
+
 // Returns the report.
 fn check_report(drafts: [Draft], shows_lemmas: Bool, shows_trust: Bool, is_check: Bool) -> Text {
   files = files_of(drafts)
@@ -231,6 +250,7 @@ fn check_report(drafts: [Draft], shows_lemmas: Bool, shows_trust: Bool, is_check
 
   if not model.circular.is_empty() { reader.read_circles() }
   if not model.ranking.is_empty() { reader.read_ranking() }
+  if shows_trust { reader.read_trust() }
 
   labels = model.ids.filter(id => drafts[id].is_theorem).map(id => model.label(id))
   counts = [Label.complete, :conditional, :incomplete].map(label => {
@@ -281,6 +301,8 @@ test "the first 100 reports agree too, and have every kind of line" with scenari
       "  known r",
       "  claim in r",
       " (by r",
+      "  0 theorems: claim",
+      "  2 theorems: known",
       "2 gaps",
       "gap, circular",
     ]

@@ -19,6 +19,14 @@ pub fn Trusted.owner(self, theory: Theory) -> Size {
 // is as in an Obstacle.
 pub data Reliance { at: Size, through: Size? }
 
+// How many theorems depend on something that's taken on trust.
+pub data Tally { at: Size, theorem_count: Int }
+
+pub data Trust {
+  reliances: List<List<Reliance>>,  // One list for each result, which is empty if it isn't wanted.
+  ranking: List<Tally>,
+}
+
 // Lists the known results and then the used claims, each in the order of the notes.
 pub fn list_trusted(theory: Theory, includes_claims: Bool) -> List<Trusted> {
   var trusted = List<Trusted>()
@@ -57,20 +65,18 @@ fn find_covered(theory: Theory, made: Claim, heirs: Routes) -> List<Size> {
   covered.keys()
 }
 
-// Returns one list for each result, which is empty if it isn't wanted.
-pub fn find_reliances(
-  theory: Theory,
-  trusted: [Trusted],
-  is_wanted: [Bool],
-) -> List<List<Reliance>> {
+pub fn trace_trust(theory: Theory, trusted: [Trusted], is_wanted: [Bool]) -> Trust {
   require is_wanted.size == theory.results.size
 
-  var lists = List.filled(theory.results.size, List<Reliance>())
+  var reliances = List.filled(theory.results.size, List<Reliance>()), tallies = List<Tally>()
   for at, each in trusted {
-    add_reliances(at, find_dependents(theory, [each.owner(theory)]), is_wanted, edit lists)
+    routes = find_dependents(theory, [each.owner(theory)])
+    add_reliances(at, routes, is_wanted, edit reliances)
+    theorem_count = routes.count((id, _) => theory.results[id].kind == :theorem)
+    tallies.push(Tally { at, theorem_count })
   }
 
-  lists
+  Trust { reliances, ranking: tallies.sorted_by(each => (-each.theorem_count, each.at)) }
 }
 
 fn add_reliances(at: Size, routes: Routes, is_wanted: [Bool], edit lists: [List<Reliance>]) {

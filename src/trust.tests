@@ -1,5 +1,6 @@
 // Runs the real main on notes that take things on trust.
 import server/scenarios { CommandResult, run_command, write_file }
+import ./drafts { files_of, model_of, random_drafts }
 import ./main as tool
 
 fn joined(lines: [Str]) -> Text { lines.map(line => "{line}\n").join("") }
@@ -109,6 +110,118 @@ test "a mark that has for on only some of its claims is an error" with scenarios
   expect_run("", notes, CommandResult { exit_code: 2, stderr })
 }
 
+test "a claim for one citation leaves the others, and --trust shows each claim" with scenarios {
+  notes = [
+    "# Finite",
+    `@assume{finite: Few states.}`,
+    `@lemma{repeats} R.`,
+    "@proof Count. @qed",
+    `@lemma{bound} B.`,
+    "@proof Count. @qed",
+    "# Results",
+    `@theorem{t} T.`,
+    `@proof The clock @satisfies{finite for repeats}, so use @cite{repeats}.`,
+    `For the queue, use @cite{bound}. @qed`,
+    `@theorem{u} U.`,
+    `@proof Both @cite{bound} and @cite{repeats} apply: it @satisfies{finite}. @qed`,
+  ]
+  report = [
+    "theorem t (notes.md:8): conditional",
+    "  > T.",
+    "  assumes finite: Few states.",
+    "    notes.md:10: t cites bound",
+    "    notes.md:2: bound is in a section that assumes finite",
+    "  claim in t (notes.md:9): finite is met for repeats",
+    "",
+    "theorem u (notes.md:11): complete",
+    "  > U.",
+    "  claim in u (notes.md:12): finite is met for bound, repeats",
+    "",
+    "Taken on trust, by how many theorems depend on it",
+    "  1 theorem: claim in t (notes.md:9): finite is met for repeats",
+    "  1 theorem: claim in u (notes.md:12): finite is met for bound, repeats",
+    "",
+    "2 theorems: 1 complete, 1 conditional, 0 incomplete",
+  ]
+  expect_run("--trust", notes, CommandResult { stdout: joined(report) })
+}
+
+test "all that's taken on trust is ranked, apart from a claim that isn't used" with scenarios {
+  notes = [
+    "# Finite",
+    `@assume{finite: Few states.}`,
+    `@lemma{repeats} R.`,
+    "@proof Count. @qed",
+    `@lemma{bound} B.`,
+    "@proof Count. @qed",
+    "# Results",
+    `@lemma{l} L.`,
+    `@proof By @cite{repeats}, as it @satisfies{finite for repeats by small}. @qed`,
+    `@lemma{m} M.`,
+    `@proof By @cite{l}. This @satisfies{finite} too. @qed`,
+    `@theorem{t} T.`,
+    `@proof By @cite{m}. @qed`,
+    `@theorem{u} U.`,
+    `@proof By @cite{m} and @cite{l}. @qed`,
+    `@known{paxos: Lamport 1998} P.`,
+    `@known{small: Folklore} S.`,
+  ]
+  report = [
+    "theorem t (notes.md:12): complete",
+    "  > T.",
+    "  known small (notes.md:17), through m: Folklore",
+    "  claim in l (notes.md:9), through m: finite is met for repeats (by small)",
+    "",
+    "theorem u (notes.md:14): complete",
+    "  > U.",
+    "  known small (notes.md:17), through l: Folklore",
+    "  claim in l (notes.md:9): finite is met for repeats (by small)",
+    "",
+    "Taken on trust, by how many theorems depend on it",
+    "  2 theorems: known small (notes.md:17): Folklore",
+    "  2 theorems: claim in l (notes.md:9): finite is met for repeats (by small)",
+    "  0 theorems: known paxos (notes.md:16): Lamport 1998",
+    "",
+    "2 theorems: 2 complete, 0 conditional, 0 incomplete",
+  ]
+  expect_run("--trust --check", notes, CommandResult { stdout: joined(report) })
+}
+
+test "evidence gets around a claim, and the table follows the unfinished lemmas" with scenarios {
+  notes = [
+    "# Finite",
+    `@assume{finite: Few states.}`,
+    `@lemma{repeats} R.`,
+    "@proof Count. @qed",
+    `@lemma{bound} B.`,
+    "@proof Count. @qed",
+    "# Results",
+    `@theorem{t} T.`,
+    `@proof Use @cite{repeats}.`,
+    `It @satisfies{finite for repeats by bound}. @gap{the last step} @qed`,
+    `@lemma{l} L.`,
+  ]
+  report = [
+    "theorem t (notes.md:8): incomplete",
+    "  > T.",
+    "  assumes finite: Few states.",
+    "    notes.md:10: t cites bound as evidence",
+    "    notes.md:2: bound is in a section that assumes finite",
+    "  gap in t (notes.md:10): the last step",
+    "  claim in t (notes.md:10): finite is met for repeats (by bound)",
+    "",
+    "Unfinished lemmas, by how many results depend on them",
+    "  theorems  lemmas  unfinished lemma  stated at    why",
+    "         0       0  l                 notes.md:11  no proof",
+    "",
+    "Taken on trust, by how many theorems depend on it",
+    "  1 theorem: claim in t (notes.md:10): finite is met for repeats (by bound)",
+    "",
+    "1 theorem: 0 complete, 0 conditional, 1 incomplete",
+  ]
+  expect_run("--trust", notes, CommandResult { stdout: joined(report) })
+}
+
 // The lines about claims under the results, for a theorem t with this proof.
 fn expect_claims(proof: Str, expected: [Str]) {
   notes = [
@@ -150,4 +263,41 @@ test "each item is a claim, in the order written, even where another covers the 
     "b is met for x, y (by free, heir)",
     "a is met for x, y (by free, heir)",
   ])
+}
+
+// Writes the random notes, and returns the arguments that name them.
+fn write_drafts(seed: u64) -> Text {
+  files = files_of(random_drafts(seed))
+  for file in files { write_file(file.name, file.text) }
+  files.map(file => file.name).join(" ")
+}
+
+test "--trust only adds lines" (seed: u64) with scenarios {
+  options = each("--check", "--lemmas")
+  scenarios.run(tool.main, autostart: false, () => {
+    arguments = "{options} {write_drafts(seed)}"
+    plain = run_command(arguments)
+    run = run_command("--trust {arguments}")
+    expect run.exit_code == plain.exit_code and run.stderr == plain.stderr
+
+    sections = run.stdout.split_text("\n\n").filter(each => not each.starts_with("Taken on trust"))
+    lines = sections.join("\n\n")
+    expect joined(lines.lines().filter(line => not line.starts_with("  claim in "))) == plain.stdout
+  })
+}
+
+test "no assumption vanishes unexplained" (seed: u64) with scenarios {
+  drafts = random_drafts(seed)
+  model = model_of(drafts)
+  scenarios.run(tool.main, autostart: false, () => {
+    run = run_command("--trust {write_drafts(seed)}")
+    for at, id in model.ids.filter(each => drafts[each].is_theorem) {
+      entry = run.stdout.split_text("\n\n").get(at) else panic("each theorem has an entry")
+      for other in model.ids.filter(each => model.needs[id][each]) {
+        for (name, _) in model.assumed[other] {
+          expect entry.contains("  assumes {name}\n") or entry.contains(": {name} is met for r")
+        }
+      }
+    }
+  })
 }
