@@ -2,15 +2,17 @@
 """Runs the built program on notes that are far larger than anyone would write by hand."""
 import os
 import random
+import re
 import subprocess
 import time
 
 
-def report_on(title, parts):
+def report_on(title, parts, *options):
     with open("notes.md", "w") as notes:
         notes.write("\n\n".join(parts))
     began = time.monotonic()
-    run = subprocess.run([os.environ["PROGRAM"], "notes.md"], capture_output=True, check=True)
+    command = [os.environ["PROGRAM"], *options, "notes.md"]
+    run = subprocess.run(command, capture_output=True, check=True)
     print(f"{title}: {time.monotonic() - began:.2f} s, {len(run.stdout):,} bytes of report")
     assert run.stderr == b"", run.stderr[:500]
     return run.stdout.decode().splitlines()
@@ -58,6 +60,29 @@ for number in range(1, 20_001):
 lines = report_on("a book", book)
 assert sum(line.endswith(" 1 gap") for line in lines) == 1000
 assert lines[-1] == "200 theorems: 0 complete, 0 conditional, 200 incomplete"
+
+# The same book, where every tenth lemma also cites a known result, and makes a claim for that.
+borrowed = ["# Literature @assume{b}", *(f"@known{{k{number}: Book}}" for number in range(2000))]
+claims = (f"@cite{{k{number}}} @satisfies{{b for k{number}}} @qed" for number in range(2000))
+trusting = [part.replace("@qed", next(claims)) if re.match(r"@lemma\{l\d+0\}", part) else part
+            for part in book]
+lines = report_on("a book that borrows", trusting + borrowed, "--trust")
+rows = lines[lines.index("Taken on trust, by how many theorems depend on it") + 1:-2]
+assert len(rows) == 4000 and "  assumes b" not in lines
+listed = sum(line.startswith(("  known ", "  claim in ")) for line in lines)
+assert sum(int(row.split()[0]) for row in rows) == listed
+
+knowns = ["# Base @assume{a}", *(f"@known{{l{number}: Book}}" for number in range(size))]
+proof = cite(*range(size)) + " @satisfies{a}"
+lines = report_on("many known results", [theorem(0, proof), *knowns], "--trust")
+assert sum(line.startswith("  known ") for line in lines) == size
+assert lines[-3].endswith(" a is met for " + ", ".join(f"l{number}" for number in range(size)))
+
+# Each claim looks through all of its proof's citations, so there are fewer of these.
+proof = " ".join(f"{cite(number)} @satisfies{{a for l{number}}}" for number in range(10_000))
+lines = report_on("many claims", [theorem(0, proof), *knowns], "--trust")
+assert sum(line.startswith("  claim in ") for line in lines) == 10_000
+assert lines[-1] == "1 theorem: 1 complete, 0 conditional, 0 incomplete"
 
 lines = report_on("one paragraph", [" ".join([lemma(0, "Clear."), *steps, top]).replace("\n", " ")])
 assert lines[-1] == "1 theorem: 1 complete, 0 conditional, 0 incomplete"
