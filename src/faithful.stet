@@ -52,13 +52,15 @@ pub proof fn sound_results_are_proved(theory: Theory, marks: [Placed], id: Size)
 }
 
 // The results and assumptions are those that are marked, no two share a name, and each proof is of
-// one of the results.
+// a theorem or a lemma.
 pub spec fn has_names(theory: Theory, marks: [Placed]) -> Bool {
   (every fact: Fact {
     if says(marks, fact) {
       match fact {
         :states(_, _, _, _) => any stated in theory.results { fact == statement_of(stated) }
-        :proves(subject) => any stated in theory.results { stated.name == subject }
+        :proves(subject) => any stated in theory.results {
+          stated.name == subject and stated.kind is not :known(_)
+        }
         :assumes(_, assumed) => any each in theory.assumptions { each.name == assumed.name }
         else => true
       }

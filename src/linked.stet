@@ -8,7 +8,7 @@ pub spec fn is_linked(outline: Outline, names: Names, linked: Linked) -> Bool {
     })
     and lists_citations(names, outline.proofs, linked.citations)
     and lists_claims(names, outline.proofs, linked.claims)
-    and are_placed(names, outline.proofs)
+    and are_placed(outline, names, outline.proofs)
 }
 
 // The result has all that its statement and these proofs give it, and nothing else. Only a finished
@@ -69,9 +69,12 @@ pub spec fn lists_claims(names: Names, proofs: [Proof], claims: [Claim]) -> Bool
   }
 }
 
-pub spec fn are_placed(names: Names, proofs: [Proof]) -> Bool {
+pub spec fn are_placed(outline: Outline, names: Names, proofs: [Proof]) -> Bool {
   every proof in proofs {
-    proof.subject is some(subject) and names.meaning_of(subject) is some(:result(_))
+    proof.subject is some(subject)
+      and names.meaning_of(subject) is some(:result(id))
+      and id < outline.statements.size
+      and outline.statements[id].kind is not :known(_)
   }
 }
 

@@ -27,7 +27,7 @@ pub fn link(outline: Outline, names: Names, edit problems: Problems) -> Linked {
       })
         and lists_citations(names, outline.proofs[..at], citations)
         and lists_claims(names, outline.proofs[..at], claims)
-        and are_placed(names, outline.proofs[..at])
+        and are_placed(outline, names, outline.proofs[..at])
         and every id in 0..results.size {
           proof_places.has(id) == is_proved(names, outline.proofs[..at], id)
         }

@@ -79,9 +79,14 @@ fn Report.finding_lines(self, finding: Finding) -> List<Text> {
     "{word_for(stated.kind)} {stated.name} ({@locate(stated.place)}): {finding.label.name}",
   ]
   if not stated.statement.is_empty() { lines.push("  > {stated.statement}") }
+  prove bytes_of(lines) == @opening(finding)
   for inherited in finding.assumptions { lines.append(@assumption_lines(finding.id, inherited)) }
   for obstacle in finding.obstacles { lines.append(@obstacle_lines(obstacle)) }
-  for reliance in finding.reliances { lines.push(@reliance_line(reliance)) }
+  prove bytes_of(lines)
+    == @opening(finding)
+      + finding.assumptions.flat_map(each => @lines_for_assumption(finding.id, each))
+      + finding.obstacles.flat_map(each => @lines_for_obstacle(each))
+  lines.append(@reliance_lines(finding.reliances))
   lines
 }
 
@@ -132,8 +137,10 @@ fn Report.obstacle_lines(self, obstacle: Obstacle) -> List<Text> {
   }
 }
 
-fn Report.reliance_line(self, reliance: Reliance) -> Text {
-  "  {@trusted_text(@findings.trusted[reliance.at], reliance.through)}"
+fn Report.reliance_lines(self, reliances: [Reliance]) -> List<Text> {
+  claim bytes_of(result) == reliances.map(each => @line_for_reliance(each))
+
+  reliances.map(each => "  {@trusted_text(@findings.trusted[each.at], each.through)}")
 }
 
 fn Report.trusted_text(self, trusted: Trusted, through: Size?) -> Text {
