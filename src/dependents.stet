@@ -68,6 +68,7 @@ pub fn find_routes(
   }
 
   claim is_linked(theory, direction, result) and are_reached(theory, sources, direction, result)
+  claim is_ordered(direction, result)
   claim every id, step in result {
     if step is some(citation) {
       is_followed(citation) and not sources.has(id)
@@ -95,7 +96,7 @@ pub fn find_routes(
 
   while next < queue.size {
     invariant 0 <= next <= queue.size and is_linked(theory, direction, routes)
-    invariant are_reached(theory, sources, direction, routes)
+    invariant are_reached(theory, sources, direction, routes) and is_ordered(direction, routes)
     invariant every id in queue { routes.has(id) }
     invariant every id, _ in routes { queue.has(id) }
     invariant every id in queue[..next] {
@@ -109,7 +110,7 @@ pub fn find_routes(
       invariant next < queue.size
         and queue[next] == current
         and is_linked(theory, direction, routes)
-      invariant are_reached(theory, sources, direction, routes)
+      invariant are_reached(theory, sources, direction, routes) and is_ordered(direction, routes)
       invariant every id in queue { routes.has(id) }
       invariant every id, _ in routes { queue.has(id) }
       invariant every id in queue[..next] {
@@ -145,6 +146,13 @@ pub spec fn is_linked(theory: Theory, direction: Direction, routes: Routes) -> B
           and direction.end(citation) == id
           and routes.has(direction.start(citation))
       }
+  }
+}
+
+// Each step is from a result that was found earlier, so no route goes round in a circle.
+pub spec fn is_ordered(direction: Direction, routes: Routes) -> Bool {
+  every at, id in routes.keys() {
+    if routes.get(id) is some(some(citation)) { routes.keys()[..at].has(direction.start(citation)) }
   }
 }
 

@@ -3,8 +3,11 @@ import ./circles { Circle, find_circles, lists_circles }
 import ./inheritance { Inherited, explains, find_inherited }
 import ./ranking { Ranked, is_kind, is_ranking }
 import ./soundness { sound_just_when_unflawed }
-import ./theory { Citation, Premise, Theory }
-import ./trust { Reliance, Tally, Trusted, list_trusted, trace_trust }
+import ./theory { Chain, Premise, Theory }
+import ./trust {
+  Reliance, Tally, Trusted, list_trusted, lists_reliances, lists_trusted, ranks_trusted,
+  trace_trust,
+}
 import ./unfinished { Obstacle, lists_flaws, survey }
 
 pub type Label = complete | conditional | incomplete
@@ -23,12 +26,13 @@ pub data Findings {
   ranking: List<Ranked>,
   trusted: List<Trusted>,
   trust_ranking: List<Tally>,
+  shows_trust: Bool,
 }
 
 // There's a finding for every theorem, and with `includes_lemmas` for every lemma too. Without
-// `shows_trust`, no claim is listed, and nothing that's taken on trust is ranked.
+// `shows_trust`, no claim is listed.
 pub fn trace_theory(theory: Theory, includes_lemmas: Bool, shows_trust: Bool = false) -> Findings {
-  claim are_findings(theory, result)
+  claim are_findings(theory, result) and result.shows_trust == shows_trust
   claim result.results.map(each => Int(each.id))
     == range_list(0, theory.results.size).filter(id => {
       (includes_lemmas and is_kind(theory, id, :lemma)) or is_kind(theory, id, :theorem)
@@ -53,8 +57,14 @@ pub fn trace_theory(theory: Theory, includes_lemmas: Bool, shows_trust: Bool = f
     results.push(Finding { id, label, assumptions, obstacles, reliances })
   }
 
-  trust_ranking: List<Tally> = if shows_trust { trust.ranking } else { [] }
-  Findings { results, circles, ranking: flaws.ranking, trusted, trust_ranking }
+  Findings {
+    results,
+    circles,
+    ranking: flaws.ranking,
+    trusted,
+    trust_ranking: trust.ranking,
+    shows_trust,
+  }
 }
 
 table label_for(is_sound: Bool, has_assumptions: Bool) -> Label {
@@ -74,9 +84,12 @@ pub spec fn are_findings(theory: Theory, findings: Findings) -> Bool {
         and is_honest(theory, each)
         and is_fair(theory, each)
         and lists_flaws(theory, findings.circles, each.id, each.obstacles)
+        and lists_reliances(theory, findings.trusted, each.id, each.reliances)
     })
     and lists_circles(theory, findings.circles)
     and is_ranking(theory, findings.ranking)
+    and lists_trusted(theory, findings.trusted, findings.shows_trust)
+    and ranks_trusted(theory, findings.trusted, findings.trust_ranking)
 }
 
 pub spec fn is_honest(theory: Theory, finding: Finding) -> Bool {
@@ -87,8 +100,8 @@ pub spec fn is_honest(theory: Theory, finding: Finding) -> Bool {
       explains(theory, finding.id, each.premise, each.chain)
     })
     // Each assumption that has a chain is listed, and then the result isn't complete.
-    and every premise: Premise, chain: List<Citation> {
-      if explains(theory, finding.id, premise, chain) {
+    and every premise: Premise, chain: Chain {
+      if explains(theory, finding.id, premise, chain.links) {
         finding.label != :complete
           and any each in finding.assumptions { each.premise.assumption == premise.assumption }
       }

@@ -1,6 +1,6 @@
 // Carries assumptions along citations.
-import ./dependents { Routes, find_routes, is_linked }
-import ./theory { Citation, Premise, Theory, end_of }
+import ./dependents { Routes, find_routes, is_linked, is_ordered }
+import ./theory { Chain, Citation, Premise, Theory, end_of }
 
 // An assumption that a result rests on. The chain leads from that result to the one that has the
 // premise, and is empty if they're the same.
@@ -15,6 +15,15 @@ pub spec fn explains(theory: Theory, start: Int, premise: Premise, chain: [Citat
     and every link in chain { not theory.stops(link, premise.assumption) }
 }
 
+// The result makes the assumption or inherits it.
+pub spec fn has_assumption(theory: Theory, id: Int, assumption: Int) -> Bool {
+  opaque
+
+  any premise: Premise, chain: Chain {
+    premise.assumption == assumption and explains(theory, id, premise, chain.links)
+  }
+}
+
 // Lists the assumptions that each result rests on, each with a shortest chain. Chains can be long,
 // so a result that isn't wanted gets an empty list.
 pub fn find_inherited(theory: Theory, is_wanted: [Bool]) -> List<List<Inherited>> {
@@ -25,8 +34,8 @@ pub fn find_inherited(theory: Theory, is_wanted: [Bool]) -> List<List<Inherited>
   }
 
   claim every id in 0..result.size {
-    every premise: Premise, chain: List<Citation> {
-      if is_wanted[id] and explains(theory, id, premise, chain) {
+    every premise: Premise, chain: Chain {
+      if is_wanted[id] and explains(theory, id, premise, chain.links) {
         any each in result[id] { each.premise.assumption == premise.assumption }
       }
     }
@@ -35,10 +44,10 @@ pub fn find_inherited(theory: Theory, is_wanted: [Bool]) -> List<List<Inherited>
   var lists = List.filled(theory.results.size, List<Inherited>())
   for assumption in 0..theory.assumptions.size {
     invariant every id in 0..lists.size {
-      every premise: Premise, chain: List<Citation> {
+      every premise: Premise, chain: Chain {
         if is_wanted[id]
             and premise.assumption < assumption
-            and explains(theory, id, premise, chain) {
+            and explains(theory, id, premise, chain.links) {
           any each in lists[id] { each.premise.assumption == premise.assumption }
         }
       }
@@ -64,10 +73,10 @@ fn pass_on(theory: Theory, assumption: Size, is_wanted: [Bool], edit lists: [Lis
   }
 
   claim every id in 0..lists.size {
-    every premise: Premise, chain: List<Citation> {
+    every premise: Premise, chain: Chain {
       if is_wanted[id]
           and premise.assumption == assumption
-          and explains(theory, id, premise, chain) {
+          and explains(theory, id, premise, chain.links) {
         any each in lists[id] { each.premise.assumption == assumption }
       }
     }
@@ -90,9 +99,13 @@ fn pass_on(theory: Theory, assumption: Size, is_wanted: [Bool], edit lists: [Lis
 // Finds the results that rest on an assumption.
 pub fn find_heirs(theory: Theory, assumption: Size) -> Routes {
   claim leads_to_premises(theory, assumption, result)
-  claim every id: Size, premise: Premise, chain: List<Citation> {
-    if premise.assumption == assumption and explains(theory, id, premise, chain) { result.has(id) }
+  claim every id: Size, premise: Premise, chain: Chain {
+    if premise.assumption == assumption and explains(theory, id, premise, chain.links) {
+      result.has(id)
+    }
   }
+
+  claim every id: Size { result.has(id) == has_assumption(theory, id, assumption) }
 
   var sources = List<Size>()
   for id, stated in theory.results {
@@ -105,10 +118,16 @@ pub fn find_heirs(theory: Theory, assumption: Size) -> Routes {
   }
 
   routes = find_routes(theory, sources, :backward, each => theory.carries(each, assumption))
-  prove every id: Size, premise: Premise, chain: List<Citation> {
-    if premise.assumption == assumption and explains(theory, id, premise, chain) { routes.has(id) }
+  prove every id: Size, premise: Premise, chain: Chain {
+    if premise.assumption == assumption and explains(theory, id, premise, chain.links) {
+      routes.has(id)
+    }
   } by {
-    reaches_start(theory, routes, id, premise, chain, chain.size)
+    reaches_start(theory, routes, id, premise, chain.links, chain.links.size)
+  }
+
+  prove every id in routes.keys() { has_assumption(theory, id, assumption) } by {
+    heir_has_assumption(theory, assumption, routes, routes.size)
   }
 
   routes
@@ -171,5 +190,49 @@ proof fn reaches_start(
 
   if count > 0 {
     reaches_start(theory, routes, start, premise, chain, count - 1)
+  }
+}
+
+pub proof fn inherits(theory: Theory, citation: Citation, assumption: Int) {
+  require theory.citations.has(citation)
+  claim if has_assumption(theory, citation.to, assumption)
+      and not theory.stops(citation, assumption) {
+    has_assumption(theory, citation.from, assumption)
+  }
+
+  prove every premise: Premise, chain: Chain {
+    if premise.assumption == assumption
+        and explains(theory, citation.to, premise, chain.links)
+        and not theory.stops(citation, assumption) {
+      has_assumption(theory, citation.from, assumption)
+    }
+  } by {
+    chain_has_assumption(theory, citation.from, premise, Chain { links: [citation] + chain.links })
+  }
+}
+
+proof fn chain_has_assumption(theory: Theory, id: Int, premise: Premise, chain: Chain) {
+  require explains(theory, id, premise, chain.links)
+  claim has_assumption(theory, id, premise.assumption)
+}
+
+// Goes through the first `count` heirs, in the order that they were found.
+proof fn heir_has_assumption(theory: Theory, assumption: Size, routes: Routes, count: Int) {
+  require leads_to_premises(theory, assumption, routes), is_ordered(:backward, routes)
+  require 0 <= count <= routes.size
+  claim every id in routes.keys()[..count] { has_assumption(theory, id, assumption) }
+
+  if count > 0 {
+    heir_has_assumption(theory, assumption, routes, count - 1)
+    heir = routes.keys()[count - 1]
+    if routes[heir] is some(citation) {
+      inherits(theory, citation, assumption)
+    } else {
+      prove every premise in theory.results[heir].premises {
+        has_assumption(theory, heir, premise.assumption)
+      } by {
+        chain_has_assumption(theory, heir, premise, Chain { links: [] })
+      }
+    }
   }
 }

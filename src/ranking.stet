@@ -128,12 +128,12 @@ proof fn counts_dependents(theory: Theory, lemma: Size, found: [Size]) {
   )
 }
 
-spec fn is_among(found: [Size], id: Int) -> Bool {
+pub spec fn is_among(found: [Size], id: Int) -> Bool {
   any each in found { each == id }
 }
 
 // Counting some of the results that were found is counting the results that are among them.
-proof fn counts_agree(found: [Size], count: Int, test: fn(Int) -> Bool) {
+pub proof fn counts_agree(found: [Size], count: Int, test: fn(Int) -> Bool) {
   require count >= 0, found.all_distinct(id => id), every id in found { id < count }
   claim found.count(id => test(id))
     == range_list(0, count).count(id => is_among(found, id) and test(id))

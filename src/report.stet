@@ -225,7 +225,7 @@ fn Report.why_unfinished(self, ranked: Ranked) -> Text {
 }
 
 fn Report.trust_lines(self) -> List<Text> {
-  if @findings.trust_ranking.is_empty() { return [] }
+  if not @findings.shows_trust or @findings.trust_ranking.is_empty() { return [] }
   var lines: List<Text> = ["Taken on trust, by how many theorems depend on it"]
   for tally in @findings.trust_ranking {
     count = tally.theorem_count.with_noun("theorem", "theorems")

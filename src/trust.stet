@@ -1,6 +1,9 @@
 // Works out what each result takes on trust.
+part trusted
+
 import ./dependents { Routes, find_dependents }
-import ./inheritance { find_heirs }
+import ./inheritance { find_heirs, has_assumption }
+import ./ranking { counts_agree, is_among, is_kind }
 import ./theory { Claim, Theory }
 
 // A known result, or a claim that's used, by its position in the theory. `covered` has the results
@@ -29,6 +32,8 @@ pub data Trust {
 
 // Lists the known results and then the used claims, each in the order of the notes.
 pub fn list_trusted(theory: Theory, includes_claims: Bool) -> List<Trusted> {
+  claim lists_trusted(theory, result, includes_claims)
+
   var trusted = List<Trusted>()
   for id, stated in theory.results {
     if stated.kind is :known(_) { trusted.push(:known(id)) }
@@ -44,10 +49,23 @@ pub fn list_trusted(theory: Theory, includes_claims: Bool) -> List<Trusted> {
 
 // Returns one list for each claim.
 fn list_covered(theory: Theory) -> List<List<Size>> {
+  claim result.size == theory.claims.size
+  claim every at, made in theory.claims { lists_covered(theory, made, result[at]) }
+
   var lists = List.filled(theory.claims.size, List<Size>())
   for assumption in 0..theory.assumptions.size {
+    invariant lists.size == theory.claims.size and every at, made in theory.claims {
+      if made.assumption < assumption { lists_covered(theory, made, lists[at]) }
+    }
+
     heirs = find_heirs(theory, assumption)
     for at, made in theory.claims {
+      invariant lists.size == theory.claims.size and every other, each in theory.claims {
+        if each.assumption < assumption or (each.assumption == assumption and other < at) {
+          lists_covered(theory, each, lists[other])
+        }
+      }
+
       if made.assumption == assumption { lists[at] = find_covered(theory, made, heirs) }
     }
   }
@@ -57,8 +75,17 @@ fn list_covered(theory: Theory) -> List<List<Size>> {
 
 // The heirs whose citations a claim covers, in the order that they're first cited.
 fn find_covered(theory: Theory, made: Claim, heirs: Routes) -> List<Size> {
+  proved require every id: Size { heirs.has(id) == has_assumption(theory, id, made.assumption) }
+  claim lists_covered(theory, made, result)
+
   var covered = Set<Size>()
-  for citation in theory.outgoing[made.from] {
+  for at, citation in theory.outgoing[made.from] {
+    invariant every id: Size {
+      covered.has(id)
+        == (heirs.has(id)
+          and any each in theory.outgoing[made.from][..at] { each.to == id and made.covers(each) })
+    }
+
     if made.covers(citation) and heirs.has(citation.to) { covered.add(citation.to) }
   }
 
@@ -67,12 +94,30 @@ fn find_covered(theory: Theory, made: Claim, heirs: Routes) -> List<Size> {
 
 pub fn trace_trust(theory: Theory, trusted: [Trusted], is_wanted: [Bool]) -> Trust {
   require is_wanted.size == theory.results.size
+  claim result.reliances.size == theory.results.size
+  claim every id, list in result.reliances {
+    if is_wanted[id] { lists_reliances(theory, trusted, id, list) }
+  }
+
+  claim ranks_trusted(theory, trusted, result.ranking)
 
   var reliances = List.filled(theory.results.size, List<Reliance>()), tallies = List<Tally>()
   for at, each in trusted {
-    routes = find_dependents(theory, [each.owner(theory)])
+    invariant reliances.size == theory.results.size and every id, list in reliances {
+      if is_wanted[id] { lists_reliances(theory, trusted[..at], id, list) }
+    }
+
+    invariant tallies.size == at and every done, tally in tallies {
+      tally.at == done
+        and tally.theorem_count == theorems_on(theory, owner_of(theory, trusted[done]))
+    }
+
+    owner = each.owner(theory)
+    routes = find_dependents(theory, [owner])
     add_reliances(at, routes, is_wanted, edit reliances)
     theorem_count = routes.count((id, _) => theory.results[id].kind == :theorem)
+    prove theorem_count == routes.keys().count(id => is_kind(theory, id, :theorem))
+    proof counts_theorems(theory, owner, routes.keys())
     tallies.push(Tally { at, theorem_count })
   }
 
@@ -81,8 +126,25 @@ pub fn trace_trust(theory: Theory, trusted: [Trusted], is_wanted: [Bool]) -> Tru
 
 fn add_reliances(at: Size, routes: Routes, is_wanted: [Bool], edit lists: [List<Reliance>]) {
   require is_wanted.size == lists.size
+  claim every id, list in lists {
+    list
+      == if is_wanted[id] and routes.get(id) is some(step) {
+        (old lists)[id] + [Reliance { at, through: step?.to }]
+      } else {
+        (old lists)[id]
+      }
+  }
 
   for heir, route in routes {
+    invariant every id, list in lists {
+      list
+        == if is_wanted[id] and not _rest.has(id) and routes.get(id) is some(step) {
+          (old lists)[id] + [Reliance { at, through: step?.to }]
+        } else {
+          (old lists)[id]
+        }
+    }
+
     if is_wanted[heir] { lists[heir].push(Reliance { at, through: route?.to }) }
   }
 }
