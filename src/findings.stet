@@ -1,12 +1,13 @@
 // Labels each result, and gathers all that the report says.
+import ./chains { citations_extend, leads_to_itself, passes_along }
 import ./circles { Circle, find_circles, lists_circles }
-import ./inheritance { Inherited, explains, find_inherited }
+import ./inheritance { Inherited, explains, find_inherited, has_assumption, inherits }
 import ./ranking { Ranked, is_kind, is_ranking }
 import ./soundness { sound_just_when_unflawed }
 import ./theory { Chain, Premise, Theory }
 import ./trust {
-  Reliance, Tally, Trusted, list_trusted, lists_reliances, lists_trusted, ranks_trusted,
-  trace_trust,
+  Reliance, Tally, Trusted, list_trusted, lists_claim, lists_reliances, lists_trusted,
+  ranks_trusted, stop_is_listed, trace_trust,
 }
 import ./unfinished { Obstacle, lists_flaws, survey }
 
@@ -114,5 +115,40 @@ pub spec fn is_fair(theory: Theory, finding: Finding) -> Bool {
     :complete => finding.assumptions.is_empty() and finding.obstacles.is_empty()
     :conditional => not finding.assumptions.is_empty() and finding.obstacles.is_empty()
     :incomplete => not theory.is_sound(finding.id) and not finding.obstacles.is_empty()
+  }
+}
+
+// With --trust, no assumption of anything that a result depends on vanishes unexplained.
+pub proof fn no_assumption_vanishes(
+  theory: Theory,
+  findings: Findings,
+  finding: Finding,
+  other: Int,
+  assumption: Size,
+) {
+  require are_findings(theory, findings), findings.shows_trust, findings.results.has(finding)
+  require theory.leads_to(finding.id, other), has_assumption(theory, other, assumption)
+  claim (any each in finding.assumptions { each.premise.assumption == assumption })
+    or lists_claim(theory, findings.trusted, finding.reliances, assumption)
+
+  // If no claim is listed, then lacking the assumption is passed down every citation.
+  if not lists_claim(theory, findings.trusted, finding.reliances, assumption) {
+    prove every citation in theory.citations {
+      if theory.leads_to(finding.id, citation.from)
+          and has_assumption(theory, citation.to, assumption) {
+        has_assumption(theory, citation.from, assumption)
+      }
+    } by {
+      stop_is_listed(theory, findings.trusted, finding.id, finding.reliances, citation, assumption)
+      inherits(theory, citation, assumption)
+    }
+
+    leads_to_itself(theory, finding.id)
+    citations_extend(theory, finding.id)
+    passes_along(theory, finding.id, other, each => {
+      theory.leads_to(finding.id, each) and not has_assumption(theory, each, assumption)
+    })
+
+    prove has_assumption(theory, finding.id, assumption)
   }
 }

@@ -4,7 +4,7 @@ part trusted
 import ./dependents { Routes, find_dependents }
 import ./inheritance { find_heirs, has_assumption }
 import ./ranking { counts_agree, is_among, is_kind }
-import ./theory { Claim, Theory }
+import ./theory { Citation, Claim, Theory }
 
 // A known result, or a claim that's used, by its position in the theory. `covered` has the results
 // that have the assumption, among those whose citations the claim covers.

@@ -128,3 +128,38 @@ proof fn counts_theorems(theory: Theory, owner: Size, found: [Size]) {
     id => is_kind(theory, id, :theorem) and theory.leads_to(id, owner),
   )
 }
+
+// One of the reliances is a claim that the assumption is met.
+pub spec fn lists_claim(
+  theory: Theory,
+  trusted: [Trusted],
+  reliances: [Reliance],
+  assumption: Size,
+) -> Bool {
+  any each in reliances {
+    trusted.get(each.at) is some(:used(at, _)) and theory.claims.get(at)?.assumption == assumption
+  }
+}
+
+// Wherever a claim stops an assumption on its way to a result, that result lists it.
+pub proof fn stop_is_listed(
+  theory: Theory,
+  trusted: [Trusted],
+  id: Size,
+  reliances: [Reliance],
+  citation: Citation,
+  assumption: Size,
+) {
+  require lists_trusted(theory, trusted, true), lists_reliances(theory, trusted, id, reliances)
+  require theory.citations.has(citation), theory.leads_to(id, citation.from)
+  require has_assumption(theory, citation.to, assumption)
+  claim if theory.stops(citation, assumption) {
+    lists_claim(theory, trusted, reliances, assumption)
+  }
+
+  prove every made in theory.claims {
+    if made.assumption == assumption and made.covers(citation) {
+      is_covered(theory, made, citation.to)
+    }
+  }
+}
