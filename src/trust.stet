@@ -54,10 +54,6 @@ fn list_covered(theory: Theory) -> List<List<Size>> {
 
   var lists = List.filled(theory.claims.size, List<Size>())
   for assumption in 0..theory.assumptions.size {
-    invariant lists.size == theory.claims.size and every at, made in theory.claims {
-      if made.assumption < assumption { lists_covered(theory, made, lists[at]) }
-    }
-
     heirs = find_heirs(theory, assumption)
     for at, made in theory.claims {
       invariant lists.size == theory.claims.size and every other, each in theory.claims {

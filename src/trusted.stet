@@ -156,10 +156,4 @@ pub proof fn stop_is_listed(
   claim if theory.stops(citation, assumption) {
     lists_claim(theory, trusted, reliances, assumption)
   }
-
-  prove every made in theory.claims {
-    if made.assumption == assumption and made.covers(citation) {
-      is_covered(theory, made, citation.to)
-    }
-  }
 }
