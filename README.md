@@ -1,14 +1,15 @@
 # assumes
 
 Follows marked statements and citations through mathematical notes. It prints each theorem with
-the assumptions, gaps and circular arguments that it rests on, and ranks the unfinished lemmas by
-how much depends on them. It doesn't check the mathematics.
+the assumptions, gaps, circular arguments and known results that it rests on, and ranks the
+unfinished lemmas by how much depends on them. It doesn't check the mathematics.
 
     stet build
     tmp/main examples/consensus.md
 
 It reads any number of files as one set of notes, or standard input if there are none.
-`--lemmas` shows every lemma as well, and `--check` exits with 1 if a theorem is incomplete.
+`--lemmas` shows every lemma as well, `--trust` shows the claims that each result rests on, and
+`--check` exits with 1 if a theorem is incomplete.
 Unreadable files, errors in the marks and `--check` on notes that state no theorem give no report,
 and exit with 2. Lost output exits with 3, and a closed pipe ends it quietly with 141.
 
@@ -50,12 +51,14 @@ Notes are plain text or Markdown. With this in notes.md:
     2 theorems: 1 complete, 0 conditional, 1 incomplete
 
 A result is **incomplete** if it rests on a gap or a circular argument, **conditional** if it rests
-only on assumptions, and **complete** if it rests on neither.
+on an assumption but on neither of those, and otherwise **complete**. By itself, a known result or a
+claim lowers no label.
 
 ## The marks
 | Mark | Meaning |
 |-|-|
 | `@theorem{name}`, `@lemma{name}` | States a result. The rest of the paragraph, up to a proof, an `@assume` or another statement, is its wording. |
+| `@known{name: source}` | States a result from the literature. It's used like a lemma, but has no gap and no entry of its own, and a proof of it is an error. |
 | `@proof` … `@qed` | Proves the last result that was stated. `@proof{name}` proves one from anywhere in the notes. |
 | `@cite{a, b}` | In a proof, depends on those results. Anywhere else, even in a statement, it's commentary. |
 | `@see{a, b}` | Is commentary, even in a proof. |
@@ -63,10 +66,30 @@ only on assumptions, and **complete** if it rests on neither.
 | `@assume{name: wording}` | Holds for every result that's stated or proved in this section or its subsections. `@assume{name}` makes the same assumption in another section. |
 | `@satisfies{a, b}` | In a proof, claims that the assumptions are met, so that they aren't inherited from what it cites. |
 | `@satisfies{a by lemma}` | The same, with a result as evidence. All that the evidence assumes is inherited, so this catches a lemma that assumes what it's cited to show. |
+| `@satisfies{a for l, b for m by lemma}` | Each claim covers only this proof's citations of one result, which a `@cite` in the proof has to name. Either every claim in a mark has `for`, or none does. |
 
 Markdown headings make the sections. Marks count everywhere outside comments, even in code, and
 any other `@word` is an error, apart from a mail address. Write `@@` for an @ that starts no mark.
 TeX's `\cite` is no citation. NOTES.md has the finer rules.
+
+## What's taken on trust
+Each result lists the known results that it depends on, after its gaps and circles. With `--trust`
+it then lists each claim that's used, in its own proof or in that of anything it depends on. A claim
+is used if it covers a `@cite` of a result that has the assumption.
+
+    theorem t (notes.md:12): complete
+      known small (notes.md:17), through m: Folklore
+      claim in l (notes.md:9), through m: finite is met for repeats (by small)
+
+`--trust` also puts a table of every known result and used claim before the summary:
+
+    Taken on trust, by how many theorems depend on it
+      1 theorem: known small (notes.md:17): Folklore
+      1 theorem: claim in l (notes.md:9): finite is met for repeats (by small)
+      0 theorems: known paxos (notes.md:16): Lamport 1998
+
+Like a gap, each of these takes a search through all that depends on it. So a chain of 20,000 lemmas
+that has one in every proof takes some seconds.
 
 ## Slips of the pen
 Where a writer's meaning would be a guess, a simple rule applies. Each has its limit.
@@ -104,7 +127,7 @@ above holds `@qed`, or if the line already gets an error. The limit: it's only a
 - A comment reads as a space, and never ends a paragraph. Nothing in it is a mark, a heading,
   wording or an argument. So a result whose only proof is commented out, or holds nothing but
   comments, is incomplete. Line numbers stay those of the file.
-- A comment that holds any of the nine marks, well formed or not, gets one warning, at the line
+- A comment that holds any of the ten marks, well formed or not, gets one warning, at the line
   where it opens. Other comments get none.
 - A comment that's never closed is an error at the line where it opens, with exit code 2.
 
@@ -116,11 +139,12 @@ with a space for each comment and nothing from inside it, however many lines it 
 prose from code, joining lines into paragraphs, and finding the headings and their levels are only
 tested. So where a section begins and ends isn't proved.
 
-**Marks** (src/marks.stet). In a paragraph, each of the nine words after a single @ is proved to
+**Marks** (src/marks.stet). In a paragraph, each of the ten words after a single @ is proved to
 give a mark of that kind, or else there's an error. No mark is found where its word isn't written.
-These are only tested: that `@@` starts no mark, reading names and wording, seeing that a proof is
-empty, line numbers, errors for misspelled marks, finding the slips of the pen (src/slips.stet), and
-gathering the marks and slips of all the paragraphs and files.
+These are only tested: that `@@` starts no mark, reading names, wording, sources and the
+parts of a `@satisfies`, seeing that a proof is empty, line numbers, errors for misspelled marks,
+finding the slips of the pen (src/slips.stet), and gathering the marks and slips of all the
+paragraphs and files.
 
 **From marks to results** (src/facts.stet, src/faithful.stet). Unless there's an error:
 - Every mark is in a place where it counts, every proof ends, and no two things share a name.
@@ -128,42 +152,54 @@ gathering the marks and slips of all the paragraphs and files.
   outside a proof, adds nothing.
 - It has a gap for each `@gap`, for each TODO, TBD or FIXME that was found in its proof, for each
   name that it cites and that's stated nowhere, and for a proof that's missing or was seen to be
-  empty. It has no others.
+  empty. It has no others. A known result has no proof, and gets no gap for that.
 - It makes just the assumptions of the sections around its statement and its proof, and those that
-  it cites. It stops just those that its own `@satisfies` marks name.
+  it cites. It makes just the claims of its own `@satisfies` marks, each for the result that it
+  names, if any. A claim for something that isn't a result is left out.
 
 That well-formed notes get no error is only tested, and so are the errors for a second proof or a
-second wording, those for a proof of the wrong result or a lost citation (src/doubts.stet), the
-warnings, and that an assumption keeps its wording.
+second wording, those for a proof of the wrong result, a lost citation or a misused `for`
+(src/doubts.stet), the warnings, and that an assumption keeps its wording.
 
 **Findings** (src/findings.stet).
 - Every theorem gets a label. It's incomplete exactly when it depends on a gap or a circular
-  argument. Otherwise it's conditional if an assumption reaches it, and complete if none does.
+  argument. Otherwise it's conditional if an assumption reaches it, and complete if none does. That
+  holds with or without `--trust`.
 - Each assumption that's listed comes with a chain of real citations, which leads to a result that
-  makes it, and along which no proof stops it with `@satisfies`. Every assumption that has such a
-  chain is listed.
+  makes it, and along which no claim stops it. Every assumption that has such a chain is listed.
 - Each result with gaps, and each circular argument, that a result depends on is listed under it
-  once, and nothing else is. So an incomplete result always has one. The result that it's said to
+  once, and no other is. So an incomplete result always has one. The result that it's said to
   come through is really cited, and really leads there.
 - A circular argument is just a set of results that all depend on each other, and each result that
   depends on itself is in exactly one.
 - The ranking has each unfinished lemma once, in the right order, with the exact numbers of other
   theorems and lemmas that depend on it.
+- A result lists exactly the known results that it depends on, once each and in order. With
+  `--trust` it then lists, once each, exactly the used claims of its own proof and of all that it
+  depends on. Each has just the results that it covers and that have the assumption, once each. What
+  they're said to come through is really cited, and really leads there (src/trusted.stet).
+- With `--trust`, each assumption of anything that a result depends on is listed under that result,
+  as assumed or in a claim.
+- The table of what's taken on trust has each known result and used claim once, with the exact
+  number of theorems that depend on it. Higher numbers come first, and then known results.
 
-These are only tested: that chains and routes are the shortest, the order of what's listed under a
-result, that no assumption is listed twice, and the chain that's shown for a circle.
+These are only tested: that chains and routes are the shortest, the order of a result's assumptions,
+gaps and circles, that results and claims are kept in the order of the notes, the order of the
+results that a claim covers, that no assumption is listed twice, and the chain that's shown for a
+circle.
 
 **Output** (src/layout.stet, src/main.stet).
 - The report is proved to begin with each finding's lines, exactly and in order: its label, its
-  statement, each assumption with every link of its chain, and each gap and circular argument.
-  Only control characters are changed on the way.
+  statement, each assumption with every link of its chain, and each gap, circular argument, known
+  result and claim. Only control characters are changed on the way.
 - Once a report is out, the exit code is 1 if `--check` was given and a theorem depends on a gap or
   a circular argument, and otherwise 0. Notes that have an error get no report, and nor does
   `--check` on notes with no theorem. A run on notes that ends without a whole report exits with 2
   or more.
 
-The text after the findings is only tested: the list of circles, the ranking's table and the
-summary. So are reading the files and the options, which of 2 and 3 is the code, and the messages.
+The text after the findings is only tested: the list of circles, the two tables and the summary.
+So are reading the files and the options, that `--trust` does no more than add lines, which of 2 and
+3 is the code, and the messages.
 
 No proof says that the program finishes, or never panics. A panic exits with 101, so it can't pass
 for a verdict.
@@ -174,5 +210,5 @@ check every printed line and the exit code against a slow model and against the 
 moves no line number, and gets a warning just when it holds a mark. Others test that the headings
 are found among lists, quotes, code and front matter, and that no punctuation passes for an
 argument. Each slip of the pen is written in many settings, along with prose that only looks like
-it. A script runs chains and circles of 100,000 lemmas, and as many slips, which take under a second
-each.
+it. A script runs chains and circles of 100,000 lemmas, and as many slips and known results, which
+take about a second each at most.
