@@ -1,14 +1,15 @@
 # Notes
 
 ## Open questions about the spec
-The ticket says that each item between commas in a `@satisfies` is one claim, and that evidence
-works as it did. But `{a, b by x, y}` already meant two claims that share two pieces of evidence. So
-every mark that was valid keeps its meaning, which leaves two questions:
-- Is a bare name after evidence a claim? It's read as more evidence, so `{a by x, b}` still takes on
-  the assumption `b`. In `{a for l by x, b}`, `b` is evidence too, unless it's an assumption. Then
-  it's an item that lacks its `for`, which is an error.
-- Whose evidence is `x` in `{a, b by x}`? `--trust` shows it for both claims. In
-  `{a for l, b for m by x}` it's shown only for `b`. No label depends on this.
+- What if a result that isn't shelved depends on one that is? The ticket says that a shelved
+  result's gaps, circles and claims aren't shown, but hiding them there would break rules 1, 5 and
+  14. So each entry stays just as it would be with nothing shelved: it lists them, keeps its label,
+  and may fail `--check`. Everywhere else the shelved result is left out as the ticket says, so its
+  claims have no row in the trust table, and a circle of nothing but shelved results isn't under
+  "Circular arguments". Should citing a shelved result also get a warning, or an error?
+- Is `shelved{a}` with no @, or `ann@shelved.example`, still prose? Notes that hold one shelve
+  nothing, and used to get a report. But `@shelved` is a mark like the others, so by rule 6 both are
+  now errors.
 
 ## Rules that must always hold
 README.md gives the limits of rules 10 to 13, under "Slips of the pen".
@@ -20,13 +21,13 @@ README.md gives the limits of rules 10 to 13, under "Slips of the pen".
    no claim stops.
 4. A reference in commentary creates no dependency and no gap.
 5. Every gap and circular argument that a theorem rests on is listed under it, and the ranking
-   counts each result that depends on a lemma exactly once.
+   counts each result that depends on a lemma exactly once, unless that result is shelved.
 6. A mark that's misspelled, malformed or out of place is reported, and never quietly skipped.
-   In a comment only the ten marks are looked for, and none is skipped without a warning.
+   In a comment only the eleven marks are looked for, and none is skipped without a warning.
 7. What's written inside a comment never changes a label, an assumption, a gap or the ranking.
 8. A result whose only proof is commented out, or holds nothing but comments, is incomplete.
-9. No label is worse than it has to be, and `--check` exits with 1 just when a theorem is
-   incomplete. It never passes on notes that state no theorem.
+9. No label is worse than it has to be, and `--check` exits with 1 just when a theorem that isn't
+   shelved is incomplete. It never passes on notes that state no theorem, or only shelved ones.
 10. A proof that names no result, and begins with `of` or with another result's name in brackets or
     in a `@see`, never proves the last one that was stated.
 11. No assumption or other result that a proof names by TeX's `\cite` or `\ref`, or in second braces
@@ -40,6 +41,8 @@ README.md gives the limits of rules 10 to 13, under "Slips of the pen".
 15. A theorem lists exactly the known results that it depends on. A known result has no proof and no
     gap, and is never ranked as unfinished.
 16. `--trust` only adds lines. It never changes a label or the exit code.
+17. No result is left out silently. Each shelved one is named in the `Shelved:` line.
+18. Notes that shelve nothing get the report that they got before there was a `@shelved`.
 
 ## Other rules
 These five readings of the spec are settled, since the owner has confirmed them:
@@ -63,6 +66,13 @@ So are these five:
 - A bare `gap`, `@ gap` and HTML, even `<pre>`, are prose. So a `# comment` inside `<pre>` starts a
   section.
 
+And so are these two:
+- In a `@satisfies`, a bare name after evidence is more evidence, so `{a by x, b}` takes on the
+  assumption `b`. In `{a for l by x, b}`, `b` is evidence too, unless it's an assumption. Then it's
+  an item that lacks its `for`, which is an error.
+- In `{a, b by x}`, `--trust` shows `x` for both claims. In `{a for l, b for m by x}` it's shown
+  only for `b`.
+
 The rest are finer points:
 - An error stops the report, since it could change what a theorem rests on. A warning doesn't.
   Errors in names are reported only once the marks themselves are in order.
@@ -78,8 +88,13 @@ The rest are finer points:
 - A claim's covered results are in the order of their first `@cite`. Its evidence is shown as it's
   written, with commas between the names.
 - Claims are in the order of their marks, wherever their results are stated.
+- Only the results that a `@shelved` names are shelved. A lemma or a known result that only they
+  cite keeps its row, with counts of 0. A result that depends on one by way of a shelved result
+  still counts for it.
+- A circular argument is listed whole, with its shelved members, if any member isn't shelved.
 - An unknown name in commentary gets a warning.
-- A proof ends in its own file, and holds no heading, statement, `@assume` or other proof.
+- A proof ends in its own file, and holds no heading, statement, `@assume`, `@shelved` or other
+  proof.
 - A proof is empty if it has no letter, digit or @, in any script, so `@proof ... @qed` is a gap.
 - A TODO counts in code, in TeX's braces and next to an underscore. The letters and digits that it
   mustn't touch are those of any script.
@@ -91,7 +106,7 @@ The rest are finer points:
 - A mark's braces close within its paragraph. Marks inside a gap's description still count.
 - A mark's word and brace with no @, as in `cite{a}`, is an error.
 - A mail address has an ASCII letter or digit before its @, and a dot in its domain, so `xs@ys` is
-  an error. One of the ten words is a mark even there, as in `ann@gap.example`.
+  an error. One of the eleven words is a mark even there, as in `ann@gap.example`.
 - A proof that cites an assumption takes it on, even from outside its section.
 - An `@assume` above the first heading covers its whole file, and never another file.
 - A heading is a line that begins with one to six #, or a one-line title with no @ in it that's
@@ -110,7 +125,7 @@ The rest are finer points:
   on either side of a comment of several lines is read as one line.
 - A comment's `-->` can't share the dashes of its `<!--`, so `<!-->` only opens one.
 - In a comment, `cite{a}` is a malformed mark and gets the warning. `@todo`, `@cte{a}` and `@@cite`
-  are none of the ten marks, and get none.
+  are none of the eleven marks, and get none.
 - Results are printed in the order of the notes, which also breaks ties in the ranking.
 - Each assumption is explained by one shortest chain. A gap, a circle, a known result or a claim
   that isn't cited directly is shown with just the first citation that leads to it.
