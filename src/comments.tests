@@ -23,6 +23,7 @@ table Piece | text: Str                 | role: Role {
   lemma     | "@lemma"                  | :mark
   known     | `@known{k: K.}`           | :mark
   assume    | `@assume{a: A.}`          | :mark
+  shelved   | `@shelved{t}`             | :mark
   begin     | "@proof"                  | :mark
   qed       | "@qed"                    | :mark
   cite      | `@cite{`                  | :mark

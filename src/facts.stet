@@ -10,6 +10,7 @@ pub type Fact =
   | proves(subject: Text)
   | is_in(subject: Text, section: Size)  // It's stated or proved there.
   | assumes(section: Size, assumed: Assumed)
+  | shelves(subject: Text)
   | cites(subject: Text, cited: Reference, is_evidence: Bool)
   | satisfies(subject: Text, satisfied: Satisfied)
   | lacks(subject: Text, gap: Gap)
@@ -34,6 +35,7 @@ pub spec fn mark_says(context: Context, mark: Mark, place: Place, fact: Fact) ->
     :assumes(section, assumed) => section == context.section
       and mark == :assume(assumed.name, assumed.wording)
       and assumed.place == place
+    :shelves(subject) => mark is :shelved(names) and names.has(subject)
     :cites(subject, cited, is_evidence) => context.proving == subject
       and cited.place == place
       and if is_evidence {
@@ -97,13 +99,15 @@ pub spec fn after(context: Context, mark: Mark) -> Context {
     :statement(_, name, _) => Context { ..context, last_stated: name }
     :begin_proof(name, _) => Context { ..context, proving: name else context.last_stated }
     :end_proof => Context { ..context, proving: none }
-    :assume(_, _) | :cite(_) | :see(_) | :satisfies(_, _) | :gap(_) | :slip(_) => context
+    :assume(_, _) | :shelved(_) | :cite(_) | :see(_) | :satisfies(_, _) | :gap(_) | :slip(_) =>
+      context
   }
 }
 
 pub spec fn is_in_place(context: Context, mark: Mark) -> Bool {
   match mark {
-    :heading(_) | :next_file | :statement(_, _, _) | :assume(_, _) => context.proving is none
+    :heading(_) | :next_file | :statement(_, _, _) | :assume(_, _) | :shelved(_) =>
+      context.proving is none
     :begin_proof(_, _) => context.proving is none and after(context, mark).proving is not none
     :end_proof | :satisfies(_, _) | :gap(_) => context.proving is not none
     :cite(_) | :see(_) | :slip(_) => true

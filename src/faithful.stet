@@ -14,6 +14,7 @@ pub spec fn is_faithful(theory: Theory, marks: [Placed]) -> Bool {
   has_names(theory, marks)
     and has_citations(theory, marks)
     and has_claims(theory, marks)
+    and has_shelved(theory, marks)
     and every stated in theory.results {
       has_gaps(theory, marks, stated) and has_premises(theory, marks, stated)
     }
@@ -51,14 +52,14 @@ pub proof fn sound_results_are_proved(theory: Theory, marks: [Placed], id: Size)
   prove not theory.results[id].gaps.has(Gap { reason: :no_proof, place: theory.results[id].place })
 }
 
-// The results and assumptions are those that are marked, no two share a name, and each proof is of
-// a theorem or a lemma.
+// The results and assumptions are those that are marked, no two share a name, and only theorems and
+// lemmas are proved or shelved.
 pub spec fn has_names(theory: Theory, marks: [Placed]) -> Bool {
   (every fact: Fact {
     if says(marks, fact) {
       match fact {
         :states(_, _, _, _) => any stated in theory.results { fact == statement_of(stated) }
-        :proves(subject) => any stated in theory.results {
+        :proves(subject) | :shelves(subject) => any stated in theory.results {
           stated.name == subject and stated.kind is not :known(_)
         }
         :assumes(_, assumed) => any each in theory.assumptions { each.name == assumed.name }
@@ -81,6 +82,11 @@ pub spec fn has_names(theory: Theory, marks: [Placed]) -> Bool {
 
 pub spec fn statement_of(stated: Result) -> Fact {
   :states(stated.name, stated.kind, stated.statement, stated.place)
+}
+
+// A result is shelved just when a @shelved names it.
+pub spec fn has_shelved(theory: Theory, marks: [Placed]) -> Bool {
+  every stated in theory.results { stated.is_shelved == says(marks, :shelves(stated.name)) }
 }
 
 // There's a citation just where a mark in one result's proof names another.

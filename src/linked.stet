@@ -9,6 +9,7 @@ pub spec fn is_linked(outline: Outline, names: Names, linked: Linked) -> Bool {
     and lists_citations(names, outline.proofs, linked.citations)
     and lists_claims(names, outline.proofs, linked.claims)
     and are_placed(outline, names, outline.proofs)
+    and every each in outline.shelved { is_provable(outline, names, each.name) }
 }
 
 // The result has all that its statement and these proofs give it, and nothing else. Only a finished
@@ -27,6 +28,7 @@ pub spec fn is_built(
   statement = outline.statements[id]
   (stated.name, stated.kind, stated.statement, stated.place)
       == (statement.name, statement.kind, statement.wording, statement.place)
+    and stated.is_shelved == outline.shelves(statement.name)
     and takes_on([], stated.premises, premise => is_offered(outline, names, proofs, id, premise))
     and every gap: Gap {
       stated.gaps.has(gap)
@@ -71,11 +73,15 @@ pub spec fn lists_claims(names: Names, proofs: [Proof], claims: [Claim]) -> Bool
 
 pub spec fn are_placed(outline: Outline, names: Names, proofs: [Proof]) -> Bool {
   every proof in proofs {
-    proof.subject is some(subject)
-      and names.meaning_of(subject) is some(:result(id))
-      and id < outline.statements.size
-      and outline.statements[id].kind is not :known(_)
+    proof.subject is some(subject) and is_provable(outline, names, subject)
   }
+}
+
+// It's the name of a theorem or a lemma.
+pub spec fn is_provable(outline: Outline, names: Names, name: Text) -> Bool {
+  names.meaning_of(name) is some(:result(id))
+    and id < outline.statements.size
+    and outline.statements[id].kind is not :known(_)
 }
 
 pub spec fn is_proved(names: Names, proofs: [Proof], id: Int) -> Bool {

@@ -16,7 +16,11 @@ pub fn link(outline: Outline, names: Names, edit problems: Problems) -> Linked {
   claim problems.has_errors() or not (old problems).has_errors()
   claim problems.has_errors() or is_linked(outline, names, result)
 
-  var results = outline.statements.map(statement => state_result(outline, names, statement))
+  shelved = find_shelved(outline, names, edit problems)
+  var results = outline.statements.map(statement => {
+    state_result(outline, names, statement, is_shelved: shelved.has(statement.name))
+  })
+
   var citations = List<Citation>(), claims = List<Claim>(), proof_places = Map<Size, Place>()
   for at, proof in outline.proofs {
     invariant problems.has_errors() or not (old problems).has_errors()
@@ -93,13 +97,35 @@ pub fn link(outline: Outline, names: Names, edit problems: Problems) -> Linked {
   Linked { results, citations, claims }
 }
 
-fn state_result(outline: Outline, names: Names, statement: Statement) -> Result {
+fn find_shelved(outline: Outline, names: Names, edit problems: Problems) -> Set<Text> {
+  claim problems.has_errors() or not (old problems).has_errors()
+  claim problems.has_errors()
+    or every each in outline.shelved { is_provable(outline, names, each.name) }
+
+  claim every name: Text { result.has(name) == outline.shelves(name) }
+
+  for Reference { name, place } in outline.shelved {
+    some(:result(id)) = names.meaning_of(name) else {
+      problems.error(place, "no theorem or lemma is named {name}")
+      continue
+    }
+
+    if outline.statements[id].kind is :known(_) {
+      problems.error(place, "{name} is a known result, so it can't be shelved")
+    }
+  }
+
+  Set.of(outline.shelved.map(each => each.name))
+}
+
+fn state_result(outline: Outline, names: Names, statement: Statement, is_shelved: Bool) -> Result {
   proved require are_nested(outline.sections)
   claim result == Result {
     name: statement.name,
     kind: statement.kind,
     statement: statement.wording,
     place: statement.place,
+    is_shelved,
     premises: result.premises,
   }
 
@@ -112,7 +138,7 @@ fn state_result(outline: Outline, names: Names, statement: Statement) -> Result 
   Statement { kind, name, wording, place, section } = statement
   var premises = List<Premise>()
   add_section_premises(outline, names, section, edit premises)
-  Result { name, kind, statement: wording, place, premises }
+  Result { name, kind, statement: wording, place, is_shelved, premises }
 }
 
 fn add_proof(

@@ -14,6 +14,7 @@ pub type Mark =
   | heading(level: Int)
   | statement(kind: Kind, name: Text, wording: Text)
   | assume(name: Text, wording: Text)
+  | shelved(names: List<Text>)
   | begin_proof(name: Text?, is_empty: Bool)
   | end_proof
   | cite(names: List<Text>)
@@ -34,6 +35,7 @@ table Keyword | word: Str   | starts_part: Bool {
   lemma       | "lemma"     | true
   known       | "known"     | true
   assume      | "assume"    | true
+  shelved     | "shelved"   | true
   begin_proof | "proof"     | true
   end_proof   | "qed"       | true
   cite        | "cite"      | false
@@ -123,7 +125,7 @@ fn read_marks(
   marks
 }
 
-// An @ and the whole of one of the ten words.
+// An @ and the whole of one of the eleven words.
 spec fn is_spelled(text: [u8], at: Int, keyword: Keyword) -> Bool {
   end = at + 1 + keyword.word.size
   0 <= at
@@ -148,6 +150,7 @@ spec fn keyword_of(mark: Mark) -> Keyword? {
     :statement(:lemma, _, _) => :lemma
     :statement(:known(_), _, _) => :known
     :assume(_, _) => :assume
+    :shelved(_) => :shelved
     :begin_proof(_, _) => :begin_proof
     :end_proof => :end_proof
     :cite(_) => :cite
@@ -261,6 +264,7 @@ fn read_mark(
       :statement(kind, read_name(inside), on_one_line(wording))
     }
     :assume => read_assumption(read_braces(written, rest).0)
+    :shelved => :shelved(read_names(read_braces(written, rest).0))
     :begin_proof => read_proof(written, rest, later_paragraphs)
     :end_proof => :end_proof
     :cite => :cite(read_names(read_braces(written, rest).0))

@@ -37,6 +37,11 @@ test "a known result with no source is an error" {
     == `@known needs a source, as in @known{name: source}`
 }
 
+test "a @shelved ends a statement's wording" {
+  expect marks_of(`@lemma{a} A. @shelved{a, b} We gave up.`)
+    == [:statement(:lemma, "a", "A."), :shelved(["a", "b"])]
+}
+
 fn bare(name: Str) -> Claimed { Claimed { name } }
 
 test marks_of {
@@ -103,6 +108,9 @@ test error_in {
   `@cite{a,}`     => "a name is missing"
   `@known{: A}`   => "a name is missing"
   `known{k: A}`   => `known{ needs an @ before it, or @@ if it's prose`
+  `@shelved a`    => `@shelved needs {…} after it`
+  `@shelved{}`    => "a name is missing"
+  `shelved{a}`    => `shelved{ needs an @ before it, or @@ if it's prose`
   `@lemma{}`      => "a name is missing"
 }
 

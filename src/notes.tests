@@ -141,6 +141,38 @@ test "a known result's name is a result's, for the slips of the pen too" {
   expect problems_in("@known\{k: A book} {rest}").starts_with("error: ")
 }
 
+fn shelved_in(texts: [Str]) -> List<Text> {
+  theory_of(texts).results.filter(stated => stated.is_shelved).map(stated => stated.name)
+}
+
+test "a result can be shelved from anywhere in the notes, and more than once" {
+  expect shelved_in([`@shelved{c, c} @lemma{a} @lemma{b}`, `@theorem{c} @shelved{a, c}`])
+    == ["a", "c"]
+}
+
+test "a @shelved may stand between a statement and its proof" {
+  expect theory_of([`@lemma{a} @lemma{b} @shelved{a} @proof x @qed`]).results
+      .map(stated => stated.gaps.size)
+    == [1, 0]
+}
+
+test "only a theorem or a lemma can be shelved" {
+  expect problems_in(`@lemma{l} @shelved{l, m}`) == "error: no theorem or lemma is named m"
+  expect problems_in(`@assume{a} @shelved{a}`) == "error: no theorem or lemma is named a"
+  expect problems_in(`@known{k: A book} @shelved{k}`)
+    == "error: k is a known result, so it can't be shelved"
+}
+
+test "a shelved result keeps its name, and its errors and warnings" {
+  notes = each(
+    `@lemma{l} @theorem{l}`,
+    `@lemma{l} @proof x @qed @proof y @qed`,
+    `@lemma{l} @lemma{m} @proof{l} By \ref{m}. @qed`,
+    `@assume{a} @lemma{l} @proof @satisfies{a} @see{b} @qed`,
+  )
+  expect problems_in(notes) != "" and problems_in("{notes} @shelved\{l}") == problems_in(notes)
+}
+
 test "a proof is warned that it can't satisfy its own section's assumption" {
   expect problems_in(`@assume{a} @lemma{l} @proof @satisfies{a} @qed`)
     == "warning: l itself assumes a, so it still rests on it"

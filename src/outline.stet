@@ -36,6 +36,7 @@ pub data Outline {
   sections: List<Section> = [],
   statements: List<Statement> = [],
   proofs: List<Proof> = [],
+  shelved: List<Reference> = [],
   mentions: List<Reference> = [],  // The references in commentary.
 }
 
@@ -45,6 +46,11 @@ pub spec fn Outline.says(self, fact: Fact) -> Bool {
     or (fact is :assumes(section, assumed)
       and section < @sections.size
       and @sections[section].assumed.has(assumed))
+    or (fact is :shelves(subject) and @shelves(subject))
+}
+
+pub spec fn Outline.shelves(self, name: Text) -> Bool {
+  any each in @shelved { each.name == name }
 }
 
 pub spec fn Statement.says(self, fact: Fact) -> Bool {
@@ -58,7 +64,7 @@ pub spec fn Proof.says(self, fact: Fact) -> Bool {
     :cites(subject, cited, is_evidence) => @subject == subject and @refers_to(cited, is_evidence)
     :satisfies(subject, satisfied) => @subject == subject and @satisfied.has(satisfied)
     :lacks(subject, gap) => @subject == subject and @gaps.has(gap)
-    :states(_, _, _, _) | :assumes(_, _) => false
+    :states(_, _, _, _) | :assumes(_, _) | :shelves(_) => false
   }
 }
 
@@ -192,6 +198,7 @@ fn Outline.add_mark(
     }
     :assume(name, wording) =>
       @sections[cursor.section].assumed.push(Assumed { name, wording, place })
+    :shelved(names) => @shelved.append(references(names, place))
     :begin_proof(name, is_empty) => {
       subject: Text? = name else cursor.last_stated
       if subject is none {
@@ -250,7 +257,7 @@ fn Proof.add_slip(edit self, slip: Slip, place: Place) {
 
 fn is_refused_in_proof(mark: Mark) -> Bool {
   match mark {
-    :heading(_) | :statement(_, _, _) | :assume(_, _) | :begin_proof(_, _) => true
+    :heading(_) | :statement(_, _, _) | :assume(_, _) | :shelved(_) | :begin_proof(_, _) => true
     :next_file | :end_proof | :cite(_) | :see(_) | :satisfies(_, _) | :gap(_) | :slip(_) => false
   }
 }

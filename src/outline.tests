@@ -38,7 +38,8 @@ test errors_in {
 }
 
 test "a proof can't hold another part of the notes" {
-  part = each("# Next", `@lemma{b}`, `@known{b: B}`, `@assume{b}`, `@proof{b} x @qed`)
+  part =
+    each("# Next", `@lemma{b}`, `@known{b: B}`, `@assume{b}`, `@shelved{b}`, `@proof{b} x @qed`)
   expect errors_in("@proof\{a} x\n{part}")
     == ["2: the proof that begins on line 1 needs a @qed before this"]
 }

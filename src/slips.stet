@@ -35,7 +35,8 @@ fn after_word(text: Str, placed: Placed) -> Str { text[text.skip(placed.offset +
 
 fn has_braces(text: Str, placed: Placed) -> Bool {
   match placed.mark {
-    :statement(_, _, _) | :assume(_, _) | :cite(_) | :see(_) | :satisfies(_, _) => true
+    :statement(_, _, _) | :assume(_, _) | :shelved(_) | :cite(_) | :see(_) | :satisfies(_, _) =>
+      true
     :begin_proof(name, _) => name is not none
     :gap(_) => opening_brace(after_word(text, placed)) is not none
     :next_file | :heading(_) | :end_proof | :slip(_) => false

@@ -11,6 +11,7 @@ pub data Result {
   kind: Kind,
   statement: Text,
   place: Place,
+  is_shelved: Bool = false,  // It's left out of the report, though it can still be cited.
   premises: List<Premise> = [],
   gaps: List<Gap> = [],
 }
