@@ -2,7 +2,7 @@
 import ./chains { citations_extend, leads_to_itself, passes_along }
 import ./circles { Circle, find_circles, lists_circles }
 import ./inheritance { Inherited, explains, find_inherited, has_assumption, inherits }
-import ./ranking { Ranked, is_kind, is_ranking }
+import ./ranking { Ranked, counts_as, is_ranking }
 import ./soundness { sound_just_when_unflawed }
 import ./theory { Chain, Premise, Theory }
 import ./trust {
@@ -30,17 +30,18 @@ pub data Findings {
   shows_trust: Bool,
 }
 
-// There's a finding for every theorem, and with `includes_lemmas` for every lemma too. Without
-// `shows_trust`, no claim is listed.
+// There's a finding for every theorem, and with `includes_lemmas` for every lemma too, unless it's
+// shelved. A finding lists all that it rests on, shelved or not. Without `shows_trust`, no claim is
+// listed.
 pub fn trace_theory(theory: Theory, includes_lemmas: Bool, shows_trust: Bool = false) -> Findings {
   claim are_findings(theory, result) and result.shows_trust == shows_trust
   claim result.results.map(each => Int(each.id))
     == range_list(0, theory.results.size).filter(id => {
-      (includes_lemmas and is_kind(theory, id, :lemma)) or is_kind(theory, id, :theorem)
+      (includes_lemmas and counts_as(theory, id, :lemma)) or counts_as(theory, id, :theorem)
     })
 
   is_wanted = theory.results.map(
-    stated => (includes_lemmas and stated.kind == :lemma) or stated.kind == :theorem
+    stated => (includes_lemmas and stated.counts_as(:lemma)) or stated.counts_as(:theorem)
   )
   circles = find_circles(theory)
   var inherited = find_inherited(theory, is_wanted), flaws = survey(theory, circles, is_wanted)
@@ -76,12 +77,13 @@ table label_for(is_sound: Bool, has_assumptions: Bool) -> Label {
 
 pub spec fn are_findings(theory: Theory, findings: Findings) -> Bool {
   (every id, stated in theory.results {
-    if stated.kind == :theorem {
+    if stated.kind == :theorem and not stated.is_shelved {
       any each in findings.results { each.id == id }
     }
   })
     and (every each in findings.results {
       each.id < theory.results.size
+        and not theory.is_shelved(each.id)
         and is_honest(theory, each)
         and is_fair(theory, each)
         and lists_flaws(theory, findings.circles, each.id, each.obstacles)

@@ -34,14 +34,16 @@ fn run(options: Options) -> u8 {
     last read_notes(_, _) returned some(read) and identical(printed.theory, read)
   }
 
-  // Once the report is out, --check exits with 1 just when a theorem rests on a gap or a circle.
+  // Once the report is out, --check exits with 1 just when a theorem that isn't shelved rests on a
+  // gap or a circle.
   claim every print_report(printed) returned _ {
     result == if options.check and not are_theorems_sound(printed.theory) { 1 } else { 0 }
   }
 
   // --check gives no verdict on notes that have nothing to check.
   claim before print_report(printed) {
-    not options.check or any stated in printed.theory.results { stated.kind == :theorem }
+    not options.check
+      or any stated in printed.theory.results { stated.kind == :theorem and not stated.is_shelved }
   }
 
   // Without a whole report, a run never looks like a verdict.
@@ -54,7 +56,7 @@ fn run(options: Options) -> u8 {
   parsed = read_notes(sources, edit problems)
   print_problems(problems, file_names)
   theory = parsed else return exit_bad_input
-  if options.check and not theory.results.any(stated => stated.kind == :theorem) {
+  if options.check and not theory.results.any(stated => stated.counts_as(:theorem)) {
     return io.report(exit_bad_input, "assumes: the notes state no theorem to check")
   }
 

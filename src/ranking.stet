@@ -3,7 +3,8 @@ import ./chains { leads_to_itself }
 import ./dependents { Routes }
 import ./theory { Kind, Theory }
 
-// A lemma that has a gap or is in a circle, and how many other results depend on it.
+// A lemma that has a gap or is in a circle, and how many other results depend on it. Shelved
+// results are neither ranked nor counted.
 pub data Ranked { id: Size, is_circular: Bool, theorem_count: Int, lemma_count: Int }
 
 // Each unfinished lemma is there once, with the right counts, and in the right place.
@@ -20,8 +21,7 @@ pub spec fn is_ranking(theory: Theory, ranking: [Ranked]) -> Bool {
 }
 
 pub spec fn is_unfinished(theory: Theory, id: Int) -> Bool {
-  0 <= id < theory.results.size
-    and theory.results[id].kind == :lemma
+  counts_as(theory, id, :lemma)
     and (not theory.results[id].gaps.is_empty() or theory.is_circular(id))
 }
 
@@ -36,12 +36,14 @@ pub spec fn dependent_count(theory: Theory, id: Int, kind: Kind) -> Int {
   opaque
 
   range_list(0, theory.results.size).count(other => {
-    other != id and is_kind(theory, other, kind) and theory.leads_to(other, id)
+    other != id and counts_as(theory, other, kind) and theory.leads_to(other, id)
   })
 }
 
-pub spec fn is_kind(theory: Theory, id: Int, kind: Kind) -> Bool {
-  0 <= id < theory.results.size and theory.results[id].kind == kind
+pub spec fn counts_as(theory: Theory, id: Int, kind: Kind) -> Bool {
+  0 <= id < theory.results.size
+    and theory.results[id].kind == kind
+    and not theory.results[id].is_shelved
 }
 
 pub spec fn outranks(one: Ranked, other: Ranked) -> Bool {
@@ -75,18 +77,18 @@ pub fn count_lemmas(
   }
 
   claim are_counted(theory, ranked) and every id, _ in old ranked { ranked.has(id) }
-  claim every id in owners { theory.results[id].kind != :lemma or ranked.has(id) }
+  claim every id in owners { not counts_as(theory, id, :lemma) or ranked.has(id) }
 
-  theorem_count = routes.count((id, _) => theory.results[id].kind == :theorem)
+  theorem_count = routes.count((id, _) => theory.results[id].counts_as(:theorem))
 
   // A lemma isn't its own dependent.
-  lemma_count = routes.count((id, _) => theory.results[id].kind == :lemma) - 1
-  prove theorem_count == routes.keys().count(id => is_kind(theory, id, :theorem))
-  prove lemma_count == routes.keys().count(id => is_kind(theory, id, :lemma)) - 1
+  lemma_count = routes.count((id, _) => theory.results[id].counts_as(:lemma)) - 1
+  prove theorem_count == routes.keys().count(id => counts_as(theory, id, :theorem))
+  prove lemma_count == routes.keys().count(id => counts_as(theory, id, :lemma)) - 1
   for id in owners {
     invariant are_counted(theory, ranked) and every each, _ in old ranked { ranked.has(each) }
 
-    if theory.results[id].kind != :lemma { continue }
+    if not theory.results[id].counts_as(:lemma) { continue }
     proof counts_dependents(theory, id, routes.keys())
     ranked[id] = Ranked { id, is_circular: circular.has(id), theorem_count, lemma_count }
   }
@@ -104,27 +106,31 @@ pub fn in_order(theory: Theory, ranked: Map<Size, Ranked>) -> List<Ranked> {
 }
 
 proof fn counts_dependents(theory: Theory, lemma: Size, found: [Size]) {
-  require is_kind(theory, lemma, :lemma), found.all_distinct(id => id)
+  require counts_as(theory, lemma, :lemma), found.all_distinct(id => id)
   require every id in found { id < theory.results.size }
   require every id in 0..theory.results.size { found.has(id) == theory.leads_to(id, lemma) }
-  claim dependent_count(theory, lemma, :theorem) == found.count(id => is_kind(theory, id, :theorem))
-  claim dependent_count(theory, lemma, :lemma) == found.count(id => is_kind(theory, id, :lemma)) - 1
+  claim dependent_count(theory, lemma, :theorem)
+    == found.count(id => counts_as(theory, id, :theorem))
+  claim dependent_count(theory, lemma, :lemma)
+    == found.count(id => counts_as(theory, id, :lemma)) - 1
 
   count = theory.results.size
   ids = range_list(0, count)
   leads_to_itself(theory, lemma)
-  counts_agree(found, count, id => is_kind(theory, id, :theorem))
-  counts_agree(found, count, id => is_kind(theory, id, :lemma))
+  counts_agree(found, count, id => counts_as(theory, id, :theorem))
+  counts_agree(found, count, id => counts_as(theory, id, :lemma))
   count_same(
     ids,
-    id => is_among(found, id) and is_kind(theory, id, :theorem),
-    other => other != lemma and is_kind(theory, other, :theorem) and theory.leads_to(other, lemma),
+    id => is_among(found, id) and counts_as(theory, id, :theorem),
+    other => other != lemma
+      and counts_as(theory, other, :theorem)
+      and theory.leads_to(other, lemma),
   )
   count_differs_at(
     ids,
     lemma,
-    id => is_among(found, id) and is_kind(theory, id, :lemma),
-    other => other != lemma and is_kind(theory, other, :lemma) and theory.leads_to(other, lemma),
+    id => is_among(found, id) and counts_as(theory, id, :lemma),
+    other => other != lemma and counts_as(theory, other, :lemma) and theory.leads_to(other, lemma),
   )
 }
 

@@ -35,7 +35,9 @@ pub fn Report.has_incomplete_theorem(self) -> Bool {
 }
 
 pub spec fn are_theorems_sound(theory: Theory) -> Bool {
-  every id, stated in theory.results { stated.kind != :theorem or theory.is_sound(id) }
+  every id, stated in theory.results {
+    stated.kind != :theorem or stated.is_shelved or theory.is_sound(id)
+  }
 }
 
 // Passes on a section at a time, since a report can be far longer than its notes.
@@ -44,6 +46,7 @@ pub fn Report.write<E>(self, add: fn(Str) fails E) {
   add(section_text(@circle_lines()))
   add(section_text(@ranking_lines()))
   add(section_text(@trust_lines()))
+  add(@shelved_line())
   add("{@summary()}\n")
 }
 
@@ -177,9 +180,10 @@ fn describe(reason: GapReason) -> Text {
 }
 
 fn Report.circle_lines(self) -> List<Text> {
-  if @findings.circles.is_empty() { return [] }
-  var lines: List<Text> = ["Circular arguments"]
+  var lines = List<Text>()
   for circle in @findings.circles {
+    if circle.members.all(id => @theory.results[id].is_shelved) { continue }
+    if lines.is_empty() { lines.push("Circular arguments") }
     lines.push("  {@circle_title(circle)}")
     lines.append(@chain_lines(circle.chain))
   }
@@ -233,6 +237,13 @@ fn Report.trust_lines(self) -> List<Text> {
   }
 
   lines
+}
+
+// With its line break, or nothing if no result is shelved.
+fn Report.shelved_line(self) -> Text {
+  names =
+    @theory.results.filter_map(stated => if stated.is_shelved { some(stated.name) } else { none })
+  if names.is_empty() { "" } else { "{safe_line("Shelved: {names.join(", ")}")}\n" }
 }
 
 fn Report.theorem_labels(self) -> List<Label> {

@@ -16,6 +16,9 @@ pub data Result {
   gaps: List<Gap> = [],
 }
 
+// A shelved result counts as nothing.
+pub fn Result.counts_as(self, kind: Kind) -> Bool { not @is_shelved and @kind == kind }
+
 pub fn Result.has_premise(self, assumption: Size) -> Bool {
   @premises.any(premise => premise.assumption == assumption)
 }
@@ -94,6 +97,10 @@ pub fn Theory.new(
 
   met = Set.of(claims.map(each => (each.from, each.assumption, each.to)))
   Theory { results, assumptions, citations, claims, outgoing, incoming, met }
+}
+
+pub spec fn Theory.is_shelved(self, id: Int) -> Bool {
+  0 <= id < @results.size and @results[id].is_shelved
 }
 
 // Whether a citation passes on an assumption, if the cited result rests on it.

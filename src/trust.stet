@@ -3,7 +3,7 @@ part trusted
 
 import ./dependents { Routes, find_dependents }
 import ./inheritance { find_heirs, has_assumption }
-import ./ranking { counts_agree, is_among, is_kind }
+import ./ranking { counts_agree, is_among, counts_as }
 import ./theory { Citation, Claim, Theory }
 
 // A known result, or a claim that's used, by its position in the theory. `covered` has the results
@@ -103,16 +103,15 @@ pub fn trace_trust(theory: Theory, trusted: [Trusted], is_wanted: [Bool]) -> Tru
       if is_wanted[id] { lists_reliances(theory, trusted[..at], id, list) }
     }
 
-    invariant tallies.size == at and every done, tally in tallies {
-      tally.at == done
-        and tally.theorem_count == theorems_on(theory, owner_of(theory, trusted[done]))
-    }
+    invariant are_tallied(theory, trusted[..at], tallies)
+      and tallies.all_distinct(tally => tally.at)
 
     owner = each.owner(theory)
     routes = find_dependents(theory, [owner])
     add_reliances(at, routes, is_wanted, edit reliances)
-    theorem_count = routes.count((id, _) => theory.results[id].kind == :theorem)
-    prove theorem_count == routes.keys().count(id => is_kind(theory, id, :theorem))
+    if theory.results[owner].is_shelved { continue }
+    theorem_count = routes.count((id, _) => theory.results[id].counts_as(:theorem))
+    prove theorem_count == routes.keys().count(id => counts_as(theory, id, :theorem))
     proof counts_theorems(theory, owner, routes.keys())
     tallies.push(Tally { at, theorem_count })
   }

@@ -89,17 +89,22 @@ pub spec fn is_route(theory: Theory, id: Int, through: Size?, owner: Int) -> Boo
     }
 }
 
-// Each of `trusted` is there once, with the right count, and in the right place.
+// No row is there twice, and each is in the right place.
 pub spec fn ranks_trusted(theory: Theory, trusted: [Trusted], ranking: [Tally]) -> Bool {
-  (every each in ranking {
+  are_tallied(theory, trusted, ranking) and every later in 0..ranking.size {
+    every earlier in 0..later { comes_before(ranking[earlier], ranking[later]) }
+  }
+}
+
+// Each of `trusted` is there with the right count, unless it's the claim of a shelved result.
+pub spec fn are_tallied(theory: Theory, trusted: [Trusted], tallies: [Tally]) -> Bool {
+  (every each in tallies {
     each.at < trusted.size
+      and not theory.is_shelved(owner_of(theory, trusted[each.at]))
       and each.theorem_count == theorems_on(theory, owner_of(theory, trusted[each.at]))
   })
-    and (every at in 0..trusted.size {
-      any each in ranking { each.at == at }
-    })
-    and every later in 0..ranking.size {
-      every earlier in 0..later { comes_before(ranking[earlier], ranking[later]) }
+    and every at in 0..trusted.size {
+      theory.is_shelved(owner_of(theory, trusted[at])) or any each in tallies { each.at == at }
     }
 }
 
@@ -107,8 +112,9 @@ pub spec fn ranks_trusted(theory: Theory, trusted: [Trusted], ranking: [Tally]) 
 pub spec fn theorems_on(theory: Theory, owner: Int) -> Int {
   opaque
 
-  range_list(0, theory.results.size)
-    .count(id => { is_kind(theory, id, :theorem) and theory.leads_to(id, owner) })
+  range_list(0, theory.results.size).count(id => {
+    counts_as(theory, id, :theorem) and theory.leads_to(id, owner)
+  })
 }
 
 pub spec fn comes_before(one: Tally, other: Tally) -> Bool {
@@ -119,13 +125,13 @@ pub spec fn comes_before(one: Tally, other: Tally) -> Bool {
 proof fn counts_theorems(theory: Theory, owner: Size, found: [Size]) {
   require found.all_distinct(id => id), every id in found { id < theory.results.size }
   require every id in 0..theory.results.size { found.has(id) == theory.leads_to(id, owner) }
-  claim theorems_on(theory, owner) == found.count(id => is_kind(theory, id, :theorem))
+  claim theorems_on(theory, owner) == found.count(id => counts_as(theory, id, :theorem))
 
-  counts_agree(found, theory.results.size, id => is_kind(theory, id, :theorem))
+  counts_agree(found, theory.results.size, id => counts_as(theory, id, :theorem))
   count_same(
     range_list(0, theory.results.size),
-    id => is_among(found, id) and is_kind(theory, id, :theorem),
-    id => is_kind(theory, id, :theorem) and theory.leads_to(id, owner),
+    id => is_among(found, id) and counts_as(theory, id, :theorem),
+    id => counts_as(theory, id, :theorem) and theory.leads_to(id, owner),
   )
 }
 

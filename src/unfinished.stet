@@ -2,7 +2,9 @@
 import ./chains { leads_onward, mutual_onward }
 import ./circles { Circle, lists_circles }
 import ./dependents { Routes, find_dependents, is_linked }
-import ./ranking { Ranked, are_counted, count_lemmas, in_order, is_ranking, is_unfinished }
+import ./ranking {
+  Ranked, are_counted, count_lemmas, counts_as, in_order, is_ranking, is_unfinished,
+}
 import ./theory { Theory }
 
 // The gaps in one result's own proof, or one circle, by its position in the list of circles.
@@ -77,7 +79,7 @@ pub fn survey(theory: Theory, circles: [Circle], is_wanted: [Bool]) -> Survey {
     invariant are_counted(theory, ranked)
     invariant every earlier in flaws[..at] {
       every id in 0..theory.results.size {
-        if has_flaw(theory, circles, id, earlier) and theory.results[id].kind == :lemma {
+        if has_flaw(theory, circles, id, earlier) and counts_as(theory, id, :lemma) {
           ranked.has(id)
         }
       }
