@@ -25,6 +25,7 @@ pub data Draft {
   satisfies: List<Met>,
   evidence: List<Int>,
   mentions: List<Int>,
+  is_shelved: Bool = false,
   comment: Text = "",  // To put in and around its statement and proof. The model never reads it.
 }
 
@@ -33,8 +34,10 @@ pub fn Draft.word(self) -> Str {
 }
 
 pub fn Draft.is_printed(self, shows_lemmas: Bool) -> Bool {
-  @is_theorem or (shows_lemmas and not @is_known)
+  not @is_shelved and (@is_theorem or (shows_lemmas and not @is_known))
 }
+
+pub fn Draft.is_counted_theorem(self) -> Bool { @is_theorem and not @is_shelved }
 
 // The results that it cites, and that no claim keeps from passing on an assumption.
 pub fn Draft.uncovered(self, assumption: Int) -> List<Int> {
@@ -84,6 +87,17 @@ pub fn random_drafts(seed: u64) -> List<Draft> {
   drafts
 }
 
+// The same drafts, with a few or most of them shelved, whatever cites them.
+pub fn shelved_drafts(seed: u64) -> List<Draft> {
+  var rng = random.new(~seed), drafts = random_drafts(seed)
+  share = 1 + rng.below(3)
+  for edit draft in drafts {
+    draft.is_shelved = not draft.is_known and rng.below(4) < share
+  }
+
+  drafts
+}
+
 fn marks(word: Str, prefix: Str, ids: [Int]) -> Text {
   ids.map(id => " @{word}\{{prefix}{id}}").join("")
 }
@@ -106,7 +120,11 @@ fn proof_of(draft: Draft) -> Text {
 
 // The files are named 0.md, 1.md and so on.
 pub fn files_of(drafts: [Draft]) -> List<Source> {
-  var files = List<Source>(), text = ""
+  // Some results are shelved before they're stated, some after, and some twice.
+  shelved = List.filled_by(drafts.size, id => id).filter(id => drafts[id].is_shelved).reversed()
+  early = shelved.filter(id => id % 3 != 0)
+  late = shelved.filter(id => id % 3 != 1)
+  var files = List<Source>(), text = early.map(id => "@shelved\{r{id}}\n\n").join("")
   for id, draft in drafts {
     if draft.heading_level == 0 {
       files.push(Source { name: "{files.size}.md", text: replace(edit text, "") })
@@ -136,6 +154,7 @@ pub fn files_of(drafts: [Draft]) -> List<Source> {
 
   // So that every assumption has a name, in a section with no results.
   text.add("# End{marks("assume", "a", List.filled_by(assumption_count, each => each))}")
+  text.add(marks("shelved", "r", late))
   files + [Source { name: "{files.size}.md", text }]
 }
 
@@ -248,9 +267,10 @@ pub fn model_of(drafts: [Draft]) -> Model {
     }
   }
 
-  unfinished = ids.filter(id => not drafts[id].is_theorem and (gapped + circular).has(id))
+  kept = ids.filter(id => not drafts[id].is_shelved)
+  unfinished = kept.filter(id => not drafts[id].is_theorem and (gapped + circular).has(id))
   counted = unfinished.map(id => {
-    dependents = ids.filter(other => other != id and needs[other][id])
+    dependents = kept.filter(other => other != id and needs[other][id])
     theorems = dependents.count(other => drafts[other].is_theorem)
     (id, theorems, dependents.size - theorems)
   })

@@ -1,7 +1,7 @@
 // Compares what the program finds in random notes with the slow model in drafts.tests.
-import ./drafts { Draft, files_of, model_of, random_drafts }
-import ./findings { Findings, Label, trace_theory }
-import ./notes { read_notes }
+import ./drafts { Draft, files_of, model_of, random_drafts, shelved_drafts }
+import ./findings { Finding, Findings, Label, trace_theory }
+import ./notes { Source, read_notes }
 import ./problems { Problems }
 import ./theory { Theory }
 
@@ -92,4 +92,18 @@ test "removing the references in commentary changes no finding" (seed: u64) {
   drafts = random_drafts(seed)
   expect findings_in(drafts, includes_lemmas: true).1
     == findings_in(drafts.map(draft => Draft { ..draft, mentions: [] }), includes_lemmas: true).1
+}
+
+fn all_findings(files: [Source]) -> List<Finding> {
+  var problems = Problems()
+  theory = read_notes(files, edit problems) else panic("the notes have an error")
+  trace_theory(theory, includes_lemmas: true, shows_trust: true).results
+}
+
+test "shelving changes no other result's finding" (seed: u64) {
+  drafts = shelved_drafts(seed)
+  files = files_of(drafts)
+  unshelved = files.map(file => Source { ..file, text: file.text.replace("@shelved", "@see") })
+  expect all_findings(files)
+    == all_findings(unshelved).filter(each => not drafts[each.id].is_shelved)
 }

@@ -2,7 +2,7 @@
 // checked against the slow model, and each place against the line of the notes that it names. Where
 // several chains would do, any real one is accepted.
 import server/scenarios { run_command, write_file }
-import ./drafts { Draft, Model, Used, files_of, holds_for, model_of, random_drafts }
+import ./drafts { Draft, Model, Used, files_of, holds_for, model_of, random_drafts, shelved_drafts }
 import ./main as tool
 import ./notes { Source }
 
@@ -163,8 +163,11 @@ fn Reader.read_result(edit self, id: Int, shows_trust: Bool) {
 }
 
 fn Reader.read_circles(edit self) {
+  circles = @circles().filter(members => members.any(id => not @drafts[id].is_shelved))
+  if circles.is_empty() { return }
+
   @read("Circular arguments")
-  for members in @circles() {
+  for members in circles {
     first = members[0]
     others = members[1..].map(id => ", r{id}").join("").trim_prefix(",")
     @read("  around r{first}{if others.is_empty() { "" } else { ", with{others}" }}")
@@ -204,12 +207,13 @@ fn Reader.read_ranking(edit self) {
 
 fn Reader.read_trust(edit self) {
   knowns = @model.ids.filter(id => @drafts[id].is_known)
+  claims = @model.used.filter(used => not @drafts[used.id].is_shelved)
   rows = knowns.map(id => (id, "known r{id} ({@stated_at(id)}): Book {id}"))
-    + @model.used.map(used => (used.id, @claim_text(used, "")))
+    + claims.map(used => (used.id, @claim_text(used, "")))
   if rows.is_empty() { return }
 
   @read("Taken on trust, by how many theorems depend on it")
-  theorems = @model.ids.filter(id => @drafts[id].is_theorem)
+  theorems = @model.ids.filter(id => @drafts[id].is_counted_theorem())
   for count in reverse 0..=theorems.size {
     for (owner, text) in rows {
       if theorems.count(id => id == owner or @model.needs[id][owner]) == count {
@@ -231,7 +235,7 @@ fn check_report(drafts: [Draft], shows_lemmas: Bool, shows_trust: Bool, is_check
   if is_check { arguments.push("--check") }
   run = run_command(arguments.join(" "))
 
-  if is_check and not drafts.any(draft => draft.is_theorem) {
+  if is_check and not drafts.any(draft => draft.is_counted_theorem()) {
     expect run.exit_code == 2 and run.stdout == "" and run.stderr.contains("no theorem")
     return ""
   }
@@ -248,11 +252,14 @@ fn check_report(drafts: [Draft], shows_lemmas: Bool, shows_trust: Bool, is_check
     reader.read_result(id, shows_trust)
   }
 
-  if not model.circular.is_empty() { reader.read_circles() }
+  reader.read_circles()
   if not model.ranking.is_empty() { reader.read_ranking() }
   if shows_trust { reader.read_trust() }
 
-  labels = model.ids.filter(id => drafts[id].is_theorem).map(id => model.label(id))
+  shelved = model.ids.filter(id => drafts[id].is_shelved).map(id => "r{id}")
+  if not shelved.is_empty() { reader.read("Shelved: {shelved.join(", ")}") }
+
+  labels = model.ids.filter(id => drafts[id].is_counted_theorem()).map(id => model.label(id))
   counts = [Label.complete, :conditional, :incomplete].map(label => {
     "{labels.count(each => each == label)} {label.name}"
   })
@@ -307,5 +314,36 @@ test "the first 100 reports agree too, and have every kind of line" with scenari
       "gap, circular",
     ]
     expect kinds.filter(kind => not printed.contains(kind)).is_empty()
+  })
+}
+
+test "they agree with results shelved too" (
+  seed: u64,
+  shows_lemmas: Bool,
+  shows_trust: Bool,
+  is_check: Bool,
+) with scenarios {
+  scenarios.run(tool.main, autostart: false, () => {
+    _ = check_report(shelved_drafts(seed), shows_lemmas, shows_trust, is_check)
+  })
+}
+
+test "so do the first 100, where entries rest on shelved gaps, circles and claims" with scenarios {
+  scenarios.run(tool.main, autostart: false, () => {
+    var unseen: List<Text> = ["gap in", "circular argument around", "claim in"]
+    for seed in 0..100 {
+      drafts = shelved_drafts(u64(seed))
+      _ = check_report(drafts, shows_lemmas: false, shows_trust: false, is_check: true)
+      printed = check_report(drafts, shows_lemmas: true, shows_trust: true, is_check: false)
+      for id, draft in drafts {
+        if draft.is_shelved {
+          unseen.retain(
+            kind => [" ", ",", "\n"].all(end => not printed.contains("  {kind} r{id}{end}"))
+          )
+        }
+      }
+    }
+
+    expect unseen.is_empty()
   })
 }
