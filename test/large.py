@@ -42,6 +42,17 @@ lines = report_on("a circle", [lemma(0, cite(size - 1)), *steps, top])
 assert sum(line.endswith(" circular") for line in lines) == size
 assert lines[-1] == "1 theorem: 0 complete, 0 conditional, 1 incomplete"
 
+# The whole circle is shelved, backward and twice over, though the theorem still rests on it.
+names = [f"l{number}" for number in range(size)]
+shelves = ["@shelved{" + ", ".join(reversed(names)) + "}", *(f"@shelved{{{name}}}" for name in names)]
+lines = report_on("a shelved circle", [*shelves, lemma(0, cite(size - 1)), *steps, top], "--lemmas")
+assert lines[2:] == [
+    f"  circular argument around l0, through l{size - 1}",
+    "",
+    "Shelved: " + ", ".join(names),
+    "1 theorem: 0 complete, 0 conditional, 1 incomplete",
+]
+
 # The number of ways down doubles at about every other lemma.
 ladder = [lemma(number, cite(number - 1, number - 2)) for number in range(2, size)]
 lines = report_on("a ladder", [lemma(0, "Clear."), lemma(1, "Clear."), *ladder, top])
