@@ -1,4 +1,4 @@
-// The lines that the report has for each result, for claims.
+// The lines that the report has for each result, shelved or not, for claims.
 part of report
 
 spec fn Report.lines_for(self, finding: Finding) -> [[u8]] {
@@ -152,6 +152,11 @@ spec fn section_of(lines: [[u8]]) -> [u8] {
 
 pub spec fn Report.results_text(self) -> [u8] {
   @findings.results.flat_map(each => section_of(@lines_for(each)))
+}
+
+pub spec fn Report.shelved_text(self) -> [u8] {
+  names = @theory.results.filter(stated => stated.is_shelved).map(stated => stated.name.bytes)
+  if names.size == 0 { [] } else { shown("Shelved: ".bytes + with_commas(names)) + "\n" }
 }
 
 spec fn shown(line: [u8]) -> [u8] {

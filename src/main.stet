@@ -89,5 +89,10 @@ fn print_report(report: Report) {
     io.printed() is some(out) and out.starts_with(report.results_text())
   }
 
+  // No result is left out silently.
+  claim if succeeds {
+    io.printed() is some(out) and out.ends_with(report.shelved_text() + report.summary() + "\n")
+  }
+
   io.with_stdout(add => report.write(text => add(text)))
 }

@@ -241,6 +241,8 @@ fn Report.trust_lines(self) -> List<Text> {
 
 // With its line break, or nothing if no result is shelved.
 fn Report.shelved_line(self) -> Text {
+  claim result == @shelved_text()
+
   names =
     @theory.results.filter_map(stated => if stated.is_shelved { some(stated.name) } else { none })
   if names.is_empty() { "" } else { "{safe_line("Shelved: {names.join(", ")}")}\n" }
@@ -252,7 +254,7 @@ fn Report.theorem_labels(self) -> List<Label> {
   })
 }
 
-fn Report.summary(self) -> Text {
+pub fn Report.summary(self) -> Text {
   theorems = @theorem_labels()
   counts =
     Label.all.map(label => "{theorems.count(each => each == label).with_commas()} {label.name}")

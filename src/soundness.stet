@@ -2,7 +2,7 @@
 import ./chains { chain_leads }
 import ./circles { Circle, lists_circles }
 import ./theory { Chain, Citation, Theory, end_of, has_circle }
-import ./unfinished { Obstacle, has_flaw, lists_flaws, rests_on }
+import ./unfinished { Flaw, Obstacle, has_flaw, lists_flaws, rests_on }
 
 pub proof fn sound_just_when_unflawed(
   theory: Theory,
@@ -19,7 +19,8 @@ pub proof fn sound_just_when_unflawed(
       if theory.leads_to(id, other) { is_clean(theory, other) }
     } by {
       prove not rests_on(theory, circles, id, :gaps_in(other))
-      prove every at in 0..circles.size { not rests_on(theory, circles, id, :circle(at)) }
+      prove every flaw: Flaw { not rests_on(theory, circles, id, flaw) }
+      prove every at in 0..circles.size { not has_flaw(theory, circles, other, :circle(at)) }
     }
 
     clean_is_sound(theory, id)

@@ -111,6 +111,11 @@ pub fn survey(theory: Theory, circles: [Circle], is_wanted: [Bool]) -> Survey {
   } by {
     prove if not theory.results[id].gaps.is_empty() { flaws.has(:gaps_in(id)) }
     prove every at in 0..circles.size { flaws.has(:circle(at)) }
+    prove if theory.is_circular(id) {
+      any at in 0..circles.size { has_flaw(theory, circles, id, :circle(at)) }
+    }
+
+    prove any flaw in flaws { has_flaw(theory, circles, id, flaw) }
   }
 
   Survey { obstacles, ranking: in_order(theory, ranked) }
