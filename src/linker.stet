@@ -23,8 +23,6 @@ pub fn link(outline: Outline, names: Names, edit problems: Problems) -> Linked {
 
   var citations = List<Citation>(), claims = List<Claim>(), proof_places = Map<Size, Place>()
   for at, proof in outline.proofs {
-    invariant problems.has_errors() or not (old problems).has_errors()
-    invariant results.size == outline.statements.size
     invariant if not problems.has_errors() {
       (every id, stated in results {
         is_built(outline, names, outline.proofs[..at], id, stated, false)
@@ -73,18 +71,7 @@ pub fn link(outline: Outline, names: Names, edit problems: Problems) -> Linked {
     }
   }
 
-  spec proved = results
   for id in 0..results.size {
-    invariant results.size == proved.size
-    invariant every each, stated in results {
-      stated
-        == if each < id and not proof_places.has(each) {
-          Result { ..proved[each], gaps: stated.gaps }
-        } else {
-          proved[each]
-        }
-    }
-
     invariant problems.has_errors() or every each in 0..id {
       is_built(outline, names, outline.proofs, each, results[each], true)
     }

@@ -287,8 +287,6 @@ fn Outline.begin_section(edit self, current: Size, level: Int) -> Size {
 
   var parent = current
   while @sections[parent].level >= level {
-    invariant parent <= current
-
     parent = @sections[parent].parent else panic("a file's level is below any heading's")
   }
 

@@ -19,7 +19,6 @@ pub proof fn sound_just_when_unflawed(
       if theory.leads_to(id, other) { is_clean(theory, other) }
     } by {
       prove not rests_on(theory, circles, id, :gaps_in(other))
-      prove every flaw: Flaw { not rests_on(theory, circles, id, flaw) }
       prove every at in 0..circles.size { not has_flaw(theory, circles, other, :circle(at)) }
     }
 
