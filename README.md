@@ -9,7 +9,7 @@ unfinished lemmas by how much depends on them. It doesn't check the mathematics.
 
 It reads any number of files as one set of notes, or standard input if there are none.
 `--lemmas` shows every lemma as well, `--trust` shows the claims that each result rests on, and
-`--check` exits with 1 if a theorem is incomplete.
+`--check` exits with 1 if a theorem is incomplete. It passes over shelved theorems.
 Unreadable files, errors in the marks and `--check` on notes that state no theorem give no report,
 and exit with 2. Lost output exits with 3, and a closed pipe ends it quietly with 141.
 
@@ -57,7 +57,7 @@ claim lowers no label.
 ## The marks
 | Mark | Meaning |
 |-|-|
-| `@theorem{name}`, `@lemma{name}` | States a result. The rest of the paragraph, up to a proof, an `@assume` or another statement, is its wording. |
+| `@theorem{name}`, `@lemma{name}` | States a result. The rest of the paragraph, up to a proof, an `@assume`, a `@shelved` or another statement, is its wording. |
 | `@known{name: source}` | States a result from the literature. It's used like a lemma, but has no gap and no entry of its own, and a proof of it is an error. |
 | `@proof` … `@qed` | Proves the last result that was stated. `@proof{name}` proves one from anywhere in the notes. |
 | `@cite{a, b}` | In a proof, depends on those results. Anywhere else, even in a statement, it's commentary. |
@@ -67,6 +67,7 @@ claim lowers no label.
 | `@satisfies{a, b}` | In a proof, claims that the assumptions are met, so that they aren't inherited from what it cites. |
 | `@satisfies{a by lemma}` | The same, with a result as evidence. All that the evidence assumes is inherited, so this catches a lemma that assumes what it's cited to show. |
 | `@satisfies{a for l, b for m by lemma}` | Each claim covers only this proof's citations of one result, which a `@cite` in the proof has to name. Either every claim in a mark has `for`, or none does. |
+| `@shelved{a, b}` | Outside a proof, leaves theorems or lemmas from anywhere in the notes out of the report. Any other name is an error. |
 
 Markdown headings make the sections. Marks count everywhere outside comments, even in code, and
 any other `@word` is an error, apart from a mail address. Write `@@` for an @ that starts no mark.
@@ -81,7 +82,7 @@ is used if it covers a `@cite` of a result that has the assumption.
       known small (notes.md:17), through m: Folklore
       claim in l (notes.md:9), through m: finite is met for repeats (by small)
 
-`--trust` also puts a table of every known result and used claim before the summary:
+`--trust` also puts a table of the known results and used claims before the summary:
 
     Taken on trust, by how many theorems depend on it
       1 theorem: known small (notes.md:17): Folklore
@@ -90,6 +91,20 @@ is used if it covers a `@cite` of a result that has the assumption.
 
 Like a gap, each of these takes a search through all that depends on it. So a chain of 20,000 lemmas
 that has one in every proof takes some seconds.
+
+## Shelving an attempt
+A shelved result has no entry, even with `--lemmas`. It has no row in the ranking, its claims have
+none in the trust table, and it isn't counted in either of those or in the summary. A circular
+argument is left out of "Circular arguments" if all of its members are shelved. If every theorem is
+shelved, `--check` treats the notes as stating none. One line names all that's shelved, in the order
+that it's stated:
+
+    Shelved: naive, live-v1
+    1 theorem: 1 complete, 0 conditional, 0 incomplete
+
+Its marks are still read, with the same errors and warnings, and its name stays taken. It can still
+be cited, and **shelving never changes another result's entry**. So a theorem that rests on a
+shelved gap or circle lists it, is incomplete, and fails `--check`.
 
 ## Slips of the pen
 Where a writer's meaning would be a guess, a simple rule applies. Each has its limit.
@@ -127,7 +142,7 @@ above holds `@qed`, or if the line already gets an error. The limit: it's only a
 - A comment reads as a space, and never ends a paragraph. Nothing in it is a mark, a heading,
   wording or an argument. So a result whose only proof is commented out, or holds nothing but
   comments, is incomplete. Line numbers stay those of the file.
-- A comment that holds any of the ten marks, well formed or not, gets one warning, at the line
+- A comment that holds any of the eleven marks, well formed or not, gets one warning, at the line
   where it opens. Other comments get none.
 - A comment that's never closed is an error at the line where it opens, with exit code 2.
 
@@ -139,7 +154,7 @@ with a space for each comment and nothing from inside it, however many lines it 
 prose from code, joining lines into paragraphs, and finding the headings and their levels are only
 tested. So where a section begins and ends isn't proved.
 
-**Marks** (src/marks.stet). In a paragraph, each of the ten words after a single @ is proved to
+**Marks** (src/marks.stet). In a paragraph, each of the eleven words after a single @ is proved to
 give a mark of that kind, or else there's an error. No mark is found where its word isn't written.
 These are only tested: that `@@` starts no mark, reading names, wording, sources and the
 parts of a `@satisfies`, seeing that a proof is empty, line numbers, errors for misspelled marks,
@@ -156,15 +171,17 @@ paragraphs and files.
 - It makes just the assumptions of the sections around its statement and its proof, and those that
   it cites. It makes just the claims of its own `@satisfies` marks, each for the result that it
   names, if any. A claim for something that isn't a result is left out.
+- It's shelved just when a `@shelved` names it, and those name only theorems and lemmas.
 
 That well-formed notes get no error is only tested, and so are the errors for a second proof or a
 second wording, those for a proof of the wrong result, a lost citation or a misused `for`
 (src/doubts.stet), the warnings, and that an assumption keeps its wording.
 
 **Findings** (src/findings.stet).
-- Every theorem gets a label. It's incomplete exactly when it depends on a gap or a circular
-  argument. Otherwise it's conditional if an assumption reaches it, and complete if none does. That
-  holds with or without `--trust`.
+- Every theorem gets an entry with a label, and with `--lemmas` so does every lemma, unless it's
+  shelved. It's incomplete exactly when it depends on a gap or a circular argument. Otherwise it's
+  conditional if an assumption reaches it, and complete if none does. That holds with or without
+  `--trust`. Here and below, what a result depends on includes what's shelved.
 - Each assumption that's listed comes with a chain of real citations, which leads to a result that
   makes it, and along which no claim stops it. Every assumption that has such a chain is listed.
 - Each result with gaps, and each circular argument, that a result depends on is listed under it
@@ -173,7 +190,7 @@ second wording, those for a proof of the wrong result, a lost citation or a misu
 - A circular argument is just a set of results that all depend on each other, and each result that
   depends on itself is in exactly one.
 - The ranking has each unfinished lemma once, in the right order, with the exact numbers of other
-  theorems and lemmas that depend on it.
+  theorems and lemmas that depend on it. Shelved results are neither ranked nor counted.
 - A result lists exactly the known results that it depends on, once each and in order. With
   `--trust` it then lists, once each, exactly the used claims of its own proof and of all that it
   depends on. Each has just the results that it covers and that have the assumption, once each. What
@@ -181,7 +198,8 @@ second wording, those for a proof of the wrong result, a lost citation or a misu
 - With `--trust`, each assumption of anything that a result depends on is listed under that result,
   as assumed or in a claim.
 - The table of what's taken on trust has each known result and used claim once, with the exact
-  number of theorems that depend on it. Higher numbers come first, and then known results.
+  number of theorems that depend on it. Higher numbers come first, and then known results. Shelved
+  theorems aren't counted, and a shelved result's claims are left out.
 
 These are only tested: that chains and routes are the shortest, the order of a result's assumptions,
 gaps and circles, that results and claims are kept in the order of the notes, the order of the
@@ -192,23 +210,26 @@ circle.
 - The report is proved to begin with each finding's lines, exactly and in order: its label, its
   statement, each assumption with every link of its chain, and each gap, circular argument, known
   result and claim. Only control characters are changed on the way.
-- Once a report is out, the exit code is 1 if `--check` was given and a theorem depends on a gap or
-  a circular argument, and otherwise 0. Notes that have an error get no report, and nor does
-  `--check` on notes with no theorem. A run on notes that ends without a whole report exits with 2
-  or more.
+- If any result is shelved, the report ends with the `Shelved:` line and then the summary. That line
+  names just the shelved results, once each and in order.
+- Once a report is out, the exit code is 1 if `--check` was given and a theorem that isn't shelved
+  depends on a gap or a circular argument, and otherwise 0. Notes that have an error get no report,
+  and nor does `--check` on notes with no theorem, or only shelved ones. A run on notes that ends
+  without a whole report exits with 2 or more.
 
-The text after the findings is only tested: the list of circles, the two tables and the summary.
-So are reading the files and the options, that `--trust` does no more than add lines, which of 2 and
-3 is the code, and the messages.
+The rest of the text after the findings is only tested: the list of circles and which of them it
+leaves out, the two tables and the summary. So are reading the files and the options, that `--trust`
+does no more than add lines, that shelving changes no other entry at all, that notes which shelve
+nothing get the report they always did, which of 2 and 3 is the code, and the messages.
 
 No proof says that the program finishes, or never panics. A panic exits with 101, so it can't pass
 for a verdict.
 
 **The tests** have examples for each stretch. They also run the whole program on random notes, and
 check every printed line and the exit code against a slow model and against the lines of the notes
-(src/report.tests). Other random notes test that a comment reads as a space, changes no finding,
-moves no line number, and gets a warning just when it holds a mark. Others test that the headings
-are found among lists, quotes, code and front matter, and that no punctuation passes for an
-argument. Each slip of the pen is written in many settings, along with prose that only looks like
-it. A script runs chains and circles of 100,000 lemmas, and as many slips and known results, which
-take about a second each at most.
+(src/report.tests), with and without results shelved. Other random notes test that a comment reads
+as a space, changes no finding, moves no line number, and gets a warning just when it holds a mark.
+Others test that the headings are found among lists, quotes, code and front matter, and that no
+punctuation passes for an argument. Each slip of the pen is written in many settings, along with
+prose that only looks like it. A script runs chains and circles of 100,000 lemmas, and as many
+slips, known results and shelved results, which take about a second each at most.
