@@ -142,8 +142,8 @@ above holds `@qed`, or if the line already gets an error. The limit: it's only a
 - A comment reads as a space, and never ends a paragraph. Nothing in it is a mark, a heading,
   wording or an argument. So a result whose only proof is commented out, or holds nothing but
   comments, is incomplete. Line numbers stay those of the file.
-- A comment that holds any of the eleven marks, well formed or not, gets one warning, at the line
-  where it opens. Other comments get none.
+- A comment that holds any of the eleven marks, well formed or not, gets one warning, at the
+  line where it opens. Other comments get none.
 - A comment that's never closed is an error at the line where it opens, with exit code 2.
 
 ## What's proved, and what's tested
@@ -178,10 +178,10 @@ second wording, those for a proof of the wrong result, a lost citation or a misu
 (src/doubts.stet), the warnings, and that an assumption keeps its wording.
 
 **Findings** (src/findings.stet).
-- Every theorem gets an entry with a label, and with `--lemmas` so does every lemma, unless it's
-  shelved. It's incomplete exactly when it depends on a gap or a circular argument. Otherwise it's
-  conditional if an assumption reaches it, and complete if none does. That holds with or without
-  `--trust`. Here and below, what a result depends on includes what's shelved.
+- A shelved result has no entry, and every other theorem gets one with a label. It's incomplete
+  exactly when it depends on a gap or a circular argument. Otherwise it's conditional if an
+  assumption reaches it, and complete if none does. That holds with or without `--trust`. Here and
+  below, what a result depends on includes what's shelved.
 - Each assumption that's listed comes with a chain of real citations, which leads to a result that
   makes it, and along which no claim stops it. Every assumption that has such a chain is listed.
 - Each result with gaps, and each circular argument, that a result depends on is listed under it

@@ -44,7 +44,7 @@ assert lines[-1] == "1 theorem: 0 complete, 0 conditional, 1 incomplete"
 
 # The whole circle is shelved, backward and twice over, though the theorem still rests on it.
 names = [f"l{number}" for number in range(size)]
-shelves = ["@shelved{" + ", ".join(reversed(names)) + "}", *(f"@shelved{{{name}}}" for name in names)]
+shelves = [f"@shelved{{{inside}}}" for inside in [", ".join(reversed(names)), *names]]
 lines = report_on("a shelved circle", [*shelves, lemma(0, cite(size - 1)), *steps, top], "--lemmas")
 assert lines[2:] == [
     f"  circular argument around l0, through l{size - 1}",
