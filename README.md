@@ -147,21 +147,28 @@ above holds `@qed`, or if the line already gets an error. The limit: it's only a
 - A comment that's never closed is an error at the line where it opens, with exit code 2.
 
 ## What's proved, and what's tested
-The proofs cover any notes, in five stretches. Each says where it stops.
+The proofs hold for any notes. They cover five stages of the work, and each stage below says what's
+left to the tests.
 
 **Comments** (src/visible.stet). A line of prose is proved to keep all that's outside its comments,
-with a space for each comment and nothing from inside it, however many lines it spans. Telling
-prose from code, joining lines into paragraphs, and finding the headings and their levels are only
-tested. So where a section begins and ends isn't proved.
+with a space for each comment and nothing from inside it, however many lines it spans. These are
+only tested: the error for a comment that's never closed, telling prose from code, joining lines
+into paragraphs, and finding the headings and their levels. So where a section begins and ends isn't
+proved.
 
-**Marks** (src/marks.stet). In a paragraph, each of the eleven words after a single @ is proved to
-give a mark of that kind, or else there's an error. No mark is found where its word isn't written.
-These are only tested: that `@@` starts no mark, reading names, wording, sources and the
-parts of a `@satisfies`, seeing that a proof is empty, line numbers, errors for misspelled marks,
-finding the slips of the pen (src/slips.stet), and gathering the marks and slips of all the
-paragraphs and files.
+**Marks** (src/marks.stet). Every mark has to be read, once and in order, but only a part of that is
+proved. A line that has one of the eleven words after a single @ gives at least one mark of that
+kind, or else there's an error. No line gives a mark whose word isn't written there.
 
-**From marks to results** (src/facts.stet, src/faithful.stet). Unless there's an error:
+These are only tested:
+- that every mark is kept when a line has several of one kind, such as two `@cite` marks
+- that the marks of all the paragraphs and files are gathered once each, and in order
+- reading names, wording, sources, line numbers and the parts of a `@satisfies`
+- seeing that a proof is empty, and finding a TODO or another slip of the pen (src/slips.stet)
+- that `@@` starts no mark, and that a misspelled mark is an error
+
+**From marks to results** (src/facts.stet, src/faithful.stet). This is proved of the marks that were
+read, unless there's an error:
 - Every mark is in a place where it counts, every proof ends, and no two things share a name.
 - A result cites just what its proof names by `@cite` or as evidence. A `@see`, or a `@cite`
   outside a proof, adds nothing.
@@ -207,7 +214,7 @@ results that a claim covers, that no assumption is listed twice, and the chain t
 circle.
 
 **Output** (src/layout.stet, src/main.stet).
-- The report is proved to begin with each finding's lines, exactly and in order: its label, its
+- The report is proved to begin with each result's entry, just as it was worked out: its label, its
   statement, each assumption with every link of its chain, and each gap, circular argument, known
   result and claim. Only control characters are changed on the way.
 - If any result is shelved, the report ends with the `Shelved:` line and then the summary. That line
@@ -217,15 +224,19 @@ circle.
   and nor does `--check` on notes with no theorem, or only shelved ones. A run on notes that ends
   without a whole report exits with 2 or more.
 
-The rest of the text after the findings is only tested: the list of circles and which of them it
-leaves out, the two tables and the summary. So are reading the files and the options, that `--trust`
-does no more than add lines, that shelving changes no other entry at all, that notes which shelve
-nothing get the report they always did, which of 2 and 3 is the code, and the messages.
+These are only tested:
+- how the list of circles, the two tables and the summary are printed, and which circles are left
+  out as shelved
+- reading the files and the options, and passing `--lemmas` and `--trust` on to the report
+- that `--trust` does no more than add lines
+- that shelving changes no other entry, and that notes which shelve nothing get the same report as
+  before there was a `@shelved`
+- the messages, and whether a failed run exits with 2 or 3
 
 No proof says that the program finishes, or never panics. A panic exits with 101, so it can't pass
 for a verdict.
 
-**The tests** have examples for each stretch. They also run the whole program on random notes, and
+**The tests** have examples for each stage. They also run the whole program on random notes, and
 check every printed line and the exit code against a slow model and against the lines of the notes
 (src/report.tests), with and without results shelved. Other random notes test that a comment reads
 as a space, changes no finding, moves no line number, and gets a warning just when it holds a mark.
