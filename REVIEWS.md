@@ -78,3 +78,101 @@ Each was seen. Most are limits that README.md or NOTES.md gives, but could still
 - What README.md calls proved, against the claims. In a scratch copy, `read_marks` still proved when
   it dropped a second `@cite` on a line, and `without_comments` when a comment that never closes
   was only a warning. The program has neither fault, but the claims would allow them.
+
+## 2027-01-09, second review, of commit d1185cd
+The code is the same as in the review above, so its two bugs are still open. Here are four more, all
+in reading the notes. In the first three a theorem is wrongly complete, there's no message, and
+`--check` exits with 0.
+
+### Bugs, worst first
+**1. A fenced block that's left open in a list item hides the headings after the list.**
+
+    ## Setup
+    - Build it:
+      ```
+      make
+
+    # Finite systems
+    @assume{finite}
+    ```python
+    step()
+    ```
+    ## Runs
+    @theorem{t} T.
+    @proof By counting. @qed
+
+- Right answer: an error at line 3, and exit code 2. NOTES.md says that a block in a list item "has
+  to be closed before that ends". It does get that error if the fence is on the bullet's own line,
+  or is indented by four. Markdown ends the block with the item, so a reader sees nothing wrong, and
+  sees `t` under "Finite systems". With the block closed, `t` is conditional.
+- What it did: `theorem t (n.md:12): complete`, so `finite` is lost. An item that begins with `1.`
+  does the same. And a `<!-- @proof Wrong. @qed -->` between the two blocks proves its theorem.
+
+**2. A misspelled `@proof` with a hyphen, an underscore or a digit proves the wrong result.**
+
+    @lemma{l} L.
+    @theorem{t} T.
+    @proof-sketch{l} By counting. @qed
+
+- Right answer: an error at line 3, and exit code 2, as `@proofsketch{l}` gets. By rule 6 in
+  NOTES.md, a mark that's misspelled or malformed is reported. The writer named `l`, and not `t`.
+- What it did: `t` is complete, and `l` has no proof. `@proof_sketch{l}`, `@proof_for{l}` and
+  `@proof2{l}` do the same. `@proof-omitted @qed` makes its theorem complete too.
+
+**3. An `@word` is quietly skipped if its first letter isn't ASCII.** The `с` here is the Cyrillic
+one, U+0441, which looks like a `c` and is on the same key.
+
+    @lemma{l} L.
+    @theorem{t} T.
+    @proof By @сite{l}. @qed
+
+- Right answer: an error at line 3, and exit code 2, as `@cité{l}` and `@ctie{l}` get. README.md
+  says that any other `@word` is an error, and rule 6 that a misspelled mark is never skipped.
+- What it did: `t` is complete, though `l` has no proof. So it is with a mark that's written in
+  another language, as in `@引用{l}` or `@écart`. An `@assume{finite}` that begins with a Cyrillic
+  `а` loses its assumption.
+
+**4. A statement in a list takes in the next item's number or bullet.**
+
+    1. @theorem{a} The queue holds at most 1
+    2. @theorem{b} B.
+
+- Right answer: the statement `The queue holds at most 1`. The wording is the rest of the paragraph,
+  which ends with its item. Like the `>` in the review above, the `2.` is only a margin.
+- What it did: it printed `The queue holds at most 1 2.` With bullets, `x = y` is printed as
+  `x = y -`. A next item that has no mark is taken in whole. No label changes.
+
+### For the owner to decide
+Each was seen, with no message unless one is named. None is in the list above.
+- **Should two assumptions in one mark be an error?** `@assume{finite}{fair}` and
+  `@assume{finite: few states, fair: all get a turn}` make only `finite`. So a theorem that
+  satisfies `finite` is complete. Likewise `@satisfies{a by y}{x}` drops an unproved `x`, though
+  `@cite{y}{x}` is an error.
+- **Should a link to an unproved lemma count as a lost citation?** `By Lemma [l](#l)` and `[[l]]`
+  leave the theorem complete. So do `@{l}`, `Cite{l}` and `@**cite**{l}`.
+- **Should these withdraw a proof?** One that's struck out by `~~`, or hidden in `[//]: # (…)`,
+  still makes its theorem complete.
+- **Is a numbered outline with no words an empty proof?** One of nothing but `1.` and `2.` is
+  complete, since a digit is an argument.
+- **Should a comment be passed over between text and `---`?** NOTES.md says so, but Markdown shows a
+  rule there. The text becomes a title, so the assumption of a `##` section ends, and the theorem
+  below it is complete.
+- **Should a heading that's nearly right get a warning?** One with a no-break space after its `#`,
+  or a form feed before it, is prose. Its `@assume` then joins the `##` section above and ends at
+  the next `##`, whose theorem is complete.
+- **Should a file in UTF-16 with no byte order mark be refused?** If its text is ASCII, it's read as
+  having no marks. So `--check` passes on the other files, whatever its theorems lack.
+- **Should an accent be the same in wording however it's stored, as it is in names?** Two `@assume`
+  marks that say `Gödel`, one with a combining accent, get the error `worded differently`.
+
+### What was tried
+- 4,000 random sets of notes in three files, against a new model of the lines that the review above
+  doesn't list as checked: each link of each chain, `through`, known results, claims, the circles
+  and the trust table. The notes had deferred proofs, comments of several lines, CR LF, byte order
+  marks and shelving. Every place was right, and every chain, route and circle was a shortest one.
+- By hand: fences and statements in lists, marks that are nearly right, and the command line, with
+  `-`, `--`, misspelled options, pipes as files, a broken link and odd bytes in file names.
+- Size: 100,000 separate circles, 100,000 errors, 10,000 files and a line of 40 MB each took under a
+  second. Very many assumptions in one section are slow: with 5,000 lemmas, 300 took 1.4 s and 1,000
+  took 13 s. One `@assume` repeated before each of 20,000 lemmas took 12 s.
+- What README.md calls proved wasn't checked again, as the issue asked.
