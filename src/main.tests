@@ -426,3 +426,16 @@ test "a known result has no entry, and isn't unfinished" with scenarios {
       == CommandResult { stdout: "0 theorems: 0 complete, 0 conditional, 0 incomplete\n" }
   })
 }
+
+test "a misspelled @proof doesn't prove the last result" with scenarios {
+  (word, rest) = each(
+    ("proof-sketch", `{l} By counting.`),
+    ("proof_for", `{l} By counting.`),
+    ("proof2", `{l} By counting.`),
+    ("proof-omitted", ""),
+  )
+  with_tool(() => {
+    expect check_notes([`@lemma{l} L.`, `@theorem{t} T.`, "@{word}{rest} @qed"])
+      == refused(3, "@{word} isn't a mark; write @@{word} if it's prose")
+  })
+}
