@@ -132,7 +132,19 @@ spec fn is_spelled(text: [u8], at: Int, keyword: Keyword) -> Bool {
     and end <= text.size
     and text[at] == '@'
     and text[at + 1..end] == keyword.word.bytes
-    and (end == text.size or not text[end].is_letter())
+    and not continues_word(text, end)
+}
+
+// A word runs through letters and digits, and a single hyphen or underscore between two of them.
+spec fn continues_word(text: [u8], at: Int) -> Bool {
+  is_letter_or_digit_at(text, at)
+    or (0 <= at < text.size and text[at] is '-' | '_' and is_letter_or_digit_at(text, at + 1))
+}
+
+spec fn is_letter_or_digit_at(text: [u8], at: Int) -> Bool {
+  0 <= at < text.size
+    and text.decode_char(at) is some((c, _))
+    and (unicode.is_letter(c) or unicode.is_digit(c))
 }
 
 spec fn is_written(text: [u8], at: Int, keyword: Keyword) -> Bool {
