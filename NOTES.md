@@ -106,7 +106,9 @@ The rest are finer points:
 - A mark's braces close within its paragraph. Marks inside a gap's description still count.
 - A mark's word and brace with no @, as in `cite{a}`, is an error.
 - A mail address has an ASCII letter or digit before its @, and a dot in its domain, so `xs@ys` is
-  an error. One of the eleven words is a mark even there, as in `ann@gap.example`.
+  an error. One of the eleven words is a mark even there, as in `ann@gap.example`, though
+  `ann@gap-free.example` is only an address.
+- Any dash but the ASCII `-` ends a mark's word, and so does a combining accent.
 - A proof that cites an assumption takes it on, even from outside its section.
 - An `@assume` above the first heading covers its whole file, and never another file.
 - A heading is a line that begins with one to six #, or a one-line title with no @ in it that's
@@ -124,8 +126,9 @@ The rest are finer points:
 - A line of nothing but comments is passed over, even between a title and its underline. The text
   on either side of a comment of several lines is read as one line.
 - A comment's `-->` can't share the dashes of its `<!--`, so `<!-->` only opens one.
-- In a comment, `cite{a}` is a malformed mark and gets the warning. `@todo`, `@cte{a}` and `@@cite`
-  are none of the eleven marks, and get none.
+- In a comment, `cite{a}` is a malformed mark and gets the warning. So does `@proof-sketch`, since a
+  word there has only ASCII letters. `@todo`, `@cte{a}` and `@@cite` are none of the eleven marks,
+  and get none.
 - Results are printed in the order of the notes, which also breaks ties in the ranking.
 - Each assumption is explained by one shortest chain. A gap, a circle, a known result or a claim
   that isn't cited directly is shown with just the first citation that leads to it.

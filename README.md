@@ -73,6 +73,10 @@ Markdown headings make the sections. Marks count everywhere outside comments, ev
 any other `@word` is an error, apart from a mail address. Write `@@` for an @ that starts no mark.
 TeX's `\cite` is no citation. NOTES.md has the finer rules.
 
+The word after an @ runs through letters and digits of any script, and through a single `-` or `_`
+between two of those. So `@proof-sketch`, `@proof2` and `@gap-free` are errors, but `_@proof_` and
+`@proof--by counting` start a proof.
+
 ## What's taken on trust
 Each result lists the known results that it depends on, after its gaps and circles. With `--trust`
 it then lists each claim that's used, in its own proof or in that of anything it depends on. A claim

@@ -434,8 +434,12 @@ test "a misspelled @proof doesn't prove the last result" with scenarios {
     ("proof2", `{l} By counting.`),
     ("proof-omitted", ""),
   )
+  stderr = joined([
+    "notes.md:3: error: @{word} isn't a mark; write @@{word} if it's prose",
+    "notes.md:3: error: this @qed ends no proof",
+  ])
   with_tool(() => {
     expect check_notes([`@lemma{l} L.`, `@theorem{t} T.`, "@{word}{rest} @qed"])
-      == refused(3, "@{word} isn't a mark; write @@{word} if it's prose")
+      == CommandResult { exit_code: 2, stderr }
   })
 }

@@ -55,7 +55,7 @@ pub fn find_marks(file: Size, text: Str, edit problems: Problems) -> List<Placed
   var marks = List<Placed>()
   (paragraphs, comments) = split_paragraphs(file, text, edit problems)
   for comment in comments {
-    if find_tokens(comment).any(token => token.keyword is not none) {
+    if find_tokens(comment, is_comment: true).any(token => token.keyword is not none) {
       problems.warn(comment.place, "the marks in this comment don't count")
     }
   }
@@ -98,7 +98,7 @@ fn read_marks(
   }
 
   var marks = List<Placed>()
-  tokens = find_tokens(prose)
+  tokens = find_tokens(prose, is_comment: false)
   for at, token in tokens {
     invariant problems.has_errors() or every done in tokens[..at] {
       done.keyword is some(keyword)
@@ -179,8 +179,9 @@ spec fn is_token(text: [u8], token: Token) -> Bool {
     }
 }
 
-fn find_tokens(passage: Passage) -> List<Token> {
-  claim every token in result { is_token(passage.text, token) }
+// In a comment a word has only ASCII letters, so that even "@proof-sketch" gets the warning.
+fn find_tokens(passage: Passage, is_comment: Bool) -> List<Token> {
+  claim is_comment or every token in result { is_token(passage.text, token) }
   claim every start in 0..passage.text.size {
     every keyword: Keyword {
       if is_written(passage.text, start, keyword) {
@@ -192,7 +193,8 @@ fn find_tokens(passage: Passage) -> List<Token> {
   text = passage.text
   var tokens = List<Token>(), at = 0
   while at < text.size {
-    invariant 0 <= at <= text.size and every token in tokens { is_token(text, token) }
+    invariant 0 <= at <= text.size
+    invariant is_comment or every token in tokens { is_token(text, token) }
     invariant every start in 0..at {
       every keyword: Keyword {
         if is_written(text, start, keyword) {
@@ -214,12 +216,29 @@ fn find_tokens(passage: Passage) -> List<Token> {
       continue
     }
 
+    if text[start] == '@' and not is_comment { at = end_of_word(text, at) }
     keyword = Keyword.all.first_where(each => each.word == text[word_start..at])
     token = Token { start, end: at, keyword }
     if is_meant_as_mark(text, token) { tokens.push(token) }
   }
 
   tokens
+}
+
+// Reads on from inside a word, through letters and digits and a single - or _ between two of them.
+fn end_of_word(text: Str, from: Size) -> Size {
+  require from <= text.size
+  claim from <= result <= text.size and not continues_word(text, result)
+  claim result == from or continues_word(text, from)
+  claim every at in from..result { text[at] != '@' }
+
+  var end = from
+  loop {
+    next = if text.get(end) is some('-' | '_') { end + 1 } else { end }
+    (c, size) = text.bytes.decode_char(next) else return end
+    if not is_in_word(c) { return end }
+    end = next + size
+  }
 }
 
 // This errs toward yes, since a mark that's taken for prose could hide a citation or a gap.

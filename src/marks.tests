@@ -136,6 +136,19 @@ test "a misspelled mark is an error, whatever is around it" (keyword: Keyword) {
   }
 }
 
+test "a mark's word that goes on is another word, though a comment still gets its warning" {
+  word =
+    "{each(Keyword.all).word}{each("2", "é", "٣", "引", "-free", "_for", "-2", "_é", "-a_b-3")}"
+  expect error_in("@{word}\{a}") == "@{word} isn't a mark; write @@{word} if it's prose"
+  expect error_in("<!-- @{word} -->") == "the marks in this comment don't count"
+  expect marks_of("ann@{word.replace("_", "-")}.example @@{word}").is_empty()
+}
+
+test "any other punctuation ends a mark's word" {
+  after = each("", "_", "-", "_ By", "- by", "--by", "__by", "-_by", "—by", "∎", "-\nby", "'s")
+  expect marks_of("_@proof{after}") == [:begin_proof(none, false)]
+}
+
 test "a mail address is no mark" {
   domain = each("example.org", "cs.example.org.", "uni-x.example", "x2.example>", "münchen.example")
   expect marks_of("ann{each("", "2")}@{domain}").is_empty()
