@@ -443,3 +443,27 @@ test "a misspelled @proof doesn't prove the last result" with scenarios {
       == CommandResult { exit_code: 2, stderr }
   })
 }
+
+test "a block that's left open in a list item doesn't hide the heading after the list"
+    with scenarios {
+  (marker, indent) = each(("-", "  "), ("1.", "   "))
+  notes = [
+    "## Setup",
+    "{marker} Build it:",
+    "{indent}```",
+    "{indent}make",
+    "",
+    "# Finite systems",
+    `@assume{finite}`,
+    "```python",
+    "step()",
+    "```",
+    "## Runs",
+    `@theorem{t} T.`,
+    "@proof By counting. @qed",
+  ]
+  with_tool(() => {
+    expect check_notes(notes)
+      == refused(3, "this block needs a ``` before line 6, which is outside its quote or indent")
+  })
+}
