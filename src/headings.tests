@@ -177,3 +177,93 @@ test "a rule at the top of a file isn't front matter" {
   )
   expect read(text).headings.map(((_, level)) => level) == [1]
 }
+
+// A list item or a quote, by what comes before its first line and before each later one.
+table Container | first: Str | later: Str {
+  dash          | "- "       | "  "
+  star          | "* "       | "  "
+  plus          | " + "      | "   "
+  wide          | "-   "     | "    "
+  number        | "1. "      | "   "
+  bracket       | "10) "     | "    "
+  lone_bullet   | "+\n  "    | "  "
+  lone_number   | "2.\n   "  | "   "
+  quote         | "> "       | "> "
+}
+
+// What a container holds before the next one, or before the block.
+table Lead | lines: Str {
+  nothing  | ""
+  text     | "Build it:\n"
+  loose    | "One.\n\nTwo.\n\n"
+  sublist  | "One.\n- Inner.\n  1. Innermost.\n"
+  quoted   | "One.\n> - Inner.\n\n"
+  block    | "~~~\n- Code.\n~~~\n"
+  comment  | "One. <!-- a -->\n<!-- b -->\n"
+}
+
+// Puts lines inside containers, of which the first is the outermost.
+fn nested(containers: [(Container, Lead)], lines: Str) -> Text {
+  var text = copy lines
+  for (container, lead) in containers.reversed() {
+    inside = "{lead.lines}{text}"
+    text = ""
+    for at, line in inside.lines() {
+      text.add("{"{if at == 0 { container.first } else { container.later }}{line}".trim_end()}\n")
+    }
+  }
+
+  text
+}
+
+fn expect_block_to_end_with(containers: [(Container, Lead)]) {
+  closed = nested(containers, "```\n# Build\n\n```")
+  expect read("{closed}# Title") == Reading { headings: [(closed.count("\n") + 1, 1)] }
+
+  // The block is left open, and then all but the first few containers end.
+  open = nested(containers, "```\nmake\n\n")
+  fence_line = open.count("\n") - 2
+  for kept in 0..containers.size {
+    margin = containers[..kept].map(((container, _)) => container.later).join("")
+    expect_error_at(fence_line, "{open}{margin}Text.")
+    if containers[kept].0 != :quote {
+      // The item ends even at a line that's one column short, and has the same quote marks.
+      inner = containers[kept..].map(((container, _)) => container.later).join("")
+      quotes = inner[inner.find_or_end('>')..]
+      expect_error_at(fence_line, "{open}{margin}{containers[kept].0.later[1..]}{quotes}Text.")
+    }
+  }
+}
+
+// The last line of the text is the first that's outside the block.
+fn expect_error_at(fence_line: Int, text: Str) {
+  last = text.count("\n") + 1
+  var problems = Problems()
+  marks = find_marks(0, "{text}\n# Title", edit problems)
+  expect marks.map(each => each.place.line) == [last + 1]
+  expect problems.list.map(each => "{each.place.line}: {each.message}") == [
+    "{fence_line}: this block needs a ``` before line {last}, which is outside its quote or indent",
+  ]
+}
+
+test "a block has to be closed before any list item or quote around it ends" (
+  containers: List<(Container, Lead)>,
+) {
+  expect_block_to_end_with(containers)
+}
+
+test "that holds for every two containers, whatever comes before the block" {
+  outer = each(Container.all)
+  for inner in Container.all {
+    for lead in Lead.all {
+      expect_block_to_end_with([(outer, lead), (inner, :text)])
+      expect_block_to_end_with([(outer, :text), (inner, lead)])
+    }
+  }
+}
+
+test "outside a list, a block's code may be indented less than its fence" {
+  above = each("", "Text.", "- An item.\n\nText.", "-   Wide.", "> - Quoted.", "* * *", "-1", "1.5")
+  text = "{above}\n   ```\n# Build\n```\n"
+  expect read("{text}# Title") == Reading { headings: [(text.count("\n") + 1, 1)] }
+}
