@@ -12,7 +12,8 @@
   now errors.
 
 ## Rules that must always hold
-README.md gives the limits of rules 10 to 13, under "Slips of the pen".
+README.md gives the limits of rules 10 to 13, under "Slips of the pen", and of rule 19, under "Code in
+a list".
 1. A result is never labeled complete, or conditional, while it depends on a gap or a circular
    argument.
 2. No assumption is lost. It's carried along every citation until a claim covers that citation,
@@ -43,6 +44,7 @@ README.md gives the limits of rules 10 to 13, under "Slips of the pen".
 16. `--trust` only adds lines. It never changes a label or the exit code.
 17. No result is left out silently. Each shelved one is named in the `Shelved:` line.
 18. Notes that shelve nothing get the report that they got before there was a `@shelved`.
+19. A code block in a list item never hides a heading that comes after the item.
 
 ## Other rules
 These five readings of the spec are settled, since the owner has confirmed them:
@@ -116,6 +118,8 @@ The rest are finer points:
   or an HTML comment, and one of those that's never closed is an error.
 - A fenced block may be in a list item or a quote, and has to be closed before that ends. A fence
   that's indented four columns further than the opening one is only code.
+- A list item's text begins at the first thing after its marker, even a comment. If there's nothing,
+  it begins one column past the marker. A line of nothing but comments ends no item outside a quote.
 - YAML front matter has no headings, though its marks count. It runs from a `---` at the top of a
   file, with no blank line under it, to the next `---` or `...`, if all of it looks like YAML.
 - A fence, a rule, a quote, a line with a bullet or a lone HTML tag is no title. Dashes under a

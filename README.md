@@ -138,6 +138,17 @@ straight under text and starts no section. Write the title with #. There's no wa
 above holds `@qed`, or if the line already gets an error. The limit: it's only a warning, so the
 `@assume` under such a title may still end early, and `--check` may pass.
 
+## Code in a list
+A fenced block that opens in a list item has to be closed before the item ends, or it's an error at
+the line where it opens. An item begins with `-`, `+` or `*`, or with a number and `.` or `)`, before
+a space, a tab or the end of the line. It may be in a quote or another item, and a rule such as
+`* * *` is none. It ends at the first line that isn't blank and is indented less than its text.
+
+The limit: that's so even where Markdown would carry the item on, as it does when a sentence wraps
+to the left edge. A block after such a line is outside the list, and if it's left open it may still
+hide a heading. `a.`, `(1)` and `•` begin no item, but a wrapped sentence whose next line begins
+with `- ` or `1984. ` does.
+
 ## Comments
 - A comment runs from `<!--` to the next `-->` in its file, so comments don't nest. It may begin or
   end in the middle of a line, and may span paragraphs.

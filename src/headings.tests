@@ -199,7 +199,7 @@ table Lead | lines: Str {
   sublist  | "One.\n- Inner.\n  1. Innermost.\n"
   quoted   | "One.\n> - Inner.\n\n"
   block    | "~~~\n- Code.\n~~~\n"
-  comment  | "One. <!-- a -->\n<!-- b -->\n"
+  comment  | "<!-- a --> One.\n<!-- b -->\n"
 }
 
 // Puts lines inside containers, of which the first is the outermost.
@@ -217,7 +217,7 @@ fn nested(containers: [(Container, Lead)], lines: Str) -> Text {
 }
 
 fn expect_block_to_end_with(containers: [(Container, Lead)]) {
-  closed = nested(containers, "```\n# Build\n\n```")
+  closed = nested(containers, "```\n# Build\n\n```\n")
   expect read("{closed}# Title") == Reading { headings: [(closed.count("\n") + 1, 1)] }
 
   // The block is left open, and then all but the first few containers end.

@@ -1,5 +1,6 @@
 // Reads a file as lines that have no comments, and tells prose from code.
 import ./comments { without_comments }
+import ./items { Items }
 import ./margins { Margin }
 import ./passage { Passage }
 import ./place { Place }
@@ -22,10 +23,10 @@ const max_fence_indent = 3
 pub fn read_lines(file: Size, text: Str, edit problems: Problems) -> (List<Line>, List<Passage>) {
   written = text.lines()
   var lines = List<Line>(), comments = List<Passage>(), open_block: Block? = none
-  var lines_read = 0
+  var items = Items(), lines_read = 0
   while lines_read < written.size {
     place = Place { file, line: lines_read + 1 }
-    if open_block is some(block) and not block.holds(written[lines_read]) {
+    if open_block is some(block) and not block.holds(written[lines_read], items) {
       problems.error(
         block.place,
         "this block needs a {block.closer} before line {place.line}, which is outside its quote or indent",
@@ -39,6 +40,7 @@ pub fn read_lines(file: Size, text: Str, edit problems: Problems) -> (List<Line>
       Line { content, role: :code }
     } else {
       content = without_comments(written, place, edit comments, edit problems)
+      items.read(content.text, written[lines_read])
       open_block = block_opened_by(content)
       Line { content, role: if open_block is none { :prose } else { :code } }
     }
@@ -88,21 +90,16 @@ fn block_opened_by(line: Passage) -> Block? {
 }
 
 // Markdown ends a block where its quote or its list item ends. Reading on would hide headings.
-fn Block.holds(self, line: Str) -> Bool {
+fn Block.holds(self, line: Str, items: Items) -> Bool {
   margin = Margin.of_code(line, @margin.quotes) else return false
-  least_indent = if @margin.begins_item {
-    @margin.indent
-  } else {
-    @margin.indent - max_fence_indent
-  }
-
-  margin.indent >= least_indent or line[margin.size..].is_blank()
+  items.hold(line)
+    and (margin.indent() >= @margin.indent() - max_fence_indent or line[margin.size..].is_blank())
 }
 
 fn Block.is_closed_by(self, line: Str) -> Bool {
   margin = Margin.of_code(line, @margin.quotes) else return false
   text = line[margin.size..].trim_end()
-  margin.indent <= @margin.indent + max_fence_indent
+  margin.indent() <= @margin.indent() + max_fence_indent
     and text.starts_with(@closer)
     and text.bytes.all(byte => byte == @closer[0])
 }

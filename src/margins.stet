@@ -14,53 +14,68 @@ pub fn marker_of(text: Str) -> (Marker, Size)? {
   if end > 0 and text[end] is '.' | ')' { (:number, end + 1) } else { none }
 }
 
-// The indent is in columns from the last quote mark and its space, and includes any list markers.
-pub data Margin { size: Size, quotes: Int, indent: Int, begins_item: Bool }
+// As in "---" or "* * *".
+pub fn is_rule(line: Str) -> Bool {
+  dash = line.trim().get(0) else return false
+  dash is '-' | '*' | '_' | '='
+    and line.bytes.all(byte => byte == dash or byte.is_space())
+    and line.bytes.count(byte => byte == dash) >= 3
+}
+
+// Some or all of the markers that a line begins with, and the blanks around them.
+pub data Margin {
+  size: Size = 0,
+  quotes: Int = 0,
+  width: Int = 0,        // In columns.
+  quote_width: Int = 0,  // The columns up to the end of the last quote mark.
+}
 
 pub fn Margin.of(line: Str) -> Margin {
-  var at = line.skip(0, blanks), quotes = 0, quoted = 0, begins_item = false
-  while marker_of(line[at..]) is some((marker, size)) {
-    begins_item = marker != :quote
-    if marker == :quote {
-      quotes += 1
-      quoted = at + size
-    }
-
-    at = line.skip(at + size, blanks)
-  }
-
-  Margin { size: at, quotes, indent: columns_between(line, quoted, at), begins_item }
+  var margin = Margin.before_markers(line)
+  while marker_of(line[margin.size..]) is some((_, size)) { margin.pass(line, size) }
+  margin
 }
 
 // The margin of a line of code, whose text may look like more markers. It's none if the line has
 // too few quote marks.
 pub fn Margin.of_code(line: Str, quotes: Int) -> Margin? {
-  var at = line.skip(0, blanks), quoted = 0
-  for _ in 0..quotes {
-    if line.get(at) != '>' { return none }
-    quoted = at + 1
-    at = line.skip(quoted, blanks)
+  var margin = Margin.before_markers(line)
+  margin.pass_quotes(line, quotes)
+  if margin.quotes == quotes { margin } else { none }
+}
+
+pub fn Margin.before_markers(line: Str) -> Margin {
+  var margin = Margin {}
+  margin.pass(line, 0)
+  margin
+}
+
+// Takes in the next marker, which has this size, and the blanks after it.
+pub fn Margin.pass(edit self, line: Str, size: Size) {
+  end = line.skip(@size + size, blanks)
+  for byte in line[@size..end].bytes {
+    // A tab goes to the next multiple of four, as in Markdown.
+    @width += if byte == '\t' { 4 - @width % 4 } else { 1 }
+    if byte == '>' {
+      @quotes += 1
+      @quote_width = @width
+    }
   }
 
-  Margin { size: at, quotes, indent: columns_between(line, quoted, at), begins_item: false }
+  @size = end
+}
+
+// Takes in the quote marks that come next, until it has `most` of them.
+pub fn Margin.pass_quotes(edit self, line: Str, most: Int) {
+  while @quotes < most and line.get(@size) == '>' { @pass(line, 1) }
+}
+
+// The columns since the last quote mark, with any list markers. One space after that mark is a part
+// of it.
+pub fn Margin.indent(self) -> Int {
+  columns = @width - @quote_width
+  if @quotes > 0 and columns > 0 { columns - 1 } else { columns }
 }
 
 // The number of columns before a line's text.
-pub fn indent_of(line: Str) -> Int { width_of(line[..line.skip(0, blanks)]) }
-
-// `quoted` is the offset after the last quote mark, or 0. One space after that mark is a part of
-// it.
-fn columns_between(line: Str, quoted: Size, end: Size) -> Int {
-  columns = width_of(line[..end]) - width_of(line[..quoted])
-  if quoted > 0 and columns > 0 { columns - 1 } else { columns }
-}
-
-// A tab goes to the next multiple of four, as in Markdown.
-fn width_of(margin: Str) -> Int {
-  var width = 0
-  for byte in margin.bytes {
-    width += if byte == '\t' { 4 - width % 4 } else { 1 }
-  }
-
-  width
-}
+pub fn indent_of(line: Str) -> Int { Margin.before_markers(line).width }

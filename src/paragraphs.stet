@@ -1,6 +1,6 @@
 // Splits a file into paragraphs, Markdown headings and comments.
 import ./lines { Line, read_lines }
-import ./margins { indent_of, marker_of }
+import ./margins { indent_of, is_rule, marker_of }
 import ./passage { Passage }
 import ./problems { Problems }
 
@@ -109,14 +109,6 @@ fn may_be_title(line: Str) -> Bool {
 // Plain text has numbered and indented titles, but Markdown would show a list or code, and a rule.
 fn may_be_above_rule(line: Str) -> Bool {
   indent_of(line) >= 2 or marker_of(line.trim()) is some((:number, _))
-}
-
-// As in "---" or "* * *".
-fn is_rule(line: Str) -> Bool {
-  dash = line.trim().get(0) else return false
-  dash is '-' | '*' | '_' | '='
-    and line.bytes.all(byte => byte == dash or byte.is_space())
-    and line.bytes.count(byte => byte == dash) >= 3
 }
 
 // As in "</details>".
