@@ -467,3 +467,38 @@ test "a block that's left open in a list item doesn't hide the heading after the
       == refused(3, "this block needs a ``` before line 6, which is outside its quote or indent")
   })
 }
+
+test "an @word that begins with a letter of another script is an error" with scenarios {
+  word = each("\u{441}ite", "écart", "引用")
+  with_tool(() => {
+    expect check_notes([`@lemma{l} L.`, `@theorem{t} T.`, "@proof By @{word}\{l}. @qed"])
+      == refused(3, "@{word} isn't a mark; write @@{word} if it's prose")
+  })
+}
+
+test "closed blocks, addresses, escapes and marks in emphasis get no error" with scenarios {
+  notes = [
+    "# Finite",
+    `@assume{finite: Few states.}`,
+    "1. Build it:\n   ```\n   # make\n\n   ```",
+    "",
+    "Or else:\n  ```\n# make all\n```",
+    `@lemma{l} L.`,
+    "",
+    "_@proof_ Ask ann@école.fr about @@écart and @2. _@qed_",
+    "",
+    `@theorem{t} T.`,
+    `@proof--by @cite{l}. @qed`,
+  ]
+  report = [
+    "theorem t (notes.md:17): conditional",
+    "  > T.",
+    "  assumes finite: Few states.",
+    "    notes.md:2: t is in a section that assumes finite",
+    "",
+    "1 theorem: 0 complete, 1 conditional, 0 incomplete",
+  ]
+  with_tool(() => {
+    expect check_notes(notes) == CommandResult { stdout: joined(report) }
+  })
+}
