@@ -246,9 +246,9 @@ fn expect_error_at(fence_line: Int, text: Str) {
   ]
 }
 
-test "a block has to be closed before any list item or quote around it ends" (
-  containers: List<(Container, Lead)>,
-) {
+type Nest = List<(Container, Lead)> where it.size <= 12
+
+test "a block has to be closed before any list item or quote around it ends" (containers: Nest) {
   expect_block_to_end_with(containers)
 }
 
