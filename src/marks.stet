@@ -88,7 +88,14 @@ fn read_marks(
     }
   }
 
-  // And none is made up.
+  // Any other word after an @ is an error.
+  claim problems.has_errors() or every at in 0..prose.text.size {
+    if needs_mark(prose.text, at) {
+      any keyword: Keyword { is_spelled(prose.text, at, keyword) }
+    }
+  }
+
+  // And no mark is made up.
   claim every each in result {
     any at in 0..prose.text.size {
       any keyword: Keyword {
@@ -101,7 +108,8 @@ fn read_marks(
   tokens = find_tokens(prose, is_comment: false)
   for at, token in tokens {
     invariant problems.has_errors() or every done in tokens[..at] {
-      done.keyword is some(keyword)
+      prose.text[done.start] == '@'
+        and done.keyword is some(keyword)
         and any each in marks { is_from(each, prose, done.start, keyword) }
     }
 
@@ -151,6 +159,30 @@ spec fn is_written(text: [u8], at: Int, keyword: Keyword) -> Bool {
   is_spelled(text, at, keyword) and (at == 0 or text[at - 1] != '@')
 }
 
+// A single @ and a letter of any script, outside a mail address.
+spec fn needs_mark(text: [u8], at: Int) -> Bool {
+  0 <= at < text.size - 1
+    and text[at] == '@'
+    and (at == 0 or text[at - 1] != '@')
+    and text.decode_char(at + 1) is some((c, _))
+    and unicode.is_letter(c)
+    and not is_in_address(text, at)
+}
+
+// The @ has an ASCII letter or digit before it, and a domain with a dot in it.
+spec fn is_in_address(text: [u8], at: Int) -> Bool {
+  0 < at < text.size
+    and (text[at - 1].is_letter() or text[at - 1].is_digit())
+    and any dot in at + 1..text.size - 1 {
+      text[dot] == '.'
+        and every other in at + 1..=dot + 1 { other == dot or fits_domain(text[other]) }
+    }
+}
+
+spec fn fits_domain(byte: u8) -> Bool {
+  byte is 'a'..='z' | 'A'..='Z' | '0'..='9' | '-' | 0x80..=0xff
+}
+
 spec fn is_from(placed: Placed, prose: Passage, at: Size, keyword: Keyword) -> Bool {
   keyword_of(placed.mark) == keyword and placed.place == prose.place_at(at)
 }
@@ -183,6 +215,12 @@ spec fn is_token(text: [u8], token: Token) -> Bool {
 fn find_tokens(passage: Passage, is_comment: Bool) -> List<Token> {
   claim is_comment or every token in result { is_token(passage.text, token) }
   claim every start in 0..passage.text.size {
+    if needs_mark(passage.text, start) {
+      any token in result { token.start == start }
+    }
+  }
+
+  claim every start in 0..passage.text.size {
     every keyword: Keyword {
       if is_written(passage.text, start, keyword) {
         any token in result { token.start == start and token.keyword == keyword }
@@ -195,6 +233,12 @@ fn find_tokens(passage: Passage, is_comment: Bool) -> List<Token> {
   while at < text.size {
     invariant 0 <= at <= text.size
     invariant is_comment or every token in tokens { is_token(text, token) }
+    invariant every start in 0..at {
+      if needs_mark(text, start) {
+        any token in tokens { token.start == start }
+      }
+    }
+
     invariant every start in 0..at {
       every keyword: Keyword {
         if is_written(text, start, keyword) {
