@@ -45,6 +45,8 @@ a list".
 17. No result is left out silently. Each shelved one is named in the `Shelved:` line.
 18. Notes that shelve nothing get the report that they got before there was a `@shelved`.
 19. A code block in a list item never hides a heading that comes after the item.
+20. Outside comments and mail addresses, an `@word` in any script is exactly one of the eleven marks,
+    or is an error.
 
 ## Other rules
 These five readings of the spec are settled, since the owner has confirmed them:
@@ -107,9 +109,9 @@ The rest are finer points:
   description. Braces that don't close in their paragraph hold no name.
 - A mark's braces close within its paragraph. Marks inside a gap's description still count.
 - A mark's word and brace with no @, as in `cite{a}`, is an error.
-- A mail address has an ASCII letter or digit before its @, and a dot in its domain, so `xs@ys` is
-  an error. One of the eleven words is a mark even there, as in `ann@gap.example`, though
-  `ann@gap-free.example` is only an address.
+- A mail address has an ASCII letter or digit before its @, and a dot in its domain, so `xs@ys` and
+  `josé@école.fr` are errors. One of the eleven words is a mark even there, as in `ann@gap.example`,
+  though `ann@gap-free.example` is only an address.
 - Any dash but the ASCII `-` ends a mark's word, and so does a combining accent.
 - A proof that cites an assumption takes it on, even from outside its section.
 - An `@assume` above the first heading covers its whole file, and never another file.

@@ -73,9 +73,9 @@ Markdown headings make the sections. Marks count everywhere outside comments, ev
 any other `@word` is an error, apart from a mail address. Write `@@` for an @ that starts no mark.
 TeX's `\cite` is no citation. NOTES.md has the finer rules.
 
-The word after an @ runs through letters and digits of any script, and through a single `-` or `_`
-between two of those. So `@proof-sketch`, `@proof2` and `@gap-free` are errors, but `_@proof_` and
-`@proof--by counting` start a proof.
+An @ and a letter of any script start a word. It runs through letters and digits of any script, and
+through a single `-` or `_` between two of those. So `@écart`, `@proof-sketch`, `@proof2` and
+`@gap-free` are errors, but `_@proof_` and `@proof--by counting` start a proof, and `@2` is prose.
 
 ## What's taken on trust
 Each result lists the known results that it depends on, after its gaps and circles. With `--trust`
@@ -173,14 +173,15 @@ proved.
 
 **Marks** (src/marks.stet). Every mark has to be read, once and in order, but only a part of that is
 proved. A line that has one of the eleven words after a single @ gives at least one mark of that
-kind, or else there's an error. No line gives a mark whose word isn't written there.
+kind, or else there's an error. No line gives a mark whose whole word isn't written there. Any
+other word after a single @, in any script, gives an error, unless it's in a mail address.
 
 These are only tested:
 - that every mark is kept when a line has several of one kind, such as two `@cite` marks
 - that the marks of all the paragraphs and files are gathered once each, and in order
 - reading names, wording, sources, line numbers and the parts of a `@satisfies`
 - seeing that a proof is empty, and finding a TODO or another slip of the pen (src/slips.stet)
-- that `@@` starts no mark, and that a misspelled mark is an error
+- that `@@`, `@2` and a mail address are prose, and that a word after `@@@` is read
 
 **From marks to results** (src/facts.stet, src/faithful.stet). This is proved of the marks that were
 read, unless there's an error:

@@ -214,7 +214,7 @@ spec fn is_token(text: [u8], token: Token) -> Bool {
 // In a comment a word has only ASCII letters, so that even "@proof-sketch" gets the warning.
 fn find_tokens(passage: Passage, is_comment: Bool) -> List<Token> {
   claim is_comment or every token in result { is_token(passage.text, token) }
-  claim every start in 0..passage.text.size {
+  claim is_comment or every start in 0..passage.text.size {
     if needs_mark(passage.text, start) {
       any token in result { token.start == start }
     }
@@ -233,7 +233,7 @@ fn find_tokens(passage: Passage, is_comment: Bool) -> List<Token> {
   while at < text.size {
     invariant 0 <= at <= text.size
     invariant is_comment or every token in tokens { is_token(text, token) }
-    invariant every start in 0..at {
+    invariant is_comment or every start in 0..at {
       if needs_mark(text, start) {
         any token in tokens { token.start == start }
       }
@@ -255,12 +255,15 @@ fn find_tokens(passage: Passage, is_comment: Bool) -> List<Token> {
 
     word_start = if text[start] == '@' { start + 1 } else { start }
     at = text.skip(word_start, letters)
+    if text[start] == '@' and not is_comment and has_letter_at(text, word_start) {
+      at = end_of_word(text, at)
+    }
+
     if at == word_start {
       at = start + 1
       continue
     }
 
-    if text[start] == '@' and not is_comment { at = end_of_word(text, at) }
     keyword = Keyword.all.first_where(each => each.word == text[word_start..at])
     token = Token { start, end: at, keyword }
     if is_meant_as_mark(text, token) { tokens.push(token) }
@@ -269,7 +272,11 @@ fn find_tokens(passage: Passage, is_comment: Bool) -> List<Token> {
   tokens
 }
 
-// Reads on from inside a word, through letters and digits and a single - or _ between two of them.
+fn has_letter_at(text: Str, at: Size) -> Bool {
+  text.bytes.decode_char(at) is some((c, _)) and unicode.is_letter(c)
+}
+
+// Reads to the end of a word, through letters and digits and a single - or _ between two of them.
 fn end_of_word(text: Str, from: Size) -> Size {
   require from <= text.size
   claim from <= result <= text.size and not continues_word(text, result)

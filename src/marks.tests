@@ -149,6 +149,17 @@ test "any other punctuation ends a mark's word" {
   expect marks_of("_@proof{after}") == [:begin_proof(none, false)]
 }
 
+test "a letter of any script starts a word, which is prose in an address or a comment" {
+  word = each("\u{441}ite", "écart", "引用", "α", "𝑥-1")
+  before = each("", "by", "é", "@@", "(")
+  expect error_in("{before}@{word}\{a}") == "@{word} isn't a mark; write @@{word} if it's prose"
+  expect marks_of("@@{word} ann@{word}.example <!-- @{word}\{a} -->").is_empty()
+}
+
+test "nothing else starts a word" {
+  expect marks_of("@{each("2", "2nd", "٣", "-gap", "_gap", "—", "∀x", "\u{a0}gap")}").is_empty()
+}
+
 test "a mail address is no mark" {
   domain = each("example.org", "cs.example.org.", "uni-x.example", "x2.example>", "münchen.example")
   expect marks_of("ann{each("", "2")}@{domain}").is_empty()
