@@ -193,3 +193,52 @@ test "a control character in a shelved name is replaced" with scenarios {
   report = ["Shelved: a\u{fffd}", "0 theorems: 0 complete, 0 conditional, 0 incomplete"]
   expect_run("", ["@lemma\{a\u{1b}} @shelved\{a\u{1b}}"], CommandResult { stdout: joined(report) })
 }
+
+fn citing_warning(line: Int, citation: Str) -> Text {
+  "notes.md:{line}: warning: {citation}, which is shelved\n"
+}
+
+test "citing a shelved result gets a warning, and changes nothing else" with scenarios {
+  notes = [
+    `@lemma{naive} Timers never drift.`,
+    "@proof Clear. @qed",
+    `@shelved{naive}`,
+    `@theorem{t} T.`,
+    "@proof Count the ticks,",
+    `and use @cite{naive}. @qed`,
+  ]
+  report = [
+    "theorem t (notes.md:4): complete",
+    "  > T.",
+    "",
+    "Shelved: naive",
+    "1 theorem: 1 complete, 0 conditional, 0 incomplete",
+  ]
+  stderr = citing_warning(6, "t cites naive")
+  expect_run("--check", notes, CommandResult { stdout: joined(report), stderr })
+}
+
+test "so does giving one as evidence" with scenarios {
+  notes = [
+    "# Finite",
+    `@assume{finite: Few states.}`,
+    `@lemma{repeats} R.`,
+    "@proof Count. @qed",
+    "# Results",
+    `@lemma{small} S.`,
+    `@theorem{t} T.`,
+    `@proof Use @cite{repeats}.`,
+    `It @satisfies{finite by small}. @qed`,
+    `@shelved{small}`,
+  ]
+  report = [
+    "theorem t (notes.md:7): incomplete",
+    "  > T.",
+    "  gap in small (notes.md:6): it has no proof",
+    "",
+    "Shelved: small",
+    "1 theorem: 0 complete, 0 conditional, 1 incomplete",
+  ]
+  stderr = citing_warning(9, "t cites small")
+  expect_run("--check", notes, CommandResult { exit_code: 1, stdout: joined(report), stderr })
+}
