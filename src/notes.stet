@@ -8,13 +8,14 @@ import ./names { Names }
 import ./outline { Outline }
 import ./place { Place }
 import ./problems { Problems }
-import ./theory { Theory }
+import ./theory { Citation, Result, Theory }
 
 pub data Source { name: Text, text: Text }
 
 // Returns none if there's an error among the problems.
 pub fn read_notes(sources: [Source], edit problems: Problems) -> Theory? {
   claim (result is none) == problems.has_errors()
+  claim if result is some(theory) { warns_of_shelved(theory.results, theory.citations, problems) }
 
   var marks = List<Placed>()
   for file, source in sources {
@@ -35,6 +36,7 @@ fn read_theory(
 ) -> Theory? {
   claim (result is none) == problems.has_errors()
   claim if result is some(theory) { are_in_place(old marks) and is_faithful(theory, old marks) }
+  claim if result is some(theory) { warns_of_shelved(theory.results, theory.citations, problems) }
 
   outline = Outline.of(marks, edit problems)
   _ = take marks  // Free them now, since they take as much room as the outline.
@@ -53,4 +55,13 @@ fn read_theory(
   theory = Theory(results, copy names.assumptions, citations, claims)
   proof reading_is_faithful(theory, old marks, outline, names)
   theory
+}
+
+// No result that isn't shelved cites a shelved one without a warning at that mark's line.
+spec fn warns_of_shelved(results: [Result], citations: [Citation], problems: Problems) -> Bool {
+  every each in citations {
+    if results.get(each.from)?.is_shelved == false and results.get(each.to)?.is_shelved == true {
+      any problem in problems.list { problem.severity == :warning and problem.place == each.place }
+    }
+  }
 }

@@ -225,6 +225,20 @@ fn Reader.read_trust(edit self) {
   @read("")
 }
 
+// One for each line and shelved result, where the proof of a result that isn't shelved names it.
+fn Reader.shelving_warnings(self) -> List<Text> {
+  var warnings = List<Text>()
+  for from in @model.ids.filter(id => not @drafts[id].is_shelved) {
+    for to in @model.ids.filter(id => @drafts[id].is_shelved) {
+      for place in @places_in_proof(from, "@cite\{r{to}}") + @places_in_proof(from, " by r{to}}") {
+        warnings.push("{place}: warning: r{from} cites r{to}, which is shelved")
+      }
+    }
+  }
+
+  warnings
+}
+
 // Returns the report.
 fn check_report(drafts: [Draft], shows_lemmas: Bool, shows_trust: Bool, is_check: Bool) -> Text {
   files = files_of(drafts)
@@ -267,7 +281,8 @@ fn check_report(drafts: [Draft], shows_lemmas: Bool, shows_trust: Bool, is_check
   noun = if labels.size == 1 { "theorem" } else { "theorems" }
   expect reader.unread == ["{labels.size} {noun}: {counts.join(", ")}"]
   expect run.exit_code == if is_check and labels.has(:incomplete) { 1 } else { 0 }
-  expect run.stderr.lines().all(line => line.ends_with("so it still rests on it"))
+  warnings = run.stderr.lines().filter(line => not line.ends_with("so it still rests on it"))
+  expect warnings.map(line => copy line).sorted() == reader.shelving_warnings().sorted()
   run.stdout
 }
 
