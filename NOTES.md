@@ -1,15 +1,7 @@
 # Notes
 
 ## Open questions about the spec
-- What if a result that isn't shelved depends on one that is? The ticket says that a shelved
-  result's gaps, circles and claims aren't shown, but hiding them there would break rules 1, 5 and
-  14. So each entry stays just as it would be with nothing shelved: it lists them, keeps its label,
-  and may fail `--check`. Everywhere else the shelved result is left out as the ticket says, so its
-  claims have no row in the trust table, and a circle of nothing but shelved results isn't under
-  "Circular arguments". Should citing a shelved result also get a warning, or an error?
-- Is `shelved{a}` with no @, or `ann@shelved.example`, still prose? Notes that hold one shelve
-  nothing, and used to get a report. But `@shelved` is a mark like the others, so by rule 6 both are
-  now errors.
+None.
 
 ## Rules that must always hold
 README.md gives the limits of rules 10 to 13, under "Slips of the pen", and of rule 19, under "Code in
@@ -47,6 +39,7 @@ a list".
 19. A code block in a list item never hides a heading that comes after the item.
 20. Outside comments and mail addresses, an `@word` in any script is exactly one of the eleven marks,
     or is an error.
+21. No result that isn't shelved cites a shelved one without a warning.
 
 ## Other rules
 These five readings of the spec are settled, since the owner has confirmed them:
@@ -70,7 +63,10 @@ So are these five:
 - A bare `gap`, `@ gap` and HTML, even `<pre>`, are prose. So a `# comment` inside `<pre>` starts a
   section.
 
-And so are these two:
+And so are these four:
+- A result that depends on a shelved one has the entry that it would have with nothing shelved. It
+  lists the shelved gaps, circles and claims, keeps its label, and may fail `--check`.
+- `shelved{a}` with no @ and `ann@shelved.example` are errors, as with any other mark.
 - In a `@satisfies`, a bare name after evidence is more evidence, so `{a by x, b}` takes on the
   assumption `b`. In `{a for l by x, b}`, `b` is evidence too, unless it's an assumption. Then it's
   an item that lacks its `for`, which is an error.
@@ -96,6 +92,7 @@ The rest are finer points:
   cite keeps its row, with counts of 0. A result that depends on one by way of a shelved result
   still counts for it.
 - A circular argument is listed whole, with its shelved members, if any member isn't shelved.
+- A proof that names the same shelved result twice on one line gets one warning for it.
 - An unknown name in commentary gets a warning.
 - A proof ends in its own file, and holds no heading, statement, `@assume`, `@shelved` or other
   proof.

@@ -110,6 +110,10 @@ Its marks are still read, with the same errors and warnings, and its name stays 
 be cited, and **shelving never changes another result's entry**. So a theorem that rests on a
 shelved gap or circle lists it, is incomplete, and fails `--check`.
 
+Where a result that isn't shelved names a shelved one in its proof, by `@cite` or as evidence, that
+mark's line gets a warning, such as `t cites naive, which is shelved`. A `@see`, commentary and a
+shelved result's own proof get none. The warning changes neither the report nor the exit code.
+
 ## Slips of the pen
 Where a writer's meaning would be a guess, a simple rule applies. Each has its limit.
 
@@ -195,10 +199,13 @@ read, unless there's an error:
   it cites. It makes just the claims of its own `@satisfies` marks, each for the result that it
   names, if any. A claim for something that isn't a result is left out.
 - It's shelved just when a `@shelved` names it, and those name only theorems and lemmas.
+- If it isn't shelved, there's a warning at the line of each mark by which it cites a shelved result
+  (src/notes.stet).
 
 That well-formed notes get no error is only tested, and so are the errors for a second proof or a
 second wording, those for a proof of the wrong result, a lost citation or a misused `for`
-(src/doubts.stet), the warnings, and that an assumption keeps its wording.
+(src/doubts.stet), what that warning says and that nothing else gets it, the other warnings, and
+that an assumption keeps its wording.
 
 **Findings** (src/findings.stet).
 - A shelved result has no entry, and every other theorem gets one with a label. It's incomplete

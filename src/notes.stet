@@ -51,17 +51,39 @@ fn read_theory(
     problems.warn(mention.place, "nothing is named {mention.name}")
   }
 
+  warn_of_shelved(results, citations, edit problems)
   if problems.has_errors() { return none }
   theory = Theory(results, copy names.assumptions, citations, claims)
   proof reading_is_faithful(theory, old marks, outline, names)
   theory
 }
 
+fn warn_of_shelved(results: [Result], citations: [Citation], edit problems: Problems) {
+  claim problems.has_errors() == (old problems).has_errors()
+  claim warns_of_shelved(results, citations, problems)
+
+  var warned = Set<(Size, Size, Place)>()
+  for at, citation in citations {
+    invariant warns_of_shelved(results, citations[..at], problems)
+    invariant every key in warned { has_warning_at(problems, key.2) }
+
+    Citation { from, to, place, .. } = citation
+    if results[from].is_shelved or not results[to].is_shelved { continue }
+    if warned.has((from, to, place)) { continue }
+    warned.add((from, to, place))
+    problems.warn(place, "{results[from].name} cites {results[to].name}, which is shelved")
+  }
+}
+
 // No result that isn't shelved cites a shelved one without a warning at that mark's line.
 spec fn warns_of_shelved(results: [Result], citations: [Citation], problems: Problems) -> Bool {
   every each in citations {
     if results.get(each.from)?.is_shelved == false and results.get(each.to)?.is_shelved == true {
-      any problem in problems.list { problem.severity == :warning and problem.place == each.place }
+      has_warning_at(problems, each.place)
     }
   }
+}
+
+spec fn has_warning_at(problems: Problems, place: Place) -> Bool {
+  any problem in problems.list { problem.severity == :warning and problem.place == place }
 }

@@ -164,7 +164,12 @@ test "shelving hides nothing from a theorem that still rests on it" with scenari
     "Shelved: m",
     "1 theorem: 0 complete, 0 conditional, 1 incomplete",
   ]
-  expect_run("--check --trust", notes, CommandResult { exit_code: 1, stdout: joined(report) })
+  stderr = citing_warning(2, "t cites m")
+  expect_run("--check --trust", notes, CommandResult {
+    exit_code: 1,
+    stdout: joined(report),
+    stderr,
+  })
 }
 
 test "a circle is listed whole while any of its members isn't shelved" with scenarios {
@@ -186,7 +191,10 @@ test "a circle is listed whole while any of its members isn't shelved" with scen
     "Shelved: p",
     "0 theorems: 0 complete, 0 conditional, 0 incomplete",
   ]
-  expect_run("", notes, CommandResult { stdout: joined(report) })
+  expect_run("", notes, CommandResult {
+    stdout: joined(report),
+    stderr: citing_warning(2, "q cites p"),
+  })
 }
 
 test "a control character in a shelved name is replaced" with scenarios {
