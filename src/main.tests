@@ -502,3 +502,59 @@ test "closed blocks, addresses, escapes and marks in emphasis get no error" with
     expect check_notes(notes) == CommandResult { stdout: joined(report) }
   })
 }
+
+test "a quote's margin is no part of a statement or of a mark's braces" with scenarios {
+  notes = [
+    "# Queues",
+    "> @assume\{fair: Every process\n> gets a turn.}",
+    "",
+    `@lemma{a} A.`,
+    "@proof Clear. @qed",
+    `@lemma{b} B.`,
+    "@proof Clear. @qed",
+    "# Results",
+    `@assume{fair: Every process gets a turn.}`,
+    "",
+    "> @theorem\{t} Every queue holds\n> 2 items at most.",
+    ">",
+    "> A remark.",
+    ">",
+    "> @proof By @cite\{a,\n> b}. @gap\{the last\n>step} @qed",
+  ]
+  report = [
+    "theorem t (notes.md:12): incomplete",
+    "  > Every queue holds 2 items at most.",
+    "  assumes fair: Every process gets a turn.",
+    "    notes.md:10: t is in a section that assumes fair",
+    "  gap in t (notes.md:18): the last step",
+    "",
+    "1 theorem: 0 complete, 0 conditional, 1 incomplete",
+  ]
+  with_tool(() => {
+    expect check_notes(notes) == CommandResult { exit_code: 1, stdout: joined(report) }
+  })
+}
+
+test "any further > is text, except straight before the mark that ends a statement" with scenarios {
+  notes = [
+    `@theorem{t} We have x`,
+    "> 2 always.",
+    "> @proof Clear. @qed",
+    "",
+    `> @theorem{u} We have y`,
+    "> > 3 always.",
+    "> @proof Clear. @qed",
+  ]
+  report = [
+    "theorem t (notes.md:1): complete",
+    "  > We have x > 2 always.",
+    "",
+    "theorem u (notes.md:5): complete",
+    "  > We have y > 3 always.",
+    "",
+    "2 theorems: 2 complete, 0 conditional, 0 incomplete",
+  ]
+  with_tool(() => {
+    expect check_notes(notes) == CommandResult { stdout: joined(report) }
+  })
+}
