@@ -128,6 +128,10 @@ The rest are finer points:
   a rule and a fence aren't. `@@qed`, or a `@qed` in a comment, doesn't stop the warning.
 - A line of nothing but comments is passed over, even between a title and its underline. The text
   on either side of a comment of several lines is read as one line.
+- A line with a comment after its quote's margin isn't "nothing but" that margin, so it ends no
+  paragraph. A line that has fewer `>` than the mark's, and nothing else, does end it.
+- A `{l}` that's after a margin on the line below a `@proof` doesn't name the proof's result. If `l`
+  is another result, that's the error for a proof of the wrong result.
 - A comment's `-->` can't share the dashes of its `<!--`, so `<!-->` only opens one.
 - In a comment, `cite{a}` is a malformed mark and gets the warning. So does `@proof-sketch`, since a
   word there has only ASCII letters. `@todo`, `@cte{a}` and `@@cite` are none of the eleven marks,

@@ -153,6 +153,17 @@ to the left edge. A block after such a line is outside the list, and if it's lef
 hide a heading. `a.`, `(1)` and `•` begin no item, but a wrapped sentence whose next line begins
 with `- ` or `1984. ` does.
 
+## Quotes
+The `>` signs that begin a mark's line are its margin, even after a list's bullet or number. On the
+later lines of that mark's braces or wording, up to as many leading `>` are margin too, and aren't
+text. A line of nothing but that margin ends the paragraph, as a blank one does. Any further `>` is
+text, so an unquoted statement keeps a `>` that begins its second line. But a margin straight before
+the mark that ends a wording is never part of it.
+
+The limit: only the mark's own line is counted. If a quoted statement wraps before a "greater than"
+and leaves out the margin, that sign is taken for the margin and is lost, so write `> > 2`. And a
+quote that begins below a statement, with no blank line between, is read as text with its `>` signs.
+
 ## Comments
 - A comment runs from `<!--` to the next `-->` in its file, so comments don't nest. It may begin or
   end in the middle of a line, and may span paragraphs.

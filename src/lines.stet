@@ -10,7 +10,7 @@ import ./problems { Problems }
 // code too.
 pub type Role = prose | code
 
-pub data Line { content: Passage, role: Role }
+pub data Line { content: Passage, role: Role, has_comment: Bool = false }
 
 // A fenced block, inside which there are no comments.
 data Block { place: Place, margin: Margin, closer: Text }
@@ -42,10 +42,11 @@ pub fn read_lines(file: Size, text: Str, edit problems: Problems) -> (List<Line>
       content = without_comments(written, place, edit comments, edit problems)
       items.read(content.text, written[lines_read])
       open_block = block_opened_by(content)
-      Line { content, role: if open_block is none { :prose } else { :code } }
+      has_comment = content.text != written[lines_read]
+      Line { content, role: if open_block is none { :prose } else { :code }, has_comment }
     }
 
-    is_only_comments = line.content.text.is_blank() and not written[lines_read].is_blank()
+    is_only_comments = line.has_comment and line.content.text.is_blank()
     lines_read = line.content.last_line()
     if not is_only_comments { lines.push(line) }
   }

@@ -7,6 +7,7 @@ import ./paragraphs { Paragraph, split_paragraphs }
 import ./passage { Passage }
 import ./place { Place }
 import ./problems { Problems }
+import ./quotes { Quote, Quotes, without_last_margin }
 import ./theory { Kind }
 
 pub type Mark =
@@ -67,7 +68,7 @@ pub fn find_marks(file: Size, text: Str, edit problems: Problems) -> List<Placed
     }
 
     later = paragraphs[index + 1..]
-    written = read_marks(paragraph.prose, later, edit problems)
+    written = read_marks(paragraph.prose, paragraph.quotes, later, edit problems)
     marks.append(with_slips(written, paragraph, later, error_places))
   }
 
@@ -76,6 +77,7 @@ pub fn find_marks(file: Size, text: Str, edit problems: Problems) -> List<Placed
 
 fn read_marks(
   prose: Passage,
+  quotes: Quotes,
   later_paragraphs: [Paragraph],
   edit problems: Problems,
 ) -> List<Placed> {
@@ -122,7 +124,8 @@ fn read_marks(
     }
 
     place = prose.place_at(token.start)
-    mark = read_mark(prose.text, token, tokens[at + 1..], later_paragraphs) catch e {
+    quote = quotes.at(prose.text, token.start)
+    mark = read_mark(prose.text, token, quote, tokens[at + 1..], later_paragraphs) catch e {
       problems.error(place, e.message)
       continue
     }
@@ -319,6 +322,7 @@ fn is_in_label(byte: u8) -> Bool {
 fn read_mark(
   text: Str,
   token: Token,
+  quote: Quote,
   later_tokens: [Token],
   later_paragraphs: [Paragraph],
 ) -> Mark {
@@ -336,43 +340,54 @@ fn read_mark(
 
   keyword = token.keyword
     else fail Malformed { message: "{written} isn't a mark; write @{written} if it's prose" }
-  rest = text[token.end..]
+  rest = text[token.end..quote.end]
   match keyword {
     :theorem | :lemma | :known => {
       next_part = later_tokens.first_where(each => each.keyword?.starts_part == true)
-      (inside, wording) = read_braces(written, text[token.end..next_part?.start else text.size])
+      statement = if next_part is some(next) and next.start < quote.end {
+        without_last_margin(text[token.end..next.start])
+      } else {
+        rest
+      }
+
+      unquoted = quote.without_margin(statement)
+      (inside, wording) = read_braces(written, unquoted)
       if keyword == :known { return read_known(inside, wording) }
       kind: Kind = if keyword == :theorem { :theorem } else { :lemma }
       :statement(kind, read_name(inside), on_one_line(wording))
     }
-    :assume => read_assumption(read_braces(written, rest).0)
-    :shelved => :shelved(read_names(read_braces(written, rest).0))
-    :begin_proof => read_proof(written, rest, later_paragraphs)
+    :assume => read_assumption(read_inside(written, rest, quote))
+    :shelved => :shelved(read_names(read_inside(written, rest, quote)))
+    :begin_proof => {
+      (name, body) = read_proof(written, rest, quote)
+      :begin_proof(name, is_empty_proof(text[quote.end - body.size..], later_paragraphs))
+    }
     :end_proof => :end_proof
-    :cite => :cite(read_names(read_braces(written, rest).0))
-    :see => :see(read_names(read_braces(written, rest).0))
-    :satisfies => read_satisfies(read_braces(written, rest).0)
-    :gap =>
-      :gap(if opening_brace(rest) is none { "" } else { on_one_line(read_braces(written, rest).0) })
+    :cite => :cite(read_names(read_inside(written, rest, quote)))
+    :see => :see(read_names(read_inside(written, rest, quote)))
+    :satisfies => read_satisfies(read_inside(written, rest, quote))
+    :gap => :gap(
+      if opening_brace(rest) is none { "" } else { on_one_line(read_inside(written, rest, quote)) }
+    )
   }
 }
 
-fn read_proof(written: Str, rest: Str, later_paragraphs: [Paragraph]) -> Mark {
+// Returns the name that a proof gives, if any, and the text after that.
+fn read_proof(written: Str, rest: Str, quote: Quote) -> (Text?, Str) {
   // Neither "@proof(name)" nor a name that has wrapped to the next line may pass for a proof of
   // whatever was stated last.
   if opening_brace(rest) is not none or rest.first_bytes(1) is "(" | "[" {
-    return read_named_proof(written, rest, later_paragraphs)
+    return read_named_proof(written, rest, quote)
   }
 
-  unnamed: Mark = :begin_proof(none, is_empty_proof(rest, later_paragraphs))
-  body = unicode.trim(rest)
-  if not body.starts_with("\{") { return unnamed }
-  read_named_proof(written, body, later_paragraphs) catch _ { unnamed }
+  (_, body) = unicode.split_prefix_where(rest, c => c.is_space())
+  if not body.starts_with("\{") { return (none, rest) }
+  read_named_proof(written, body, quote) catch _ { (none, rest) }
 }
 
-fn read_named_proof(written: Str, rest: Str, later_paragraphs: [Paragraph]) -> Mark {
+fn read_named_proof(written: Str, rest: Str, quote: Quote) -> (Text?, Str) {
   (name, body) = read_braces(written, rest)
-  :begin_proof(read_name(name), is_empty_proof(body, later_paragraphs))
+  (read_name(quote.without_margin(name)), body)
 }
 
 // Punctuation and markup are no argument, so a proof is empty if its first word is @qed.
@@ -416,6 +431,10 @@ fn read_braces(written: Str, rest: Str) -> (Str, Str) {
   }
 
   fail Malformed { message: "the \{ after {written} is never closed" }
+}
+
+fn read_inside(written: Str, rest: Str, quote: Quote) -> Text {
+  quote.without_margin(read_braces(written, rest).0)
 }
 
 // Reads "name" or "name: wording". A colon with no space after it is a part of the name.

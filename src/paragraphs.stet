@@ -3,6 +3,7 @@ import ./lines { Line, read_lines }
 import ./margins { indent_of, is_rule, marker_of }
 import ./passage { Passage }
 import ./problems { Problems }
+import ./quotes { Quotes }
 
 // The prose keeps its line breaks, and has no comments. A heading's level is 1 to 6, as in
 // Markdown.
@@ -10,6 +11,7 @@ pub data Paragraph {
   prose: Passage,
   heading_level: Int? = none,
   stray_underlines: List<Size> = [],  // Their offsets in the prose. They start no section.
+  quotes: Quotes = Quotes(),
 }
 
 // What's above a line. A title has only one line, so it can't come straight after text.
@@ -38,11 +40,14 @@ pub fn split_paragraphs(
     } else if is_continuing {
       edit paragraph = paragraphs[paragraphs.size - 1]
       paragraph.prose.append("\n", content)
+      paragraph.quotes.add(lines[at], paragraph.prose.text.size - content.text.size)
       if above == :text and may_underline(content.text, lines[at - 1].content.text) {
         paragraph.stray_underlines.push(paragraph.prose.text.size - content.text.trim_start().size)
       }
     } else {
-      paragraphs.push(Paragraph { prose: content })
+      var paragraph = Paragraph { prose: content }
+      paragraph.quotes.add(lines[at], 0)
+      paragraphs.push(paragraph)
       is_continuing = true
     }
 

@@ -69,3 +69,29 @@ test "that holds for every two pieces, in a statement, in braces and at the star
     }
   }
 }
+
+// The wording of the statement that a text begins with.
+fn wording_in(text: Str) -> Text {
+  :statement(_, _, wording) = read(text).0[0].1 else panic("it begins with a statement")
+  wording
+}
+
+test wording_in {
+  "> > @lemma\{l} a\n> b\nc\n>>> d"   => "a b c > d"
+  "> > @lemma\{l} a\n>\n> > b"        => "a"
+  "> @lemma\{l} a\n> >\n> b"          => "a > b"
+  "> @lemma\{l} a\n> <!-- c -->\n> b" => "a b"
+  "> @lemma\{l} a\n>= b"              => "a = b"
+  "> @lemma\{l} a > b\n> > > @qed"    => "a > b"
+  "> A remark.\n@lemma\{l} a\n>\n> b" => "a > > b"
+  "@lemma\{l} a\n>"                   => "a >"
+  "@lemma\{l} a > @qed"               => "a >"
+  "@lemma\{l} a\n> b > @qed"          => "a > b >"
+  "@lemma\{l} a >\n >\t> @assume\{x}" => "a >"
+  "@lemma\{l} a\n> @see\{b}"          => `a > @see{b}`
+}
+
+test "a mark's braces have to close before a line of nothing but its margin" {
+  (_, problems) = read("> @{each("gap", "cite", "proof", "lemma")}\{a\n>\n> }")
+  expect problems.size == 1 and problems[0].message.ends_with("is never closed")
+}

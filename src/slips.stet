@@ -17,7 +17,7 @@ fn with_slips(
   error_places: Set<Place>,
 ) -> List<Placed> {
   prose = paragraph.prose
-  slips = find_openings(marks, prose, later)
+  slips = find_openings(marks, paragraph, later)
     + find_references(marks, prose)
     + find_todos(marks, prose)
     + find_underlines(paragraph, error_places)
@@ -53,18 +53,24 @@ fn end_of_braces(text: Str, placed: Placed) -> Size {
   text.size - after.size
 }
 
-fn find_openings(marks: [Placed], prose: Passage, later: [Paragraph]) -> List<Placed> {
+fn find_openings(marks: [Placed], paragraph: Paragraph, later: [Paragraph]) -> List<Placed> {
+  prose = paragraph.prose
   marks.filter_map(placed => {
     if placed.mark is not :begin_proof(none, _) { return none }
-    slip_at(prose, placed.offset, try read_opening(after_word(prose.text, placed), later))
+    slip_at(
+      prose,
+      placed.offset,
+      try read_opening(after_word(prose.text, placed), paragraph, later),
+    )
   })
 }
 
 // Reads as far as a proof's first word, which may be in a later paragraph.
-fn read_opening(rest: Str, later: [Paragraph]) -> Slip? {
+fn read_opening(rest: Str, first: Paragraph, later: [Paragraph]) -> Slip? {
   var names = List<Text>()
   for at in 0..=later.size {
-    text: Str = if at == 0 { rest } else { later[at - 1].prose.text }
+    paragraph = if at == 0 { first } else { later[at - 1] }
+    text: Str = if at == 0 { rest } else { paragraph.prose.text }
     words = from_first_word(text) else ""
     if words.strip_prefix("of") is some(after) and not begins_in_word(after) {
       return :opens_with_of
@@ -72,7 +78,8 @@ fn read_opening(rest: Str, later: [Paragraph]) -> Slip? {
 
     names.append(names_in_brackets(text, text.size - words.size))
     if words.strip_prefix("@see") is some(braces) {
-      names.append(read_names(read_braces("@see", braces).0) catch _ { [] })
+      quote = paragraph.quotes.at(paragraph.prose.text, paragraph.prose.text.size - words.size)
+      names.append(read_names(read_inside("@see", braces, quote)) catch _ { [] })
     }
 
     if not words.is_empty() { break }

@@ -1,0 +1,67 @@
+// Tells the margin of a Markdown quote from a > that means "greater than". That goes by the line of
+// each mark, so two marks in one paragraph may have different margins.
+import unicode
+import ./lines { Line }
+import ./margins { Margin }
+
+// How many > signs begin a mark's line, and the offset at which its paragraph ends.
+pub data Quote { depth: Int, end: Size }
+
+// The offsets are in the paragraph. A line of nothing but its margin may end that early.
+data QuotedLine { start: Size, end: Size, depth: Int, early_end: Size? = none }
+
+// The quoted lines of a paragraph.
+pub type Quotes {
+  lines: List<QuotedLine> = [],
+  unended: List<List<Size>> = [],  // For each depth, its lines that have no early end yet.
+}
+
+pub fn Quotes.new() -> Quotes { Quotes {} }
+
+// Adds the paragraph's next line, which begins at this offset.
+pub fn Quotes.add(edit self, line: Line, start: Size) {
+  text = line.content.text
+  depth = Margin.of(text).quotes
+  if depth == 0 { return }
+
+  // A comment never ends a paragraph.
+  if text.bytes.all(byte => byte == '>' or byte.is_space()) and not line.has_comment {
+    while @unended.size > depth and @unended.pop() is some(ended) {
+      for at in ended { @lines[at].early_end = start }
+    }
+  } else {
+    @unended.grow_to(depth + 1, [])
+    @unended[depth].push(@lines.size)
+    @lines.push(QuotedLine { start, end: start + text.size, depth })
+  }
+}
+
+// The quote of a mark at this offset in the paragraph's text.
+pub fn Quotes.at(self, text: Str, offset: Size) -> Quote {
+  if @lines.get(@lines.partition_point(each => each.end <= offset)) is some(line)
+      and line.start <= offset {
+    return Quote { depth: line.depth, end: line.early_end else text.size }
+  }
+
+  Quote { depth: 0, end: text.size }
+}
+
+// The text begins on the mark's own line, so only its later lines have a margin.
+pub fn Quote.without_margin(self, text: Str) -> Text {
+  if @depth == 0 { return text }
+  var lines = text.split('\n').list()
+  for at in 1..lines.size {
+    var margin = Margin.before_markers(lines[at])
+    margin.pass_quotes(lines[at], @depth)
+    lines[at] = lines[at][margin.size..]
+  }
+
+  lines.join("\n")
+}
+
+// For the text straight before a mark, which may end with that mark's own margin.
+pub fn without_last_margin(text: Str) -> Str {
+  (_, some(last_line)) = text.cut_last('\n') else return text
+  if Margin.of(last_line).size < last_line.size { return text }
+  unicode.split_suffix_where(text, c => c is '>' | ' ' | '\t').0
+}
