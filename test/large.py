@@ -7,14 +7,15 @@ import subprocess
 import time
 
 
-def report_on(title, parts, *options):
+def report_on(title, parts, *options, warnings=()):
     with open("notes.md", "w") as notes:
         notes.write("\n\n".join(parts))
     began = time.monotonic()
     command = [os.environ["PROGRAM"], *options, "notes.md"]
     run = subprocess.run(command, capture_output=True, check=True)
     print(f"{title}: {time.monotonic() - began:.2f} s, {len(run.stdout):,} bytes of report")
-    assert run.stderr == b"", run.stderr[:500]
+    messages = [line.split(": ", 1)[1] for line in run.stderr.decode().splitlines()]
+    assert messages == [f"warning: {warning}" for warning in warnings], run.stderr[:500]
     return run.stdout.decode().splitlines()
 
 
@@ -45,13 +46,19 @@ assert lines[-1] == "1 theorem: 0 complete, 0 conditional, 1 incomplete"
 # The whole circle is shelved, backward and twice over, though the theorem still rests on it.
 names = [f"l{number}" for number in range(size)]
 shelves = [f"@shelved{{{inside}}}" for inside in [", ".join(reversed(names)), *names]]
-lines = report_on("a shelved circle", [*shelves, lemma(0, cite(size - 1)), *steps, top], "--lemmas")
+lines = report_on("a shelved circle", [*shelves, lemma(0, cite(size - 1)), *steps, top], "--lemmas",
+                  warnings=[f"t0 cites l{size - 1}, which is shelved"])
 assert lines[2:] == [
     f"  circular argument around l0, through l{size - 1}",
     "",
     "Shelved: " + ", ".join(names),
     "1 theorem: 0 complete, 0 conditional, 1 incomplete",
 ]
+
+proved = [lemma(number, "Clear.") for number in range(size)]
+lines = report_on("many shelved citations", [shelves[0], *proved, theorem(0, cite(*range(size)))],
+                  warnings=[f"t0 cites {name}, which is shelved" for name in names])
+assert lines[-1] == "1 theorem: 1 complete, 0 conditional, 0 incomplete"
 
 # The number of ways down doubles at about every other lemma.
 ladder = [lemma(number, cite(number - 1, number - 2)) for number in range(2, size)]
@@ -125,3 +132,24 @@ for title, proof in near_slips.items():
 
 lines = report_on("TODOs between marks", [theorem(0, "TODO @gap{TBD} " * size)])
 assert lines[2:-2] == [f"  gap in t0 (notes.md:2): {why}" for why in ["it says TODO", "TBD"]] * size
+
+chain = "\n\n".join([lemma(0, "Clear."), *steps, top]).replace("{", "{\n")
+quotes = {
+    "a quote of many paragraphs": "> " + chain.replace("\n", "\n> "),
+    "a quote of one paragraph": "> " + chain.replace("\n\n", "\n").replace("\n", "\n> "),
+    "a deep quote of one line": ">" * size + chain.replace("\n", " "),
+}
+for title, quote in quotes.items():
+    lines = report_on(title, [quote])
+    assert lines[0].endswith(": complete") and lines[1] == "  > Something holds."
+
+deep = "  " * size
+layouts = {
+    "a long list with code": "- Build it:\n  ```\n  # make\n  ```\n" * size,
+    "a deep list": "- " * size + f"Build it:\n{deep}```" + "\n" * size + f"{deep}```",
+    "lists and quotes inside each other": "- > " * size + "```\n" + "  > " * size + "```",
+    "an address that is one long word": "ann@" + "a-" * (5 * size) + "a.example",
+}
+for title, prose in layouts.items():
+    lines = report_on(title, ["# Base @assume{a}", prose, theorem(0, "Clear.")])
+    assert lines[-1] == "1 theorem: 0 complete, 1 conditional, 0 incomplete"
