@@ -115,14 +115,6 @@ fn read_marks(
         and any each in marks { is_from(each, prose, done.start, keyword) }
     }
 
-    invariant every each in marks {
-      any start in 0..prose.text.size {
-        any keyword: Keyword {
-          is_spelled(prose.text, start, keyword) and is_from(each, prose, start, keyword)
-        }
-      }
-    }
-
     place = prose.place_at(token.start)
     quote = quotes.at(prose.text, token.start)
     mark = read_mark(prose.text, token, quote, tokens[at + 1..], later_paragraphs) catch e {

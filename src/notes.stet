@@ -63,8 +63,7 @@ fn warn_of_shelved(results: [Result], citations: [Citation], edit problems: Prob
   claim warns_of_shelved(results, citations, problems)
 
   var warned = Set<(Size, Size, Place)>()
-  for at, citation in citations {
-    invariant warns_of_shelved(results, citations[..at], problems)
+  for citation in citations {
     invariant every key in warned { has_warning_at(problems, key.2) }
 
     Citation { from, to, place, .. } = citation
