@@ -1,11 +1,13 @@
 # Notes
 
 ## Open questions about the spec
-None.
+- Should a mail address be allowed any script before its @? It still needs an ASCII letter or digit
+  there, so `josé@école.fr` and `иван@почта.рф` are errors, as `josé@example.org` is, and need `@@`.
+  Allowing them would let `由@引用.然后` pass for an address, with no message.
 
 ## Rules that must always hold
-README.md gives the limits of rules 10 to 13, under "Slips of the pen", and of rule 19, under "Code in
-a list".
+README.md gives the limits of rules 10 to 13, under "Slips of the pen", and of rule 19, under
+"Code in a list".
 1. A result is never labeled complete, or conditional, while it depends on a gap or a circular
    argument.
 2. No assumption is lost. It's carried along every citation until a claim covers that citation,
@@ -35,10 +37,10 @@ a list".
     gap, and is never ranked as unfinished.
 16. `--trust` only adds lines. It never changes a label or the exit code.
 17. No result is left out silently. Each shelved one is named in the `Shelved:` line.
-18. Notes that shelve nothing get the report that they got before there was a `@shelved`.
+18. Notes that shelve nothing get the report that they'd get if `@shelved` didn't exist.
 19. A code block in a list item never hides a heading that comes after the item.
-20. Outside comments and mail addresses, an `@word` in any script is exactly one of the eleven marks,
-    or is an error.
+20. Outside comments and mail addresses, an `@word` in any script is exactly one of the eleven
+    marks, or is an error.
 21. No result that isn't shelved cites a shelved one without a warning.
 
 ## Other rules
@@ -104,6 +106,7 @@ The rest are finer points:
   name. They're passed over if another of the same kind opens inside them before the first word.
 - A lost citation is reported at the line of its opening brace, even in code or in a gap's
   description. Braces that don't close in their paragraph hold no name.
+- A list item doesn't end a paragraph, so a statement's wording runs on into the next item.
 - A mark's braces close within its paragraph. Marks inside a gap's description still count.
 - A mark's word and brace with no @, as in `cite{a}`, is an error.
 - A mail address has an ASCII letter or digit before its @, and a dot in its domain, so `xs@ys` and

@@ -121,7 +121,8 @@ Where a writer's meaning would be a guess, a simple rule applies. Each has its l
 punctuation, it begins with the word `of`, in lower case, or with another result's name in round,
 square or curly brackets or in a `@see`. Write `@proof{name}`, which may begin with anything.
 `@proof (a)` is fine where no other result is called `a`. The limit: `@proof Of l`, `@proof for l`,
-`@proof (Lemma l)` and `@proof (l, m)` still prove the last result that was stated.
+`@proof (Lemma l)`, `@proof (l, m)` and a name with markup inside its brackets, as in
+`@proof (*l*)`, still prove the last result that was stated.
 
 **A lost citation.** In a proof, the braces straight after a TeX command that ends in `cite` or
 `ref`, and those straight after a `@cite{…}`, are looked at. If they hold the name of an assumption
@@ -144,9 +145,9 @@ above holds `@qed`, or if the line already gets an error. The limit: it's only a
 
 ## Code in a list
 A fenced block that opens in a list item has to be closed before the item ends, or it's an error at
-the line where it opens. An item begins with `-`, `+` or `*`, or with a number and `.` or `)`, before
-a space, a tab or the end of the line. It may be in a quote or another item, and a rule such as
-`* * *` is none. It ends at the first line that isn't blank and is indented less than its text.
+the line where it opens. An item begins with `-`, `+` or `*`, or with a number and `.` or `)`,
+before a space, a tab or the end of the line. It may be in a quote or another item, and a rule such
+as `* * *` is none. It ends at the first line that isn't blank and is indented less than its text.
 
 The limit: that's so even where Markdown would carry the item on, as it does when a sentence wraps
 to the left edge. A block after such a line is outside the list, and if it's left open it may still
@@ -182,9 +183,9 @@ left to the tests.
 
 **Comments** (src/visible.stet). A line of prose is proved to keep all that's outside its comments,
 with a space for each comment and nothing from inside it, however many lines it spans. These are
-only tested: the error for a comment that's never closed, telling prose from code, joining lines
-into paragraphs, and finding the headings and their levels. So where a section begins and ends isn't
-proved.
+only tested: the error for a comment that's never closed, telling prose from code, finding where
+list items end, joining lines into paragraphs, and finding the headings and their levels. So where a
+section begins and ends isn't proved.
 
 **Marks** (src/marks.stet). Every mark has to be read, once and in order, but only a part of that is
 proved. A line that has one of the eleven words after a single @ gives at least one mark of that
@@ -195,6 +196,7 @@ These are only tested:
 - that every mark is kept when a line has several of one kind, such as two `@cite` marks
 - that the marks of all the paragraphs and files are gathered once each, and in order
 - reading names, wording, sources, line numbers and the parts of a `@satisfies`
+- leaving out a quote's margin (src/quotes.stet), and the warning for a mark in a comment
 - seeing that a proof is empty, and finding a TODO or another slip of the pen (src/slips.stet)
 - that `@@`, `@2` and a mail address are prose, and that a word after `@@@` is read
 
@@ -263,8 +265,7 @@ These are only tested:
   out as shelved
 - reading the files and the options, and passing `--lemmas` and `--trust` on to the report
 - that `--trust` does no more than add lines
-- that shelving changes no other entry, and that notes which shelve nothing get the same report as
-  before there was a `@shelved`
+- that shelving changes no other entry, and that notes which shelve nothing get no `Shelved:` line
 - the messages, and whether a failed run exits with 2 or 3
 
 No proof says that the program finishes, or never panics. A panic exits with 101, so it can't pass
@@ -274,7 +275,9 @@ for a verdict.
 check every printed line and the exit code against a slow model and against the lines of the notes
 (src/report.tests), with and without results shelved. Other random notes test that a comment reads
 as a space, changes no finding, moves no line number, and gets a warning just when it holds a mark.
-Others test that the headings are found among lists, quotes, code and front matter, and that no
-punctuation passes for an argument. Each slip of the pen is written in many settings, along with
+Others test that the headings are found among lists, quotes, code and front matter, that a block
+ends with any list item or quote around it, that putting notes in a quote changes no mark, and that
+no punctuation passes for an argument. Each slip of the pen is written in many settings, along with
 prose that only looks like it. A script runs chains and circles of 100,000 lemmas, and as many
-slips, known results and shelved results, which take about a second each at most.
+slips, known results, shelved results, list items and quotes, which take about a second each at
+most.
