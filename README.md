@@ -177,6 +177,20 @@ quote that begins below a statement, with no blank line between, is read as text
   line where it opens. Other comments get none.
 - A comment that's never closed is an error at the line where it opens, with exit code 2.
 
+## Limits
+These get no message unless one is named, so they're worth knowing. The sections above give the
+limits of their own rules.
+- `@assume{a}{b}` and `@assume{a: x, b: y}` make only the assumption `a`, and
+  `@satisfies{a by y}{x}` drops `x`.
+- A Markdown link to a lemma is no citation. A proof that's struck out still counts, and so does one
+  of only `1.` and `2.`.
+- A heading is read as prose if it has a byte order mark before its `#` in the middle of a file, or
+  a no-break space after its `#`. UTF-16 with no byte order mark is read as having no marks.
+- A statement's wording takes in the next list item, and the `**` before a `**@proof**`. `@@` is
+  printed with both signs. Two wordings of an assumption differ if an accent is stored differently,
+  and that's an error.
+- Very many assumptions are slow: 1,000 in one section over 5,000 lemmas took about 9 seconds.
+
 ## What's proved, and what's tested
 The proofs hold for any notes. They cover five stages of the work, and each stage below says what's
 left to the tests.
