@@ -1,12 +1,9 @@
 // These tests run the real main on a simulated machine.
 import server/scenarios { CommandResult, run_command, write_file }
+import ./commands { expect_run, joined, refused, report_of_gaps, with_tool }
 
 const consensus: [u8] = embed "../examples/consensus.md"
 const consensus_report: [u8] = embed "../examples/consensus.out"
-
-fn with_tool(scene: fn()) { scenarios.run(main, autostart: false, scene) }
-
-fn joined(lines: [Str]) -> Text { lines.map(line => "{line}\n").join("") }
 
 test "the example's report" with scenarios {
   with_tool(() => {
@@ -134,39 +131,27 @@ test "the notes can't send control characters to the terminal" with scenarios {
   })
 }
 
-// Runs `assumes --check` on a file that has these lines.
-fn check_notes(lines: [Str]) -> CommandResult {
-  write_file("notes.md", joined(lines))
-  run_command("--check notes.md")
-}
-
 fn hidden_mark_warning(line: Int) -> Text {
   "notes.md:{line}: warning: the marks in this comment don't count\n"
 }
 
-// The report on notes that begin with "@theorem{t} T.", and have only these gaps.
-fn report_of_gaps(gaps: [(Int, Str)]) -> Text {
-  listed = gaps.map(((line, why)) => "  gap in t (notes.md:{line}): {why}\n").join("")
-  summary = "1 theorem: 0 complete, 0 conditional, 1 incomplete"
-  "theorem t (notes.md:1): incomplete\n  > T.\n{listed}\n{summary}\n"
-}
-
 test "a proof that's commented out is no proof" with scenarios {
-  with_tool(() => {
-    expect check_notes([`@theorem{t} T.`, "", "<!--", "@proof A wrong argument. @qed", "-->"])
-      == CommandResult {
-        exit_code: 1,
-        stdout: report_of_gaps([(1, "it has no proof")]),
-        stderr: hidden_mark_warning(3),
-      }
-  })
+  expect_run(
+    "--check",
+    [`@theorem{t} T.`, "", "<!--", "@proof A wrong argument. @qed", "-->"],
+    CommandResult {
+      exit_code: 1,
+      stdout: report_of_gaps([(1, "it has no proof")]),
+      stderr: hidden_mark_warning(3),
+    },
+  )
 }
 
 test "a proof that holds nothing but comments is empty" with scenarios {
   notes = [`@theorem{t} T.`, "@proof <!-- TODO -->", "", "<!-- try induction -->", "", "@qed"]
-  with_tool(() => {
-    expect check_notes(notes)
-      == CommandResult { exit_code: 1, stdout: report_of_gaps([(2, "its proof is empty")]) }
+  expect_run("--check", notes, CommandResult {
+    exit_code: 1,
+    stdout: report_of_gaps([(2, "its proof is empty")]),
   })
 }
 
@@ -177,9 +162,9 @@ test "punctuation or markup around the comments doesn't make them a proof" with 
     "> @proof\n> <!-- A wrong argument. -->\n> @qed",
     "@proof\n\n$$\n<!-- x = y -->\n$$\n\n@qed",
   )
-  with_tool(() => {
-    expect check_notes([`@theorem{t} T.`, "", proof])
-      == CommandResult { exit_code: 1, stdout: report_of_gaps([(3, "its proof is empty")]) }
+  expect_run("--check", [`@theorem{t} T.`, "", proof], CommandResult {
+    exit_code: 1,
+    stdout: report_of_gaps([(3, "its proof is empty")]),
   })
 }
 
@@ -193,19 +178,17 @@ test "a @satisfies that's commented out removes no assumption" with scenarios {
     `@theorem{t} T.`,
     `@proof By @cite{l}. <!-- @satisfies{finite} was wrong --> @qed`,
   ]
-  with_tool(() => {
-    expect check_notes(notes) == CommandResult {
-      stdout: joined([
-        "theorem t (notes.md:6): conditional",
-        "  > T.",
-        "  assumes finite: Few states.",
-        "    notes.md:7: t cites l",
-        "    notes.md:2: l is in a section that assumes finite",
-        "",
-        "1 theorem: 0 complete, 1 conditional, 0 incomplete",
-      ]),
-      stderr: hidden_mark_warning(7),
-    }
+  expect_run("--check", notes, CommandResult {
+    stdout: joined([
+      "theorem t (notes.md:6): conditional",
+      "  > T.",
+      "  assumes finite: Few states.",
+      "    notes.md:7: t cites l",
+      "    notes.md:2: l is in a section that assumes finite",
+      "",
+      "1 theorem: 0 complete, 1 conditional, 0 incomplete",
+    ]),
+    stderr: hidden_mark_warning(7),
   })
 }
 
@@ -217,20 +200,18 @@ test "a comment makes no dependency, and is no part of a statement's wording" wi
     `@theorem{t} Every <!-- nearly every? --> run ends.`,
     `@proof Directly. <!-- was by @cite{l} --> @qed`,
   ]
-  with_tool(() => {
-    expect check_notes(notes) == CommandResult {
-      stdout: joined([
-        "theorem t (notes.md:4): complete",
-        "  > Every run ends.",
-        "",
-        "Unfinished lemmas, by how many results depend on them",
-        "  theorems  lemmas  unfinished lemma  stated at   why",
-        "         0       0  l                 notes.md:1  1 gap",
-        "",
-        "1 theorem: 1 complete, 0 conditional, 0 incomplete",
-      ]),
-      stderr: hidden_mark_warning(5),
-    }
+  expect_run("--check", notes, CommandResult {
+    stdout: joined([
+      "theorem t (notes.md:4): complete",
+      "  > Every run ends.",
+      "",
+      "Unfinished lemmas, by how many results depend on them",
+      "  theorems  lemmas  unfinished lemma  stated at   why",
+      "         0       0  l                 notes.md:1  1 gap",
+      "",
+      "1 theorem: 1 complete, 0 conditional, 0 incomplete",
+    ]),
+    stderr: hidden_mark_warning(5),
   })
 }
 
@@ -244,12 +225,10 @@ test "a comment that spans paragraphs gets one warning, and moves no line" with 
     `@theorem{t} Old wording. @cite{`,
     `--> @gap{the step} @qed`,
   ]
-  with_tool(() => {
-    expect check_notes(notes) == CommandResult {
-      exit_code: 1,
-      stdout: report_of_gaps([(7, "the step")]),
-      stderr: hidden_mark_warning(2),
-    }
+  expect_run("--check", notes, CommandResult {
+    exit_code: 1,
+    stdout: report_of_gaps([(7, "the step")]),
+    stderr: hidden_mark_warning(2),
   })
 }
 
@@ -262,24 +241,18 @@ test "no comment opens in a fenced block, or straight after a backtick" with sce
     "```",
     "@qed",
   ]
-  with_tool(() => {
-    expect check_notes(notes)
-      == CommandResult { exit_code: 1, stdout: report_of_gaps([(2, "nesting"), (4, "long input")]) }
+  expect_run("--check", notes, CommandResult {
+    exit_code: 1,
+    stdout: report_of_gaps([(2, "nesting"), (4, "long input")]),
   })
 }
 
 test "a comment that's never closed is an error" with scenarios {
   notes = [`@theorem{t} T.`, "@proof Directly. @qed <!-- check this", "", `@theorem{u} U.`]
-  with_tool(() => {
-    expect check_notes(notes) == CommandResult {
-      exit_code: 2,
-      stderr: "notes.md:2: error: this comment is never closed by -->\n",
-    }
+  expect_run("--check", notes, CommandResult {
+    exit_code: 2,
+    stderr: "notes.md:2: error: this comment is never closed by -->\n",
   })
-}
-
-fn refused(line: Int, message: Str) -> CommandResult {
-  CommandResult { exit_code: 2, stderr: "notes.md:{line}: error: {message}\n" }
 }
 
 test "a proof that seems to be of another result doesn't prove the last one" with scenarios {
@@ -290,10 +263,11 @@ test "a proof that seems to be of another result doesn't prove the last one" wit
     ("@proof of @see\{l} By counting. @qed", `"of"`),
     ("**@proof** of Lemma @see\{l}.\nBy counting. @qed", `"of"`),
   )
-  with_tool(() => {
-    expect check_notes([`@lemma{l} L.`, "", `@theorem{t} T.`, "", proof])
-      == refused(5, "write @proof\{name}: this would prove t, but it begins with {beginning}")
-  })
+  expect_run(
+    "--check",
+    [`@lemma{l} L.`, "", `@theorem{t} T.`, "", proof],
+    refused(5, "write @proof\{name}: this would prove t, but it begins with {beginning}"),
+  )
 }
 
 test "a citation in TeX's way, or in a second pair of braces, isn't lost" with scenarios {
@@ -307,10 +281,11 @@ test "a citation in TeX's way, or in a second pair of braces, isn't lost" with s
     "@proof Count the states,",
     "and use {citation}. @qed",
   ]
-  with_tool(() => {
-    expect check_notes(notes)
-      == refused(7, `no mark in this proof names l: write @cite{l} to use it, or else @see{l}`)
-  })
+  expect_run(
+    "--check",
+    notes,
+    refused(7, `no mark in this proof names l: write @cite{l} to use it, or else @see{l}`),
+  )
 }
 
 test "a case, a book, a remark and a reference that's marked too are no slips" with scenarios {
@@ -323,27 +298,25 @@ test "a case, a book, a remark and a reference that's marked too are no slips" w
     `@theorem{t} T.`,
     `@proof{t} (m) isn't needed. Lemma \ref{l} (@cite{l}) gives Theorem \ref{t}. @qed`,
   ]
-  with_tool(() => {
-    expect check_notes(notes) == CommandResult {
-      stdout: joined([
-        "theorem t (notes.md:6): complete",
-        "  > T.",
-        "",
-        "Unfinished lemmas, by how many results depend on them",
-        "  theorems  lemmas  unfinished lemma  stated at   why",
-        "         0       0  m                 notes.md:4  no proof",
-        "",
-        "1 theorem: 1 complete, 0 conditional, 0 incomplete",
-      ]),
-    }
+  expect_run("--check", notes, CommandResult {
+    stdout: joined([
+      "theorem t (notes.md:6): complete",
+      "  > T.",
+      "",
+      "Unfinished lemmas, by how many results depend on them",
+      "  theorems  lemmas  unfinished lemma  stated at   why",
+      "         0       0  m                 notes.md:4  no proof",
+      "",
+      "1 theorem: 1 complete, 0 conditional, 0 incomplete",
+    ]),
   })
 }
 
 test "a proof that says TODO has a gap" with scenarios {
   word = each("TODO", "TBD", "FIXME")
-  with_tool(() => {
-    expect check_notes([`@theorem{t} T.`, "@proof {word} @qed"])
-      == CommandResult { exit_code: 1, stdout: report_of_gaps([(2, "it says {word}")]) }
+  expect_run("--check", [`@theorem{t} T.`, "@proof {word} @qed"], CommandResult {
+    exit_code: 1,
+    stdout: report_of_gaps([(2, "it says {word}")]),
   })
 }
 
@@ -359,25 +332,23 @@ test "a TODO is listed, counted and ranked like a @gap, in a proof's own prose" 
     `@theorem{u} U. TODO: reword.`,
     "@proof The todo list holds no TODOs. @qed",
   ]
-  with_tool(() => {
-    expect check_notes(notes) == CommandResult {
-      exit_code: 1,
-      stdout: joined([
-        "theorem t (notes.md:5): incomplete",
-        "  > T.",
-        "  gap in l (notes.md:2): it says TODO",
-        "  gap in l (notes.md:3): the base, TBD",
-        "",
-        "theorem u (notes.md:8): complete",
-        "  > U. TODO: reword.",
-        "",
-        "Unfinished lemmas, by how many results depend on them",
-        "  theorems  lemmas  unfinished lemma  stated at   why",
-        "         1       0  l                 notes.md:1  2 gaps",
-        "",
-        "2 theorems: 1 complete, 0 conditional, 1 incomplete",
-      ]),
-    }
+  expect_run("--check", notes, CommandResult {
+    exit_code: 1,
+    stdout: joined([
+      "theorem t (notes.md:5): incomplete",
+      "  > T.",
+      "  gap in l (notes.md:2): it says TODO",
+      "  gap in l (notes.md:3): the base, TBD",
+      "",
+      "theorem u (notes.md:8): complete",
+      "  > U. TODO: reword.",
+      "",
+      "Unfinished lemmas, by how many results depend on them",
+      "  theorems  lemmas  unfinished lemma  stated at   why",
+      "         1       0  l                 notes.md:1  2 gaps",
+      "",
+      "2 theorems: 1 complete, 0 conditional, 1 incomplete",
+    ]),
   })
 }
 
@@ -392,11 +363,9 @@ test "a title that starts no section gets a warning" with scenarios {
     `@theorem{t} T.`,
     "@proof By counting. @qed",
   ]
-  with_tool(() => {
-    expect check_notes(notes) == CommandResult {
-      stdout: "theorem t (notes.md:7): complete\n  > T.\n\n1 theorem: 1 complete, 0 conditional, 0 incomplete\n",
-      stderr: "notes.md:4: warning: this starts no section: write a title with #, or leave a blank line above a rule\n",
-    }
+  expect_run("--check", notes, CommandResult {
+    stdout: "theorem t (notes.md:7): complete\n  > T.\n\n1 theorem: 1 complete, 0 conditional, 0 incomplete\n",
+    stderr: "notes.md:4: warning: this starts no section: write a title with #, or leave a blank line above a rule\n",
   })
 }
 
@@ -414,10 +383,11 @@ test "--check doesn't pass on notes that state no theorem" with scenarios {
 }
 
 test "a proof after a known result is an error at its own line" with scenarios {
-  with_tool(() => {
-    expect check_notes([`@theorem{t} T.`, "", `@known{k: A book} K.`, "@proof Easy. @qed"])
-      == refused(4, "this would prove k, but a known result has no proof")
-  })
+  expect_run(
+    "--check",
+    [`@theorem{t} T.`, "", `@known{k: A book} K.`, "@proof Easy. @qed"],
+    refused(4, "this would prove k, but a known result has no proof"),
+  )
 }
 
 test "a known result has no entry, and isn't unfinished" with scenarios {
@@ -438,9 +408,9 @@ test "a misspelled @proof doesn't prove the last result" with scenarios {
     "notes.md:3: error: @{word} isn't a mark; write @@{word} if it's prose",
     "notes.md:3: error: this @qed ends no proof",
   ])
-  with_tool(() => {
-    expect check_notes([`@lemma{l} L.`, `@theorem{t} T.`, "@{word}{rest} @qed"])
-      == CommandResult { exit_code: 2, stderr }
+  expect_run("--check", [`@lemma{l} L.`, `@theorem{t} T.`, "@{word}{rest} @qed"], CommandResult {
+    exit_code: 2,
+    stderr,
   })
 }
 
@@ -462,18 +432,20 @@ test "a block that's left open in a list item doesn't hide the heading after the
     `@theorem{t} T.`,
     "@proof By counting. @qed",
   ]
-  with_tool(() => {
-    expect check_notes(notes)
-      == refused(3, "this block needs a ``` before line 6, which is outside its quote or indent")
-  })
+  expect_run(
+    "--check",
+    notes,
+    refused(3, "this block needs a ``` before line 6, which is outside its quote or indent"),
+  )
 }
 
 test "an @word that begins with a letter of another script is an error" with scenarios {
   word = each("\u{441}ite", "écart", "引用")
-  with_tool(() => {
-    expect check_notes([`@lemma{l} L.`, `@theorem{t} T.`, "@proof By @{word}\{l}. @qed"])
-      == refused(3, "@{word} isn't a mark; write @@{word} if it's prose")
-  })
+  expect_run(
+    "--check",
+    [`@lemma{l} L.`, `@theorem{t} T.`, "@proof By @{word}\{l}. @qed"],
+    refused(3, "@{word} isn't a mark; write @@{word} if it's prose"),
+  )
 }
 
 test "closed blocks, addresses, escapes and marks in emphasis get no error" with scenarios {
@@ -498,9 +470,7 @@ test "closed blocks, addresses, escapes and marks in emphasis get no error" with
     "",
     "1 theorem: 0 complete, 1 conditional, 0 incomplete",
   ]
-  with_tool(() => {
-    expect check_notes(notes) == CommandResult { stdout: joined(report) }
-  })
+  expect_run("--check", notes, CommandResult { stdout: joined(report) })
 }
 
 test "a quote's margin is no part of a statement or of a mark's braces" with scenarios {
@@ -530,9 +500,7 @@ test "a quote's margin is no part of a statement or of a mark's braces" with sce
     "",
     "1 theorem: 0 complete, 0 conditional, 1 incomplete",
   ]
-  with_tool(() => {
-    expect check_notes(notes) == CommandResult { exit_code: 1, stdout: joined(report) }
-  })
+  expect_run("--check", notes, CommandResult { exit_code: 1, stdout: joined(report) })
 }
 
 test "any further > is text, except straight before the mark that ends a statement" with scenarios {
@@ -554,7 +522,5 @@ test "any further > is text, except straight before the mark that ends a stateme
     "",
     "2 theorems: 2 complete, 0 conditional, 0 incomplete",
   ]
-  with_tool(() => {
-    expect check_notes(notes) == CommandResult { stdout: joined(report) }
-  })
+  expect_run("--check", notes, CommandResult { stdout: joined(report) })
 }

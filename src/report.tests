@@ -1,9 +1,9 @@
 // Runs the real main on random notes, and reads all that it prints as a user would: each line is
 // checked against the slow model, and each place against the line of the notes that it names. Where
 // several chains would do, any real one is accepted.
-import server/scenarios { run_command, write_file }
+import server/scenarios { run_command }
+import ./commands { with_tool, write_files }
 import ./drafts { Draft, Model, Used, files_of, holds_for, model_of, random_drafts, shelved_drafts }
-import ./main as tool
 import ./notes { Source }
 
 // A line of the notes, with the draft that it follows and the one whose proof it's in.
@@ -242,8 +242,7 @@ fn Reader.shelving_warnings(self) -> List<Text> {
 // Returns the report.
 fn check_report(drafts: [Draft], shows_lemmas: Bool, shows_trust: Bool, is_check: Bool) -> Text {
   files = files_of(drafts)
-  for file in files { write_file(file.name, file.text) }
-  var arguments = files.map(file => file.name)
+  var arguments: List<Text> = [write_files(files)]
   if shows_lemmas { arguments.push("--lemmas") }
   if shows_trust { arguments.push("--trust") }
   if is_check { arguments.push("--check") }
@@ -292,14 +291,14 @@ test "every line of the report, and the exit code, agree with the notes and the 
   shows_trust: Bool,
   is_check: Bool,
 ) with scenarios {
-  scenarios.run(tool.main, autostart: false, () => {
+  with_tool(() => {
     _ = check_report(random_drafts(seed), shows_lemmas, shows_trust, is_check)
   })
 }
 
 // A few seeds may miss the rarer kinds of line.
 test "the first 100 reports agree too, and have every kind of line" with scenarios {
-  scenarios.run(tool.main, autostart: false, () => {
+  with_tool(() => {
     var printed = ""
     for seed in 0..100 {
       drafts = random_drafts(u64(seed))
@@ -338,13 +337,13 @@ test "they agree with results shelved too" (
   shows_trust: Bool,
   is_check: Bool,
 ) with scenarios {
-  scenarios.run(tool.main, autostart: false, () => {
+  with_tool(() => {
     _ = check_report(shelved_drafts(seed), shows_lemmas, shows_trust, is_check)
   })
 }
 
 test "so do the first 100, where entries rest on shelved gaps, circles and claims" with scenarios {
-  scenarios.run(tool.main, autostart: false, () => {
+  with_tool(() => {
     var unseen: List<Text> = ["gap in", "circular argument around", "claim in"]
     for seed in 0..100 {
       drafts = shelved_drafts(u64(seed))

@@ -1,15 +1,6 @@
 // Runs the real main on notes that shelve results.
 import server/scenarios { CommandResult, run_command, write_file }
-import ./main as tool
-
-fn joined(lines: [Str]) -> Text { lines.map(line => "{line}\n").join("") }
-
-fn expect_run(options: Str, notes: [Str], expected: CommandResult) {
-  scenarios.run(tool.main, autostart: false, () => {
-    write_file("notes.md", joined(notes))
-    expect run_command("{options} notes.md") == expected
-  })
-}
+import ./commands { expect_run, joined, with_tool }
 
 test "shelved results have no entry and no row, and are named once each in order" with scenarios {
   notes = [
@@ -62,7 +53,7 @@ test "a shelved result in another file isn't counted in the ranking" with scenar
     "Shelved: m, u",
     "1 theorem: 0 complete, 0 conditional, 1 incomplete",
   ]
-  scenarios.run(tool.main, autostart: false, () => {
+  with_tool(() => {
     write_file("notes.md", joined(notes))
     write_file("old.md", joined(attempt))
     expect run_command("--check notes.md old.md")

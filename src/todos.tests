@@ -1,7 +1,7 @@
 // Writes TODO, TBD and FIXME in every setting, in proofs and out of them. Which are gaps is known
 // from how the notes were built.
 import server/scenarios { run_command }
-import ./main as tool
+import ./commands { with_tool }
 
 table Word | text: Str | is_unfinished: Bool {
   todo     | "TODO"    | true
@@ -85,18 +85,18 @@ fn expect_gaps(uses: [Use]) {
 
 test "a theorem rests on each TODO in a proof's prose, in order, and on no other" (uses: List<Use>)
     with scenarios {
-  scenarios.run(tool.main, autostart: false, () => expect_gaps(uses))
+  with_tool(() => expect_gaps(uses))
 }
 
 test "that holds for each word in each setting" with scenarios {
-  scenarios.run(tool.main, autostart: false, () => {
+  with_tool(() => {
     for setting in Setting.all { expect_gaps(Word.all.map(word => Use { setting, word })) }
   })
 }
 
 test "a mark's braces hide a TODO after a mark inside them, but not one in a later proof"
     with scenarios {
-  scenarios.run(tool.main, autostart: false, () => {
+  with_tool(() => {
     nested = `@theorem{t} @proof @gap{adapt @see{t}, TODO} @qed`
     expect not run_command("", input: nested).stdout.contains("it says")
     runaway = `@lemma{l} @proof @gap{a @qed @theorem{t} @proof TODO} @qed`

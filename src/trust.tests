@@ -1,16 +1,7 @@
 // Runs the real main on notes that take things on trust.
 import server/scenarios { CommandResult, run_command, write_file }
+import ./commands { expect_run, joined, with_tool, write_files }
 import ./drafts { files_of, model_of, random_drafts }
-import ./main as tool
-
-fn joined(lines: [Str]) -> Text { lines.map(line => "{line}\n").join("") }
-
-fn expect_run(options: Str, notes: [Str], expected: CommandResult) {
-  scenarios.run(tool.main, autostart: false, () => {
-    write_file("notes.md", joined(notes))
-    expect run_command("{options} notes.md") == expected
-  })
-}
 
 test "a known result is listed under all that depends on it, and lowers no label" with scenarios {
   notes = [
@@ -229,7 +220,7 @@ fn expect_claims(proof: Str, expected: [Str]) {
     `# Rest @lemma{heir} @proof By @cite{x}. @qed @lemma{free} @proof Clear. @qed`,
     "@theorem\{t} @proof By {proof} @qed",
   ]
-  scenarios.run(tool.main, autostart: false, () => {
+  with_tool(() => {
     write_file("notes.md", joined(notes))
     run = run_command("--trust notes.md")
     expect run.exit_code == 0
@@ -265,17 +256,10 @@ test "each item is a claim, in the order written, even where another covers the 
   ])
 }
 
-// Writes the random notes, and returns the arguments that name them.
-fn write_drafts(seed: u64) -> Text {
-  files = files_of(random_drafts(seed))
-  for file in files { write_file(file.name, file.text) }
-  files.map(file => file.name).join(" ")
-}
-
 test "--trust only adds lines" (seed: u64) with scenarios {
   options = each("--check", "--lemmas")
-  scenarios.run(tool.main, autostart: false, () => {
-    arguments = "{options} {write_drafts(seed)}"
+  with_tool(() => {
+    arguments = "{options} {write_files(files_of(random_drafts(seed)))}"
     plain = run_command(arguments)
     run = run_command("--trust {arguments}")
     expect run.exit_code == plain.exit_code and run.stderr == plain.stderr
@@ -289,8 +273,8 @@ test "--trust only adds lines" (seed: u64) with scenarios {
 test "no assumption vanishes unexplained" (seed: u64) with scenarios {
   drafts = random_drafts(seed)
   model = model_of(drafts)
-  scenarios.run(tool.main, autostart: false, () => {
-    run = run_command("--trust {write_drafts(seed)}")
+  with_tool(() => {
+    run = run_command("--trust {write_files(files_of(drafts))}")
     for at, id in model.ids.filter(each => drafts[each].is_theorem) {
       entry = run.stdout.split_text("\n\n").get(at) else panic("each theorem has an entry")
       for other in model.ids.filter(each => model.needs[id][each]) {
