@@ -1,5 +1,7 @@
 // Writes notes with comments in any place, and with anything inside them. What each comment holds
 // is known from how it was built, and not from the program's own reading.
+import server/scenarios { CommandResult }
+import ./commands { expect_run, joined, refused, report_of_gaps }
 import ./marks { Placed, find_marks }
 import ./problems { Problem, Problems }
 
@@ -144,4 +146,127 @@ test lines_in {
   "Title\n<!-- a -->\n==="         => ([1], [])
   "<!-- a\n--> ```"                => ([], [2])
   "``` <!-- @gap -->\n@gap\n```"   => ([2], [1])
+}
+
+// The rest are examples, which run the whole program.
+
+fn hidden_mark_warning(line: Int) -> Text {
+  "notes.md:{line}: warning: the marks in this comment don't count\n"
+}
+
+test "a proof that's commented out is no proof" with scenarios {
+  expect_run(
+    "--check",
+    [`@theorem{t} T.`, "", "<!--", "@proof A wrong argument. @qed", "-->"],
+    CommandResult {
+      exit_code: 1,
+      stdout: report_of_gaps([(1, "it has no proof")]),
+      stderr: hidden_mark_warning(3),
+    },
+  )
+}
+
+test "a proof that holds nothing but comments is empty" with scenarios {
+  notes = [`@theorem{t} T.`, "@proof <!-- TODO -->", "", "<!-- try induction -->", "", "@qed"]
+  expect_run("--check", notes, CommandResult {
+    exit_code: 1,
+    stdout: report_of_gaps([(2, "its proof is empty")]),
+  })
+}
+
+test "punctuation or markup around the comments doesn't make them a proof" with scenarios {
+  proof = each(
+    "@proof <!-- TODO -->. @qed",
+    "**@proof** <!-- TODO --> @qed",
+    "> @proof\n> <!-- A wrong argument. -->\n> @qed",
+    "@proof\n\n$$\n<!-- x = y -->\n$$\n\n@qed",
+  )
+  expect_run("--check", [`@theorem{t} T.`, "", proof], CommandResult {
+    exit_code: 1,
+    stdout: report_of_gaps([(3, "its proof is empty")]),
+  })
+}
+
+test "a @satisfies that's commented out removes no assumption" with scenarios {
+  notes = [
+    `# Finite`,
+    `@assume{finite: Few states.}`,
+    `@lemma{l} L.`,
+    `@proof By counting. @qed`,
+    `# Results`,
+    `@theorem{t} T.`,
+    `@proof By @cite{l}. <!-- @satisfies{finite} was wrong --> @qed`,
+  ]
+  expect_run("--check", notes, CommandResult {
+    stdout: joined([
+      "theorem t (notes.md:6): conditional",
+      "  > T.",
+      "  assumes finite: Few states.",
+      "    notes.md:7: t cites l",
+      "    notes.md:2: l is in a section that assumes finite",
+      "",
+      "1 theorem: 0 complete, 1 conditional, 0 incomplete",
+    ]),
+    stderr: hidden_mark_warning(7),
+  })
+}
+
+test "a comment makes no dependency, and is no part of a statement's wording" with scenarios {
+  notes = [
+    `@lemma{l} L.`,
+    `@proof @gap @qed`,
+    "",
+    `@theorem{t} Every <!-- nearly every? --> run ends.`,
+    `@proof Directly. <!-- was by @cite{l} --> @qed`,
+  ]
+  expect_run("--check", notes, CommandResult {
+    stdout: joined([
+      "theorem t (notes.md:4): complete",
+      "  > Every run ends.",
+      "",
+      "Unfinished lemmas, by how many results depend on them",
+      "  theorems  lemmas  unfinished lemma  stated at   why",
+      "         0       0  l                 notes.md:1  1 gap",
+      "",
+      "1 theorem: 1 complete, 0 conditional, 0 incomplete",
+    ]),
+    stderr: hidden_mark_warning(5),
+  })
+}
+
+test "a comment that spans paragraphs gets one warning, and moves no line" with scenarios {
+  notes = [
+    `@theorem{t} T.`,
+    `@proof By induction. <!-- the old draft: @qed`,
+    "",
+    `# Old`,
+    `@assume{a: A.}`,
+    `@theorem{t} Old wording. @cite{`,
+    `--> @gap{the step} @qed`,
+  ]
+  expect_run("--check", notes, CommandResult {
+    exit_code: 1,
+    stdout: report_of_gaps([(7, "the step")]),
+    stderr: hidden_mark_warning(2),
+  })
+}
+
+test "no comment opens in a fenced block, or straight after a backtick" with scenarios {
+  notes = [
+    `@theorem{t} T.`,
+    "@proof The lexer reads `<!--` @gap\{nesting} and then `-->`.",
+    "```",
+    `<!-- @gap{long input} -->`,
+    "```",
+    "@qed",
+  ]
+  expect_run("--check", notes, CommandResult {
+    exit_code: 1,
+    stdout: report_of_gaps([(2, "nesting"), (4, "long input")]),
+  })
+}
+
+test "a comment that's never closed is an error" with scenarios {
+  notes = [`@theorem{t} T.`, "@proof Directly. @qed <!-- check this", "", `@theorem{u} U.`]
+  expect_run("--check", notes, refused(2, "this comment is never closed by -->"))
 }

@@ -1,5 +1,7 @@
 // Writes Markdown a block at a time, and compares the headings that are found with those that were
 // written. A heading too many, or one too few, can take an assumption away from a theorem.
+import server/scenarios { CommandResult }
+import ./commands { expect_run, refused }
 import ./marks { find_marks }
 import ./problems { Problems }
 
@@ -266,4 +268,31 @@ test "outside a list, a block's code may be indented less than its fence" {
   above = each("", "Text.", "- An item.\n\nText.", "-   Wide.", "> - Quoted.", "* * *", "-1", "1.5")
   text = "{above}\n   ```\n# Build\n```\n"
   expect read("{text}# Title") == Reading { headings: [(text.count("\n") + 1, 1)] }
+}
+
+// The rest are examples, which run the whole program.
+
+test "a block that's left open in a list item doesn't hide the heading after the list"
+    with scenarios {
+  (marker, indent) = each(("-", "  "), ("1.", "   "))
+  notes = [
+    "## Setup",
+    "{marker} Build it:",
+    "{indent}```",
+    "{indent}make",
+    "",
+    "# Finite systems",
+    `@assume{finite}`,
+    "```python",
+    "step()",
+    "```",
+    "## Runs",
+    `@theorem{t} T.`,
+    "@proof By counting. @qed",
+  ]
+  expect_run(
+    "--check",
+    notes,
+    refused(3, "this block needs a ``` before line 6, which is outside its quote or indent"),
+  )
 }

@@ -1,3 +1,6 @@
+import server/scenarios { CommandResult }
+import ./commands { expect_run, joined, refused }
+
 fn marks_of(text: Str) -> List<Mark> {
   var problems = Problems()
   marks = find_marks(0, text, edit problems)
@@ -163,4 +166,57 @@ test "nothing else starts a word" {
 test "a mail address is no mark" {
   domain = each("example.org", "cs.example.org.", "uni-x.example", "x2.example>", "münchen.example")
   expect marks_of("ann{each("", "2")}@{domain}").is_empty()
+}
+
+// The rest are examples, which run the whole program.
+
+test "a misspelled @proof doesn't prove the last result" with scenarios {
+  (word, rest) = each(
+    ("proof-sketch", `{l} By counting.`),
+    ("proof_for", `{l} By counting.`),
+    ("proof2", `{l} By counting.`),
+    ("proof-omitted", ""),
+  )
+  stderr = joined([
+    "notes.md:3: error: @{word} isn't a mark; write @@{word} if it's prose",
+    "notes.md:3: error: this @qed ends no proof",
+  ])
+  expect_run("--check", [`@lemma{l} L.`, `@theorem{t} T.`, "@{word}{rest} @qed"], CommandResult {
+    exit_code: 2,
+    stderr,
+  })
+}
+
+test "an @word that begins with a letter of another script is an error" with scenarios {
+  word = each("\u{441}ite", "écart", "引用")
+  expect_run(
+    "--check",
+    [`@lemma{l} L.`, `@theorem{t} T.`, "@proof By @{word}\{l}. @qed"],
+    refused(3, "@{word} isn't a mark; write @@{word} if it's prose"),
+  )
+}
+
+test "closed blocks, addresses, escapes and marks in emphasis get no error" with scenarios {
+  notes = [
+    "# Finite",
+    `@assume{finite: Few states.}`,
+    "1. Build it:\n   ```\n   # make\n\n   ```",
+    "",
+    "Or else:\n  ```\n# make all\n```",
+    `@lemma{l} L.`,
+    "",
+    "_@proof_ Ask ann@école.fr about @@écart and @2. _@qed_",
+    "",
+    `@theorem{t} T.`,
+    `@proof--by @cite{l}. @qed`,
+  ]
+  report = [
+    "theorem t (notes.md:17): conditional",
+    "  > T.",
+    "  assumes finite: Few states.",
+    "    notes.md:2: t is in a section that assumes finite",
+    "",
+    "1 theorem: 0 complete, 1 conditional, 0 incomplete",
+  ]
+  expect_run("--check", notes, CommandResult { stdout: joined(report) })
 }

@@ -1,5 +1,7 @@
 // Writes proofs that begin in every way, after any layout. What the writer may have meant each one
 // to prove is known from how it was built.
+import server/scenarios { CommandResult }
+import ./commands { expect_run, refused }
 import ./empty_proofs { Layout, text_of }
 import ./notes { Source, read_notes }
 import ./problems { Problems }
@@ -84,4 +86,21 @@ test "that holds for every opening and name, in the same paragraph or a later on
       expect_no_guess([:paragraph], opening, named)
     }
   }
+}
+
+// The rest are examples, which run the whole program.
+
+test "a proof that seems to be of another result doesn't prove the last one" with scenarios {
+  (proof, beginning) = each(
+    ("@proof (l) By counting. @qed", "the name l"),
+    ("**@proof**\{l} By counting. @qed", "the name l"),
+    ("> @proof\n> \{l} By counting. @qed", "the name l"),
+    ("@proof of @see\{l} By counting. @qed", `"of"`),
+    ("**@proof** of Lemma @see\{l}.\nBy counting. @qed", `"of"`),
+  )
+  expect_run(
+    "--check",
+    [`@lemma{l} L.`, "", `@theorem{t} T.`, "", proof],
+    refused(5, "write @proof\{name}: this would prove t, but it begins with {beginning}"),
+  )
 }

@@ -1,5 +1,7 @@
 // Puts notes inside a Markdown quote. A reader sees the same words there, so the program has to
 // find the same marks, on the same lines, with the same names and wording.
+import server/scenarios { CommandResult }
+import ./commands { expect_run, joined }
 import ./marks { Mark, find_marks }
 import ./problems { Problem, Problems }
 
@@ -94,4 +96,58 @@ test wording_in {
 test "a mark's braces have to close before a line of nothing but its margin" {
   (_, problems) = read("> @{each("gap", "cite", "proof", "lemma")}\{a\n>\n> }")
   expect problems.size == 1 and problems[0].message.ends_with("is never closed")
+}
+
+// The rest are examples, which run the whole program.
+
+test "a quote's margin is no part of a statement or of a mark's braces" with scenarios {
+  notes = [
+    "# Queues",
+    "> @assume\{fair: Every process\n> gets a turn.}",
+    "",
+    `@lemma{a} A.`,
+    "@proof Clear. @qed",
+    `@lemma{b} B.`,
+    "@proof Clear. @qed",
+    "# Results",
+    `@assume{fair: Every process gets a turn.}`,
+    "",
+    "> @theorem\{t} Every queue holds\n> 2 items at most.",
+    ">",
+    "> A remark.",
+    ">",
+    "> @proof By @cite\{a,\n> b}. @gap\{the last\n>step} @qed",
+  ]
+  report = [
+    "theorem t (notes.md:12): incomplete",
+    "  > Every queue holds 2 items at most.",
+    "  assumes fair: Every process gets a turn.",
+    "    notes.md:10: t is in a section that assumes fair",
+    "  gap in t (notes.md:18): the last step",
+    "",
+    "1 theorem: 0 complete, 0 conditional, 1 incomplete",
+  ]
+  expect_run("--check", notes, CommandResult { exit_code: 1, stdout: joined(report) })
+}
+
+test "any further > is text, except straight before the mark that ends a statement" with scenarios {
+  notes = [
+    `@theorem{t} We have x`,
+    "> 2 always.",
+    "> @proof Clear. @qed",
+    "",
+    `> @theorem{u} We have y`,
+    "> > 3 always.",
+    "> @proof Clear. @qed",
+  ]
+  report = [
+    "theorem t (notes.md:1): complete",
+    "  > We have x > 2 always.",
+    "",
+    "theorem u (notes.md:5): complete",
+    "  > We have y > 3 always.",
+    "",
+    "2 theorems: 2 complete, 0 conditional, 0 incomplete",
+  ]
+  expect_run("--check", notes, CommandResult { stdout: joined(report) })
 }

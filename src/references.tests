@@ -1,5 +1,7 @@
 // Writes notes that refer to things in every way, in proofs and out of them. Which references would
 // be lost is known from how they were built.
+import server/scenarios { CommandResult }
+import ./commands { expect_run, joined, refused }
 import ./notes { Source, read_notes }
 import ./problems { Problems }
 
@@ -111,4 +113,48 @@ test "that holds for every two forms of each name, in one proof or apart" {
 
 test "an assumption that a proof satisfies is named by a mark" {
   expect errors_in(`@theorem{t} @proof By \ref{finite}, which @satisfies{finite}. @qed`).is_empty()
+}
+
+// The rest are examples, which run the whole program.
+
+test "a citation in TeX's way, or in a second pair of braces, isn't lost" with scenarios {
+  citation = each(`Lemma \ref{l}`, `\cite{l}`, `@cite{k}{l}`)
+  notes = [
+    `@lemma{k} K.`,
+    "@proof Easy. @qed",
+    `@lemma{l} L.`,
+    "",
+    `@theorem{t} T.`,
+    "@proof Count the states,",
+    "and use {citation}. @qed",
+  ]
+  expect_run(
+    "--check",
+    notes,
+    refused(7, `no mark in this proof names l: write @cite{l} to use it, or else @see{l}`),
+  )
+}
+
+test "a case, a book, a remark and a reference that's marked too are no slips" with scenarios {
+  notes = [
+    `@lemma{l} L.`,
+    `@proof (a) Of course, by \cite{lamport}. @qed`,
+    "",
+    `@lemma{m} M, unlike \ref{l}.`,
+    "",
+    `@theorem{t} T.`,
+    `@proof{t} (m) isn't needed. Lemma \ref{l} (@cite{l}) gives Theorem \ref{t}. @qed`,
+  ]
+  expect_run("--check", notes, CommandResult {
+    stdout: joined([
+      "theorem t (notes.md:6): complete",
+      "  > T.",
+      "",
+      "Unfinished lemmas, by how many results depend on them",
+      "  theorems  lemmas  unfinished lemma  stated at   why",
+      "         0       0  m                 notes.md:4  no proof",
+      "",
+      "1 theorem: 1 complete, 0 conditional, 0 incomplete",
+    ]),
+  })
 }

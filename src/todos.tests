@@ -1,7 +1,7 @@
 // Writes TODO, TBD and FIXME in every setting, in proofs and out of them. Which are gaps is known
 // from how the notes were built.
-import server/scenarios { run_command }
-import ./commands { with_tool }
+import server/scenarios { CommandResult, run_command }
+import ./commands { expect_run, joined, report_of_gaps, with_tool }
 
 table Word | text: Str | is_unfinished: Bool {
   todo     | "TODO"    | true
@@ -101,5 +101,45 @@ test "a mark's braces hide a TODO after a mark inside them, but not one in a lat
     expect not run_command("", input: nested).stdout.contains("it says")
     runaway = `@lemma{l} @proof @gap{a @qed @theorem{t} @proof TODO} @qed`
     expect run_command("", input: runaway).stdout.contains("gap in t (stdin:1): it says TODO")
+  })
+}
+
+test "a proof that says TODO has a gap" with scenarios {
+  word = each("TODO", "TBD", "FIXME")
+  expect_run("--check", [`@theorem{t} T.`, "@proof {word} @qed"], CommandResult {
+    exit_code: 1,
+    stdout: report_of_gaps([(2, "it says {word}")]),
+  })
+}
+
+test "a TODO is listed, counted and ranked like a @gap, in a proof's own prose" with scenarios {
+  notes = [
+    `@lemma{l} L.`,
+    "@proof By induction. TODO: the step.",
+    `@gap{the base, TBD} <!-- FIXME --> @qed`,
+    "",
+    `@theorem{t} T.`,
+    `@proof By @cite{l}. @qed`,
+    "",
+    `@theorem{u} U. TODO: reword.`,
+    "@proof The todo list holds no TODOs. @qed",
+  ]
+  expect_run("--check", notes, CommandResult {
+    exit_code: 1,
+    stdout: joined([
+      "theorem t (notes.md:5): incomplete",
+      "  > T.",
+      "  gap in l (notes.md:2): it says TODO",
+      "  gap in l (notes.md:3): the base, TBD",
+      "",
+      "theorem u (notes.md:8): complete",
+      "  > U. TODO: reword.",
+      "",
+      "Unfinished lemmas, by how many results depend on them",
+      "  theorems  lemmas  unfinished lemma  stated at   why",
+      "         1       0  l                 notes.md:1  2 gaps",
+      "",
+      "2 theorems: 1 complete, 0 conditional, 1 incomplete",
+    ]),
   })
 }

@@ -1,6 +1,6 @@
 // Runs the real main on notes that take things on trust.
 import server/scenarios { CommandResult, run_command, write_file }
-import ./commands { expect_run, joined, with_tool, write_files }
+import ./commands { expect_run, joined, refused, with_tool, write_files }
 import ./drafts { files_of, model_of, random_drafts }
 
 test "a known result is listed under all that depends on it, and lowers no label" with scenarios {
@@ -62,6 +62,21 @@ test "known results follow the gaps in the order of the notes, and pass on assum
     "2 theorems: 1 complete, 0 conditional, 1 incomplete",
   ]
   expect_run("--check", notes, CommandResult { exit_code: 1, stdout: joined(report) })
+}
+
+test "a proof after a known result is an error at its own line" with scenarios {
+  expect_run(
+    "--check",
+    [`@theorem{t} T.`, "", `@known{k: A book} K.`, "@proof Easy. @qed"],
+    refused(4, "this would prove k, but a known result has no proof"),
+  )
+}
+
+test "a known result has no entry, and isn't unfinished" with scenarios {
+  with_tool(() => {
+    expect run_command("--lemmas", input: `@known{k: A book} K.`)
+      == CommandResult { stdout: "0 theorems: 0 complete, 0 conditional, 0 incomplete\n" }
+  })
 }
 
 test "a claim for a result that's only mentioned is an error" with scenarios {
@@ -176,6 +191,29 @@ test "all that's taken on trust is ranked, apart from a claim that isn't used" w
     "2 theorems: 2 complete, 0 conditional, 0 incomplete",
   ]
   expect_run("--trust --check", notes, CommandResult { stdout: joined(report) })
+}
+
+test "evidence can't rest on the assumption that it's meant to satisfy" with scenarios {
+  notes = joined([
+    `# Inside @assume{a}`,
+    `@lemma{inside} @proof Clear. @qed`,
+    `# Outside`,
+    `@lemma{outside} @proof Clear. @qed`,
+    `@theorem{fair} @proof @cite{inside} @satisfies{a by outside} @qed`,
+    `@theorem{begs} @proof @cite{inside} @satisfies{a by inside} @qed`,
+  ])
+  with_tool(() => {
+    expect run_command("", input: notes).stdout == joined([
+      "theorem fair (stdin:5): complete",
+      "",
+      "theorem begs (stdin:6): conditional",
+      "  assumes a",
+      "    stdin:6: begs cites inside as evidence",
+      "    stdin:1: inside is in a section that assumes a",
+      "",
+      "2 theorems: 1 complete, 1 conditional, 0 incomplete",
+    ])
+  })
 }
 
 test "evidence gets around a claim, and the table follows the unfinished lemmas" with scenarios {

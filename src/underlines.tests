@@ -1,5 +1,7 @@
 // Writes every kind of underline under every kind of line. What each should do is known from how it
 // was built: under text, none is passed over in silence.
+import server/scenarios { CommandResult }
+import ./commands { expect_run }
 import ./marks { find_marks }
 import ./outline { Outline }
 import ./problems { Problems }
@@ -101,4 +103,23 @@ test effects_in {
   "# Title\n---"                   => [(1, :section)]
   "Title\n===\n==="                => [(1, :section)]
   "Title\n-- <!-- a"               => [(2, :error)]
+}
+
+// The rest are examples, which run the whole program.
+
+test "a title that starts no section gets a warning" with scenarios {
+  title =
+    each("\nAbout @see\{t}\n=============", "\nAbout t\n==", "@lemma\{l} @proof x @qed\nPart\n====")
+  notes = [
+    "## Start",
+    title,
+    `@assume{finite: Few states.}`,
+    "## Results",
+    `@theorem{t} T.`,
+    "@proof By counting. @qed",
+  ]
+  expect_run("--check", notes, CommandResult {
+    stdout: "theorem t (notes.md:7): complete\n  > T.\n\n1 theorem: 1 complete, 0 conditional, 0 incomplete\n",
+    stderr: "notes.md:4: warning: this starts no section: write a title with #, or leave a blank line above a rule\n",
+  })
 }
