@@ -1,109 +1,149 @@
-// Compares what the program finds in random notes with the slow model in drafts.tests.
-import ./drafts { Draft, files_of, model_of, random_drafts, shelved_drafts }
-import ./findings { Finding, Findings, Label, trace_theory }
-import ./notes { Source, read_notes }
-import ./problems { Problems }
-import ./theory { Theory }
+// A slow model of what random notes mean. It works from the drafts, and calls none of the program's
+// code. findings.tests and report.tests compare the program with it.
+import ./drafts { Draft, Met, assumption_count }
+import ./findings { Label }
 
-fn findings_in(drafts: [Draft], includes_lemmas: Bool) -> (Theory, Findings) {
-  var problems = Problems()
-  theory = read_notes(files_of(drafts), edit problems) else panic("the notes have an error")
-  (theory, trace_theory(theory, includes_lemmas))
+pub fn is_printed(draft: Draft, shows_lemmas: Bool) -> Bool {
+  not draft.is_shelved and (draft.is_theorem or (shows_lemmas and not draft.is_known))
 }
 
-fn compare_with_model(drafts: [Draft], includes_lemmas: Bool) {
-  (theory, findings) = findings_in(drafts, includes_lemmas)
-  model = model_of(drafts)
-  needs = model.needs
+pub fn is_counted_theorem(draft: Draft) -> Bool { draft.is_theorem and not draft.is_shelved }
 
-  expect findings.results.map(each => Int(each.id))
-    == model.ids.filter(id => drafts[id].is_printed(includes_lemmas))
-  for finding in findings.results {
-    id = finding.id
-    listed = finding.assumptions.map(each => {
-      (copy theory.assumptions[each.premise.assumption].name, Int(each.chain.size))
-    })
+// The results that it cites, and that no claim keeps from passing on an assumption.
+pub fn uncovered(draft: Draft, assumption: Int) -> List<Int> {
+  draft.cites.filter(cited => {
+    not draft.satisfies.has(Met { assumption, target: none })
+      and not draft.satisfies.has(Met { assumption, target: cited })
+  })
+}
 
-    expect listed.sorted() == model.assumed[id]
+// Whether the innermost section around one draft holds another.
+fn covers(drafts: [Draft], marked: Int, id: Int) -> Bool {
+  start = drafts[..marked + 1].find_last_where(draft => draft.heading_level is not none) else 0
+  level = drafts[start].heading_level else 0
+  id >= start
+    and drafts[start + 1..id + 1].all(
+      draft => not (draft.heading_level is some(next) and next <= level)
+    )
+}
 
-    var gaps = List<Int>(), circled = List<Int>()
-    for obstacle in finding.obstacles {
-      owners: List<Size> = match obstacle.flaw {
-        :gaps_in(owner) => [owner]
-        :circle(at) => findings.circles[at].members
-      }
+// Whether the @assume after the draft `marked` holds where a result is stated or proved.
+pub fn holds_for(drafts: [Draft], marked: Int, id: Int) -> Bool {
+  covers(drafts, marked, id) or covers(drafts, marked, drafts[id].proved_after)
+}
 
-      for owner in owners {
-        if obstacle.flaw is :gaps_in(_) { gaps.push(owner) } else { circled.push(owner) }
-      }
+fn makes(drafts: [Draft], id: Int, assumption: Int) -> Bool {
+  drafts[id].takes_on.has(assumption) or any marked in 0..drafts.size {
+    drafts[marked].assumes.has(assumption) and holds_for(drafts, marked, id)
+  }
+}
 
-      expect if obstacle.through is some(next) {
-        (drafts[id].cites + drafts[id].evidence).has(next)
-          and (owners.has(next) or needs[next][owners[0]])
+// The fewest citations that bring an assumption to each result, if any do.
+fn distances(drafts: [Draft], assumption: Int) -> List<Int?> {
+  var best = List<Int?>.filled(drafts.size, none)
+  for _ in 0..drafts.size {
+    for id, draft in drafts {
+      carriers = uncovered(draft, assumption) + draft.evidence
+      best[id] = if makes(drafts, id, assumption) {
+        0
       } else {
-        owners.has(id)
+        carriers.filter_map(cited => best[cited].map(steps => steps + 1)).min()
       }
     }
-
-    expect gaps == model.gapped.filter(other => other == id or needs[id][other])
-    expect circled.sorted() == model.circular.filter(other => needs[id][other])
-    expect finding.reliances.map(each => Int(findings.trusted[each.at].owner(theory)))
-      == model.ids.filter(other => drafts[other].is_known and needs[id][other])
-    expect finding.label == model.label(id)
   }
 
-  expect findings.ranking.map(each => (Int(each.id), each.theorem_count, each.lemma_count))
-    == model.ranking
-  expect findings.ranking.all(each => each.is_circular == model.circular.has(each.id))
+  best
 }
 
-test "the findings agree with the model" (seed: u64, includes_lemmas: Bool) {
-  compare_with_model(random_drafts(seed), includes_lemmas)
-}
-
-test "the findings agree with the model, whatever notes are commented out" (
-  seed: u64,
-  hidden: u64,
-) {
-  var drafts = random_drafts(seed)
-  for id, edit draft in drafts {
-    files = files_of(random_drafts(hidden +% u64(id)))
-    draft.comment = "<!--{files.map(file => file.text).join("")}-->"
-  }
-
-  compare_with_model(drafts, includes_lemmas: true)
-}
-
-test "the random notes have every label, and long chains" {
-  var labels = Set<Label>(), longest = 0
-  for seed in 0..200 {
-    drafts = random_drafts(u64(seed))
-    compare_with_model(drafts, includes_lemmas: true)
-    for finding in findings_in(drafts, includes_lemmas: true).1.results {
-      labels.add(finding.label)
-      for each in finding.assumptions { longest = max(longest, each.chain.size) }
+// Whether each result leads to each other, by one citation or more.
+fn dependencies(drafts: [Draft]) -> List<List<Bool>> {
+  count = drafts.size
+  var needs =
+    drafts.map(draft => List.filled_by(count, id => (draft.cites + draft.evidence).has(id)))
+  for middle in 0..count {
+    for from in 0..count {
+      for to in 0..count {
+        if needs[from][middle] and needs[middle][to] { needs[from][to] = true }
+      }
     }
   }
 
-  expect labels.size == 3 and longest >= 3
+  needs
 }
 
-test "removing the references in commentary changes no finding" (seed: u64) {
-  drafts = random_drafts(seed)
-  expect findings_in(drafts, includes_lemmas: true).1
-    == findings_in(drafts.map(draft => Draft { ..draft, mentions: [] }), includes_lemmas: true).1
+// A claim that's used: the result that makes it, which of its claims it is, and what it covers.
+pub data Used { id: Int, at: Int, covered: List<Int> }
+
+fn used_claims(drafts: [Draft]) -> List<Used> {
+  // A draft's own proof is written before those that were put off until after it.
+  in_order = List
+    .filled_by(drafts.size, id => id)
+    .sorted_by(id => { (drafts[id].proved_after, drafts[id].proved_after != id) })
+
+  var used = List<Used>()
+  for id in in_order {
+    for at, met in drafts[id].satisfies {
+      steps = distances(drafts, met.assumption)
+      var covered = List<Int>()
+      for cited in drafts[id].cites {
+        if (met.target else cited) == cited and steps[cited] is not none {
+          covered.push_unique(cited)
+        }
+      }
+
+      if not covered.is_empty() { used.push(Used { id, at, covered }) }
+    }
+  }
+
+  used
 }
 
-fn all_findings(files: [Source]) -> List<Finding> {
-  var problems = Problems()
-  theory = read_notes(files, edit problems) else panic("the notes have an error")
-  trace_theory(theory, includes_lemmas: true, shows_trust: true).results
+pub data Model {
+  ids: List<Int>,
+  needs: List<List<Bool>>,
+  gapped: List<Int>,
+  circular: List<Int>,
+  // For each result, the assumptions that it rests on, each with the length of a shortest chain.
+  assumed: List<List<(Text, Int)>>,
+  // Each unfinished lemma in turn, with the numbers of theorems and of lemmas that depend on it.
+  ranking: List<(Int, Int, Int)>,
+  used: List<Used>,
 }
 
-test "shelving changes no other result's finding" (seed: u64) {
-  drafts = shelved_drafts(seed)
-  files = files_of(drafts)
-  unshelved = files.map(file => Source { ..file, text: file.text.replace("@shelved", "@see") })
-  expect all_findings(files)
-    == all_findings(unshelved).filter(each => not drafts[each.id].is_shelved)
+pub fn model_of(drafts: [Draft]) -> Model {
+  ids = List.filled_by(drafts.size, id => id)
+  needs = dependencies(drafts)
+  gapped = ids.filter(id => {
+    Draft { is_known, has_proof, has_gap, says_todo, cites_unknown, .. } = drafts[id]
+    has_gap or says_todo or cites_unknown or not (has_proof or is_known)
+  })
+
+  circular = ids.filter(id => needs[id][id])
+  var assumed = List.filled(drafts.size, List<(Text, Int)>())
+  for assumption in 0..assumption_count {
+    for id, steps in distances(drafts, assumption) {
+      if steps is some(count) { assumed[id].push(("a{assumption}", count)) }
+    }
+  }
+
+  kept = ids.filter(id => not drafts[id].is_shelved)
+  unfinished = kept.filter(id => not drafts[id].is_theorem and (gapped + circular).has(id))
+  counted = unfinished.map(id => {
+    dependents = kept.filter(other => other != id and needs[other][id])
+    theorems = dependents.count(other => drafts[other].is_theorem)
+    (id, theorems, dependents.size - theorems)
+  })
+
+  ranking = counted.sorted_by(((id, theorems, lemmas)) => (-theorems, -lemmas, id))
+  Model { ids, needs, gapped, circular, assumed, ranking, used: used_claims(drafts) }
+}
+
+pub fn Model.label(self, id: Int) -> Label {
+  if (@gapped + @circular).any(other => other == id or @needs[id][other]) {
+    :incomplete
+  } else if @assumed[id].is_empty() {
+    :complete
+  } else {
+    :conditional
+  }
 }

@@ -3,7 +3,8 @@
 // several chains would do, any real one is accepted.
 import server/scenarios { run_command }
 import ./commands { with_tool, write_files }
-import ./drafts { Draft, Model, Used, files_of, holds_for, model_of, random_drafts, shelved_drafts }
+import ./drafts { Draft, files_of, random_drafts, shelved_drafts }
+import ./model { Model, Used, holds_for, is_counted_theorem, is_printed, model_of, uncovered }
 import ./notes { Source }
 
 // A line of the notes, with the draft that it follows and the one whose proof it's in.
@@ -78,7 +79,7 @@ fn Reader.read_assumption(edit self, id: Int, name: Str, chain_size: Int) {
   @read("  assumes {name}")
   assumption = name[1..].to_int() else panic("an assumption is named aN")
   var end = id
-  for _ in 0..chain_size { end = @read_link(end, @drafts[end].uncovered(assumption)) }
+  for _ in 0..chain_size { end = @read_link(end, uncovered(@drafts[end], assumption)) }
 
   cited = @places_in_proof(end, "@cite\{{name}}")
   marked = @notes.filter(line => {
@@ -213,7 +214,7 @@ fn Reader.read_trust(edit self) {
   if rows.is_empty() { return }
 
   @read("Taken on trust, by how many theorems depend on it")
-  theorems = @model.ids.filter(id => @drafts[id].is_counted_theorem())
+  theorems = @model.ids.filter(id => is_counted_theorem(@drafts[id]))
   for count in reverse 0..=theorems.size {
     for (owner, text) in rows {
       if theorems.count(id => id == owner or @model.needs[id][owner]) == count {
@@ -248,7 +249,7 @@ fn check_report(drafts: [Draft], shows_lemmas: Bool, shows_trust: Bool, is_check
   if is_check { arguments.push("--check") }
   run = run_command(arguments.join(" "))
 
-  if is_check and not drafts.any(draft => draft.is_counted_theorem()) {
+  if is_check and not drafts.any(draft => is_counted_theorem(draft)) {
     expect run.exit_code == 2 and run.stdout == "" and run.stderr.contains("no theorem")
     return ""
   }
@@ -261,7 +262,7 @@ fn check_report(drafts: [Draft], shows_lemmas: Bool, shows_trust: Bool, is_check
     unread: run.stdout.lines().map(line => copy line),
   }
 
-  for id in model.ids.filter(each => drafts[each].is_printed(shows_lemmas)) {
+  for id in model.ids.filter(each => is_printed(drafts[each], shows_lemmas)) {
     reader.read_result(id, shows_trust)
   }
 
@@ -272,7 +273,7 @@ fn check_report(drafts: [Draft], shows_lemmas: Bool, shows_trust: Bool, is_check
   shelved = model.ids.filter(id => drafts[id].is_shelved).map(id => "r{id}")
   if not shelved.is_empty() { reader.read("Shelved: {shelved.join(", ")}") }
 
-  labels = model.ids.filter(id => drafts[id].is_counted_theorem()).map(id => model.label(id))
+  labels = model.ids.filter(id => is_counted_theorem(drafts[id])).map(id => model.label(id))
   counts = [Label.complete, :conditional, :incomplete].map(label => {
     "{labels.count(each => each == label)} {label.name}"
   })

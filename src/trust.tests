@@ -1,7 +1,8 @@
 // Runs the real main on notes that take things on trust.
 import server/scenarios { CommandResult, run_command, write_file }
 import ./commands { expect_run, joined, refused, with_tool, write_files }
-import ./drafts { files_of, model_of, random_drafts }
+import ./drafts { files_of, random_drafts }
+import ./model { model_of }
 
 test "a known result is listed under all that depends on it, and lowers no label" with scenarios {
   notes = [
