@@ -113,7 +113,7 @@ test "each mark is read on its own line, or else its comment gets one warning" (
 }
 
 // Drawn notes seldom put a comment at the one spot that matters, such as before a mark's brace.
-test "both rules hold for a comment between any two pieces" {
+test "a comment between any two pieces reads as a space, and every mark keeps its line" {
   insides: List<List<Hidden>> = [[], [:piece(:blank)], [:piece(:heading), :piece(:qed), :fence]]
   for before in Piece.all {
     for after in Piece.all {
@@ -174,7 +174,7 @@ test "a proof that holds nothing but comments is empty" with scenarios {
   })
 }
 
-test "punctuation or markup around the comments doesn't make them a proof" with scenarios {
+test "punctuation or markup around comments doesn't make them a proof" with scenarios {
   proof = each(
     "@proof <!-- TODO -->. @qed",
     "**@proof** <!-- TODO --> @qed",

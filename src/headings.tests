@@ -144,7 +144,9 @@ test "a heading needs no blank line after a block that has ended" (heading: Head
   expect read(notes.text) == notes.expected
 }
 
-test "nor after a rule, but a line between a rule and dashes may only be boxed" (heading: Heading) {
+test "a heading may follow a rule, but a line between a rule and dashes is an error" (
+  heading: Heading,
+) {
   var notes = Notes { text: "Two\nlines.\n{each("---", "* * *", "=====")}\n" }
   notes.add(:heading(heading))
   expect read(notes.text)
@@ -254,7 +256,7 @@ test "a block has to be closed before any list item or quote around it ends" (co
   expect_block_to_end_with(containers)
 }
 
-test "that holds for every two containers, whatever comes before the block" {
+test "a block ends with every two lists or quotes around it, whatever comes before it" {
   outer = each(Container.all)
   for inner in Container.all {
     for lead in Lead.all {

@@ -147,7 +147,7 @@ test "a mark's word that goes on is another word, though a comment still gets it
   expect marks_of("ann@{word.replace("_", "-")}.example @@{word}").is_empty()
 }
 
-test "any other punctuation ends a mark's word" {
+test "punctuation ends a mark's word, apart from a single - or _ inside it" {
   after = each("", "_", "-", "_ By", "- by", "--by", "__by", "-_by", "—by", "∎", "-\nby", "'s")
   expect marks_of("_@proof{after}") == [:begin_proof(none, false)]
 }
@@ -159,7 +159,7 @@ test "a letter of any script starts a word, which is prose in an address or a co
   expect marks_of("@@{word} ann@{word}.example <!-- @{word}\{a} -->").is_empty()
 }
 
-test "nothing else starts a word" {
+test "an @ starts no word unless a letter follows it" {
   expect marks_of("@{each("2", "2nd", "٣", "-gap", "_gap", "—", "∀x", "\u{a0}gap")}").is_empty()
 }
 

@@ -43,7 +43,7 @@ test "a rule under a fenced block doesn't end the section, and lose its assumpti
   expect premises_of(["## A @assume\{a}\n{fence}\ncode\n\n{fence}\n---\n@lemma\{l}"]) == ["l: a"]
 }
 
-test "nor does a rule under a list item, a quote, a tag or another rule" {
+test "a rule under a list item, a quote, a tag or another rule doesn't end the section" {
   above = each("- One point.", "> A remark.", "</details>", "***")
   expect premises_of(["## A @assume\{a}\n\n{above}\n---\n@lemma\{l}"]) == ["l: a"]
 }
@@ -189,7 +189,7 @@ test "a claim is for something that the same proof names in a @cite" {
     == "error: this claim is for l, but no @cite in this proof names it"
 }
 
-test "the @cite may come later, and a claim for what isn't a result covers nothing" {
+test "a claim may come before its @cite, and one for what isn't a result covers nothing" {
   target = each("l", "b", "lost")
   proof = "@satisfies\{a for {target}} @cite\{{target}}"
   expect problems_in_proof(proof) == ""

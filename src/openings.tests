@@ -79,7 +79,7 @@ test "a proof goes to the result that its writer meant, or else is refused" (
   expect_no_guess(layout, opening, named)
 }
 
-test "that holds for every opening and name, in the same paragraph or a later one" {
+test "no opening or name sends a proof astray, in the same paragraph or a later one" {
   for opening in Opening.all {
     for named in Named.all {
       expect_no_guess([], opening, named)

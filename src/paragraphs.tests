@@ -37,7 +37,7 @@ test "a block that's never closed is an error, since it would hide the headings 
     == ["2: this block is never closed by ```"]
 }
 
-test "so is a block that's still open where its quote, list item or indented code ends" {
+test "a block that's still open where its quote, list item or indented code ends is an error" {
   block = each("> ```\n> a", "- ```\n  a", "    ```\n    a")
   var problems = Problems()
   _ = split_paragraphs(0, "{block}\n# b\n```sh\n```", edit problems)

@@ -63,7 +63,7 @@ test "a quote changes no mark and no message" (pieces: List<Piece>, quoting: Quo
   expect_same_marks(pieces, quoting)
 }
 
-test "that holds for every two pieces, in a statement, in braces and at the start of a proof" {
+test "a quote changes no two pieces, in a statement, in braces or at the start of a proof" {
   (first, quoting) = (each(Piece.theorem, :open_gap, :begin), each(Quoting.all))
   for one in Piece.all {
     for other in Piece.all {
@@ -130,7 +130,7 @@ test "a quote's margin is no part of a statement or of a mark's braces" with sce
   expect_run("--check", notes, CommandResult { exit_code: 1, stdout: joined(report) })
 }
 
-test "any further > is text, except straight before the mark that ends a statement" with scenarios {
+test "a > past the margin is text, unless the mark that ends a statement is next" with scenarios {
   notes = [
     `@theorem{t} We have x`,
     "> 2 always.",

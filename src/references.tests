@@ -99,7 +99,7 @@ test "a proof is refused just where it refers to something that none of its mark
   expect_none_lost(first, remark, second)
 }
 
-test "that holds for every two forms of each name, in one proof or apart" {
+test "no reference is lost, for every two forms of each name, in one proof or apart" {
   named = each(Named.all)
   for one in Form.all.map(form => Use { form, named }) {
     for other in Form.all.map(form => Use { form, named }) {

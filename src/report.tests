@@ -298,7 +298,7 @@ test "every line of the report, and the exit code, agree with the notes and the 
 }
 
 // A few seeds may miss the rarer kinds of line.
-test "the first 100 reports agree too, and have every kind of line" with scenarios {
+test "the first 100 reports agree with the model, and have every kind of line" with scenarios {
   with_tool(() => {
     var printed = ""
     for seed in 0..100 {
@@ -332,7 +332,7 @@ test "the first 100 reports agree too, and have every kind of line" with scenari
   })
 }
 
-test "they agree with results shelved too" (
+test "the report and the exit code agree with the model when results are shelved" (
   seed: u64,
   shows_lemmas: Bool,
   shows_trust: Bool,
@@ -343,7 +343,7 @@ test "they agree with results shelved too" (
   })
 }
 
-test "so do the first 100, where entries rest on shelved gaps, circles and claims" with scenarios {
+test "100 reports with shelved gaps, circles and claims agree with the model" with scenarios {
   with_tool(() => {
     var unseen: List<Text> = ["gap in", "circular argument around", "claim in"]
     for seed in 0..100 {

@@ -99,7 +99,7 @@ test "--check refuses notes whose theorems are all shelved" with scenarios {
   expect_run("--check", notes, CommandResult { exit_code: 2, stderr })
 }
 
-test "without --check, such notes still get a report" with scenarios {
+test "without --check, notes whose theorems are all shelved still get a report" with scenarios {
   notes = [`@theorem{t} T.`, `@shelved{t}`]
   report = ["Shelved: t", "0 theorems: 0 complete, 0 conditional, 0 incomplete"]
   expect_run("--lemmas", notes, CommandResult { stdout: joined(report) })
@@ -217,7 +217,7 @@ test "citing a shelved result gets a warning, and changes nothing else" with sce
   expect_run("--check", notes, CommandResult { stdout: joined(report), stderr })
 }
 
-test "so does giving one as evidence" with scenarios {
+test "giving a shelved result as evidence gets a warning" with scenarios {
   notes = [
     "# Finite",
     `@assume{finite: Few states.}`,

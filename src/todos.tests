@@ -88,7 +88,7 @@ test "a theorem rests on each TODO in a proof's prose, in order, and on no other
   with_tool(() => expect_gaps(uses))
 }
 
-test "that holds for each word in each setting" with scenarios {
+test "just the TODOs in a proof's prose are gaps, for each word in each setting" with scenarios {
   with_tool(() => {
     for setting in Setting.all { expect_gaps(Word.all.map(word => Use { setting, word })) }
   })

@@ -285,7 +285,7 @@ test "a claim that covers nothing with its assumption isn't listed" with scenari
   )
 }
 
-test "each item is a claim, in the order written, even where another covers the same"
+test "each item of a @satisfies is a claim, in order, even where another covers the same"
     with scenarios {
   expect_claims(`@cite{x, y} @satisfies{b for y, a for x by free} @satisfies{b, a by free, heir}`, [
     "b is met for y",

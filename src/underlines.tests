@@ -94,7 +94,7 @@ test "an underline starts a section, or else its writer is told" (
   expect_effects(cases)
 }
 
-test "that holds for each underline in each setting" {
+test "each underline in each setting starts a section, or else its writer is told" {
   expect_effects([(each(Setting.all), each(Underline.all))])
 }
 
