@@ -270,3 +270,17 @@ test "a comment that's never closed is an error" with scenarios {
   notes = [`@theorem{t} T.`, "@proof Directly. @qed <!-- check this", "", `@theorem{u} U.`]
   expect_run("--check", notes, refused(2, "this comment is never closed by -->"))
 }
+
+test "a misspelled mark in a comment gets the warning, and no error" with scenarios {
+  notes = [`@theorem{t} T.`, "@proof Clear. @qed", "", "<!-- @proof-sketch By counting. -->"]
+  report = [
+    "theorem t (notes.md:1): complete",
+    "  > T.",
+    "",
+    "1 theorem: 1 complete, 0 conditional, 0 incomplete",
+  ]
+  expect_run("--check", notes, CommandResult {
+    stdout: joined(report),
+    stderr: hidden_mark_warning(4),
+  })
+}

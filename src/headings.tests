@@ -1,7 +1,7 @@
 // Writes Markdown a block at a time, and compares the headings that are found with those that were
 // written. A heading too many, or one too few, can take an assumption away from a theorem.
 import server/scenarios { CommandResult }
-import ./commands { expect_run, refused }
+import ./commands { expect_run, joined, refused }
 import ./marks { find_marks }
 import ./problems { Problems }
 
@@ -297,4 +297,40 @@ test "a block that's left open in a list item doesn't hide the heading after the
     notes,
     refused(3, "this block needs a ``` before line 6, which is outside its quote or indent"),
   )
+}
+
+test "front matter and underlined titles are read with CR LF line endings" with scenarios {
+  notes = [
+    "---\r\n# Draft\r\ntitle: Notes\r\n---",
+    `@assume{sync: Clocks agree.}`,
+    "",
+    "Finite\r\n======",
+    `@assume{finite: Few states.}`,
+    `@theorem{t} T.`,
+    `@proof It @satisfies{finite}. @qed`,
+    "",
+    "Results\r\n=======",
+    `@theorem{u} U.`,
+    "@proof Clear. @qed",
+  ].map(line => "{line}\r")
+  report = [
+    "theorem t (notes.md:10): conditional",
+    "  > T.",
+    "  assumes sync: Clocks agree.",
+    "    notes.md:5: t is in a section that assumes sync",
+    "  assumes finite: Few states.",
+    "    notes.md:9: t is in a section that assumes finite",
+    "",
+    "theorem u (notes.md:15): conditional",
+    "  > U.",
+    "  assumes sync: Clocks agree.",
+    "    notes.md:5: u is in a section that assumes sync",
+    "",
+    "2 theorems: 0 complete, 2 conditional, 0 incomplete",
+  ]
+  stderr = "notes.md:11: warning: t itself assumes finite, so it still rests on it\n"
+  expect_run("--check", notes.map(line => line[..]), CommandResult {
+    stdout: joined(report),
+    stderr,
+  })
 }

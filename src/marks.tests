@@ -220,3 +220,8 @@ test "closed blocks, addresses, escapes and marks in emphasis get no error" with
   ]
   expect_run("--check", notes, CommandResult { stdout: joined(report) })
 }
+
+test "a mail address needs an ASCII letter or digit before its @" with scenarios {
+  notes = [`@theorem{t} T.`, "@proof Clear. @qed", "", "Ask josé@école.fr."]
+  expect_run("--check", notes, refused(4, "@école isn't a mark; write @@école if it's prose"))
+}

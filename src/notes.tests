@@ -1,3 +1,5 @@
+import server/scenarios { CommandResult, run_command, write_file }
+import ./commands { joined, with_tool }
 import ./findings { trace_theory }
 import ./theory { Assumption, Citation }
 
@@ -243,4 +245,53 @@ test "a proof doesn't end in the next file, or prove what the last one stated" {
   expect read([`@lemma{l} @proof x`, "@qed"]).1
     == ["error: this proof has no @qed", "error: this @qed ends no proof"]
   expect read([`@lemma{l}`, "@proof x @qed"]).1[0].starts_with("error: say what this proves")
+}
+
+// The rest are examples, which run the whole program.
+
+test "a proof that's put off has the assumptions of its own section too" with scenarios {
+  notes = [
+    "# Finite",
+    `@assume{finite: Few states.}`,
+    "## Runs",
+    `@theorem{t} T.`,
+    "# Appendix",
+    `@assume{fair: No starving.}`,
+    `@proof{t} By @cite{choice}`,
+    `and @cite{ghost}. @qed`,
+    "# Axioms",
+    `@assume{choice}`,
+  ]
+  report = [
+    "theorem t (stdin:4): incomplete",
+    "  > T.",
+    "  assumes finite: Few states.",
+    "    stdin:2: t is in a section that assumes finite",
+    "  assumes fair: No starving.",
+    "    stdin:6: t is in a section that assumes fair",
+    "  assumes choice",
+    "    stdin:7: t cites the assumption choice",
+    "  gap in t (stdin:8): it cites ghost, which is stated nowhere",
+    "",
+    "1 theorem: 0 complete, 0 conditional, 1 incomplete",
+  ]
+  with_tool(() => {
+    expect run_command("--check", input: joined(notes))
+      == CommandResult { exit_code: 1, stdout: joined(report) }
+  })
+}
+
+test "an assumption can't be worded differently in another file" with scenarios {
+  with_tool(() => {
+    write_file("a.md", joined([
+      `@assume{fair: No starving.}`,
+      `@theorem{t} T.`,
+      "@proof Clear. @qed",
+    ]))
+    write_file("b.md", joined(["# Queues", `@assume{fair: All get a turn.}`]))
+    expect run_command("a.md b.md") == CommandResult {
+      exit_code: 2,
+      stderr: "b.md:2: error: fair is worded differently at a.md:1\n",
+    }
+  })
 }

@@ -151,3 +151,24 @@ test "a > past the margin is text, unless the mark that ends a statement is next
   ]
   expect_run("--check", notes, CommandResult { stdout: joined(report) })
 }
+
+test "a proof of nothing but dots is empty, in a quote in a list item" with scenarios {
+  notes = [
+    `1. > @theorem{t} Every queue holds`,
+    "   > 2 items at most.",
+    "   >",
+    "   > @proof",
+    "   >",
+    "   > ...",
+    "   >",
+    "   > @qed",
+  ]
+  report = [
+    "theorem t (notes.md:1): incomplete",
+    "  > Every queue holds 2 items at most.",
+    "  gap in t (notes.md:4): its proof is empty",
+    "",
+    "1 theorem: 0 complete, 0 conditional, 1 incomplete",
+  ]
+  expect_run("--check", notes, CommandResult { exit_code: 1, stdout: joined(report) })
+}

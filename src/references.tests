@@ -158,3 +158,8 @@ test "a case, a book, a remark and a reference that's marked too are no slips" w
     ]),
   })
 }
+
+test "a reference that wraps loses every > before its name, even outside a quote" with scenarios {
+  notes = [`@lemma{l} L.`, `@theorem{t} T.`, `@proof By \cite{knuth,`, "> > l}. @qed"]
+  expect_run("--check", notes, refused(3, message_for("l")))
+}
