@@ -1,6 +1,6 @@
 // Finds the marks in a file's prose. Marks count even in code, so that a stray quote can't hide a
 // citation or a gap. Those in a comment don't, and so the comment gets a warning.
-part slips
+part marks_spec, slips
 
 import unicode
 import ./paragraphs { Paragraph, split_paragraphs }
@@ -9,6 +9,10 @@ import ./place { Place }
 import ./problems { Problems }
 import ./quotes { Quote, Quotes, without_last_margin }
 import ./theory { Kind }
+import ./words {
+  Keyword, Token, begins_in_word, find_tokens, from_first_word, hides_mark, is_spelled,
+  is_whole_word, is_written, letters, needs_mark,
+}
 
 pub type Mark =
   | next_file  // Goes between the marks of two files.
@@ -30,33 +34,13 @@ pub data Claimed { name: Text, target: Text? = none, evidence: List<Text> = [] }
 // The offset is in its paragraph.
 pub data Placed { mark: Mark, place: Place, offset: Size = 0 }
 
-// The words that may follow an @. One that starts a part also ends the wording of a statement.
-table Keyword | word: Str   | starts_part: Bool {
-  theorem     | "theorem"   | true
-  lemma       | "lemma"     | true
-  known       | "known"     | true
-  assume      | "assume"    | true
-  shelved     | "shelved"   | true
-  begin_proof | "proof"     | true
-  end_proof   | "qed"       | true
-  cite        | "cite"      | false
-  see         | "see"       | false
-  satisfies   | "satisfies" | false
-  gap         | "gap"       | false
-}
-
-// A word and the @ before it, by their offsets in a passage.
-data Token { start: Size, end: Size, keyword: Keyword? }
-
 data Malformed { message: Text }
-
-const letters = ascii_set_where(c => c is 'a'..='z' | 'A'..='Z')
 
 pub fn find_marks(file: Size, text: Str, edit problems: Problems) -> List<Placed> {
   var marks = List<Placed>()
   (paragraphs, comments) = split_paragraphs(file, text, edit problems)
   for comment in comments {
-    if find_tokens(comment, is_comment: true).any(token => token.keyword is not none) {
+    if hides_mark(comment.text) {
       problems.warn(comment.place, "the marks in this comment don't count")
     }
   }
@@ -107,7 +91,7 @@ fn read_marks(
   }
 
   var marks = List<Placed>()
-  tokens = find_tokens(prose, is_comment: false)
+  tokens = find_tokens(prose.text)
   for at, token in tokens {
     invariant problems.has_errors() or every done in tokens[..at] {
       prose.text[done.start] == '@'
@@ -126,189 +110,6 @@ fn read_marks(
   }
 
   marks
-}
-
-// An @ and the whole of one of the eleven words.
-spec fn is_spelled(text: [u8], at: Int, keyword: Keyword) -> Bool {
-  end = at + 1 + keyword.word.size
-  0 <= at
-    and end <= text.size
-    and text[at] == '@'
-    and text[at + 1..end] == keyword.word.bytes
-    and not continues_word(text, end)
-}
-
-// A word runs through letters and digits, and a single hyphen or underscore between two of them.
-spec fn continues_word(text: [u8], at: Int) -> Bool {
-  is_letter_or_digit_at(text, at)
-    or (0 <= at < text.size and text[at] is '-' | '_' and is_letter_or_digit_at(text, at + 1))
-}
-
-spec fn is_letter_or_digit_at(text: [u8], at: Int) -> Bool {
-  0 <= at < text.size
-    and text.decode_char(at) is some((c, _))
-    and (unicode.is_letter(c) or unicode.is_digit(c))
-}
-
-spec fn is_written(text: [u8], at: Int, keyword: Keyword) -> Bool {
-  is_spelled(text, at, keyword) and (at == 0 or text[at - 1] != '@')
-}
-
-// A single @ and a letter of any script, outside a mail address.
-spec fn needs_mark(text: [u8], at: Int) -> Bool {
-  0 <= at < text.size - 1
-    and text[at] == '@'
-    and (at == 0 or text[at - 1] != '@')
-    and text.decode_char(at + 1) is some((c, _))
-    and unicode.is_letter(c)
-    and not is_in_address(text, at)
-}
-
-// The @ has an ASCII letter or digit before it, and a domain with a dot in it.
-spec fn is_in_address(text: [u8], at: Int) -> Bool {
-  0 < at < text.size
-    and (text[at - 1].is_letter() or text[at - 1].is_digit())
-    and any dot in at + 1..text.size - 1 {
-      text[dot] == '.'
-        and every other in at + 1..=dot + 1 { other == dot or fits_domain(text[other]) }
-    }
-}
-
-spec fn fits_domain(byte: u8) -> Bool {
-  byte is 'a'..='z' | 'A'..='Z' | '0'..='9' | '-' | 0x80..=0xff
-}
-
-spec fn is_from(placed: Placed, prose: Passage, at: Size, keyword: Keyword) -> Bool {
-  keyword_of(placed.mark) == keyword and placed.place == prose.place_at(at)
-}
-
-spec fn keyword_of(mark: Mark) -> Keyword? {
-  match mark {
-    :next_file | :heading(_) | :slip(_) => none
-    :statement(:theorem, _, _) => :theorem
-    :statement(:lemma, _, _) => :lemma
-    :statement(:known(_), _, _) => :known
-    :assume(_, _) => :assume
-    :shelved(_) => :shelved
-    :begin_proof(_, _) => :begin_proof
-    :end_proof => :end_proof
-    :cite(_) => :cite
-    :see(_) => :see
-    :satisfies(_, _) => :satisfies
-    :gap(_) => :gap
-  }
-}
-
-spec fn is_token(text: [u8], token: Token) -> Bool {
-  token.start < token.end <= text.size
-    and if text[token.start] == '@' and token.keyword is some(keyword) {
-      is_spelled(text, token.start, keyword)
-    }
-}
-
-// In a comment a word has only ASCII letters, so that even "@proof-sketch" gets the warning.
-fn find_tokens(passage: Passage, is_comment: Bool) -> List<Token> {
-  claim is_comment or every token in result { is_token(passage.text, token) }
-  claim is_comment or every start in 0..passage.text.size {
-    if needs_mark(passage.text, start) {
-      any token in result { token.start == start }
-    }
-  }
-
-  claim every start in 0..passage.text.size {
-    every keyword: Keyword {
-      if is_written(passage.text, start, keyword) {
-        any token in result { token.start == start and token.keyword == keyword }
-      }
-    }
-  }
-
-  text = passage.text
-  var tokens = List<Token>(), at = 0
-  while at < text.size {
-    invariant 0 <= at <= text.size
-    invariant is_comment or every token in tokens { is_token(text, token) }
-    invariant is_comment or every start in 0..at {
-      if needs_mark(text, start) {
-        any token in tokens { token.start == start }
-      }
-    }
-
-    invariant every start in 0..at {
-      every keyword: Keyword {
-        if is_written(text, start, keyword) {
-          any token in tokens { token.start == start and token.keyword == keyword }
-        }
-      }
-    }
-
-    start = at
-    if text.bytes[start..].starts_with("@@") {  // This is an @ that starts no mark.
-      at += 2
-      continue
-    }
-
-    word_start = if text[start] == '@' { start + 1 } else { start }
-    at = text.skip(word_start, letters)
-    if text[start] == '@' and not is_comment and has_letter_at(text, word_start) {
-      at = end_of_word(text, at)
-    }
-
-    if at == word_start {
-      at = start + 1
-      continue
-    }
-
-    keyword = Keyword.all.first_where(each => each.word == text[word_start..at])
-    token = Token { start, end: at, keyword }
-    if is_meant_as_mark(text, token) { tokens.push(token) }
-  }
-
-  tokens
-}
-
-fn has_letter_at(text: Str, at: Size) -> Bool {
-  text.bytes.decode_char(at) is some((c, _)) and unicode.is_letter(c)
-}
-
-// Reads to the end of a word, through letters and digits and a single - or _ between two of them.
-fn end_of_word(text: Str, from: Size) -> Size {
-  require from <= text.size
-  claim from <= result <= text.size and not continues_word(text, result)
-  claim result == from or continues_word(text, from)
-  claim every at in from..result { text[at] != '@' }
-
-  var end = from
-  loop {
-    next = if text.get(end) is some('-' | '_') { end + 1 } else { end }
-    (c, size) = text.bytes.decode_char(next) else return end
-    if not is_in_word(c) { return end }
-    end = next + size
-  }
-}
-
-// This errs toward yes, since a mark that's taken for prose could hide a citation or a gap.
-fn is_meant_as_mark(text: Str, token: Token) -> Bool {
-  before = if token.start == 0 { ' ' } else { text[token.start - 1] }
-  has_brace = text.get(token.end) == '{'
-  if text[token.start] != '@' {
-    // The @ was forgotten, unless this is an escaped mark or a command of TeX's.
-    return token.keyword is not none and has_brace and before is not '@' | '\\'
-  }
-
-  is_mail_address =
-    (before.is_letter() or before.is_digit()) and begins_domain(text[token.start + 1..])
-  token.keyword is not none or not is_mail_address
-}
-
-// As in "example.org". A full stop that ends a sentence has no letter straight after it.
-fn begins_domain(text: Str) -> Bool {
-  dot = text.bytes.find_where(byte => not is_in_label(byte)) else return false
-  text[dot] == '.' and text.get(dot + 1) is some(next) and is_in_label(next)
-}
-
-fn is_in_label(byte: u8) -> Bool {
-  byte.is_letter() or byte.is_digit() or byte == '-' or byte >= 0x80
 }
 
 fn read_mark(
@@ -390,14 +191,6 @@ fn is_empty_proof(rest: Str, later_paragraphs: [Paragraph]) -> Bool {
   }
 
   false
-}
-
-fn from_first_word(text: Str) -> Str? {
-  for (at, c) in unicode.char_indices(text) {
-    if c == '@' or is_in_word(c) { return text[at..] }
-  }
-
-  none
 }
 
 fn opening_brace(rest: Str) -> Size? {

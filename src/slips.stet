@@ -190,11 +190,6 @@ fn find_todos(marks: [Placed], prose: Passage) -> List<Placed> {
   slips
 }
 
-fn is_whole_word(text: Str, at: Size, word: Str) -> Bool {
-  after = text[at..].strip_prefix(word) else return false
-  not begins_in_word(after) and not ends_in_word(text[..at])
-}
-
 // One that has an error already needs no more said of it.
 fn find_underlines(paragraph: Paragraph, error_places: Set<Place>) -> List<Placed> {
   slips = paragraph.stray_underlines.map(at => slip_at(paragraph.prose, at, :stray_underline))
@@ -209,10 +204,3 @@ fn loose_name(written: Str) -> Text? {
   for at in 1..lines.size { lines[at] = lines[at][lines[at].skip(0, quote_margin)..] }
   read_name(lines.join(" ")) catch _ { none }
 }
-
-fn is_in_word(c: Char) -> Bool { unicode.is_letter(c) or unicode.is_digit(c) }
-
-fn begins_in_word(text: Str) -> Bool { text.chars.first() is some(c) and is_in_word(c) }
-
-// A character has at most four bytes.
-fn ends_in_word(text: Str) -> Bool { text.last_bytes(4).chars.last() is some(c) and is_in_word(c) }
