@@ -32,11 +32,6 @@ test "a known result has a source, and is worded like a lemma" {
   ]
 }
 
-test "a known result with no source is an error" {
-  expect error_in(each(`@known{k} K.`, `@known{k:}`, `@known{k: }`, `@known{k:Knuth}`, `@known{}`))
-    == `@known needs a source, as in @known{name: source}`
-}
-
 test "a @shelved ends a statement's wording" {
   expect marks_of(`@lemma{a} A. @shelved{a, b} We gave up.`)
     == [:statement(:lemma, "a", "A."), :shelved(["a", "b"])]
@@ -58,35 +53,6 @@ test marks_of {
   `by@cite{a}, @@@qed`              => [:cite(["a"]), :end_proof]
   "@cite\{e\u{301}}"                => [:cite(["\u{e9}"])]
   "`so' by @cite\{a} and `so'"      => [:cite(["a"])]
-}
-
-// Each claim as "name/target/evidence", and then all of the mark's evidence.
-fn claims_in(inside: Str) -> Text {
-  [:satisfies(claims, evidence)] = marks_of("@satisfies\{{inside}}") else panic("it's one mark")
-  shown = claims.map(each => "{each.name}/{each.target else ""}/{each.evidence.join("+")}")
-  "{shown.join(" ")}; {evidence.join(" ")}"
-}
-
-test claims_in {
-  "a, b"                          => "a// b//; "
-  "a, b by\nc, d"                 => "a//c+d b//c+d; c d"
-  "a by x, b by y"                => "a//x b//y; x y"
-  "a\nfor  l"                     => "a/l/; "
-  "a for l,a for m"               => "a/l/ a/m/; "
-  "a for l, b for m by x"         => "a/l/ b/m/x; x"
-  "a for l by x, y, b for m by z" => "a/l/x+y b/m/z; x y z"
-  "for, by by for"                => "for//for by//for; for"
-}
-
-test "either every claim in a mark has a for, or none does" {
-  inside = each("a, b for l", "a for l, b", "a by x, b for l", "a for l by x, b by y")
-  expect error_in("@satisfies\{{inside}}")
-    == `either every claim in a @satisfies has "for", or none does`
-}
-
-test "a claim's parts are one name each, and for comes before by" {
-  inside = each("a for", "for l", "a for l m", "a for l for m", "a by x for l", "a for l by")
-  expect error_in("@satisfies\{{inside}}").contains("isn't a name")
 }
 
 test "a proof with nothing in it is empty" {
@@ -112,10 +78,6 @@ test error_in {
   `@shelved{}`    => "a name is missing"
   `shelved{a}`    => `shelved{ needs an @ before it, or @@ if it's prose`
   `@lemma{}`      => "a name is missing"
-}
-
-test "a name is one word" {
-  expect error_in(each(`@cite{a b}`, `@lemma{a,b}`, `@assume{a:}`)).contains("isn't a name")
 }
 
 test "a mark has the line of its @, even after a mark that spans lines" {

@@ -6,6 +6,9 @@ pub type Severity = error | warning
 
 pub data Problem { severity: Severity, place: Place, message: Text }
 
+// Reading a mark fails with this, and then it's an error at that mark's line.
+pub data Malformed { message: Text }
+
 pub type Problems { pub readonly list: List<Problem> = [] }
 
 pub fn Problems.new() -> Problems { Problems {} }

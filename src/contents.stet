@@ -1,0 +1,77 @@
+// Reads what's inside a mark's braces: names, wording, a source or claims.
+import unicode
+import ./marks { Claimed, Mark }
+import ./problems { Malformed }
+
+// Reads "name" or "name: wording". A colon with no space after it is a part of the name.
+pub fn read_assumption(inside: Str) -> Mark {
+  text = on_one_line(inside)
+  (name, wording) = text.cut_text(": ")
+  :assume(read_name(name), wording else "")
+}
+
+// Reads "name: source", in the same way.
+pub fn read_known(inside: Str, wording: Str) -> Mark {
+  text = on_one_line(inside)
+  (name, some(source)) = text.cut_text(": ")
+    else fail Malformed { message: `@known needs a source, as in @known{name: source}` }
+  :statement(:known(source), read_name(name), on_one_line(wording))
+}
+
+// Each item between commas is a claim, except that a bare name after evidence is more evidence.
+pub fn read_satisfies(inside: Str) -> Mark {
+  var claims = List<Claimed>()
+  for item in read_items(inside) {
+    is_bare = item.target is none and item.evidence.is_empty()
+    if is_bare and edit claims.last() is some(last) and not last.evidence.is_empty() {
+      last.evidence.push(item.name)
+    } else {
+      claims.push(item)
+    }
+  }
+
+  target_count = claims.count(each => each.target is not none)
+  if 0 < target_count < claims.size {
+    fail Malformed { message: `either every claim in a @satisfies has "for", or none does` }
+  }
+
+  evidence = claims.flat_map(each => each.evidence)
+  if target_count == 0 and claims.find_where(each => not each.evidence.is_empty()) is some(first) {
+    // As in "a, b by x".
+    for at in 0..first { claims[at].evidence = claims[first].evidence }
+  }
+
+  :satisfies(claims, evidence)
+}
+
+fn read_items(inside: Str) -> List<Claimed> {
+  inside.split(',').list().map(written => {
+    item = on_one_line(written)
+    (claimed, evidence) = item.cut_text(" by ")
+    (name, target) = claimed.cut_text(" for ")
+    Claimed {
+      name: read_name(name),
+      target: target.map(cited => read_name(cited)),
+      evidence: if evidence is some(cited) { [read_name(cited)] } else { [] },
+    }
+  })
+}
+
+pub fn read_names(inside: Str) -> List<Text> {
+  inside.split(',').list().map(name => read_name(name))
+}
+
+pub fn read_name(written: Str) -> Text {
+  name = on_one_line(written)
+  if name.is_empty() { fail Malformed { message: "a name is missing" } }
+  if name.ends_with(":") or name.chars.any(c => c is ' ' | ',' | '{' | '}' | '@') {
+    fail Malformed {
+      message: "\"{name}\" isn't a name: it can't end in a colon, or have a space, a comma, a brace or an @",
+    }
+  }
+
+  // An accented letter is the same name however an editor stores it.
+  unicode.nfc(name)
+}
+
+pub fn on_one_line(text: Str) -> Text { unicode.words(text).join(" ") }
