@@ -2,7 +2,6 @@
 // citation or a gap. Those in a comment don't, and so the comment gets a warning.
 part marks_spec, slips
 
-import unicode
 import ./contents {
   on_one_line, read_assumption, read_known, read_name, read_names, read_satisfies,
 }
@@ -10,11 +9,11 @@ import ./paragraphs { Paragraph, split_paragraphs }
 import ./passage { Passage }
 import ./place { Place }
 import ./problems { Malformed, Problems }
-import ./quotes { Quote, Quotes, without_last_margin }
+import ./reader { MarkReader }
 import ./theory { Kind }
 import ./words {
   Keyword, Token, begins_in_word, find_tokens, from_first_word, hides_mark, is_spelled,
-  is_whole_word, is_written, letters, needs_mark,
+  is_whole_word, is_written, needs_mark,
 }
 
 pub type Mark =
@@ -34,8 +33,9 @@ pub type Mark =
 // One claim in a @satisfies: "name for target by evidence".
 pub data Claimed { name: Text, target: Text? = none, evidence: List<Text> = [] }
 
-// The offset is in its paragraph.
-pub data Placed { mark: Mark, place: Place, offset: Size = 0 }
+// A mark runs from its @ to the end of its braces, or of its word if it has none. The offsets are
+// in its paragraph.
+pub data Placed { mark: Mark, place: Place, start: Size = 0, end: Size = 0 }
 
 pub fn find_marks(file: Size, text: Str, edit problems: Problems) -> List<Placed> {
   var marks = List<Placed>()
@@ -53,7 +53,7 @@ pub fn find_marks(file: Size, text: Str, edit problems: Problems) -> List<Placed
     }
 
     later = paragraphs[index + 1..]
-    written = read_marks(paragraph.prose, paragraph.quotes, later, edit problems)
+    written = read_marks(paragraph, later, edit problems)
     marks.append(with_slips(written, paragraph, later, error_places))
   }
 
@@ -61,36 +61,37 @@ pub fn find_marks(file: Size, text: Str, edit problems: Problems) -> List<Placed
 }
 
 fn read_marks(
-  prose: Passage,
-  quotes: Quotes,
+  paragraph: Paragraph,
   later_paragraphs: [Paragraph],
   edit problems: Problems,
 ) -> List<Placed> {
   // No mark is quietly skipped, or read as another.
-  claim problems.has_errors() or every at in 0..prose.text.size {
+  claim problems.has_errors() or every at in 0..paragraph.prose.text.size {
     every keyword: Keyword {
-      if is_written(prose.text, at, keyword) {
-        any each in result { is_from(each, prose, at, keyword) }
+      if is_written(paragraph.prose.text, at, keyword) {
+        any each in result { is_from(each, paragraph.prose, at, keyword) }
       }
     }
   }
 
   // Any other word after an @ is an error.
-  claim problems.has_errors() or every at in 0..prose.text.size {
-    if needs_mark(prose.text, at) {
-      any keyword: Keyword { is_spelled(prose.text, at, keyword) }
+  claim problems.has_errors() or every at in 0..paragraph.prose.text.size {
+    if needs_mark(paragraph.prose.text, at) {
+      any keyword: Keyword { is_spelled(paragraph.prose.text, at, keyword) }
     }
   }
 
   // And no mark is made up.
   claim every each in result {
-    any at in 0..prose.text.size {
+    any at in 0..paragraph.prose.text.size {
       any keyword: Keyword {
-        is_spelled(prose.text, at, keyword) and is_from(each, prose, at, keyword)
+        is_spelled(paragraph.prose.text, at, keyword)
+          and is_from(each, paragraph.prose, at, keyword)
       }
     }
   }
 
+  prose = paragraph.prose
   var marks = List<Placed>()
   tokens = find_tokens(prose.text)
   for at, token in tokens {
@@ -101,87 +102,84 @@ fn read_marks(
     }
 
     place = prose.place_at(token.start)
-    quote = quotes.at(prose.text, token.start)
-    mark = read_mark(prose.text, token, quote, tokens[at + 1..], later_paragraphs) catch e {
+    (mark, end) = read_mark(paragraph, token, tokens[at + 1..], later_paragraphs) catch e {
       problems.error(place, e.message)
       continue
     }
 
-    marks.push(Placed { mark, place, offset: token.start })
+    marks.push(Placed { mark, place, start: token.start, end })
   }
 
   marks
 }
 
+// Returns the mark, and the offset at which it ends.
 fn read_mark(
-  text: Str,
+  paragraph: Paragraph,
   token: Token,
-  quote: Quote,
   later_tokens: [Token],
   later_paragraphs: [Paragraph],
-) -> Mark {
+) -> (Mark, Size) {
   claim if succeeds {
-    token.start < text.size
-      and text[token.start] == '@'
+    token.start < paragraph.prose.text.size
+      and paragraph.prose.text[token.start] == '@'
       and token.keyword is not none
-      and keyword_of(result) == token.keyword
+      and keyword_of(result.0) == token.keyword
   }
 
+  keyword = read_keyword(paragraph.prose.text, token)
+  var reader = MarkReader(paragraph, token)
+  mark: Mark = match keyword {
+    :theorem | :lemma | :known => {
+      next_part = later_tokens.first_where(each => each.keyword?.starts_part == true)
+      (inside, wording) = reader.read_statement(next_part?.start)
+      if keyword == :known {
+        read_known(inside, wording)
+      } else {
+        kind: Kind = if keyword == :theorem { :theorem } else { :lemma }
+        :statement(kind, read_name(inside), on_one_line(wording))
+      }
+    }
+    :assume => read_assumption(reader.read_braces())
+    :shelved => :shelved(read_names(reader.read_braces()))
+    :begin_proof => {
+      name = read_proof_name(edit reader)
+      :begin_proof(name, is_empty_proof(paragraph.prose.text[reader.at..], later_paragraphs))
+    }
+    :end_proof => :end_proof
+    :cite => :cite(read_names(reader.read_braces()))
+    :see => :see(read_names(reader.read_braces()))
+    :satisfies => read_satisfies(reader.read_braces())
+    :gap => :gap(if reader.is_at_brace() { on_one_line(reader.read_braces()) } else { "" })
+  }
+
+  (mark, reader.at)
+}
+
+fn read_keyword(text: Str, token: Token) -> Keyword {
   written = text[token.start..token.end]
   if not written.starts_with("@") {
     fail Malformed { message: "{written}\{ needs an @ before it, or @@ if it's prose" }
   }
 
-  keyword = token.keyword
+  token.keyword
     else fail Malformed { message: "{written} isn't a mark; write @{written} if it's prose" }
-  rest = text[token.end..quote.end]
-  match keyword {
-    :theorem | :lemma | :known => {
-      next_part = later_tokens.first_where(each => each.keyword?.starts_part == true)
-      statement = if next_part is some(next) and next.start < quote.end {
-        without_last_margin(text[token.end..next.start])
-      } else {
-        rest
-      }
-
-      unquoted = quote.without_margin(statement)
-      (inside, wording) = read_braces(written, unquoted)
-      if keyword == :known { return read_known(inside, wording) }
-      kind: Kind = if keyword == :theorem { :theorem } else { :lemma }
-      :statement(kind, read_name(inside), on_one_line(wording))
-    }
-    :assume => read_assumption(read_inside(written, rest, quote))
-    :shelved => :shelved(read_names(read_inside(written, rest, quote)))
-    :begin_proof => {
-      (name, body) = read_proof(written, rest, quote)
-      :begin_proof(name, is_empty_proof(text[quote.end - body.size..], later_paragraphs))
-    }
-    :end_proof => :end_proof
-    :cite => :cite(read_names(read_inside(written, rest, quote)))
-    :see => :see(read_names(read_inside(written, rest, quote)))
-    :satisfies => read_satisfies(read_inside(written, rest, quote))
-    :gap => :gap(
-      if opening_brace(rest) is none { "" } else { on_one_line(read_inside(written, rest, quote)) }
-    )
-  }
 }
 
-// Returns the name that a proof gives, if any, and the text after that.
-fn read_proof(written: Str, rest: Str, quote: Quote) -> (Text?, Str) {
-  // Neither "@proof(name)" nor a name that has wrapped to the next line may pass for a proof of
-  // whatever was stated last.
-  if opening_brace(rest) is not none or rest.first_bytes(1) is "(" | "[" {
-    return read_named_proof(written, rest, quote)
+// Neither "@proof(name)" nor a name that has wrapped to the next line may pass for a proof of
+// whatever was stated last.
+fn read_proof_name(edit reader: MarkReader) -> Text? {
+  if reader.is_at_brace() or reader.rest().first_bytes(1) is "(" | "[" {
+    return read_name(reader.read_braces())
   }
 
-  (_, body) = unicode.split_prefix_where(rest, c => c.is_space())
-  if not body.starts_with("\{") { return (none, rest) }
-  read_named_proof(written, body, quote) catch _ { (none, rest) }
-}
-
-fn read_named_proof(written: Str, rest: Str, quote: Quote) -> (Text?, Str) {
-  (name, body) = read_braces(written, rest)
-  (read_name(quote.without_margin(name)), body)
+  // Braces that come any later are the proof's own text, unless they hold a name.
+  var ahead = reader
+  ahead.skip_space()
+  if not ahead.is_at_brace() { return none }
+  name = read_name(ahead.read_braces()) catch _ { return none }
+  reader = ahead
+  name
 }
 
 // Punctuation and markup are no argument, so a proof is empty if its first word is @qed.
@@ -192,33 +190,4 @@ fn is_empty_proof(rest: Str, later_paragraphs: [Paragraph]) -> Bool {
   }
 
   false
-}
-
-fn opening_brace(rest: Str) -> Size? {
-  at = rest.skip(0, " ")
-  if rest.get(at) == '{' { at } else { none }
-}
-
-// Returns what's inside the braces that `rest` begins with, and what comes after them. Braces nest,
-// and one after a backslash doesn't count, as in TeX.
-fn read_braces(written: Str, rest: Str) -> (Str, Str) {
-  open = opening_brace(rest) else fail Malformed { message: "{written} needs \{…} after it" }
-  var depth = 0, at = open
-  while at < rest.size {
-    match rest[at] {
-      '\\' => at += 1
-      '{' => depth += 1
-      '}' => depth -= 1
-      else => {}
-    }
-
-    if depth == 0 { return (rest[open + 1..at], rest[at + 1..]) }
-    at += 1
-  }
-
-  fail Malformed { message: "the \{ after {written} is never closed" }
-}
-
-fn read_inside(written: Str, rest: Str, quote: Quote) -> Text {
-  quote.without_margin(read_braces(written, rest).0)
 }

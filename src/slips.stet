@@ -23,45 +23,19 @@ fn with_slips(
     + find_underlines(paragraph, error_places)
   if slips.is_empty() { return marks }
   marks.append(slips)
-  marks.sort_by(each => each.offset)
+  marks.sort_by(each => each.start)
   marks
 }
 
 fn slip_at(prose: Passage, offset: Size, take slip: Slip) -> Placed {
-  Placed { mark: :slip(slip), place: prose.place_at(offset), offset }
-}
-
-fn after_word(text: Str, placed: Placed) -> Str { text[text.skip(placed.offset + 1, letters)..] }
-
-fn has_braces(text: Str, placed: Placed) -> Bool {
-  match placed.mark {
-    :statement(_, _, _) | :assume(_, _) | :shelved(_) | :cite(_) | :see(_) | :satisfies(_, _) =>
-      true
-    :begin_proof(name, _) => name is not none
-    :gap(_) => opening_brace(after_word(text, placed)) is not none
-    :next_file | :heading(_) | :end_proof | :slip(_) => false
-  }
-}
-
-// Where the braces of a mark that was read without an error end.
-fn end_of_braces(text: Str, placed: Placed) -> Size {
-  rest = after_word(text, placed)
-  (_, after) = read_braces("", rest[rest.find_or_end('{')..]) catch _ {
-    panic("the mark's braces were read")
-  }
-
-  text.size - after.size
+  Placed { mark: :slip(slip), place: prose.place_at(offset), start: offset, end: offset }
 }
 
 fn find_openings(marks: [Placed], paragraph: Paragraph, later: [Paragraph]) -> List<Placed> {
   prose = paragraph.prose
   marks.filter_map(placed => {
     if placed.mark is not :begin_proof(none, _) { return none }
-    slip_at(
-      prose,
-      placed.offset,
-      try read_opening(after_word(prose.text, placed), paragraph, later),
-    )
+    slip_at(prose, placed.start, try read_opening(prose.text[placed.end..], paragraph, later))
   })
 }
 
@@ -77,9 +51,10 @@ fn read_opening(rest: Str, first: Paragraph, later: [Paragraph]) -> Slip? {
     }
 
     names.append(names_in_brackets(text, text.size - words.size))
-    if words.strip_prefix("@see") is some(braces) {
-      quote = paragraph.quotes.at(paragraph.prose.text, paragraph.prose.text.size - words.size)
-      names.append(read_names(read_inside("@see", braces, quote)) catch _ { [] })
+    if words.starts_with("@see") {
+      start = paragraph.prose.text.size - words.size
+      var reader = MarkReader(paragraph, Token { start, end: start + "@see".size, keyword: :see })
+      names.append(read_names(reader.read_braces()) catch _ { [] })
     }
 
     if not words.is_empty() { break }
@@ -116,15 +91,12 @@ fn inside_brackets(text: Str, open: Size, first_word: Size) -> Str? {
   none
 }
 
-// Braces are matched as in read_braces, but all in one pass, since in prose they needn't close.
+// Braces are matched as in a mark, but all in one pass, since in prose they needn't close.
 fn find_references(marks: [Placed], prose: Passage) -> List<Placed> {
   text = prose.text
   if not text.has('\\') and not text.contains("}\{") { return [] }
-  second_braces = Set.of(marks.filter_map(placed => {
-    if placed.mark is not :cite(_) { return none }
-    end = end_of_braces(text, placed)
-    if text.get(end) == '{' { some(end) } else { none }
-  }))
+  cite_ends =
+    Set.of(marks.filter_map(each => if each.mark is :cite(_) { some(each.end) } else { none }))
 
   // The offsets of the braces that are open, and of the commas in them.
   var cuts = List<Size>(), slips = List<Placed>(), at = 0
@@ -135,7 +107,7 @@ fn find_references(marks: [Placed], prose: Passage) -> List<Placed> {
       ',' if not cuts.is_empty() => cuts.push(at)
       '}' if cuts.find_last_where(cut => text[cut] == '{') is some(first) => {
         open = cuts[first]
-        if second_braces.has(open) or ends_with_tex_reference(text[..open]) {
+        if cite_ends.has(open) or ends_with_tex_reference(text[..open]) {
           cuts.push(at)
           slips.push(slip_at(prose, open, :refers_to(names_between(text, cuts[first..]))))
         }
@@ -177,10 +149,10 @@ fn find_todos(marks: [Placed], prose: Passage) -> List<Placed> {
     at = from + distance
     from = at + 1
     word = todo_words.first_where(each => is_whole_word(text, at, each)) else continue
-    while marks.get(marks_passed) is some(placed) and placed.offset < at {
+    while marks.get(marks_passed) is some(placed) and placed.start < at {
       // Braces that were opened before a proof began can't hide what it says.
       if placed.mark is :begin_proof(_, _) { braces_end = 0 }
-      if has_braces(text, placed) { braces_end = max(braces_end, end_of_braces(text, placed)) }
+      braces_end = max(braces_end, placed.end)
       marks_passed += 1
     }
 

@@ -21,7 +21,7 @@ pub table Keyword | word: Str   | starts_part: Bool {
 // A word and the @ before it, by their offsets in a text. The @ may have been forgotten.
 pub data Token { start: Size, end: Size, keyword: Keyword? }
 
-pub const letters = ascii_set_where(c => c is 'a'..='z' | 'A'..='Z')
+const letters = ascii_set_where(c => c is 'a'..='z' | 'A'..='Z')
 
 // Finds each word in prose that has to be read as a mark, or else be an error.
 pub fn find_tokens(text: Str) -> List<Token> {
