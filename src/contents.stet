@@ -75,3 +75,12 @@ pub fn read_name(written: Str) -> Text {
 }
 
 pub fn on_one_line(text: Str) -> Text { unicode.words(text).join(" ") }
+
+const quote_margin = ascii_set("> \t")
+
+// A name in prose, which may have wrapped inside a quote.
+pub fn loose_name(written: Str) -> Text? {
+  var lines = written.lines()
+  for at in 1..lines.size { lines[at] = lines[at][lines[at].skip(0, quote_margin)..] }
+  read_name(lines.join(" ")) catch _ { none }
+}

@@ -1,20 +1,19 @@
 // Finds the marks in a file's prose. Marks count even in code, so that a stray quote can't hide a
 // citation or a gap. Those in a comment don't, and so the comment gets a warning.
-part marks_spec, slips
+part marks_spec
 
 import ./contents {
   on_one_line, read_assumption, read_known, read_name, read_names, read_satisfies,
 }
+import ./openings { is_empty_proof }
 import ./paragraphs { Paragraph, split_paragraphs }
 import ./passage { Passage }
 import ./place { Place }
 import ./problems { Malformed, Problems }
 import ./reader { MarkReader }
+import ./slips { Slip, with_slips }
 import ./theory { Kind }
-import ./words {
-  Keyword, Token, begins_in_word, find_tokens, from_first_word, hides_mark, is_spelled,
-  is_whole_word, is_written, needs_mark,
-}
+import ./words { Keyword, Token, find_tokens, hides_mark, is_spelled, is_written, needs_mark }
 
 pub type Mark =
   | next_file  // Goes between the marks of two files.
@@ -37,8 +36,8 @@ pub data Claimed { name: Text, target: Text? = none, evidence: List<Text> = [] }
 // in its paragraph.
 pub data Placed { mark: Mark, place: Place, start: Size = 0, end: Size = 0 }
 
+// Returns the headings, the marks and the slips, in the order that they're written.
 pub fn find_marks(file: Size, text: Str, edit problems: Problems) -> List<Placed> {
-  var marks = List<Placed>()
   (paragraphs, comments) = split_paragraphs(file, text, edit problems)
   for comment in comments {
     if hides_mark(comment.text) {
@@ -46,13 +45,14 @@ pub fn find_marks(file: Size, text: Str, edit problems: Problems) -> List<Placed
     }
   }
 
+  var marks = List<Placed>()
   error_places = problems.error_places()
-  for index, paragraph in paragraphs {
+  for at, paragraph in paragraphs {
     if paragraph.heading_level is some(level) {
       marks.push(Placed { mark: :heading(level), place: paragraph.prose.first_word_place() })
     }
 
-    later = paragraphs[index + 1..]
+    later = paragraphs[at + 1..]
     written = read_marks(paragraph, later, edit problems)
     marks.append(with_slips(written, paragraph, later, error_places))
   }
@@ -180,14 +180,4 @@ fn read_proof_name(edit reader: MarkReader) -> Text? {
   name = read_name(ahead.read_braces()) catch _ { return none }
   reader = ahead
   name
-}
-
-// Punctuation and markup are no argument, so a proof is empty if its first word is @qed.
-fn is_empty_proof(rest: Str, later_paragraphs: [Paragraph]) -> Bool {
-  if from_first_word(rest) is some(text) { return text.starts_with("@qed") }
-  for paragraph in later_paragraphs {
-    if from_first_word(paragraph.prose.text) is some(text) { return text.starts_with("@qed") }
-  }
-
-  false
 }

@@ -4,9 +4,10 @@ import ./facts {
   Context, Fact, after, are_in_place, context_at, encloses, is_in_place, level_begun, levels_in,
   mark_says, says,
 }
-import ./marks { Claimed, Mark, Placed, Slip }
+import ./marks { Claimed, Mark, Placed }
 import ./place { Place }
 import ./problems { Problems }
+import ./slips { Slip }
 import ./theory { Gap, Kind }
 
 pub data Reference { name: Text, place: Place }

@@ -1,6 +1,12 @@
 // Finds prose that may have been meant as a mark. Whether it matters depends on what's around it
 // and on what names mean, so later steps decide that.
-part of marks
+import ./contents { loose_name }
+import ./marks { Placed }
+import ./openings { read_opening }
+import ./paragraphs { Paragraph }
+import ./passage { Passage }
+import ./place { Place }
+import ./words { is_whole_word }
 
 pub type Slip =
   | opens_with_of                  // A proof that names no result begins with "of",
@@ -10,7 +16,7 @@ pub type Slip =
   | stray_underline
 
 // Returns a paragraph's marks with its slips among them, in the order that they're written.
-fn with_slips(
+pub fn with_slips(
   take marks: List<Placed>,
   paragraph: Paragraph,
   later: [Paragraph],
@@ -37,58 +43,6 @@ fn find_openings(marks: [Placed], paragraph: Paragraph, later: [Paragraph]) -> L
     if placed.mark is not :begin_proof(none, _) { return none }
     slip_at(prose, placed.start, try read_opening(prose.text[placed.end..], paragraph, later))
   })
-}
-
-// Reads as far as a proof's first word, which may be in a later paragraph.
-fn read_opening(rest: Str, first: Paragraph, later: [Paragraph]) -> Slip? {
-  var names = List<Text>()
-  for at in 0..=later.size {
-    paragraph = if at == 0 { first } else { later[at - 1] }
-    text: Str = if at == 0 { rest } else { paragraph.prose.text }
-    words = from_first_word(text) else ""
-    if words.strip_prefix("of") is some(after) and not begins_in_word(after) {
-      return :opens_with_of
-    }
-
-    names.append(names_in_brackets(text, text.size - words.size))
-    if words.starts_with("@see") {
-      start = paragraph.prose.text.size - words.size
-      var reader = MarkReader(paragraph, Token { start, end: start + "@see".size, keyword: :see })
-      names.append(read_names(reader.read_braces()) catch _ { [] })
-    }
-
-    if not words.is_empty() { break }
-  }
-
-  if names.is_empty() { none } else { :opens_with(names) }
-}
-
-// The names in the brackets that open before a text's first word.
-fn names_in_brackets(text: Str, first_word: Size) -> List<Text> {
-  var names = List<Text>()
-  for open in 0..first_word {
-    if inside_brackets(text, open, first_word) is some(inside)
-        and loose_name(inside) is some(name) {
-      names.push(name)
-    }
-  }
-
-  names
-}
-
-// Brackets nest, as in "(3(a))". It gives up where there can be no name, or where another of the
-// same kind opens before the first word, so that it doesn't read the same text again and again.
-fn inside_brackets(text: Str, open: Size, first_word: Size) -> Str? {
-  closer = ")]}"[try "([\{".find(text[open])]
-  var depth = 1
-  for at in open + 1..text.size {
-    if text[at] == '@' or (text[at] == text[open] and at < first_word) { return none }
-    if text[at] == text[open] { depth += 1 }
-    if text[at] == closer { depth -= 1 }
-    if depth == 0 { return text[open + 1..at] }
-  }
-
-  none
 }
 
 // Braces are matched as in a mark, but all in one pass, since in prose they needn't close.
@@ -166,13 +120,4 @@ fn find_todos(marks: [Placed], prose: Passage) -> List<Placed> {
 fn find_underlines(paragraph: Paragraph, error_places: Set<Place>) -> List<Placed> {
   slips = paragraph.stray_underlines.map(at => slip_at(paragraph.prose, at, :stray_underline))
   slips.filter(each => not error_places.has(each.place))
-}
-
-const quote_margin = ascii_set("> \t")
-
-// A name in prose, which may have wrapped inside a quote.
-fn loose_name(written: Str) -> Text? {
-  var lines = written.lines()
-  for at in 1..lines.size { lines[at] = lines[at][lines[at].skip(0, quote_margin)..] }
-  read_name(lines.join(" ")) catch _ { none }
 }
