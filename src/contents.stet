@@ -1,7 +1,8 @@
-// Reads what's inside a mark's braces: names, wording, a source or claims.
+// Reads what's inside braces: names, wording, a source or claims.
 import unicode
 import ./marks { Claimed, Mark }
 import ./problems { Malformed }
+import ./quotes { without_any_margin }
 
 // Reads "name" or "name: wording". A colon with no space after it is a part of the name.
 pub fn read_assumption(inside: Str) -> Mark {
@@ -74,13 +75,9 @@ pub fn read_name(written: Str) -> Text {
   unicode.nfc(name)
 }
 
-pub fn on_one_line(text: Str) -> Text { unicode.words(text).join(" ") }
-
-const quote_margin = ascii_set("> \t")
-
-// A name in prose, which may have wrapped inside a quote.
+// A name in prose, which may have wrapped inside a quote. It's none if it couldn't be a name.
 pub fn loose_name(written: Str) -> Text? {
-  var lines = written.lines()
-  for at in 1..lines.size { lines[at] = lines[at][lines[at].skip(0, quote_margin)..] }
-  read_name(lines.join(" ")) catch _ { none }
+  read_name(without_any_margin(written)) catch _ { none }
 }
+
+pub fn on_one_line(text: Str) -> Text { unicode.words(text).join(" ") }

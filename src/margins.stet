@@ -36,11 +36,16 @@ pub fn Margin.of(line: Str) -> Margin {
   margin
 }
 
-// The margin of a line of code, whose text may look like more markers. It's none if the line has
-// too few quote marks.
-pub fn Margin.of_code(line: Str, quotes: Int) -> Margin? {
+// The indent and up to `most` quote marks, for a line whose text may look like more markers.
+pub fn Margin.of_quotes(line: Str, most: Int) -> Margin {
   var margin = Margin.before_markers(line)
-  margin.pass_quotes(line, quotes)
+  margin.pass_quotes(line, most)
+  margin
+}
+
+// The margin of a line of code. It's none if the line has too few quote marks.
+pub fn Margin.of_code(line: Str, quotes: Int) -> Margin? {
+  margin = Margin.of_quotes(line, quotes)
   if margin.quotes == quotes { margin } else { none }
 }
 

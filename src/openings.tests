@@ -1,6 +1,6 @@
 // Writes proofs that begin in every way, after any layout. What the writer may have meant each one
 // to prove is known from how it was built.
-import server/scenarios { CommandResult }
+import server/scenarios
 import ./commands { expect_run, refused }
 import ./empty_proofs { Layout, text_of }
 import ./notes { Source, read_notes }

@@ -1,5 +1,13 @@
 // Tells the margin of a Markdown quote from a > that means "greater than". That goes by the line of
 // each mark, so two marks in one paragraph may have different margins.
+//
+// A line loses as many > signs as are known not to be text, which depends on what's being read:
+// - In a mark's braces or wording, that's as many as begin the mark's own line. Any more may be
+//   mathematics (Quote.without_margin).
+// - Straight before the mark that ends a wording, it's all of them. They're that mark's own margin,
+//   and it may be in a deeper quote than the statement (without_next_margin).
+// - In a name that's only in prose, it's all of them too. Such a name is read in order to report a
+//   slip, so a > that was left in would hide one (without_any_margin).
 import unicode
 import ./lines { Line }
 import ./margins { Margin }
@@ -46,21 +54,26 @@ pub fn Quotes.at(self, text: Str, offset: Size) -> Quote {
   Quote { depth: 0, end: text.size }
 }
 
-// The text begins on the mark's own line, so only its later lines have a margin.
+// For text that begins on the mark's own line.
 pub fn Quote.without_margin(self, text: Str) -> Text {
-  if @depth == 0 { return text }
-  var lines = text.split('\n').list()
+  if @depth == 0 { text } else { join_unquoted(text.split('\n').list(), @depth) }
+}
+
+// For a name in prose. By way of `lines`, it also loses a byte order mark that it begins with.
+pub fn without_any_margin(text: Str) -> Text { join_unquoted(text.lines(), most: text.size) }
+
+// Each line but the first loses its indent, and up to `most` > signs.
+fn join_unquoted(take lines: List<Str>, most: Int) -> Text {
   for at in 1..lines.size {
-    var margin = Margin.before_markers(lines[at])
-    margin.pass_quotes(lines[at], @depth)
-    lines[at] = lines[at][margin.size..]
+    lines[at] = lines[at][Margin.of_quotes(lines[at], most).size..]
   }
 
   lines.join("\n")
 }
 
-// For the text straight before a mark, which may end with that mark's own margin.
-pub fn without_last_margin(text: Str) -> Str {
+// For the text straight before a mark. Only a last line of nothing but a margin is cut, and it
+// keeps any list marker.
+pub fn without_next_margin(text: Str) -> Str {
   (_, some(last_line)) = text.cut_last('\n') else return text
   if Margin.of(last_line).size < last_line.size { return text }
   unicode.split_suffix_where(text, c => c is '>' | ' ' | '\t').0

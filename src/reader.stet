@@ -3,7 +3,7 @@
 import unicode
 import ./paragraphs { Paragraph }
 import ./problems { Malformed }
-import ./quotes { Quote, without_last_margin }
+import ./quotes { Quote, without_next_margin }
 import ./words { Token }
 
 pub type MarkReader {
@@ -62,7 +62,7 @@ pub fn MarkReader.read_braces(edit self) -> Text {
 // `next_part`, if the paragraph hasn't ended by then.
 pub fn MarkReader.read_statement(edit self, next_part: Size?) -> (Text, Text) {
   if next_part is some(end) and end < @text.size {
-    statement = without_last_margin(@text[@at..end])
+    statement = without_next_margin(@text[@at..end])
     @text = @text[..@at + statement.size]
   }
 

@@ -27,6 +27,7 @@ table Form       | before: Str                    | after: Str | wraps: Int | ro
   textcite       | `\textcite{knuth,`             | ", p. 3}"  | 0          | :loose
   wrapped        | "\\Cref\{knuth,\n> "           | "}"        | 0          | :loose
   nested         | `{\em \cite{\emph{a, b}, \}, ` | "}}"       | 0          | :loose
+  after_bom      | "\\ref\{\u{feff}"              | "}"        | 0          | :loose
   after_unclosed | `\ref{ \ref{`                  | "}"        | 0          | :loose
   in_code        | "\n~~~\n\\ref\{"               | "}\n~~~"   | 2          | :loose
   in_gap         | `@gap{adapt \ref{`             | "}}"       | 0          | :loose
