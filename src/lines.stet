@@ -90,11 +90,20 @@ fn block_opened_by(line: Passage) -> Block? {
   Block { place: line.first_word_place(), margin, closer }
 }
 
-// Markdown ends a block where its quote or its list item ends. Reading on would hide headings.
+// Whether a block goes on through a line. Markdown ends it along with its quote, its list item or
+// its indent, and reading on from there would hide headings.
 fn Block.holds(self, line: Str, items: Items) -> Bool {
   margin = Margin.of_code(line, @margin.quotes) else return false
-  items.hold(line)
-    and (margin.indent() >= @margin.indent() - max_fence_indent or line[margin.size..].is_blank())
+
+  // The indent alone can't tell where an item ends. Under "- " a fence is only two columns in, and
+  // outside a list such a block may have code at the left edge.
+  items.hold(line) and @keeps_indent(margin, line)
+}
+
+// This is for a block that's indented by more than any open item accounts for. It may be indented
+// code, or in a list that Items has lost, as it does when a sentence wraps to the left edge.
+fn Block.keeps_indent(self, margin: Margin, line: Str) -> Bool {
+  margin.indent() >= @margin.indent() - max_fence_indent or line[margin.size..].is_blank()
 }
 
 fn Block.is_closed_by(self, line: Str) -> Bool {

@@ -44,3 +44,10 @@ test "a block that's still open where its quote, list item or indented code ends
   expect problems.list.map(each => "{each.place.line}: {each.message}")
     == ["1: this block needs a ``` before line 3, which is outside its quote or indent"]
 }
+
+test "a block's indent ends it, in a list item whose sentence wraps to the left edge" {
+  var problems = Problems()
+  _ = split_paragraphs(0, "10. Build\nit:\n    ```\n# b", edit problems)
+  expect problems.list.map(each => "{each.place.line}: {each.message}")
+    == ["3: this block needs a ``` before line 4, which is outside its quote or indent"]
+}

@@ -21,7 +21,10 @@ data QuotedLine { start: Size, end: Size, depth: Int, early_end: Size? = none }
 // The quoted lines of a paragraph.
 pub type Quotes {
   lines: List<QuotedLine> = [],
-  unended: List<List<Size>> = [],  // For each depth, its lines that have no early end yet.
+  // For each depth, the positions of its lines that have no early end yet. A line of nothing but a
+  // margin ends just those of its own depth or more, and can take them from the end of this list.
+  // Searching `lines` for them would be quadratic in a long quote.
+  open_by_depth: List<List<Size>> = [],
 }
 
 pub fn Quotes.new() -> Quotes { Quotes {} }
@@ -34,13 +37,18 @@ pub fn Quotes.add(edit self, line: Line, start: Size) {
 
   // A comment never ends a paragraph.
   if text.bytes.all(byte => byte == '>' or byte.is_space()) and not line.has_comment {
-    while @unended.size > depth and @unended.pop() is some(ended) {
-      for at in ended { @lines[at].early_end = start }
-    }
+    @end_early(depth, start)
   } else {
-    @unended.grow_to(depth + 1, [])
-    @unended[depth].push(@lines.size)
+    @open_by_depth.grow_to(depth + 1, [])
+    @open_by_depth[depth].push(@lines.size)
     @lines.push(QuotedLine { start, end: start + text.size, depth })
+  }
+}
+
+// Ends the paragraph at this offset, for the open lines that are at least this deep.
+fn Quotes.end_early(edit self, depth: Int, offset: Size) {
+  while @open_by_depth.size > depth and @open_by_depth.pop() is some(ended) {
+    for at in ended { @lines[at].early_end = offset }
   }
 }
 

@@ -148,6 +148,7 @@ layouts = {
     "a long list with code": "- Build it:\n  ```\n  # make\n  ```\n" * size,
     "a deep list": "- " * size + f"Build it:\n{deep}```" + "\n" * size + f"{deep}```",
     "lists and quotes inside each other": "- > " * size + "```\n" + "  > " * size + "```",
+    "a quote that deeper margins never end": "> Text.\n>>\n" * size,
     "an address that is one long word": "ann@" + "a-" * (5 * size) + "a.example",
 }
 for title, prose in layouts.items():
