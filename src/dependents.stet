@@ -53,6 +53,38 @@ pub fn find_dependents(theory: Theory, sources: [Size]) -> Routes {
   routes
 }
 
+// Adds an entry to the list of each wanted result that a search for dependents found. `entry` is
+// given the result that it cites on its way to a source, or none if it's a source itself.
+pub fn add_to_dependents<T: Equal + Copy>(
+  routes: Routes,
+  is_wanted: [Bool],
+  edit lists: [List<T>],
+  entry: fn(Size?) -> T,
+) {
+  require is_wanted.size == lists.size
+  claim every id, list in lists {
+    list
+      == if is_wanted[id] and routes.get(id) is some(step) {
+        (old lists)[id] + [entry(step?.to)]
+      } else {
+        (old lists)[id]
+      }
+  }
+
+  for heir, route in routes {
+    invariant every id, list in lists {
+      list
+        == if is_wanted[id] and not _rest.has(id) and routes.get(id) is some(step) {
+          (old lists)[id] + [entry(step?.to)]
+        } else {
+          (old lists)[id]
+        }
+    }
+
+    if is_wanted[heir] { lists[heir].push(entry(route?.to)) }
+  }
+}
+
 pub fn find_routes(
   theory: Theory,
   sources: [Size],

@@ -1,7 +1,7 @@
 // Works out what each result takes on trust.
 part trusted
 
-import ./dependents { Routes, find_dependents }
+import ./dependents { Routes, add_to_dependents, find_dependents }
 import ./inheritance { find_heirs, has_assumption }
 import ./ranking { counts_agree, is_among, counts_as }
 import ./theory { Citation, Claim, Theory }
@@ -108,7 +108,7 @@ pub fn trace_trust(theory: Theory, trusted: [Trusted], is_wanted: [Bool]) -> Tru
 
     owner = each.owner(theory)
     routes = find_dependents(theory, [owner])
-    add_reliances(at, routes, is_wanted, edit reliances)
+    add_to_dependents(routes, is_wanted, edit reliances, through => Reliance { at, through })
     if theory.results[owner].is_shelved { continue }
     theorem_count = routes.count((id, _) => theory.results[id].counts_as(:theorem))
     prove theorem_count == routes.keys().count(id => counts_as(theory, id, :theorem))
@@ -117,29 +117,4 @@ pub fn trace_trust(theory: Theory, trusted: [Trusted], is_wanted: [Bool]) -> Tru
   }
 
   Trust { reliances, ranking: tallies.sorted_by(each => (-each.theorem_count, each.at)) }
-}
-
-fn add_reliances(at: Size, routes: Routes, is_wanted: [Bool], edit lists: [List<Reliance>]) {
-  require is_wanted.size == lists.size
-  claim every id, list in lists {
-    list
-      == if is_wanted[id] and routes.get(id) is some(step) {
-        (old lists)[id] + [Reliance { at, through: step?.to }]
-      } else {
-        (old lists)[id]
-      }
-  }
-
-  for heir, route in routes {
-    invariant every id, list in lists {
-      list
-        == if is_wanted[id] and not _rest.has(id) and routes.get(id) is some(step) {
-          (old lists)[id] + [Reliance { at, through: step?.to }]
-        } else {
-          (old lists)[id]
-        }
-    }
-
-    if is_wanted[heir] { lists[heir].push(Reliance { at, through: route?.to }) }
-  }
 }

@@ -1,7 +1,7 @@
 // Works out what depends on each gap and each circular argument, and ranks the unfinished lemmas.
 import ./chains { leads_onward, mutual_onward }
 import ./circles { Circle, lists_circles }
-import ./dependents { Routes, find_dependents, is_linked }
+import ./dependents { Routes, add_to_dependents, find_dependents, is_linked }
 import ./ranking {
   Ranked, are_counted, count_lemmas, counts_as, in_order, is_ranking, is_unfinished,
 }
@@ -89,7 +89,7 @@ pub fn survey(theory: Theory, circles: [Circle], is_wanted: [Bool]) -> Survey {
     routes = find_dependents(theory, owners)
     prove traces(theory, circles, flaw, routes)
     spec before = obstacles
-    add_obstacles(flaw, routes, is_wanted, edit obstacles)
+    add_to_dependents(routes, is_wanted, edit obstacles, through => Obstacle { flaw, through })
     prove every id, list in obstacles {
       if is_wanted[id] { lists_among(theory, circles, id, list, flaws[..at + 1]) }
     } by {
@@ -149,31 +149,6 @@ fn owners_of(circles: [Circle], flaw: Flaw) -> List<Size> {
   match flaw {
     :gaps_in(id) => [id]
     :circle(at) => circles[at].members
-  }
-}
-
-fn add_obstacles(flaw: Flaw, routes: Routes, is_wanted: [Bool], edit obstacles: [List<Obstacle>]) {
-  require is_wanted.size == obstacles.size
-  claim every id, list in obstacles {
-    list
-      == if is_wanted[id] and routes.get(id) is some(step) {
-        (old obstacles)[id] + [Obstacle { flaw, through: step?.to }]
-      } else {
-        (old obstacles)[id]
-      }
-  }
-
-  for heir, route in routes {
-    invariant every id, list in obstacles {
-      list
-        == if is_wanted[id] and not _rest.has(id) and routes.get(id) is some(step) {
-          (old obstacles)[id] + [Obstacle { flaw, through: step?.to }]
-        } else {
-          (old obstacles)[id]
-        }
-    }
-
-    if is_wanted[heir] { obstacles[heir].push(Obstacle { flaw, through: route?.to }) }
   }
 }
 
