@@ -1,8 +1,9 @@
 // Labels each result, and gathers all that the report says.
 import ./chains { citations_extend, leads_to_itself, passes_along }
 import ./circles { Circle, find_circles, lists_circles }
+import ./counts { counts_as }
 import ./inheritance { Inherited, explains, find_inherited, has_assumption, inherits }
-import ./ranking { Ranked, counts_as, is_ranking }
+import ./ranking { Ranked, is_ranking }
 import ./soundness { sound_just_when_unflawed }
 import ./theory { Chain, Premise, Theory }
 import ./trust {

@@ -1,5 +1,6 @@
 // Ranks the unfinished lemmas, by how much depends on them.
 import ./chains { leads_to_itself }
+import ./counts { count_found, counts_as, finds_dependents, resting_count }
 import ./dependents { Routes }
 import ./theory { Kind, Theory }
 
@@ -40,12 +41,6 @@ pub spec fn dependent_count(theory: Theory, id: Int, kind: Kind) -> Int {
   })
 }
 
-pub spec fn counts_as(theory: Theory, id: Int, kind: Kind) -> Bool {
-  0 <= id < theory.results.size
-    and theory.results[id].kind == kind
-    and not theory.results[id].is_shelved
-}
-
 pub spec fn outranks(one: Ranked, other: Ranked) -> Bool {
   if one.theorem_count != other.theorem_count {
     one.theorem_count > other.theorem_count
@@ -73,23 +68,21 @@ pub fn count_lemmas(
   proved require every owner in owners {
     owner < theory.results.size
       and (not theory.results[owner].gaps.is_empty() or theory.is_circular(owner))
-      and every id in 0..theory.results.size { routes.has(id) == theory.leads_to(id, owner) }
+      and finds_dependents(theory, routes, owner)
   }
 
   claim are_counted(theory, ranked) and every id, _ in old ranked { ranked.has(id) }
   claim every id in owners { not counts_as(theory, id, :lemma) or ranked.has(id) }
 
-  theorem_count = routes.count((id, _) => theory.results[id].counts_as(:theorem))
+  theorem_count = count_found(theory, routes, :theorem)
 
   // A lemma isn't its own dependent.
-  lemma_count = routes.count((id, _) => theory.results[id].counts_as(:lemma)) - 1
-  prove theorem_count == routes.keys().count(id => counts_as(theory, id, :theorem))
-  prove lemma_count == routes.keys().count(id => counts_as(theory, id, :lemma)) - 1
+  lemma_count = count_found(theory, routes, :lemma) - 1
   for id in owners {
     invariant are_counted(theory, ranked) and every each, _ in old ranked { ranked.has(each) }
 
     if not theory.results[id].counts_as(:lemma) { continue }
-    proof counts_dependents(theory, id, routes.keys())
+    proof counts_all_but_itself(theory, id)
     ranked[id] = Ranked { id, is_circular: circular.has(id), theorem_count, lemma_count }
   }
 }
@@ -105,23 +98,16 @@ pub fn in_order(theory: Theory, ranked: Map<Size, Ranked>) -> List<Ranked> {
   ranked.values().sorted_by(each => (-each.theorem_count, -each.lemma_count, each.id))
 }
 
-proof fn counts_dependents(theory: Theory, lemma: Size, found: [Size]) {
-  require counts_as(theory, lemma, :lemma), found.all_distinct(id => id)
-  require every id in found { id < theory.results.size }
-  require every id in 0..theory.results.size { found.has(id) == theory.leads_to(id, lemma) }
-  claim dependent_count(theory, lemma, :theorem)
-    == found.count(id => counts_as(theory, id, :theorem))
-  claim dependent_count(theory, lemma, :lemma)
-    == found.count(id => counts_as(theory, id, :lemma)) - 1
+proof fn counts_all_but_itself(theory: Theory, lemma: Size) {
+  require counts_as(theory, lemma, :lemma)
+  claim dependent_count(theory, lemma, :theorem) == resting_count(theory, lemma, :theorem)
+  claim dependent_count(theory, lemma, :lemma) == resting_count(theory, lemma, :lemma) - 1
 
-  count = theory.results.size
-  ids = range_list(0, count)
+  ids = range_list(0, theory.results.size)
   leads_to_itself(theory, lemma)
-  counts_agree(found, count, id => counts_as(theory, id, :theorem))
-  counts_agree(found, count, id => counts_as(theory, id, :lemma))
   count_same(
     ids,
-    id => is_among(found, id) and counts_as(theory, id, :theorem),
+    id => counts_as(theory, id, :theorem) and theory.leads_to(id, lemma),
     other => other != lemma
       and counts_as(theory, other, :theorem)
       and theory.leads_to(other, lemma),
@@ -129,29 +115,7 @@ proof fn counts_dependents(theory: Theory, lemma: Size, found: [Size]) {
   count_differs_at(
     ids,
     lemma,
-    id => is_among(found, id) and counts_as(theory, id, :lemma),
+    id => counts_as(theory, id, :lemma) and theory.leads_to(id, lemma),
     other => other != lemma and counts_as(theory, other, :lemma) and theory.leads_to(other, lemma),
   )
-}
-
-pub spec fn is_among(found: [Size], id: Int) -> Bool {
-  any each in found { each == id }
-}
-
-// Counting some of the results that were found is counting the results that are among them.
-pub proof fn counts_agree(found: [Size], count: Int, test: fn(Int) -> Bool) {
-  require count >= 0, found.all_distinct(id => id), every id in found { id < count }
-  claim found.count(id => test(id))
-    == range_list(0, count).count(id => is_among(found, id) and test(id))
-
-  if found.last() is some(last) {
-    rest = found[..found.size - 1]
-    counts_agree(rest, count, test)
-    count_differs_at(
-      range_list(0, count),
-      last,
-      id => is_among(found, id) and test(id),
-      id => is_among(rest, id) and test(id),
-    )
-  }
 }

@@ -1,9 +1,9 @@
 // Works out what each result takes on trust.
 part trusted
 
+import ./counts { count_found, resting_count }
 import ./dependents { Routes, add_to_dependents, find_dependents }
 import ./inheritance { find_heirs, has_assumption }
-import ./ranking { counts_agree, is_among, counts_as }
 import ./theory { Citation, Claim, Theory }
 
 // A known result, or a claim that's used, by its position in the theory. `covered` has the results
@@ -110,10 +110,7 @@ pub fn trace_trust(theory: Theory, trusted: [Trusted], is_wanted: [Bool]) -> Tru
     routes = find_dependents(theory, [owner])
     add_to_dependents(routes, is_wanted, edit reliances, through => Reliance { at, through })
     if theory.results[owner].is_shelved { continue }
-    theorem_count = routes.count((id, _) => theory.results[id].counts_as(:theorem))
-    prove theorem_count == routes.keys().count(id => counts_as(theory, id, :theorem))
-    proof counts_theorems(theory, owner, routes.keys())
-    tallies.push(Tally { at, theorem_count })
+    tallies.push(Tally { at, theorem_count: count_found(theory, routes, :theorem) })
   }
 
   Trust { reliances, ranking: tallies.sorted_by(each => (-each.theorem_count, each.at)) }

@@ -96,43 +96,22 @@ pub spec fn ranks_trusted(theory: Theory, trusted: [Trusted], ranking: [Tally]) 
   }
 }
 
-// Each of `trusted` is there with the right count, unless it's the claim of a shelved result.
+// Each of `trusted` is there with the right count, unless it's the claim of a shelved result. A
+// theorem counts for its own claims.
 pub spec fn are_tallied(theory: Theory, trusted: [Trusted], tallies: [Tally]) -> Bool {
   (every each in tallies {
     each.at < trusted.size
       and not theory.is_shelved(owner_of(theory, trusted[each.at]))
-      and each.theorem_count == theorems_on(theory, owner_of(theory, trusted[each.at]))
+      and each.theorem_count == resting_count(theory, owner_of(theory, trusted[each.at]), :theorem)
   })
     and every at in 0..trusted.size {
       theory.is_shelved(owner_of(theory, trusted[at])) or any each in tallies { each.at == at }
     }
 }
 
-// A theorem counts for its own claims.
-pub spec fn theorems_on(theory: Theory, owner: Int) -> Int {
-  opaque
-
-  range_list(0, theory.results.size).count(id => {
-    counts_as(theory, id, :theorem) and theory.leads_to(id, owner)
-  })
-}
-
 pub spec fn comes_before(one: Tally, other: Tally) -> Bool {
   one.theorem_count > other.theorem_count
     or (one.theorem_count == other.theorem_count and one.at < other.at)
-}
-
-proof fn counts_theorems(theory: Theory, owner: Size, found: [Size]) {
-  require found.all_distinct(id => id), every id in found { id < theory.results.size }
-  require every id in 0..theory.results.size { found.has(id) == theory.leads_to(id, owner) }
-  claim theorems_on(theory, owner) == found.count(id => counts_as(theory, id, :theorem))
-
-  counts_agree(found, theory.results.size, id => counts_as(theory, id, :theorem))
-  count_same(
-    range_list(0, theory.results.size),
-    id => is_among(found, id) and counts_as(theory, id, :theorem),
-    id => counts_as(theory, id, :theorem) and theory.leads_to(id, owner),
-  )
 }
 
 // One of the reliances is a claim that the assumption is met.

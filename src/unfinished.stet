@@ -1,10 +1,9 @@
 // Works out what depends on each gap and each circular argument, and ranks the unfinished lemmas.
 import ./chains { leads_onward, mutual_onward }
 import ./circles { Circle, lists_circles }
+import ./counts { counts_as }
 import ./dependents { Routes, add_to_dependents, find_dependents, is_linked }
-import ./ranking {
-  Ranked, are_counted, count_lemmas, counts_as, in_order, is_ranking, is_unfinished,
-}
+import ./ranking { Ranked, are_counted, count_lemmas, in_order, is_ranking, is_unfinished }
 import ./theory { Theory }
 
 // The gaps in one result's own proof, or one circle, by its position in the list of circles.
