@@ -251,7 +251,7 @@ that an assumption keeps its wording.
 - A result lists exactly the known results that it depends on, once each and in order. With
   `--trust` it then lists, once each, exactly the used claims of its own proof and of all that it
   depends on. Each has just the results that it covers and that have the assumption, once each. What
-  they're said to come through is really cited, and really leads there (src/trusted.stet).
+  they're said to come through is really cited, and really leads there (src/trust_spec.stet).
 - With `--trust`, each assumption of anything that a result depends on is listed under that result,
   as assumed or in a claim.
 - The table of what's taken on trust has each known result and used claim once, with the exact
@@ -263,7 +263,7 @@ gaps and circles, that results and claims are kept in the order of the notes, th
 results that a claim covers, that no assumption is listed twice, and the chain that's shown for a
 circle.
 
-**Output** (src/layout.stet, src/main.stet).
+**Output** (src/report_spec.stet, src/main.stet).
 - The report is proved to begin with each result's entry, just as it was worked out: its label, its
   statement, each assumption with every link of its chain, and each gap, circular argument, known
   result and claim. Only control characters are changed on the way.

@@ -38,7 +38,7 @@ pub fn find_dependents(theory: Theory, sources: [Size]) -> Routes {
     result.has(id) == any source in sources { theory.leads_to(id, source) }
   }
 
-  claim is_linked(theory, :backward, result)
+  claim follow_citations(theory, :backward, result)
   claim every id, step in result { (step is none) == sources.has(id) }
 
   routes = find_routes(theory, sources, :backward, _ => true)
@@ -99,7 +99,8 @@ pub fn find_routes(
     }
   }
 
-  claim is_linked(theory, direction, result) and are_reached(theory, sources, direction, result)
+  claim follow_citations(theory, direction, result)
+    and are_reached(theory, sources, direction, result)
   claim is_ordered(direction, result)
   claim every id, step in result {
     if step is some(citation) {
@@ -127,7 +128,7 @@ pub fn find_routes(
   }
 
   while next < queue.size {
-    invariant 0 <= next <= queue.size and is_linked(theory, direction, routes)
+    invariant 0 <= next <= queue.size and follow_citations(theory, direction, routes)
     invariant are_reached(theory, sources, direction, routes) and is_ordered(direction, routes)
     invariant every id in queue { routes.has(id) }
     invariant every id, _ in routes { queue.has(id) }
@@ -141,7 +142,7 @@ pub fn find_routes(
     for at, citation in lists[current] {
       invariant next < queue.size
         and queue[next] == current
-        and is_linked(theory, direction, routes)
+        and follow_citations(theory, direction, routes)
       invariant are_reached(theory, sources, direction, routes) and is_ordered(direction, routes)
       invariant every id in queue { routes.has(id) }
       invariant every id, _ in routes { queue.has(id) }
@@ -170,7 +171,7 @@ pub fn find_routes(
 }
 
 // Each step is a citation in the notes, between its result and another that has a route.
-pub spec fn is_linked(theory: Theory, direction: Direction, routes: Routes) -> Bool {
+pub spec fn follow_citations(theory: Theory, direction: Direction, routes: Routes) -> Bool {
   every id, step in routes {
     id < theory.results.size
       and if step is some(citation) {

@@ -4,7 +4,7 @@ part proofs/faithful
 
 import ./chains { cites_only_sound, sound_has_no_gap }
 import ./facts { Fact, encloses, levels_in, says }
-import ./linker { Linked, holds_in, is_about, is_linked, is_offered, names_premise }
+import ./linker { Linked, holds_in, is_about, matches_outline, is_offered, names_premise }
 import ./marks { Claimed, Placed }
 import ./names { Names }
 import ./outline { Assumed, Outline, Reference, Satisfied }

@@ -1,5 +1,5 @@
 // Carries assumptions along citations.
-import ./dependents { Routes, find_routes, is_linked, is_ordered }
+import ./dependents { Routes, find_routes, follow_citations, is_ordered }
 import ./theory { Chain, Citation, Premise, Theory, end_of }
 
 // An assumption that a result rests on. The chain leads from that result to the one that has the
@@ -160,7 +160,7 @@ spec fn assumes(theory: Theory, id: Int, assumption: Int) -> Bool {
 }
 
 spec fn leads_to_premises(theory: Theory, assumption: Size, routes: Routes) -> Bool {
-  is_linked(theory, :backward, routes) and every id, step in routes {
+  follow_citations(theory, :backward, routes) and every id, step in routes {
     if step is some(citation) {
       theory.carries(citation, assumption)
     } else {

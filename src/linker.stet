@@ -1,5 +1,5 @@
 // Turns an outline's statements and proofs into results, citations and claims.
-part linked
+part linker_spec
 
 import ./facts { encloses }
 import ./names { Names }
@@ -14,7 +14,7 @@ pub data Linked { results: List<Result>, citations: List<Citation>, claims: List
 pub fn link(outline: Outline, names: Names, edit problems: Problems) -> Linked {
   proved require are_nested(outline.sections) and names.point_into(outline.statements)
   claim problems.has_errors() or not (old problems).has_errors()
-  claim problems.has_errors() or is_linked(outline, names, result)
+  claim problems.has_errors() or matches_outline(outline, names, result)
 
   shelved = find_shelved(outline, names, edit problems)
   var results = outline.statements.map(statement => {

@@ -1,5 +1,5 @@
 // Writes the findings as text.
-part layout
+part report_spec
 
 import printf
 import unicode

@@ -1,5 +1,5 @@
 // Works out what each result takes on trust.
-part trusted
+part trust_spec
 
 import ./counts { count_found, resting_count }
 import ./dependents { Routes, add_to_dependents, find_dependents }

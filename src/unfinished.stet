@@ -2,7 +2,7 @@
 import ./chains { leads_onward, mutual_onward }
 import ./circles { Circle, lists_circles }
 import ./counts { counts_as }
-import ./dependents { Routes, add_to_dependents, find_dependents, is_linked }
+import ./dependents { Routes, add_to_dependents, find_dependents, follow_citations }
 import ./ranking { Ranked, are_counted, count_lemmas, in_order, is_ranking, is_unfinished }
 import ./theory { Theory }
 
@@ -152,7 +152,7 @@ fn owners_of(circles: [Circle], flaw: Flaw) -> List<Size> {
 }
 
 spec fn traces(theory: Theory, circles: [Circle], flaw: Flaw, routes: Routes) -> Bool {
-  is_linked(theory, :backward, routes)
+  follow_citations(theory, :backward, routes)
     and (every id in 0..theory.results.size {
       routes.has(id) == rests_on(theory, circles, id, flaw)
     })

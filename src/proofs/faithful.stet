@@ -8,7 +8,7 @@ pub spec fn was_read(theory: Theory, marks: [Placed], outline: Outline, names: N
     and names.point_into(outline.statements)
     and names.cover(outline.statements)
     and theory.assumptions == names.assumptions
-    and is_linked(outline, names, Linked {
+    and matches_outline(outline, names, Linked {
       results: theory.results,
       citations: theory.citations,
       claims: theory.claims,

@@ -1,4 +1,4 @@
-// What the claims about trust say.
+// What the claims about trust say: what is listed under each result, and in the table.
 part of trust
 
 // Each known result is there once, and with `includes_claims` so is each claim that's used. Nothing

@@ -1,7 +1,7 @@
 // What the linker's claims say: what each part of an outline adds to a result.
 part of linker
 
-pub spec fn is_linked(outline: Outline, names: Names, linked: Linked) -> Bool {
+pub spec fn matches_outline(outline: Outline, names: Names, linked: Linked) -> Bool {
   linked.results.size == outline.statements.size
     and (every id, stated in linked.results {
       is_built(outline, names, outline.proofs, id, stated, true)

@@ -1,4 +1,4 @@
-// The lines that the report has for each result, shelved or not, for claims.
+// What the claims about the report say: the lines that it has for each result, shelved or not.
 part of report
 
 spec fn Report.lines_for(self, finding: Finding) -> [[u8]] {
