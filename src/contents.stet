@@ -1,6 +1,6 @@
 // Reads what's inside braces: names, wording, a source or claims.
 import unicode
-import ./marks { Claimed, Mark }
+import ./marks { Mark, WrittenClaim }
 import ./problems { Malformed }
 import ./quotes { without_any_margin }
 
@@ -21,11 +21,11 @@ pub fn read_known(inside: Str, wording: Str) -> Mark {
 
 // Each item between commas is a claim, except that a bare name after evidence is more evidence.
 pub fn read_satisfies(inside: Str) -> Mark {
-  var claims = List<Claimed>()
+  var claims = List<WrittenClaim>()
   for item in read_items(inside) {
-    is_bare = item.target is none and item.evidence.is_empty()
-    if is_bare and edit claims.last() is some(last) and not last.evidence.is_empty() {
-      last.evidence.push(item.name)
+    is_bare = item.target is none and item.shown_evidence.is_empty()
+    if is_bare and edit claims.last() is some(last) and not last.shown_evidence.is_empty() {
+      last.shown_evidence.push(item.name)
     } else {
       claims.push(item)
     }
@@ -36,24 +36,25 @@ pub fn read_satisfies(inside: Str) -> Mark {
     fail Malformed { message: `either every claim in a @satisfies has "for", or none does` }
   }
 
-  evidence = claims.flat_map(each => each.evidence)
-  if target_count == 0 and claims.find_where(each => not each.evidence.is_empty()) is some(first) {
-    // As in "a, b by x".
-    for at in 0..first { claims[at].evidence = claims[first].evidence }
+  cited_evidence = claims.flat_map(each => each.shown_evidence)
+  if target_count == 0
+      and claims.find_where(each => not each.shown_evidence.is_empty()) is some(first) {
+    // As in "a, b by x", where x is shown for both.
+    for at in 0..first { claims[at].shown_evidence = claims[first].shown_evidence }
   }
 
-  :satisfies(claims, evidence)
+  :satisfies(claims, cited_evidence)
 }
 
-fn read_items(inside: Str) -> List<Claimed> {
+fn read_items(inside: Str) -> List<WrittenClaim> {
   inside.split(',').list().map(written => {
     item = on_one_line(written)
     (claimed, evidence) = item.cut_text(" by ")
     (name, target) = claimed.cut_text(" for ")
-    Claimed {
+    WrittenClaim {
       name: read_name(name),
       target: target.map(cited => read_name(cited)),
-      evidence: if evidence is some(cited) { [read_name(cited)] } else { [] },
+      shown_evidence: if evidence is some(cited) { [read_name(cited)] } else { [] },
     }
   })
 }

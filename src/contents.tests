@@ -13,13 +13,15 @@ test "a known result with no source is an error" {
 // Each claim as "name/target/evidence", and then all of the mark's evidence.
 fn claims_in(inside: Str) -> Text {
   [:satisfies(claims, evidence)] = marks_of("@satisfies\{{inside}}") else panic("it's one mark")
-  shown = claims.map(each => "{each.name}/{each.target else ""}/{each.evidence.join("+")}")
+  shown = claims.map(each => "{each.name}/{each.target else ""}/{each.shown_evidence.join("+")}")
   "{shown.join(" ")}; {evidence.join(" ")}"
 }
 
 test claims_in {
   "a, b"                          => "a// b//; "
   "a, b by\nc, d"                 => "a//c+d b//c+d; c d"
+  "a, b by x"                     => "a//x b//x; x"
+  "a by x, b by x"                => "a//x b//x; x x"
   "a by x, b by y"                => "a//x b//y; x y"
   "a\nfor  l"                     => "a/l/; "
   "a for l,a for m"               => "a/l/ a/m/; "

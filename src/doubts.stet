@@ -1,7 +1,7 @@
 // Refuses a proof whose prose may have been meant as a mark, or whose claims may not mean what they
 // say, now that the names are known.
 import ./names { Names }
-import ./outline { Proof, Reference, Satisfied }
+import ./outline { PlacedClaim, Proof, Reference }
 import ./problems { Problems }
 
 pub fn refuse_doubts(proofs: [Proof], names: Names, edit problems: Problems) {
@@ -30,16 +30,16 @@ pub fn refuse_doubts(proofs: [Proof], names: Names, edit problems: Problems) {
 fn refuse_doubtful_claims(proof: Proof, names: Names, edit problems: Problems) {
   claim problems.has_errors() or not (old problems).has_errors()
 
-  if proof.satisfied.is_empty() { return }
+  if proof.claims.is_empty() { return }
   cited = Set.of(proof.cited.map(each => each.name))
-  for Satisfied { claimed, place } in proof.satisfied {
-    target = claimed.target else continue
+  for PlacedClaim { written, place } in proof.claims {
+    target = written.target else continue
     if not cited.has(target) {
       problems.error(place, "this claim is for {target}, but no @cite in this proof names it")
     }
 
-    // In "a for l by x, b", b was read as more evidence.
-    for at, name in claimed.evidence {
+    // In "a for l by x, b", b was read as more evidence. A claim with a "for" shows only its own.
+    for at, name in written.shown_evidence {
       if at > 0 and names.assumption_named(name) is not none {
         problems.error(place, "{name} needs a \"for\", since another claim in this mark has one")
       }
@@ -53,7 +53,7 @@ fn lost_references(proof: Proof, subject: Str, names: Names) -> List<Reference> 
   if proof.loose_references.is_empty() { return [] }
   var marked = Set.of(proof.seen)
   for each in proof.cited + proof.evidence { marked.add(each.name) }
-  for each in proof.satisfied { marked.add(each.claimed.name) }
+  for each in proof.claims { marked.add(each.written.name) }
   proof.loose_references.filter(each => {
     each.name != subject and names.meaning_of(each.name) is not none and not marked.has(each.name)
   })

@@ -1,6 +1,6 @@
 // What a list of marks says. This is for claims, and none of it runs.
 import ./marks { Mark, Placed }
-import ./outline { Assumed, Reference, Satisfied }
+import ./outline { Assumed, PlacedClaim, Reference }
 import ./place { Place }
 import ./theory { Gap, Kind }
 
@@ -12,7 +12,7 @@ pub type Fact =
   | assumes(section: Size, assumed: Assumed)
   | shelves(subject: Text)
   | cites(subject: Text, cited: Reference, is_evidence: Bool)
-  | satisfies(subject: Text, satisfied: Satisfied)
+  | satisfies(subject: Text, placed: PlacedClaim)
   | lacks(subject: Text, gap: Gap)
 
 pub spec fn says(marks: [Placed], fact: Fact) -> Bool {
@@ -43,10 +43,10 @@ pub spec fn mark_says(context: Context, mark: Mark, place: Place, fact: Fact) ->
       } else {
         mark is :cite(names) and names.has(cited.name)
       }
-    :satisfies(subject, satisfied) => context.proving == subject
-      and satisfied.place == place
+    :satisfies(subject, placed) => context.proving == subject
+      and placed.place == place
       and mark is :satisfies(claims, _)
-      and claims.has(satisfied.claimed)
+      and claims.has(placed.written)
     :lacks(subject, gap) => gap.place == place and match gap.reason {
       :marked(description) => context.proving == subject and mark == :gap(description)
       :todo(word) => context.proving == subject and mark == :slip(:todo(word))

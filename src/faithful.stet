@@ -4,10 +4,10 @@ part proofs/faithful
 
 import ./chains { cites_only_sound, sound_has_no_gap }
 import ./facts { Fact, encloses, levels_in, says }
-import ./linker { Linked, holds_in, is_about, matches_outline, is_offered, names_premise }
-import ./marks { Claimed, Placed }
+import ./linker { Linked, holds_in, is_about, is_offered, matches_outline, names_premise }
+import ./marks { Placed, WrittenClaim }
 import ./names { Names }
-import ./outline { Assumed, Outline, Reference, Satisfied }
+import ./outline { Assumed, Outline, PlacedClaim, Reference }
 import ./theory { Citation, Claim, Gap, Premise, Result, Theory }
 
 pub spec fn is_faithful(theory: Theory, marks: [Placed]) -> Bool {
@@ -167,8 +167,8 @@ pub spec fn fact_of(theory: Theory, made: Claim) -> Fact? {
   owner = try theory.results.get(made.from)
   assumption = try theory.assumptions.get(made.assumption)
   target: Text? = if made.to is some(to) { (try theory.results.get(to)).name } else { none }
-  claimed = Claimed { name: assumption.name, target, evidence: made.evidence }
-  :satisfies(owner.name, Satisfied { claimed, place: made.place })
+  written = WrittenClaim { name: assumption.name, target, shown_evidence: made.shown_evidence }
+  :satisfies(owner.name, PlacedClaim { written, place: made.place })
 }
 
 pub spec fn is_cited(marks: [Placed], subject: Text, cited: Reference) -> Bool {

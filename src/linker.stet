@@ -3,7 +3,7 @@ part linker_spec
 
 import ./facts { encloses }
 import ./names { Names }
-import ./outline { Assumed, Outline, Proof, Reference, Satisfied, Statement, are_nested }
+import ./outline { Assumed, Outline, PlacedClaim, Proof, Reference, Statement, are_nested }
 import ./place { Place }
 import ./problems { Problems }
 import ./theory { Citation, Claim, Gap, Premise, Result }
@@ -226,11 +226,11 @@ fn add_claims(
   claim problems.has_errors() or not (old problems).has_errors()
   claim every each: Claim {
     claims.has(each)
-      == ((old claims).has(each) or (each.from == id and names_claim(names, proof.satisfied, each)))
+      == ((old claims).has(each) or (each.from == id and names_claim(names, proof.claims, each)))
   }
 
-  for Satisfied { claimed, place } in proof.satisfied {
-    name = claimed.name
+  for PlacedClaim { written, place } in proof.claims {
+    name = written.name
     assumption = names.assumption_named(name) else {
       problems.error(place, "no assumption is named {name}")
       continue
@@ -241,12 +241,12 @@ fn add_claims(
     }
 
     var to: Size? = none
-    if claimed.target is some(target) {
+    if written.target is some(target) {
       // Only a result has assumptions to pass on.
       some(:result(cited)) = names.meaning_of(target) else continue
       to = cited
     }
 
-    claims.push(Claim { from: id, assumption, to, evidence: claimed.evidence, place })
+    claims.push(Claim { from: id, assumption, to, shown_evidence: written.shown_evidence, place })
   }
 }

@@ -66,7 +66,7 @@ pub spec fn lists_citations(names: Names, proofs: [Proof], citations: [Citation]
 pub spec fn lists_claims(names: Names, proofs: [Proof], claims: [Claim]) -> Bool {
   every each: Claim {
     claims.has(each) == any proof in proofs {
-      is_about(names, proof, each.from) and names_claim(names, proof.satisfied, each)
+      is_about(names, proof, each.from) and names_claim(names, proof.claims, each)
     }
   }
 }
@@ -154,18 +154,18 @@ pub spec fn names_nothing(names: Names, cited: [Reference], gap: Gap) -> Bool {
     and cited.has(Reference { name, place: gap.place })
 }
 
-pub spec fn names_claim(names: Names, satisfied: [Satisfied], made: Claim) -> Bool {
-  any each in satisfied { is_named(names, each, made) }
+pub spec fn names_claim(names: Names, claims: [PlacedClaim], made: Claim) -> Bool {
+  any each in claims { is_named(names, each, made) }
 }
 
-pub spec fn is_named(names: Names, satisfied: Satisfied, made: Claim) -> Bool {
-  satisfied.place == made.place
-    and satisfied.claimed.evidence == made.evidence
-    and names.assumption_named(satisfied.claimed.name) == made.assumption
+pub spec fn is_named(names: Names, placed: PlacedClaim, made: Claim) -> Bool {
+  placed.place == made.place
+    and placed.written.shown_evidence == made.shown_evidence
+    and names.assumption_named(placed.written.name) == made.assumption
     and if made.to is some(to) {
-      satisfied.claimed.target is some(target) and names.meaning_of(target) == :result(to)
+      placed.written.target is some(target) and names.meaning_of(target) == :result(to)
     } else {
-      satisfied.claimed.target is none
+      placed.written.target is none
     }
 }
 

@@ -25,12 +25,17 @@ pub type Mark =
   | end_proof
   | cite(names: List<Text>)
   | see(names: List<Text>)
-  | satisfies(claims: List<Claimed>, evidence: List<Text>)  // It has the evidence for them all.
+  | satisfies(claims: List<WrittenClaim>, cited_evidence: List<Text>)
   | gap(description: Text)
   | slip(Slip)
 
-// One claim in a @satisfies: "name for target by evidence".
-pub data Claimed { name: Text, target: Text? = none, evidence: List<Text> = [] }
+// One item of a @satisfies, "name for target by evidence", as it's read from the mark. The outline
+// makes it a PlacedClaim, and the linker looks up its names to make a Claim.
+//
+// Its evidence is what --trust shows beside it. What the proof cites is the mark's
+// `cited_evidence`, which can't be worked out from the items: "a, b by x" shows x twice but cites
+// it once, and "a by x, b by x" has the same items but cites it twice.
+pub data WrittenClaim { name: Text, target: Text? = none, shown_evidence: List<Text> = [] }
 
 // A mark runs from its @ to the end of its braces, or of its word if it has none. The offsets are
 // in its paragraph.

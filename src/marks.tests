@@ -37,7 +37,7 @@ test "a @shelved ends a statement's wording" {
     == [:statement(:lemma, "a", "A."), :shelved(["a", "b"])]
 }
 
-fn bare(name: Str) -> Claimed { Claimed { name } }
+fn bare(name: Str) -> WrittenClaim { WrittenClaim { name } }
 
 test marks_of {
   `\cite{knuth} excite{s} a gap`    => [:slip(:refers_to(["knuth"]))]

@@ -4,14 +4,16 @@ import ./facts {
   Context, Fact, after, are_in_place, context_at, encloses, is_in_place, level_begun, levels_in,
   mark_says, says,
 }
-import ./marks { Claimed, Mark, Placed }
+import ./marks { Mark, Placed, WrittenClaim }
 import ./place { Place }
 import ./problems { Problems }
 import ./slips { Slip }
 import ./theory { Gap, Kind }
 
 pub data Reference { name: Text, place: Place }
-pub data Satisfied { claimed: Claimed, place: Place }
+
+// A claim in a proof, with the place of its mark. Its names haven't been looked up yet.
+pub data PlacedClaim { written: WrittenClaim, place: Place }
 
 // A whole file is a section too, of level 0.
 pub data Section { level: Int, parent: Size?, assumed: List<Assumed> = [] }
@@ -23,7 +25,7 @@ pub data Proof {
   place: Place,
   section: Size,
   cited: List<Reference> = [],
-  satisfied: List<Satisfied> = [],
+  claims: List<PlacedClaim> = [],
   evidence: List<Reference> = [],
   gaps: List<Gap> = [],
   seen: List<Text> = [],
@@ -63,7 +65,7 @@ pub spec fn Proof.says(self, fact: Fact) -> Bool {
     :proves(subject) => @subject == subject
     :is_in(subject, section) => @subject == subject and @section == section
     :cites(subject, cited, is_evidence) => @subject == subject and @refers_to(cited, is_evidence)
-    :satisfies(subject, satisfied) => @subject == subject and @satisfied.has(satisfied)
+    :satisfies(subject, placed) => @subject == subject and @claims.has(placed)
     :lacks(subject, gap) => @subject == subject and @gaps.has(gap)
     :states(_, _, _, _) | :assumes(_, _) | :shelves(_) => false
   }
@@ -228,7 +230,7 @@ fn Outline.add_mark(
     :satisfies(claims, evidence) => {
       edit proof =
         cursor.open_proof else return problems.error(place, "@satisfies belongs in a proof")
-      proof.satisfied.append(placed_claims(claims, place))
+      proof.claims.append(placed_claims(claims, place))
       proof.evidence.append(references(evidence, place))
     }
     :gap(description) => {
@@ -271,12 +273,12 @@ fn references(names: [Text], place: Place) -> List<Reference> {
   names.map(name => Reference { name, place })
 }
 
-fn placed_claims(claims: [Claimed], place: Place) -> List<Satisfied> {
-  claim every each: Satisfied {
-    result.has(each) == (each.place == place and claims.has(each.claimed))
+fn placed_claims(claims: [WrittenClaim], place: Place) -> List<PlacedClaim> {
+  claim every each: PlacedClaim {
+    result.has(each) == (each.place == place and claims.has(each.written))
   }
 
-  claims.map(claimed => Satisfied { claimed, place })
+  claims.map(written => PlacedClaim { written, place })
 }
 
 // A heading ends every open section of its own level or a deeper one.

@@ -155,9 +155,9 @@ fn Report.trusted_text(self, trusted: Trusted, through: Size?) -> Text {
       "known {stated.name} ({@locate(stated.place)}){route}: {source}"
     }
     :used(at, covered) => {
-      Claim { from, assumption, evidence, place, .. } = @theory.claims[at]
+      Claim { from, assumption, shown_evidence, place, .. } = @theory.claims[at]
       cited = covered.map(id => copy @name_of(id)).join(", ")
-      reason = if evidence.is_empty() { "" } else { " (by {evidence.join(", ")})" }
+      reason = if shown_evidence.is_empty() { "" } else { " (by {shown_evidence.join(", ")})" }
       met = "{@theory.assumptions[assumption].name} is met for {cited}{reason}"
       "claim in {@name_of(from)} ({@locate(place)}){route}: {met}"
     }

@@ -113,10 +113,10 @@ spec fn Report.line_for_reliance(self, reliance: Reliance) -> [u8] {
         + assumption.name
         + " is met for "
         + with_commas(covered.map(id => @named(id)))
-        + if made.evidence.is_empty() {
+        + if made.shown_evidence.is_empty() {
           []
         } else {
-          " (by ".bytes + with_commas(bytes_of(made.evidence)) + ")"
+          " (by ".bytes + with_commas(bytes_of(made.shown_evidence)) + ")"
         }
     }
   }

@@ -27,7 +27,7 @@ pub fn theory_of(sketches: [Sketch]) -> Theory {
 
     for to in sketch.cites { citations.push(Citation { from: id, to, place }) }
     for assumption in sketch.satisfies {
-      claims.push(Claim { from: id, assumption, to: sketch.target, evidence: [], place })
+      claims.push(Claim { from: id, assumption, to: sketch.target, shown_evidence: [], place })
     }
   }
 

@@ -37,8 +37,9 @@ pub type GapReason = marked(Text) | todo(Text) | no_proof | empty_proof | unknow
 pub data Citation { from: Size, to: Size, place: Place, is_evidence: Bool = false }
 
 // The proof of the result `from` claims that an assumption is met where it cites the result `to`,
-// or else wherever it cites. The evidence is here only to be shown, since it's cited too.
-pub data Claim { from: Size, assumption: Size, to: Size?, evidence: List<Text>, place: Place }
+// or else wherever it cites. It's a PlacedClaim whose names have been looked up. What its evidence
+// passes on goes by a Citation.
+pub data Claim { from: Size, assumption: Size, to: Size?, shown_evidence: List<Text>, place: Place }
 
 // No claim covers evidence.
 pub fn Claim.covers(self, citation: Citation) -> Bool {
