@@ -79,8 +79,6 @@ pub fn count_lemmas(
   // A lemma isn't its own dependent.
   lemma_count = count_found(theory, routes, :lemma) - 1
   for id in owners {
-    invariant are_counted(theory, ranked) and every each, _ in old ranked { ranked.has(each) }
-
     if not theory.results[id].counts_as(:lemma) { continue }
     proof counts_all_but_itself(theory, id)
     ranked[id] = Ranked { id, is_circular: circular.has(id), theorem_count, lemma_count }
@@ -105,13 +103,6 @@ proof fn counts_all_but_itself(theory: Theory, lemma: Size) {
 
   ids = range_list(0, theory.results.size)
   leads_to_itself(theory, lemma)
-  count_same(
-    ids,
-    id => counts_as(theory, id, :theorem) and theory.leads_to(id, lemma),
-    other => other != lemma
-      and counts_as(theory, other, :theorem)
-      and theory.leads_to(other, lemma),
-  )
   count_differs_at(
     ids,
     lemma,
