@@ -1,20 +1,13 @@
 # assumes
 
-Follows marked statements and citations through mathematical notes. It prints each theorem with
-the assumptions, gaps, circular arguments and known results that it rests on, and ranks the
-unfinished lemmas by how much depends on them. It doesn't check the mathematics.
+`assumes` shows what each theorem in a set of mathematical notes really rests on. It's for people
+who draft their proofs in prose before they formalize them. You mark the statements, citations,
+assumptions and gaps in your notes, and it follows the citations. It prints each theorem with the
+assumptions and unfinished arguments behind it, and ranks the unfinished lemmas by how much depends
+on them. It doesn't check the mathematics.
 
-    stet build
-    tmp/main examples/consensus.md
-
-It reads any number of files as one set of notes, or standard input if there are none.
-`--lemmas` shows every lemma as well, `--trust` shows the claims that each result rests on, and
-`--check` exits with 1 if a theorem is incomplete. It passes over shelved theorems.
-Unreadable files, errors in the marks and `--check` on notes that state no theorem give no report,
-and exit with 2. Lost output exits with 3, and a closed pipe ends it quietly with 141.
-
-## An example
-Notes are plain text or Markdown. With this in notes.md:
+## Running it
+Notes are plain text or Markdown. These are in examples/finite.md:
 
     # Finite systems
     @assume{finite: There are finitely many states.}
@@ -32,27 +25,70 @@ Notes are plain text or Markdown. With this in notes.md:
     @theorem{clock} An 8-bit clock repeats a state.
     @proof It has 256 states, which @satisfies{finite}. Apply @cite{repeats}. @qed
 
-`tmp/main notes.md` prints:
+From the top of the project, build the program and run it on them:
 
-    theorem live (notes.md:11): incomplete
+    stet build
+    tmp/main examples/finite.md
+
+It prints this report:
+
+    theorem live (examples/finite.md:11): incomplete
       > Every request is answered.
       assumes finite: There are finitely many states.
-        notes.md:12: live cites repeats
-        notes.md:2: repeats is in a section that assumes finite
-      gap in fair (notes.md:9): the scheduler may starve one
+        examples/finite.md:12: live cites repeats
+        examples/finite.md:2: repeats is in a section that assumes finite
+      gap in fair (examples/finite.md:9): the scheduler may starve one
 
-    theorem clock (notes.md:14): complete
+    theorem clock (examples/finite.md:14): complete
       > An 8-bit clock repeats a state.
 
     Unfinished lemmas, by how many results depend on them
-      theorems  lemmas  unfinished lemma  stated at   why
-             1       0  fair              notes.md:8  1 gap
+      theorems  lemmas  unfinished lemma  stated at             why
+             1       0  fair              examples/finite.md:8  1 gap
 
     2 theorems: 1 complete, 0 conditional, 1 incomplete
 
+The theorem `live` inherits an assumption from one lemma and a gap from the other. The proof of
+`clock` makes a *claim* that the assumption is satisfied, so it doesn't inherit it. There's a longer
+example in examples/consensus.md.
+
 A result is **incomplete** if it rests on a gap or a circular argument, **conditional** if it rests
-on an assumption but on neither of those, and otherwise **complete**. By itself, a known result or a
-claim lowers no label.
+on an assumption but on neither of those, and otherwise **complete**. By itself, neither a claim nor
+a *known result*, which is one from the literature, lowers a label.
+
+The program reads any number of files as one set of notes, or standard input if there are none.
+- `--lemmas` shows every lemma as well.
+- `--trust` shows the claims that each result rests on.
+- `--check` exits with 1 if a theorem is incomplete. It passes over any that you've *shelved*, which
+  means left out of the report.
+
+It gives no report and exits with 2 if a file can't be read, if there's an error in the marks, or if
+`--check` finds no theorem. It exits with 3 if its output is lost, and a closed pipe ends it quietly
+with 141.
+
+## What's proved, and what's only tested
+These are proved for any notes, given the marks that were read from them:
+- A result is labeled incomplete exactly when it depends on a gap or a circular argument, and each
+  of those is listed under it.
+- No assumption is lost unless a claim stops it, and each one that's listed comes with a real chain
+  of citations.
+- A reference in commentary creates no dependency.
+- A result lists exactly the known results that it depends on, and with `--trust` the claims too.
+- The ranking has each unfinished lemma once, in the right order and with the right counts.
+- Each result's entry is printed just as it was worked out, apart from control characters. Once the
+  report is out, `--check` exits with 1 just when a theorem that isn't shelved is incomplete.
+
+Reading the marks is mostly only tested. It's proved that the comments are taken out of a line of
+prose, and that outside comments and mail addresses a word after a single @ is a mark or an error.
+These are only tested:
+- Each mark is read once and in order, with the right names, wording and line.
+- Headings, code, lists and quotes are recognized, and so each section ends where it should.
+- Empty proofs, TODOs and other slips of the pen are noticed.
+- The chains are the shortest, and the tables, the summary and the messages are printed correctly.
+
+No proof says that the program finishes, or that it never panics. A panic exits with 101, so it
+can't pass for a verdict. `stet prove` checks the proofs, and `stet test --scripts` runs the tests.
+"The proofs and tests in detail", at the end of this page, says just where each proof stops.
 
 ## The marks
 | Mark | Meaning |
@@ -178,8 +214,8 @@ quote that begins below a statement, with no blank line between, is read as text
 - A comment that's never closed is an error at the line where it opens, with exit code 2.
 
 ## Limits
-These get no message unless one is named, so they're worth knowing. The sections above give the
-limits of their own rules.
+The sections above give the limits of their own rules. These are the others, and they get no message
+unless one is named.
 - `@assume{a}{b}` and `@assume{a: x, b: y}` make only the assumption `a`, and
   `@satisfies{a by y}{x}` drops `x`.
 - A Markdown link to a lemma is no citation. A proof that's struck out still counts, and so does one
@@ -191,9 +227,10 @@ limits of their own rules.
   and that's an error.
 - Very many assumptions are slow: 1,000 in one section over 5,000 lemmas took about 9 seconds.
 
-## What's proved, and what's tested
+## The proofs and tests in detail
 The proofs hold for any notes. They cover five stages of the work, and each stage below says what's
-left to the tests.
+left to the tests. A file such as src/linker_spec.stet holds the terms for what's proved of
+src/linker.stet.
 
 **Comments** (src/visible.stet). A line of prose is proved to keep all that's outside its comments,
 with a space for each comment and nothing from inside it, however many lines it spans. These are
@@ -201,17 +238,20 @@ only tested: the error for a comment that's never closed, telling prose from cod
 list items end, joining lines into paragraphs, and finding the headings and their levels. So where a
 section begins and ends isn't proved.
 
-**Marks** (src/marks.stet). Every mark has to be read, once and in order, but only a part of that is
-proved. A line that has one of the eleven words after a single @ gives at least one mark of that
-kind, or else there's an error. No line gives a mark whose whole word isn't written there. Any
-other word after a single @, in any script, gives an error, unless it's in a mail address.
+**Marks** (src/words.stet, src/marks.stet). Every mark has to be read, once and in order, but only a
+part of that is proved. A line that has one of the eleven words after a single @ gives at least one
+mark of that kind, or else there's an error. No line gives a mark whose whole word isn't written
+there. Any other word after a single @, in any script, gives an error, unless it's in a mail
+address.
 
 These are only tested:
 - that every mark is kept when a line has several of one kind, such as two `@cite` marks
 - that the marks of all the paragraphs and files are gathered once each, and in order
-- reading names, wording, sources, line numbers and the parts of a `@satisfies`
+- reading names, wording, sources, line numbers and the parts of a `@satisfies` (src/reader.stet,
+  src/contents.stet)
 - leaving out a quote's margin (src/quotes.stet), and the warning for a mark in a comment
-- seeing that a proof is empty, and finding a TODO or another slip of the pen (src/slips.stet)
+- seeing that a proof is empty, and finding a TODO or another slip of the pen (src/openings.stet,
+  src/slips.stet)
 - that `@@`, `@2` and a mail address are prose, and that a word after `@@@` is read
 
 **From marks to results** (src/facts.stet, src/faithful.stet). This is proved of the marks that were
@@ -282,16 +322,13 @@ These are only tested:
 - that shelving changes no other entry, and that notes which shelve nothing get no `Shelved:` line
 - the messages, and whether a failed run exits with 2 or 3
 
-No proof says that the program finishes, or never panics. A panic exits with 101, so it can't pass
-for a verdict.
-
 **The tests** have examples for each stage. They also run the whole program on random notes, and
 check every printed line and the exit code against a slow model and against the lines of the notes
-(src/report.tests), with and without results shelved. Other random notes test that a comment reads
-as a space, changes no finding, moves no line number, and gets a warning just when it holds a mark.
-Others test that the headings are found among lists, quotes, code and front matter, that a block
-ends with any list item or quote around it, that putting notes in a quote changes no mark, and that
-no punctuation passes for an argument. Each slip of the pen is written in many settings, along with
-prose that only looks like it. A script runs chains and circles of 100,000 lemmas, and as many
-slips, known results, shelved results, list items and quotes, which take about a second each at
-most.
+(src/model.tests, src/report.tests), with and without results shelved. Other random notes test that
+a comment reads as a space, changes no finding, moves no line number, and gets a warning just when
+it holds a mark. Others test that the headings are found among lists, quotes, code and front matter,
+that a block ends with any list item or quote around it, that putting notes in a quote changes no
+mark, and that no punctuation passes for an argument. Each slip of the pen is written in many
+settings, along with prose that only looks like it. A script runs chains and circles of 100,000
+lemmas, and as many slips, known results, shelved results, list items and quotes, which take about a
+second each at most.

@@ -5,8 +5,24 @@ import ./commands { joined, with_tool }
 
 const consensus: [u8] = embed "../examples/consensus.md"
 const consensus_report: [u8] = embed "../examples/consensus.out"
+const finite: [u8] = embed "../examples/finite.md"
+const readme: [u8] = embed "../README.md"
 
-test "the example's report" with scenarios {
+// As a block of code in Markdown, with the blank lines around it.
+fn as_code(text: Str) -> Text {
+  "\n\n{text.lines().map(line => "    {line}".trim_end() + "\n").join("")}\n"
+}
+
+test "the example in README.md runs as shown" with scenarios {
+  with_tool(() => {
+    write_file("examples/finite.md", finite)
+    run = run_command("examples/finite.md")
+    expect run.exit_code == 0 and run.stderr == ""
+    expect readme.contains(as_code(finite.utf8_lossy())) and readme.contains(as_code(run.stdout))
+  })
+}
+
+test "the report on examples/consensus.md is as expected" with scenarios {
   with_tool(() => {
     write_file("consensus.md", consensus)
     expect run_command("consensus.md") == CommandResult { stdout: consensus_report.utf8_lossy() }
